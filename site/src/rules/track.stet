@@ -1,0 +1,182 @@
+// A planet's track is its path among the stars as home sees it: forward, a little way back, and
+// forward again. The notes that sound and the reversals that are marked both come from it.
+import ./orbit { Orbit, Sightline }
+import ./units { to_angle, to_days, to_ticks }
+
+pub type Heading = forward | backward
+
+// A leg runs one way, from one standstill to the next. `start` and `end` are ticks. `from` and `to`
+// are angles, which go on counting past a full turn, so each trip round the sky has its own.
+pub data Leg { start: Int, end: Int, from: Int, to: Int }
+
+pub fn Leg.heading(self) -> Heading {
+  if @to < @from { :backward } else { :forward }
+}
+
+// A standstill belongs to the leg that arrives at it, and not to the one that leaves.
+pub fn Leg.has_time(self, time: Int) -> Bool { @start < time <= @end }
+pub fn Leg.has_angle(self, angle: Int) -> Bool { @from < angle <= @to or @to <= angle < @from }
+
+// Each backward stretch is like `first`, but `period` later and `advance` further on than the last.
+pub type Track { pub readonly sightline: Sightline, first: Leg, period: Int, advance: Int }
+  claim 0 < @first.end - @first.start < @period
+  // Two backward stretches never share a piece of the track.
+  claim 0 < @first.from - @first.to < @advance
+
+// Returns none if the two share an orbit, and so never overtake.
+pub fn track_from(home: Orbit, planet: Orbit) -> Track? {
+  if home.radius == planet.radius { return none }
+  sightline = Sightline(home, planet)
+  first_day = sightline.overtaking_day() - sightline.days_backward() / 2.0
+  last_day = first_day + sightline.days_backward()
+  first = Leg {
+    start: to_ticks(first_day),
+    end: to_ticks(last_day),
+    from: to_angle(sightline.direction(first_day)),
+    to: to_angle(sightline.direction(last_day)),
+  }
+
+  period = to_ticks(sightline.days_per_lap())
+  advance = to_angle(sightline.direction(first_day + sightline.days_per_lap())) - first.from
+  if not (0 < first.end - first.start < period and 0 < first.from - first.to < advance) {
+    panic("the range of radii keeps backward stretches apart")
+  }
+
+  Track { sightline, first, period, advance }
+}
+
+// The legs are numbered in order of time, without end either way. The even ones go backward.
+pub fn Track.leg(self, number: Int) -> Leg {
+  claim result.start < result.end
+  claim if number.floor_mod(2) == 0 { result.to < result.from } else { result.from < result.to }
+
+  laps = number.floor_div(2)
+  (later, further) = (laps * @period, laps * @advance)
+  back = Leg {
+    start: @first.start + later,
+    end: @first.end + later,
+    from: @first.from + further,
+    to: @first.to + further,
+  }
+
+  if number.floor_mod(2) == 0 { return back }
+  Leg { start: back.end, end: back.start + @period, from: back.to, to: back.from + @advance }
+}
+
+// Returns the number of the leg that the planet is on.
+pub fn Track.leg_number_at(self, time: Int) -> Int {
+  claim @leg(result).has_time(time)
+  claim every number: Int { @leg(number).has_time(time) == (number == result) }
+
+  laps = (time - @first.start - 1).floor_div(@period)
+  if time <= @first.end + laps * @period { 2 * laps } else { 2 * laps + 1 }
+}
+
+pub fn Track.heading_at(self, time: Int) -> Heading { @leg(@leg_number_at(time)).heading() }
+
+// Returns the backward stretch that's under way, or else the one that comes next.
+pub fn Track.next_reversal(self, time: Int) -> Leg {
+  claim result.heading() == :backward and time <= result.end
+
+  number = @leg_number_at(time)
+  @leg(number + number.floor_mod(2))
+}
+
+// Returns the backward stretches that are under way at any time from `from` to `to`.
+pub fn Track.reversals(self, from: Int, to: Int) -> List<Leg> {
+  // A moment is marked if, and only if, the planet is going backward then.
+  claim every time in from..=to {
+    result.any(leg => leg.has_time(time)) == (@heading_at(time) == :backward)
+  }
+
+  var found = List<Leg>()
+  first = @leg_number_at(from)
+  for number in first..=@leg_number_at(to) {
+    invariant every time: Int {
+      found.any(leg => leg.has_time(time))
+        == (first <= @leg_number_at(time) < number and @heading_at(time) == :backward)
+    }
+
+    leg = @leg(number)
+    if leg.heading() == :backward { found.push(leg) }
+  }
+
+  found
+}
+
+// Returns the tick at which the planet reaches `angle` on a leg. The search always starts from the
+// whole leg, so its answer doesn't depend on how the playing is cut into frames.
+pub fn Track.time_at(self, number: Int, angle: Int) -> Int {
+  claim @leg(number).has_time(result)
+
+  leg = @leg(number)
+  search(@sightline, leg.heading(), angle, leg.start, leg.end)
+}
+
+fn search(sightline: Sightline, heading: Heading, angle: Int, early: Int, late: Int) -> Int {
+  require early < late
+  claim early < result <= late
+
+  if late - early == 1 { return late }
+  middle = early + (late - early) / 2
+  if heading.has_reached(to_angle(sightline.direction(to_days(middle))), angle) {
+    search(sightline, heading, angle, early, middle)
+  } else {
+    search(sightline, heading, angle, middle, late)
+  }
+}
+
+// Says whether a planet that's going this way, and is now at `seen`, has got as far as `angle`.
+pub fn Heading.has_reached(self, seen: Int, angle: Int) -> Bool {
+  if self == :forward { seen >= angle } else { seen <= angle }
+}
+
+// Each leg takes up where the last one left off.
+pub proof fn legs_join(track: Track, number: Int, next: Int) {
+  require next == number + 1
+
+  claim track.leg(number).end == track.leg(next).start
+  claim track.leg(number).to == track.leg(next).from
+}
+
+pub proof fn legs_are_in_order(track: Track, earlier: Int, later: Int) {
+  claim if earlier < later { track.leg(earlier).end <= track.leg(later).start }
+}
+
+// An angle strictly inside a backward stretch is on that leg and its two neighbors, and no other.
+pub proof fn three_legs_share_a_stretch(track: Track, back: Int, angle: Int, other: Int) {
+  require track.leg(back).to < angle < track.leg(back).from
+
+  claim track.leg(other).has_angle(angle) == (back - 1 <= other <= back + 1)
+}
+
+// A planet meets the angles on a leg in the order that it's going, however the floats round. So a
+// backward stretch plays its phrase in reverse.
+pub proof fn angles_are_met_in_order(track: Track, number: Int, nearer: Int, farther: Int) {
+  require track.leg(number).heading().has_reached(farther, nearer)
+
+  claim track.time_at(number, nearer) <= track.time_at(number, farther)
+
+  leg = track.leg(number)
+  search_keeps_order(track.sightline, leg.heading(), nearer, farther, leg.start, leg.end)
+}
+
+proof fn search_keeps_order(
+  line: Sightline,
+  heading: Heading,
+  nearer: Int,
+  farther: Int,
+  early: Int,
+  late: Int,
+) {
+  require early < late, heading.has_reached(farther, nearer)
+  decreases late - early
+
+  claim search(line, heading, nearer, early, late) <= search(line, heading, farther, early, late)
+
+  if late - early > 1 {
+    middle = early + (late - early) / 2
+    search_keeps_order(line, heading, nearer, farther, early, middle)
+    search_keeps_order(line, heading, nearer, farther, middle, late)
+  }
+}

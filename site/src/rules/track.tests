@@ -1,0 +1,61 @@
+import ./orbit { Point, Radius, max_radius, min_radius, polar }
+import ./units { degree, ticks_per_day, to_degrees }
+
+const earth = Orbit { radius: 100, phase: 0 }
+const mars = Orbit { radius: 152, phase: 0 }
+
+// This is positive while the planet goes forward. It uses only positions and velocities.
+fn turning(home: Orbit, planet: Orbit, day: F64) -> F64 {
+  line = planet.position(day).minus(home.position(day))
+  drift = velocity(planet, day).minus(velocity(home, day))
+  line.x * drift.y - line.y * drift.x
+}
+
+fn velocity(orbit: Orbit, day: F64) -> Point {
+  polar(orbit.distance() / orbit.year(), orbit.longitude(day) + 90.0)
+}
+
+test "Mars backs up 16 degrees in 73 days, as Earth overtakes it" {
+  track = track_from(earth, mars) else panic("the orbits differ")
+  stretch = track.next_reversal(0)
+  expect to_days(stretch.end - stretch.start).round() == 73.0
+  expect to_degrees(stretch.from - stretch.to).round() == 16.0
+  expect stretch.start == -stretch.end
+  expect track.reversals(0, 1600 * ticks_per_day).map(leg => leg.start / ticks_per_day)
+    == [-36, 746, 1530]
+  expect track.next_reversal(stretch.end + 1).start / ticks_per_day == 746
+}
+
+test "every two radii have a track, so backward stretches never overlap" {
+  for inner in min_radius..=max_radius {
+    for outer in inner..=max_radius {
+      track =
+        track_from(Orbit { radius: inner, phase: 0 }, Orbit { radius: outer, phase: 359 * degree })
+      expect (track is none) == (inner == outer)
+    }
+  }
+}
+
+test "the planet really turns round at each end of a stretch" (
+  home: Orbit,
+  planet: Orbit,
+  day: i16,
+) {
+  track = track_from(home, planet) else return
+  stretch = track.next_reversal(Int(day) * ticks_per_day)
+  (first_day, last_day) = (to_days(stretch.start), to_days(stretch.end))
+  expect turning(home, planet, first_day - 0.01) > 0.0 > turning(home, planet, first_day + 0.01)
+  expect turning(home, planet, last_day - 0.01) < 0.0 < turning(home, planet, last_day + 0.01)
+}
+
+test "the heading is the way that the planet really moves" (home: Orbit, planet: Orbit, day: i16) {
+  track = track_from(home, planet) else return
+  is_forward = track.heading_at(Int(day) * ticks_per_day) == :forward
+  expect is_forward == (turning(home, planet, F64(day)) > 0.0)
+}
+
+test "the track still matches the sky after a thousand years" (home: Orbit, planet: Orbit) {
+  track = track_from(home, planet) else return
+  stretch = track.next_reversal(365_256 * ticks_per_day)
+  expect track.sightline.direction(to_days(stretch.start)).is_near(to_degrees(stretch.from), 0.01)
+}
