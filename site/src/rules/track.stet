@@ -82,19 +82,30 @@ pub fn Track.next_reversal(self, time: Int) -> Leg {
   @leg(number + number.floor_mod(2))
 }
 
+pub spec fn is_marked(stretches: [Leg], time: Int) -> Bool {
+  stretches.any(leg => leg.start < time <= leg.end)
+}
+
 // Returns the backward stretches that are under way at any time from `from` to `to`.
 pub fn Track.reversals(self, from: Int, to: Int) -> List<Leg> {
   // A moment is marked if, and only if, the planet is going backward then.
   claim every time in from..=to {
-    result.any(leg => leg.has_time(time)) == (@heading_at(time) == :backward)
+    every number: Int {
+      if @leg(number) returns current and current.has_time(time) {
+        is_marked(result, time) == (current.heading() == :backward)
+      }
+    }
   }
 
   var found = List<Leg>()
   first = @leg_number_at(from)
   for number in first..=@leg_number_at(to) {
     invariant every time: Int {
-      found.any(leg => leg.has_time(time))
-        == (first <= @leg_number_at(time) < number and @heading_at(time) == :backward)
+      every other: Int {
+        if @leg(other) returns current and current.has_time(time) {
+          is_marked(found, time) == (first <= other < number and current.heading() == :backward)
+        }
+      }
     }
 
     leg = @leg(number)
