@@ -17,13 +17,15 @@ pub spec fn is_crossing(track: Track, ring: Ring, crossing: Crossing) -> Bool {
     and crossing.time == track.time_at(crossing.leg_number, angle_of(crossing.mark))
 }
 
-// Returns the crossings that come after `from`, up to and including `to`, in no special order.
+// Returns the crossings that come after `from`, up to and including `to`, in order of time.
 pub fn crossings(track: Track, ring: Ring, from: Int, to: Int) -> List<Crossing> {
   // Each one is listed exactly once, and nothing else is.
   claim every crossing: Crossing {
     result.count_of(crossing)
       == Int(is_crossing(track, ring, crossing) and from < crossing.time <= to)
   }
+
+  claim every i in 1..result.size { result[i - 1].time <= result[i].time }
 
   var found = List<Crossing>()
   first = track.leg_number_at(from)
@@ -39,7 +41,7 @@ pub fn crossings(track: Track, ring: Ring, from: Int, to: Int) -> List<Crossing>
     found.append(crossings_on_leg(track, ring, number, from, to))
   }
 
-  found
+  found.sorted_by(crossing => crossing.time)
 }
 
 fn crossings_on_leg(track: Track, ring: Ring, number: Int, from: Int, to: Int) -> List<Crossing> {
