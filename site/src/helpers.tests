@@ -1,0 +1,19 @@
+// These read the page back, for the page tests.
+import test_tabs { BrowserTab, css }
+
+pub fn text_of(tab: BrowserTab, selector: Str) -> Text { tab.texts(css(selector)).join(" | ") }
+
+pub fn number_in(tab: BrowserTab, selector: Str, name: Str) -> F64 {
+  tab.attribute(css(selector), name)?.to_float() else panic("{selector} has no {name}")
+}
+
+// Reads the x and y of a `translate(x,y)`.
+pub fn place_of(tab: BrowserTab, selector: Str) -> (F64, F64) {
+  transform = tab.attribute(css(selector), "transform") else panic("{selector} isn't placed")
+  numbers = transform.replace("translate(", "").replace(")", "")
+  [x, y] = numbers.split(',').list().filter_map(part => part.to_float())
+    else panic("can't read {transform}")
+  (x, y)
+}
+
+pub fn is_at(place: (F64, F64), x: F64, y: F64) -> Bool { (place.0 - x).hypot(place.1 - y) < 1.5 }

@@ -1,0 +1,47 @@
+// The sky chart has home at its center. That's what makes it honest: the stars are infinitely far
+// away, so only a ring centered on home shows which of them lie behind a planet.
+import ./orbit { Orbit, Point, polar }
+import ./ring { Note, angle_of, pitch_count }
+import ./system { System }
+import ./units { degree, to_degrees }
+
+// These are in the chart's own units, from its center. As on any screen, y counts downward.
+pub const half_width = 420.0
+pub const ring_inside = 292.0
+pub const pitch_gap = 9.5
+pub const ring_outside = ring_inside + pitch_gap * F64(pitch_count + 1)
+
+// These are evenly spaced, so each is only roughly where the real one is.
+pub const constellations: List<Text> = [
+  "Pisces", "Aries", "Taurus", "Gemini", "Cancer", "Leo", "Virgo", "Libra", "Scorpius",
+  "Sagittarius", "Capricornus", "Aquarius",
+]
+
+pub fn constellation_at(angle: Int) -> Text {
+  constellations[angle.floor_div(30 * degree).floor_mod(12)]
+}
+
+pub fn point_at(distance: F64, degrees: F64) -> Point { polar(distance, -degrees) }
+
+// Higher notes are farther out.
+pub fn pitch_distance(pitch: Int) -> F64 { ring_inside + pitch_gap * F64(pitch + 1) }
+
+pub fn note_point(note: Note) -> Point {
+  point_at(pitch_distance(note.pitch), to_degrees(angle_of(note.slot)))
+}
+
+// Returns the chart's units for each AU, such that no planet ever reaches the ring.
+pub fn zoom_to_fit(system: System) -> F64 {
+  farthest = system.outward().last() else panic("a system has planets")
+  (ring_inside - 16.0) / (system.home().orbit.distance() + farthest.orbit.distance())
+}
+
+pub data Chart { home: Orbit, zoom: F64 }
+
+pub fn Chart.sun(self, day: F64) -> Point { @project(Point { x: 0.0, y: 0.0 }, day) }
+pub fn Chart.planet(self, orbit: Orbit, day: F64) -> Point { @project(orbit.position(day), day) }
+
+fn Chart.project(self, position: Point, day: F64) -> Point {
+  from_home = position.minus(@home.position(day))
+  Point { x: from_home.x * @zoom, y: -from_home.y * @zoom }
+}

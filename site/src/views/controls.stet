@@ -1,0 +1,36 @@
+// The controls that start, stop and hurry the sky.
+import icons { Icon }
+import ../rules/player { Speed }
+import ../state/transport
+
+pub view Controls() {
+  <div class="controls">
+    <button class="primary play" on.click={transport.toggle()}>
+      if transport.is_playing {
+        <Icon name={icons.pause}/>"Pause"
+      } else {
+        <Icon name={icons.play}/>"Play"
+      }
+    </button>
+    <button
+      class="ghost icon"
+      aria-label="Back to the start"
+      data-tip="Back to the start"
+      on.click={transport.seek(0)}
+    >
+      <Icon name={icons.skip_back}/>
+    </button>
+    <div class="segmented" role="group" aria-label="Speed">
+      for speed in Speed.all {
+        <button
+          aria-pressed={speed == transport.speed}
+          data-tip="{speed.days_per_second} days a second"
+          on.click={transport.set_speed(speed)}
+        >
+          {speed.label}
+        </button>
+      }
+    </div>
+    <span class="day muted">"Day {transport.day.floor().to_int_clamped().with_commas()}"</span>
+  </div>
+}

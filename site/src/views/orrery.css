@@ -1,0 +1,15 @@
+.orbit { fill: none; stroke: #8f9be0; stroke-opacity: 0.35; stroke-dasharray: 1.5 4; }
+.trail { fill: none; stroke: currentColor; stroke-width: 1.5; }
+.beam { stroke: currentColor; stroke-opacity: 0.4; }
+.needle { stroke: currentColor; stroke-width: 2.5; stroke-linecap: round; }
+.halo { fill: currentColor; fill-opacity: 0.16; }
+.halo.home { stroke: currentColor; stroke-width: 1.5; }
+
+text {
+  fill: currentColor;
+  font-size: 14px;
+  text-anchor: middle;
+  paint-order: stroke;
+  stroke: #0d1230;
+  stroke-width: 3;
+}

@@ -1,0 +1,88 @@
+// The solar system inside the ring, as it looks with home held still.
+import ../rules/chart { Chart, point_at, ring_inside, ring_outside }
+import ../rules/system { Planet, Voice }
+import ../state/studio
+import ../state/transport
+import ./shapes { moved_to, pair }
+
+// A trail is drawn in pieces, each fainter than the one before.
+const trail_pieces = 14
+const points_per_piece = 12
+
+pub view Orrery(chart: Chart) {
+  <radialGradient id="sunlight">
+    <stop offset="0" stop-color="#ffe9b0" stop-opacity="0.7"/>
+    <stop offset="0.35" stop-color="#ffc46b" stop-opacity="0.18"/>
+    <stop offset="1" stop-color="#ffc46b" stop-opacity="0"/>
+  </radialGradient>
+  <g class="sun" transform={moved_to(chart.sun(transport.day))}>
+    for planet in studio.planets {
+      <circle class="orbit" r={planet.orbit.distance() * chart.zoom}/>
+    }
+    <circle r="42" fill="url(#sunlight)"/>
+    <circle r="9" fill="#fff3cf"/>
+  </g>
+  for voice in studio.voices key voice.planet.hue {
+    <g style.color={voice.planet.hue.color}>
+      <Trail chart={chart} voice={voice}/>
+      <Beam voice={voice}/>
+    </g>
+  }
+  for planet in studio.planets {
+    <World chart={chart} planet={planet}/>
+  }
+}
+
+// The trail covers a little over one lap, so it always shows the latest loop.
+view Trail(chart: Chart, voice: Voice) {
+  live piece_days = voice.track.sightline.days_per_lap() / 10.0
+  live newest = (transport.day / @piece_days).floor().to_int_clamped()
+
+  for piece in @newest - trail_pieces + 1..=@newest {
+    from = F64(piece) * @piece_days
+    age = (transport.day - from) / (@piece_days * F64(trail_pieces))
+    <g opacity={(0.7 * (1.0 - age)).round_to(2)}>
+      <TrailPiece
+        chart={chart}
+        planet={voice.planet}
+        from={from}
+        to={min(from + @piece_days, transport.day)}
+      />
+    </g>
+  }
+}
+
+view TrailPiece(chart: Chart, planet: Planet, from: F64, to: F64) {
+  days =
+    List.filled_by(points_per_piece + 1, i => from + (to - from) * F64(i) / F64(points_per_piece))
+
+  <polyline
+    class="trail"
+    points={days.map(day => pair(chart.planet(planet.orbit, day))).join(" ")}
+  />
+}
+
+// This is the line of sight from home, through the planet, to the stars.
+view Beam(voice: Voice) {
+  direction = voice.track.sightline.direction(transport.day)
+  (near, far) = (point_at(ring_inside, direction), point_at(ring_outside, direction))
+
+  <line class="beam" x2={near.x} y2={near.y}/>
+  <line class="needle {voice.planet.hue.name}" x1={near.x} y1={near.y} x2={far.x} y2={far.y}/>
+}
+
+view World(chart: Chart, planet: Planet) {
+  is_home = planet.hue == studio.home.hue
+
+  <g
+    class="world {planet.hue.name}"
+    style.color={planet.hue.color}
+    transform={moved_to(chart.planet(planet.orbit, transport.day))}
+  >
+    <circle class="halo" class.home={is_home} r="13"/>
+    <circle r="7" fill="currentColor"/>
+    <text y="29">
+      if is_home { "{planet.name} · home" } else { {planet.name} }
+    </text>
+  </g>
+}

@@ -1,0 +1,60 @@
+// The part of the sky chart that never changes: the ring, its stars and their names.
+import random
+import ../rules/chart { constellations, pitch_distance, point_at, ring_inside, ring_outside }
+import ../rules/orbit { Point }
+import ../rules/ring { pitch_count }
+
+data Star { at: Point, brightness: F64 }
+
+const stars = scatter_stars(420)
+
+fn scatter_stars(count: Size) -> List<Star> {
+  var chance = random.new(1609)
+  List.filled_by(count, _ => Star {
+    at: point_at(
+      ring_inside + chance.float() * (ring_outside - ring_inside),
+      chance.float() * 360.0,
+    ),
+    brightness: chance.float().powi(3),
+  })
+}
+
+pub view Stars() {
+  <g>
+    <circle
+      class="band"
+      r={(ring_inside + ring_outside) / 2.0}
+      stroke-width={ring_outside - ring_inside}
+    />
+    for pitch in 0..pitch_count {
+      <circle class="stave" class.keynote={pitch % 5 == 0} r={pitch_distance(pitch)}/>
+    }
+    <circle class="rim" r={ring_inside}/>
+    <circle class="rim" r={ring_outside}/>
+    for i, star in stars key i {
+      <circle
+        class="star"
+        cx={star.at.x}
+        cy={star.at.y}
+        r={0.5 + star.brightness * 0.8}
+        opacity={0.3 + star.brightness * 0.4}
+      />
+    }
+    for i, name in constellations key i {
+      <Constellation name={name} from={30.0 * F64(i)}/>
+    }
+  </g>
+}
+
+view Constellation(name: Str, from: F64) {
+  middle = from + 15.0
+
+  <line class="border" x1={ring_inside} x2={ring_outside + 8.0} transform="rotate({-from})"/>
+
+  // The names in the lower half are turned over, so that none is upside down.
+  if middle < 180.0 {
+    <text y={-ring_outside - 12.0} transform="rotate({90.0 - middle})">{name}</text>
+  } else {
+    <text y={ring_outside + 12.0} transform="rotate({270.0 - middle})">{name}</text>
+  }
+}
