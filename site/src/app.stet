@@ -1,6 +1,9 @@
 import widgets/tooltips
+import ./sound/speaker { Speaker, WebAudio }
 import ./views/controls { Controls }
 import ./views/sky { Sky }
+
+with Speaker = WebAudio {}
 
 view Page() {
   <div class="page">

@@ -5,6 +5,7 @@ import ../rules/system { Instrument }
 import ../rules/track { Heading }
 
 pub const sample_rate = 32_000
+pub const echo_size = 3 * sample_rate
 
 // A wave is made once, for the note in the middle of the ring, and played faster or slower for the
 // others.
@@ -69,7 +70,7 @@ fn add_sine(edit mix: List<F64>, partial: Partial) {
 // This is the echo of a large room: soft noise that dies away over three seconds.
 pub fn room_echo(seed: Int) -> List<F32> {
   var chance = random.new(seed), noise = 0.0
-  List.filled_by(3 * sample_rate, i => {
+  List.filled_by(echo_size, i => {
     noise = 0.7 * noise + 0.6 * (chance.float() - 0.5)
     F32(noise * (-2.0 * F64(i) / F64(sample_rate)).exp())
   })

@@ -1,6 +1,10 @@
 // The transport runs the sky's clock.
+import ../rules/crossing { Crossing }
 import ../rules/player { Player, Speed }
+import ../rules/system { Planet }
 import ../rules/units { to_days }
+import ../sound/speaker { Speaker, Tone }
+import ../sound/waves { Sound }
 import ./studio
 
 // Notes are booked this far ahead, which covers a few slow frames.
@@ -16,6 +20,7 @@ pub live now = @player.now
 pub live day = to_days(@now)
 
 pub fn play() {
+  Speaker.wake()
   @last_step = Clock.monotonic()
   @is_playing = true
 }
@@ -44,7 +49,25 @@ fn step() {
   moment = Clock.monotonic()
   elapsed = min(moment - @last_step, lead)
   @last_step = moment
-  _ = @player.advance(studio.voices, studio.ring, @speed.ticks_in(elapsed), @speed.ticks_in(lead))
+  parts =
+    @player.advance(studio.voices, studio.ring, @speed.ticks_in(elapsed), @speed.ticks_in(lead))
+  for i, voice in studio.voices {
+    if voice.planet.is_muted { continue }
+    for crossing in parts[i] { Speaker.play(tone_for(voice.planet, crossing)) }
+  }
+}
+
+fn tone_for(planet: Planet, crossing: Crossing) -> Tone {
+  Tone {
+    hue: planet.hue,
+    sound: Sound {
+      instrument: planet.instrument,
+      heading: crossing.heading,
+      is_brief: @speed is :fast | :fastest,
+    },
+    hertz: studio.scale.hertz(crossing.pitch),
+    delay: @speed.seconds_for(crossing.time - @now),
+  }
 }
 
 task follow_frames {
@@ -53,5 +76,15 @@ task follow_frames {
   loop {
     step()
     _ = await Window.next_frame()
+  }
+}
+
+// A hidden tab gets no frames, so a timer steps in to keep the music going.
+task play_unseen {
+  run while @is_playing
+
+  loop {
+    await sleep(40ms)
+    if Clock.monotonic() - @last_step > 30ms { step() }
   }
 }

@@ -1,5 +1,24 @@
 // These read the page back, for the page tests.
 import test_tabs { BrowserTab, css }
+import ../rules/system { Hue }
+import ../sound/speaker { Speaker, Tone }
+
+pub data Listener {}
+
+pub Listener is Speaker {
+  fn wake(self) {}
+  fn play(self, _tone: Tone) {}
+}
+
+pub fn tones() -> List<Tone> { Speaker.play.calls.map(call => call.args.tone) }
+
+// Lists the hertz of each note that a planet has played, with a minus if it was going backward.
+pub fn heard(hue: Hue) -> List<Int> {
+  tones().filter(tone => tone.hue == hue).map(tone => {
+    hertz = tone.hertz.round().to_int_clamped()
+    if tone.sound.heading == :forward { hertz } else { -hertz }
+  })
+}
 
 pub fn text_of(tab: BrowserTab, selector: Str) -> Text { tab.texts(css(selector)).join(" | ") }
 

@@ -1,0 +1,82 @@
+// The speaker is a port, so that a test can listen to just what a person would hear.
+import browser
+import ../rules/system { Hue }
+import ./waves { Sound, echo_size, middle_hertz, room_echo, sample_rate }
+
+// `delay` is the seconds from now at which it should start.
+pub data Tone { hue: Hue, sound: Sound, hertz: F64, delay: F64 = 0.0 }
+
+pub port Speaker {
+  // A browser allows sound only after a click or a key press, so call this from one.
+  wake()
+  play(tone: Tone)
+}
+
+pub data WebAudio {}
+
+pub WebAudio is Speaker {
+  fn wake(self) { open_room() }
+  fn play(self, tone: Tone) { start_tone(tone) }
+}
+
+// Each hue has its own seat, from left to right.
+data Room { context: AudioContext, seats: List<StereoPannerNode> }
+
+const pans = [0.55, -0.45, 0.3, -0.1, 0.1, -0.65]
+
+var room: Room? = none
+var buffers = Map<Sound, AudioBuffer>()
+
+fn open_room() {
+  if @room is none and window.supports("AudioContext") { @room = build_room() }
+  resume()
+}
+
+action resume() {
+  restart if running
+
+  context = @room?.context else return
+  await context.resume() catch _ { Log.line("The browser wouldn't start the sound.") }
+}
+
+fn build_room() -> Room {
+  context = AudioContext(sample_rate: sample_rate)
+  echo = AudioBuffer(length: echo_size, number_of_channels: 2, sample_rate: sample_rate)
+  for ear in 0..2 { echo.copy_to_channel(room_echo(ear), ear) }
+
+  // The limiter keeps a crowded sky at top speed from overloading the output.
+  limiter = DynamicsCompressorNode(context, threshold: -14, knee: 8, ratio: 16, attack: 0.002)
+  mix = GainNode(context, gain: 0.2)
+  reverb = ConvolverNode(context, buffer: echo)
+  mix.connect(limiter)
+  mix.connect(reverb)
+  reverb.connect(limiter)
+  limiter.connect(context.destination)
+
+  seats = pans.map(pan => StereoPannerNode(context, pan: pan))
+  for seat in seats { seat.connect(mix) }
+  Room { context, seats }
+}
+
+fn buffer_for(sound: Sound) -> AudioBuffer {
+  if @buffers.get(sound) is some(made) { return made }
+  wave = sound.wave()
+  buffer = AudioBuffer(length: wave.size, sample_rate: sample_rate)
+  buffer.copy_to_channel(wave, 0)
+  @buffers[sound] = buffer
+  buffer
+}
+
+fn start_tone(tone: Tone) {
+  Room { context, seats } = @room else return
+
+  // While a phone call holds the sound's clock, tones would pile up, and then all go off at once.
+  if context.state != :running and context.current_time > 0.0 { return }
+  source = AudioBufferSourceNode(
+    context,
+    buffer: buffer_for(tone.sound),
+    playback_rate: tone.hertz / middle_hertz,
+  )
+  source.connect(seats[Int(tone.hue)])
+  source.start(context.current_time + tone.delay)
+}

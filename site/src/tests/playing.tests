@@ -1,0 +1,61 @@
+import test_tabs { open_tab, wait }
+import ../sound/speaker { Speaker }
+import ./helpers { Listener, heard, text_of, tones }
+
+with test_tabs, Speaker = Listener {}
+
+test "the sky moves at the chosen speed, and only while it's playing" {
+  tab = open_tab("/")
+  wait(1s)
+  expect text_of(tab, ".day") == "Day 0"
+  tab.click("Play")
+  wait(1050ms)
+  expect text_of(tab, ".day") == "Day 12"
+
+  // Pausing steps past the 1.8 days that were already booked.
+  tab.click("Pause")
+  wait(1s)
+  expect text_of(tab, ".day") == "Day 14"
+  tab.click("Back to the start")
+  tab.click("2×")
+  tab.click("Play")
+  wait(1030ms)
+  expect text_of(tab, ".day") == "Day 24"
+}
+
+// Ember's first stretch runs from 97° back to 82°, over the notes A4, D5, F5, G5 and C6.
+const ember_pass = [
+  440, 587, 698, 784, 1047, -1047, -784, -698, -587, -440, 440, 587, 698, 784, 1047,
+]
+
+test "Ember plays its phrase forward, backward and forward, at any speed" {
+  (speed, time) = each(("1×", 17s), ("8×", 3s), ("32×", 1s))
+  tab = open_tab("/")
+  tab.set_frame_rate(4)
+  tab.click(speed)
+  tab.click("Play")
+  wait(time)
+  expect heard(:ember)[..15] == ember_pass
+  expect heard(:tide).is_empty()
+  expect tones().all(tone => 0.0 < tone.delay <= 0.15)
+}
+
+test "pausing, changing speed and hiding the tab neither lose a note nor repeat one" {
+  tab = open_tab("/")
+  for speed in ["2×", "8×", "½×", "32×", "1×"] {
+    tab.click("Play")
+    wait(70ms)
+    tab.click(speed)
+    wait(30ms)
+    tab.click("Pause")
+  }
+
+  expect heard(:ember)[..15] == ember_pass
+  before = heard(:ember).size
+  tab.click("Back to the start")
+  tab.click("8×")
+  tab.click("Play")
+  tab.hide()
+  wait(3s)
+  expect heard(:ember)[before..before + 15] == ember_pass
+}
