@@ -11,6 +11,8 @@
   --card: #10152e;
   --popover: #161c3a;
   --muted: #1a2144;
+  --secondary: #1a2144;
+  --input: #5b659c;
   --accent: #232b55;
   --border: #262e58;
   --primary: #f0cf8a;

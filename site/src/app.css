@@ -10,3 +10,5 @@ main {
   align-items: start;
   gap: 12px 20px;
 }
+
+.desk { display: grid; grid-template-columns: minmax(0, 1fr); gap: 10px; }

@@ -1,6 +1,7 @@
 import widgets/tooltips
 import ./sound/speaker { Speaker, WebAudio }
 import ./views/controls { Controls }
+import ./views/score { Score }
 import ./views/sky { Sky }
 
 with Speaker = WebAudio {}
@@ -13,6 +14,9 @@ view Page() {
     </header>
     <main>
       <div class="chart"><Sky/></div>
+      <div class="desk">
+        <Score/>
+      </div>
     </main>
     <tooltips.Tooltips/>
   </div>

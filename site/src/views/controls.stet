@@ -2,6 +2,7 @@
 import icons { Icon }
 import ../rules/player { Speed }
 import ../state/transport
+import ./words { day_number }
 
 pub view Controls() {
   <div class="controls">
@@ -31,6 +32,6 @@ pub view Controls() {
         </button>
       }
     </div>
-    <span class="day muted">"Day {transport.day.floor().to_int_clamped().with_commas()}"</span>
+    <span class="day muted">"Day {day_number(transport.now)}"</span>
   </div>
 }

@@ -1,0 +1,42 @@
+import test_tabs { BrowserTab, css, open_tab, wait }
+import ../sound/speaker { Speaker }
+import ./helpers { Listener, heard, number_in, place_of, text_of }
+
+with test_tabs, Speaker = Listener {}
+
+// Home gains 0.4986° a day on Ember, which starts 50.5° ahead. So it overtakes on day 101.3, and
+// the stretch runs for 37.4 days on either side of that.
+const first_pass = `.lane.ember [data-days="days 63 to 138"]`
+
+// The playhead is 150 pixels from the left.
+fn is_playhead_in_first_pass(tab: BrowserTab) -> Bool {
+  left = place_of(tab, ".lane.ember .sheet").0 + number_in(tab, "{first_pass} rect", "x")
+  left < 150.0 <= left + number_in(tab, "{first_pass} rect", "width")
+}
+
+test "the score marks a coming reversal, and joins the fifteen notes of its pass" {
+  tab = open_tab("/")
+  expect text_of(tab, ".lane strong") == "Iris | Amber | Ember | Moss"
+  expect text_of(tab, ".lane.ember small") == "turns in 64 days"
+  expect number_in(tab, "{first_pass} rect", "x").is_near(63.9 * 1.3, 0.5)
+  expect number_in(tab, "{first_pass} rect", "width").is_near(74.8 * 1.3, 0.5)
+  line = tab.attribute(css("{first_pass} polyline"), "points") else panic("there's no line")
+  heights = line.split(' ').list().map(point => point.cut(',').1?.to_float() else 0.0)
+  rising: List<F64> = [49.0, 39.0, 34.0, 29.0, 19.0]
+  expect heights == rising + rising.reversed() + rising
+}
+
+test "backward notes sound just while the playhead is in the marked stretch" {
+  tab = open_tab("/")
+  tab.set_frame_rate(10)
+  tab.click("Play")
+  var count = 0
+  while count < 15 {
+    wait(100ms)
+    if heard(:ember).size == count { continue }
+    is_backward = heard(:ember)[count] < 0
+    expect is_playhead_in_first_pass(tab) == is_backward
+    expect (text_of(tab, ".lane.ember small") == "going backward") == is_backward
+    count += 1
+  }
+}

@@ -1,0 +1,112 @@
+// The scrolling score has a lane for each voice, with time running from left to right.
+import ../rules/crossing { Crossing }
+import ../rules/orbit { Point }
+import ../rules/score { Pass, lane_of }
+import ../rules/system { Voice }
+import ../rules/units { ticks_per_day, to_days }
+import ../state/studio
+import ../state/transport
+import ./shapes { moved_to, pair }
+import ./words { countdown, day_number, days_of }
+
+// These are in pixels. A narrow window shows less of the width, at the same size.
+const width = 1100.0
+const lane_height = 72.0
+const playhead = 150.0
+const pixels_per_day = 1.3
+
+// The notes are laid out afresh every hundred days, and in between they only slide along.
+const page_time = 100 * ticks_per_day
+const pages_behind = 2
+const pages_ahead = 9
+
+live page_start = transport.now.floor_div(page_time) * page_time
+live slide = moved_to(Point { x: playhead - x_of(transport.now), y: 0.0 })
+
+fn x_of(time: Int) -> F64 { to_days(time - @page_start) * pixels_per_day }
+
+fn point_of(note: Crossing) -> Point {
+  Point { x: x_of(note.time), y: lane_height - 8.0 - 5.0 * F64(note.pitch) }
+}
+
+pub view Score() {
+  <section aria-label="Score">
+    <div class="lanes">
+      <Ruler/>
+      for voice in studio.voices key voice.planet.hue { <VoiceLane voice={voice}/> }
+      <div class="past" style.width="{playhead}px"></div>
+    </div>
+    <p class="legend muted">
+      <span>"● forward"</span>
+      <span>"◀ backward"</span>
+      <span>"Joined notes sound three times: on, back, and on again."</span>
+    </p>
+  </section>
+}
+
+view Ruler() {
+  <svg class="ruler" viewBox="0 0 {width} 22" width={width} height="22" aria-hidden="true">
+    <g transform={@slide}>
+      for page in -pages_behind..pages_ahead {
+        time = @page_start + page * page_time
+        <path d="M{x_of(time)},8 v14"/>
+        <text x={x_of(time) + 5.0} y="16">"day {day_number(time)}"</text>
+      }
+    </g>
+  </svg>
+}
+
+view VoiceLane(voice: Voice) {
+  live lane = lane_of(
+    voice.track,
+    studio.ring,
+    @page_start - pages_behind * page_time,
+    @page_start + pages_ahead * page_time,
+  )
+  live next = voice.track.next_reversal(transport.now)
+
+  planet = voice.planet
+
+  <div class="lane {planet.hue.name}" class.silent={planet.is_muted} style.color={planet.hue.color}>
+    <div class="label">
+      <strong>{planet.name}</strong>
+      <small class.turned={@next.has_time(transport.now)}>{countdown(@next, transport.now)}</small>
+    </div>
+    <svg
+      viewBox="0 0 {width} {lane_height}"
+      width={width}
+      height={lane_height}
+      role="img"
+      aria-label="{planet.name} goes backward on {days_of(@next)}"
+    >
+      <g class="sheet" transform={@slide}>
+        for pass in @lane.passes key pass.stretch.start { <MarkedPass pass={pass}/> }
+        for note in @lane.notes key (note.leg_number, note.mark) {
+          <path
+            class={note.heading.name}
+            transform={moved_to(point_of(note))}
+            d={
+              if note.heading == :forward {
+                "M-2.6,0 a2.6,2.6 0 1 0 0,-0.01Z"
+              } else {
+                "M-5,0 L4,-4.5 V4.5Z"
+              }
+            }
+          />
+        }
+      </g>
+    </svg>
+  </div>
+}
+
+view MarkedPass(pass: Pass) {
+  (left, right) = (x_of(pass.stretch.start), x_of(pass.stretch.end))
+
+  <g class="pass" data-days={days_of(pass.stretch)}>
+    <rect x={left} y="-1" width={right - left} height={lane_height + 2.0}/>
+    <text x={left + 4.0} y="13">
+      if right - left > 72.0 { "℞ backward" } else { "℞" }
+    </text>
+    <polyline points={pass.notes.map(note => pair(point_of(note))).join(" ")}/>
+  </g>
+}
