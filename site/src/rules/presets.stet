@@ -23,8 +23,8 @@ pub fn Preset.piece(self) -> Piece {
 fn Preset.planets(self) -> List<Planet> {
   match self {
     :nocturne => [
-      at(:iris, 52, 75.0), at(:amber, 75, 167.0), at(:tide, 100, 350.0), at(:ember, 160, 40.5),
-      at(:moss, 230, 168.0),
+      at(:amber, 55, 64.0), at(:tide, 100, 350.0), at(:ember, 160, 40.5), at(:iris, 195, 118.0),
+      at(:moss, 230, 200.0),
     ]
     :duet | :blank => [at(:tide, 100, 0.0), at(:ember, 152, 42.0)]
     // These are the planets' mean distances, and their mean longitudes on that date.

@@ -16,7 +16,7 @@ fn is_playhead_in_first_pass(tab: BrowserTab) -> Bool {
 
 test "the score marks a coming reversal, and joins the fifteen notes of its pass" {
   tab = open_tab("/")
-  expect text_of(tab, ".lane strong") == "Iris | Amber | Ember | Moss"
+  expect text_of(tab, ".lane strong") == "Amber | Ember | Iris | Moss"
   expect text_of(tab, ".lane.ember small") == "turns in 64 days"
   expect number_in(tab, "{first_pass} rect", "x").is_near(63.9 * 1.3, 0.5)
   expect number_in(tab, "{first_pass} rect", "width").is_near(74.8 * 1.3, 0.5)
