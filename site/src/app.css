@@ -12,3 +12,5 @@ main {
 }
 
 .desk { display: grid; grid-template-columns: minmax(0, 1fr); gap: 10px; }
+.lede { margin: 0; font: 16px/1.35 var(--font-heading); color: var(--muted-foreground); }
+.lede em { color: var(--foreground); }

@@ -1,6 +1,8 @@
 import widgets/tooltips
 import ./sound/speaker { Speaker, WebAudio }
 import ./views/controls { Controls }
+import ./views/homes { HomeChooser }
+import ./views/toolbar { Toolbar }
 import ./views/score { Score }
 import ./views/sky { Sky }
 
@@ -11,10 +13,18 @@ view Page() {
     <header>
       <h1>"Retrograde " <em>"Night Music"</em></h1>
       <Controls/>
+      <Toolbar/>
     </header>
     <main>
       <div class="chart"><Sky/></div>
       <div class="desk">
+        <p class="lede">
+          "Each planet plays the notes that it seems to pass, as you watch from home. "
+          <em>
+            "When one world overtakes another, the tune hesitates, runs backward, and goes on."
+          </em>
+        </p>
+        <HomeChooser/>
         <Score/>
       </div>
     </main>

@@ -13,3 +13,11 @@ text {
   stroke: #0d1230;
   stroke-width: 3;
 }
+
+.beams { transition: opacity 0.3s; }
+.beams.gliding { opacity: 0; transition: none; }
+
+@media (prefers-reduced-motion: reduce) {
+  .system { transform: none; }
+  .beams.gliding { opacity: 1; }
+}

@@ -1,5 +1,6 @@
 // The solar system inside the ring, as it looks with home held still.
 import ../rules/chart { Chart, point_at, ring_inside, ring_outside }
+import ../rules/orbit { Point }
 import ../rules/system { Planet, Voice }
 import ../state/studio
 import ../state/transport
@@ -9,7 +10,43 @@ import ./shapes { moved_to, pair }
 const trail_pieces = 14
 const points_per_piece = 12
 
+const glide_ms = 700.0
+const center = Point { x: 0.0, y: 0.0 }
+
 pub view Orrery(chart: Chart) {
+  var last_home = studio.home.hue
+  var shift = center
+
+  // When home moves, the system slides across to put the new one in the center.
+  task glide {
+    restart on studio.home.hue
+
+    former = studio.system.planet(@last_home) else studio.home
+    @last_home = studio.home.hue
+    way = center.minus(chart.planet(former.orbit, transport.day))
+    @shift = way
+    start = await Window.next_frame()
+    while @shift != center {
+      left = max(1.0 - (await Window.next_frame() - start) / glide_ms, 0.0).powi(3)
+      @shift = Point { x: way.x * left, y: way.y * left }
+    }
+  }
+
+  <g class="beams" class.gliding={@shift != center}>
+    for voice in studio.voices key voice.planet.hue {
+      <g style.color={voice.planet.hue.color}><Beam voice={voice}/></g>
+    }
+  </g>
+  <g class="system" transform={moved_to(@shift)}>
+    <Sun chart={chart}/>
+    for voice in studio.voices key voice.planet.hue {
+      <g style.color={voice.planet.hue.color}><Trail chart={chart} voice={voice}/></g>
+    }
+    for planet in studio.planets { <World chart={chart} planet={planet}/> }
+  </g>
+}
+
+view Sun(chart: Chart) {
   <radialGradient id="sunlight">
     <stop offset="0" stop-color="#ffe9b0" stop-opacity="0.7"/>
     <stop offset="0.35" stop-color="#ffc46b" stop-opacity="0.18"/>
@@ -22,15 +59,6 @@ pub view Orrery(chart: Chart) {
     <circle r="42" fill="url(#sunlight)"/>
     <circle r="9" fill="#fff3cf"/>
   </g>
-  for voice in studio.voices key voice.planet.hue {
-    <g style.color={voice.planet.hue.color}>
-      <Trail chart={chart} voice={voice}/>
-      <Beam voice={voice}/>
-    </g>
-  }
-  for planet in studio.planets {
-    <World chart={chart} planet={planet}/>
-  }
 }
 
 // The trail covers a little over one lap, so it always shows the latest loop.

@@ -1,0 +1,1 @@
+.toolbar { display: flex; align-items: center; gap: 2px; margin-left: auto; }
