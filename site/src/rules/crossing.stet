@@ -68,10 +68,8 @@ fn crossings_on_leg(track: Track, ring: Ring, number: Int, from: Int, to: Int) -
 
     pitch = ring.pitch_at(mark) else continue
     if not leg.has_angle(angle_of(mark)) { continue }
-    time = track.time_at(number, angle_of(mark))
-    if from < time <= to {
-      found.push(Crossing { time, mark, pitch, leg_number: number, heading: leg.heading() })
-    }
+    time = track.time_within(number, angle_of(mark), from, to) else continue
+    found.push(Crossing { time, mark, pitch, leg_number: number, heading: leg.heading() })
   }
 
   found

@@ -130,12 +130,42 @@ fn search(sightline: Sightline, heading: Heading, angle: Int, early: Int, late: 
 
   if late - early == 1 { return late }
   middle = early + (late - early) / 2
-  if heading.has_reached(to_angle(sightline.direction(to_days(middle))), angle) {
+  if heading.has_reached(angle_at(sightline, middle), angle) {
     search(sightline, heading, angle, early, middle)
   } else {
     search(sightline, heading, angle, middle, late)
   }
 }
+
+// Returns `time_at`, but only if that's after `from` and no later than `to`. A frame holds few of a
+// leg's notes, and this gives up on the rest within a step or two.
+pub fn Track.time_within(self, number: Int, angle: Int, from: Int, to: Int) -> Int? {
+  claim if @time_at(number, angle) returns time {
+    result == (if from < time <= to { some(time) } else { none })
+  }
+
+  leg = @leg(number)
+  var early = leg.start, late = leg.end
+  while from < late and early < to {
+    invariant early < late
+    invariant if @time_at(number, angle) returns time {
+      search(@sightline, leg.heading(), angle, early, late) returns _
+        and search(@sightline, leg.heading(), angle, early, late) == time
+    }
+
+    if late - early == 1 { return @time_at(number, angle) }
+    middle = early + (late - early) / 2
+    if leg.heading().has_reached(angle_at(@sightline, middle), angle) {
+      late = middle
+    } else {
+      early = middle
+    }
+  }
+
+  none
+}
+
+fn angle_at(sightline: Sightline, time: Int) -> Int { to_angle(sightline.direction(to_days(time))) }
 
 // Says whether a planet that's going this way, and is now at `seen`, has got as far as `angle`.
 pub fn Heading.has_reached(self, seen: Int, angle: Int) -> Bool {
