@@ -3,7 +3,7 @@
 @palette { color: #f0cf8a; gray: cool }
 
 /* It's always night here, whatever the device prefers. */
-:root {
+:root.dark {
   color-scheme: dark;
   --background: #080b1c;
   --foreground: #ecebf5;
@@ -12,7 +12,7 @@
   --popover: #161c3a;
   --muted: #1a2144;
   --secondary: #1a2144;
-  --input: #5b659c;
+  --input: #727db8;
   --accent: #232b55;
   --border: #262e58;
   --primary: #f0cf8a;

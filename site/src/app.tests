@@ -1,4 +1,4 @@
-import test_tabs { open_tab, wait }
+import test_tabs { css, open_tab, wait }
 import ./tests/helpers { is_at, number_in, place_of }
 
 with test_tabs
@@ -23,4 +23,16 @@ test "the real speaker takes every tone" {
   tab.click("Play")
   wait(1s)
   expect tab.is_visible("Pause")
+}
+
+test "the ring shades the next backward stretch" {
+  tab = open_tab("/")
+  outline = tab.attribute(css(".stretch.ember"), "d") else panic("there's no stretch")
+  corners = outline[1..].split(' ').list()
+  expect direction_of(corners[0]).round() == 82.0 and direction_of(corners[5]).round() == 98.0
+}
+
+fn direction_of(corner: Str) -> F64 {
+  [x, y] = corner.split(',').list().filter_map(part => part.to_float()) else panic("not a point")
+  (-y).atan2(x).to_degrees()
 }

@@ -1,6 +1,6 @@
-import test_tabs { open_tab, wait }
+import test_tabs { becomes_true, open_tab, wait }
 import ../sound/speaker { Speaker }
-import ./helpers { Listener, heard, text_of, tones }
+import ./helpers { Listener, heard, is_at, place_of, text_of, tones }
 
 with test_tabs, Speaker = Listener {}
 
@@ -58,4 +58,14 @@ test "pausing, changing speed and hiding the tab neither lose a note nor repeat 
   tab.hide()
   wait(3s)
   expect heard(:ember)[before..before + 15] == ember_pass
+}
+
+test "the note that ripples is the one that sounded" {
+  tab = open_tab("/")
+  tab.click("Play")
+  expect becomes_true(2s, () => heard(:ember) == [440])
+  tab.click("Pause")
+
+  // A4 is 330 from the center, at 84°.
+  expect is_at(place_of(tab, ".ripple.ember"), 34.5, -328.2)
 }

@@ -1,12 +1,63 @@
-// The notes that are pinned to the ring.
-import ../rules/chart { note_point }
+// What's on the ring: the pinned notes, each voice's next backward stretch, and the ripples.
+import ../rules/chart { note_point, ring_inside, ring_outside }
+import ../rules/crossing { crossings }
+import ../rules/ring { Note, slot_of }
+import ../rules/system { Voice }
+import ../rules/units { ticks_per_day, to_degrees }
 import ../state/studio
+import ../state/transport
+import ./shapes { moved_to, pair, sector }
+import ./words { note_label }
+
+// A ripple lasts for a while of the sky's time, so it stands still when the sky does.
+const ripple_time = 10 * ticks_per_day
 
 pub view Notes() {
+  for voice in studio.voices key voice.planet.hue { <Stretch voice={voice}/> }
   for note in studio.ring.notes() {
     at = note_point(note)
-    <circle class="note" cx={at.x} cy={at.y} r="4.4">
-      <title>"{studio.scale.note_name(note.pitch)} at {note.slot * 3}°"</title>
+
+    // Neighbors are joined, so that each phrase looks like a constellation.
+    if studio.ring.pitch_at(note.slot + 1) is some(pitch) {
+      <path
+        class="tie"
+        d="M{pair(at)} L{pair(note_point(Note { slot: slot_of(note.slot + 1), pitch }))}"
+      />
+    }
+    <circle class="note" data-note={note_label(note, studio.scale)} cx={at.x} cy={at.y} r="4.4">
+      <title>{note_label(note, studio.scale)}</title>
     </circle>
+  }
+  for voice in studio.voices key voice.planet.hue {
+    if not voice.planet.is_muted { <Ripples voice={voice}/> }
+  }
+}
+
+view Stretch(voice: Voice) {
+  live stretch = voice.track.next_reversal(transport.now)
+  live is_under_way = @stretch.has_time(transport.now)
+
+  <path
+    class="stretch {voice.planet.hue.name}"
+    class.under-way={@is_under_way}
+    style.color={voice.planet.hue.color}
+    d={sector(ring_inside, ring_outside, to_degrees(@stretch.to), to_degrees(@stretch.from))}
+  />
+}
+
+view Ripples(voice: Voice) {
+  recent = crossings(voice.track, studio.ring, transport.now - ripple_time, transport.now)
+
+  for crossing in recent key (crossing.leg_number, crossing.mark) {
+    age = F64(transport.now - crossing.time) / F64(ripple_time)
+    <g
+      class="ripple {voice.planet.hue.name}"
+      style.color={voice.planet.hue.color}
+      transform={moved_to(note_point(Note { slot: slot_of(crossing.mark), pitch: crossing.pitch }))}
+      opacity={1.0 - age}
+    >
+      <circle r={8.0 + 20.0 * age.sqrt()} fill-opacity="0.2"/>
+      <circle r="6"/>
+    </g>
   }
 }
