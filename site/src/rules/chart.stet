@@ -1,7 +1,7 @@
 // The sky chart has home at its center. That's what makes it honest: the stars are infinitely far
 // away, so only a ring centered on home shows which of them lie behind a planet.
 import ./orbit { Orbit, Point, polar }
-import ./ring { Note, angle_of, pitch_count }
+import ./ring { Note, angle_of, pitch_count, slot_angle, slot_of }
 import ./system { System }
 import ./units { degree, to_degrees }
 
@@ -44,4 +44,19 @@ pub fn Chart.planet(self, orbit: Orbit, day: F64) -> Point { @project(orbit.posi
 fn Chart.project(self, position: Point, day: F64) -> Point {
   from_home = position.minus(@home.position(day))
   Point { x: from_home.x * @zoom, y: -from_home.y * @zoom }
+}
+
+pub fn direction_of(point: Point) -> F64 { -point.direction() }
+
+pub fn is_on_ring(point: Point) -> Bool { ring_inside <= point.length() <= ring_outside }
+
+// Returns the nearest place on the ring where a note could go.
+pub fn note_nearest(point: Point) -> Note {
+  mark = (direction_of(point) / to_degrees(slot_angle)).round().to_int_clamped()
+  pitch = ((point.length() - pitch_distance(0)) / pitch_gap).round()
+  Note { slot: slot_of(mark), pitch: pitch.to_int_clamped(0, pitch_count - 1) }
+}
+
+test "a note is found where it's drawn" (note: Note) {
+  expect is_on_ring(note_point(note)) and note_nearest(note_point(note)) == note
 }

@@ -57,3 +57,17 @@ pub fn Ring.move(edit self, from: Slot, to: Note) -> Bool {
   @pin(to)
   true
 }
+
+// Lists a note for each slot on the short way from `from` to `to`, ending with `to` itself. A quick
+// pointer skips slots, and this fills them in.
+pub fn notes_toward(from: Note, to: Note) -> List<Note> {
+  half = slot_count / 2
+  way = (to.slot - from.slot + half).floor_mod(slot_count) - half
+  var notes = List<Note>()
+  for step in 1..way.abs() {
+    pitch = from.pitch + (to.pitch - from.pitch) * step / way.abs()
+    notes.push(Note { slot: slot_of(from.slot + step * way / way.abs()), pitch })
+  }
+
+  notes + [to]
+}

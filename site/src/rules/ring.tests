@@ -12,3 +12,8 @@ test "a note can move to an empty slot, but not onto another" {
   expect ring.move(0, Note { slot: 2, pitch: 5 })
   expect ring.notes() == [Note { slot: 1, pitch: 2 }, Note { slot: 2, pitch: 5 }]
 }
+
+test "a stroke takes the short way round" {
+  stroke = notes_toward(Note { slot: 1, pitch: 0 }, Note { slot: 118, pitch: 6 })
+  expect stroke.map(note => (note.slot, note.pitch)) == [(0, 2), (119, 4), (118, 6)]
+}

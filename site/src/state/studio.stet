@@ -12,7 +12,8 @@ live saved = storage.slot("piece", Preset.nocturne.piece(), on.outside_change: @
 // During a drag, the page shows and plays a draft, which is kept as one step or else dropped.
 var draft: Piece? = none
 
-pub live piece = @draft else @saved.value
+pub live settled = @saved.value
+pub live piece = @draft else @settled
 pub live system = @piece.system
 pub live ring = @piece.ring
 pub live scale = @piece.scale
@@ -22,17 +23,17 @@ pub live voices = @system.voices()
 pub live can_undo = @history.can_undo()
 pub live can_redo = @history.can_redo()
 
-// Each sketch starts afresh from the saved piece, and replaces the last.
+// Each sketch starts afresh from the settled piece, and replaces the last.
 pub fn sketch(make_change: fn(edit Piece)) {
-  var changed = @saved.value
+  var changed = @settled
   make_change(edit changed)
   @draft = changed
 }
 
 pub fn keep_draft() {
   finished = @draft.take() else return
-  if finished == @saved.value { return }
-  @history.record(@saved.value)
+  if finished == @settled { return }
+  @history.record(@settled)
   @saved.set(finished)
 }
 
@@ -45,12 +46,12 @@ pub fn change(make_change: fn(edit Piece)) {
 
 pub fn step_back() {
   drop_draft()
-  var restored = copy @saved.value
+  var restored = copy @settled
   if @history.undo(edit restored) { @saved.set(restored) }
 }
 
 pub fn step_forward() {
   drop_draft()
-  var restored = copy @saved.value
+  var restored = copy @settled
   if @history.redo(edit restored) { @saved.set(restored) }
 }

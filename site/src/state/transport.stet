@@ -1,7 +1,8 @@
 // The transport runs the sky's clock.
 import ../rules/crossing { Crossing }
 import ../rules/player { Player, Speed }
-import ../rules/system { Planet }
+import ../rules/ring { Pitch }
+import ../rules/system { Instrument, Planet }
 import ../rules/units { to_days }
 import ../sound/speaker { Speaker, Tone }
 import ../sound/waves { Sound }
@@ -41,6 +42,13 @@ pub fn set_speed(chosen: Speed) {
 
 // This jumps in silence, without sounding the notes on the way.
 pub fn seek(time: Int) { @player = Player(time) }
+
+// Sounds one note at once, so that a person can hear what they've just chosen.
+pub fn audition(pitch: Pitch, instrument: Instrument = :bell) {
+  Speaker.wake()
+  sound = Sound { instrument, heading: :forward }
+  Speaker.play(Tone { hue: studio.home.hue, sound, hertz: studio.scale.hertz(pitch) })
+}
 
 // The notes that are booked will sound anyway, so the playhead steps past them.
 fn catch_up() { seek(@player.booked) }

@@ -36,3 +36,17 @@ pub fn place_of(tab: BrowserTab, selector: Str) -> (F64, F64) {
 }
 
 pub fn is_at(place: (F64, F64), x: F64, y: F64) -> Bool { (place.0 - x).hypot(place.1 - y) < 1.5 }
+
+pub fn sky() -> Text { css("#sky") }
+
+pub fn click_sky(tab: BrowserTab, x: F64, y: F64) {
+  tab.point_at(sky(), x, y)
+  tab.pointer_down()
+  tab.pointer_up()
+}
+
+pub fn note_count(tab: BrowserTab) -> Int { tab.count(css("#sky .note")) }
+
+pub fn has_note(tab: BrowserTab, label: Str) -> Bool {
+  tab.count(css("[data-note='{label}']")) == 1
+}

@@ -1,1 +1,9 @@
-svg { display: block; width: 100%; user-select: none; }
+svg { display: block; width: 100%; user-select: none; touch-action: none; }
+svg.on-ring { cursor: pointer; }
+
+.cursor { pointer-events: none; }
+.cursor circle { fill: none; stroke: var(--primary); stroke-width: 1.5; }
+.cursor text { fill: var(--primary); font-size: 15px; text-anchor: middle; paint-order: stroke; stroke: var(--background); stroke-width: 4; }
+
+p { display: grid; margin: 4px 0 0; font-size: 13px; text-align: center; }
+b { color: var(--foreground); font-weight: 500; }

@@ -1,0 +1,60 @@
+import test_tabs { css, open_tab }
+import ../sound/speaker { Speaker }
+import ./helpers { Listener, click_sky, has_note, note_count, sky, tones }
+
+with test_tabs, Speaker = Listener {}
+
+// The lowest pitch, D4, is 301.5 from the center, and each step is 9.5 further out. Nocturne has D5
+// at 0°, nothing at 3° and C5 at 6°.
+
+test "a click pins a note and sounds it, and a second click takes it off" {
+  tab = open_tab("/")
+  before = note_count(tab)
+  click_sky(tab, 329.5, -17.3)
+  expect has_note(tab, "A4 at 3°") and note_count(tab) == before + 1
+  expect tones().map(tone => tone.hertz) == [440.0]
+  click_sky(tab, 329.5, -17.3)
+  expect not has_note(tab, "A4 at 3°") and note_count(tab) == before
+}
+
+test "a click off the ring, or with the other button, does nothing" {
+  tab = open_tab("/")
+  click_sky(tab, 0.0, 250.0)
+  tab.point_at(sky(), 329.5, -17.3)
+  tab.right_click(sky())
+  expect tab.is_disabled("Undo")
+}
+
+test "a stroke pins a phrase with no gaps, and is undone in one step" {
+  tab = open_tab("/")
+  before = note_count(tab)
+  tab.point_at(sky(), 0.0, 301.5)
+  tab.pointer_down()
+  tab.point_at(sky(), 35.5, 337.6)
+  tab.pointer_up()
+  expect has_note(tab, "D4 at 270°") and has_note(tab, "G4 at 273°") and has_note(tab, "C5 at 276°")
+  tab.click("Undo")
+  expect note_count(tab) == before and tab.is_disabled("Undo")
+}
+
+test "a dragged note stops short of another, and doesn't wipe it out" {
+  tab = open_tab("/")
+  before = note_count(tab)
+  tab.point_at(sky(), 349.0, 0.0)
+  tab.pointer_down()
+  tab.point_at(sky(), 329.5, -17.3)
+  tab.point_at(sky(), 300.0, -31.5)
+  tab.pointer_up()
+  expect has_note(tab, "A4 at 3°") and has_note(tab, "C5 at 6°") and note_count(tab) == before
+}
+
+test "a second finger is ignored, and an interrupted touch changes nothing" {
+  tab = open_tab("/")
+  before = note_count(tab)
+  tab.finger_down(sky(), 329.5, -17.3)
+  tab.finger_down(sky(), 349.0, 0.0, finger: 2)
+  tab.finger_up(finger: 2)
+  expect has_note(tab, "A4 at 3°") and has_note(tab, "D5 at 0°")
+  tab.cancel_touch()
+  expect note_count(tab) == before and tab.is_disabled("Undo")
+}
