@@ -3,6 +3,7 @@ import ./sound/speaker { Speaker, WebAudio }
 import ./views/controls { Controls }
 import ./views/homes { HomeChooser }
 import ./views/toolbar { Toolbar }
+import ./views/planets { Planets }
 import ./views/score { Score }
 import ./views/sky { Sky }
 
@@ -26,6 +27,7 @@ view Page() {
         </p>
         <HomeChooser/>
         <Score/>
+        <div><Planets/></div>
       </div>
     </main>
     <tooltips.Tooltips/>

@@ -1,18 +1,26 @@
 // These turn presses and drags on the sky into changes to the piece. Points are the chart's.
-import ../rules/chart { is_on_ring, note_nearest, note_point }
+import ../rules/chart { Chart, direction_of, is_on_ring, note_nearest, note_point, zoom_to_fit }
 import ../rules/orbit { Point }
 import ../rules/ring { Note, notes_toward }
+import ../rules/system { Hue }
 import ./studio
 import ./transport
 
 // A press that strays no further than this is a click.
 const click_slack = 5.0
 const note_reach = 8.0
+const planet_reach = 26.0
 
-type Held = stroke(List<Note>) | note(Note)
+type Held = stroke(List<Note>) | note(Note) | planet(Hue)
 data Gesture { pointer: Int, start: Point, held: Held, has_moved: Bool = false }
 
 var gesture: Gesture? = none
+
+// The zoom holds still during a drag, so that a planet stays under the pointer.
+pub live chart = Chart {
+  home: studio.home.orbit,
+  zoom: zoom_to_fit(if @gesture is none { studio.system } else { studio.settled.system }),
+}
 
 pub fn press(pointer: Int, point: Point) {
   // A second finger doesn't take over from the first.
@@ -22,8 +30,20 @@ pub fn press(pointer: Int, point: Point) {
   if held is :stroke(_) { paint([note_nearest(point)]) }
 }
 
+// Home is left out, since it's fixed at the center.
+pub fn planet_at(point: Point) -> Hue? {
+  gaps = studio.voices.map(
+    voice => (
+      voice.planet.hue,
+      @chart.planet(voice.planet.orbit, transport.day).minus(point).length(),
+    )
+  )
+  (hue, gap) = try gaps.min_by(((_, length)) => length)
+  if gap <= planet_reach and gap < point.length() { hue } else { none }
+}
+
 fn thing_at(point: Point) -> Held? {
-  if not is_on_ring(point) { return none }
+  if not is_on_ring(point) { return :planet(try planet_at(point)) }
   match studio.ring.notes()
       .first_where(note => note_point(note).minus(point).length() <= note_reach) {
     some(note) => :note(note)
@@ -39,6 +59,7 @@ pub fn drag(pointer: Int, point: Point) {
   match current.held {
     :stroke(notes) => extend_stroke(notes, note_nearest(point))
     :note(note) => move_note(note, note_nearest(point))
+    :planet(hue) => move_planet(hue, point)
   }
 }
 
@@ -48,12 +69,19 @@ pub fn release(pointer: Int) {
   @gesture = none
   match ended.held {
     :note(note) if not ended.has_moved => studio.change(it => it.ring.unpin(note.slot))
+    :planet(hue) if not ended.has_moved => studio.change(it => it.system.move_home(hue))
     else => studio.keep_draft()
   }
 }
 
 pub fn cancel() {
   if @gesture.take() is not none { studio.drop_draft() }
+}
+
+fn move_planet(hue: Hue, point: Point) {
+  from_sun = point.minus(@chart.sun(transport.day))
+  radius = (100.0 * from_sun.length() / @chart.zoom).round().to_int_clamped()
+  studio.sketch(it => it.system.place(hue, radius, direction_of(from_sun), transport.day))
 }
 
 fn extend_stroke(notes: [Note], target: Note) {

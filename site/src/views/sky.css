@@ -1,5 +1,5 @@
 svg { display: block; width: 100%; user-select: none; touch-action: none; }
-svg.on-ring { cursor: pointer; }
+svg.pointing { cursor: pointer; }
 
 .cursor { pointer-events: none; }
 .cursor circle { fill: none; stroke: var(--primary); stroke-width: 1.5; }

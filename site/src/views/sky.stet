@@ -1,6 +1,5 @@
-import ../rules/chart { Chart, half_width, is_on_ring, note_nearest, note_point, zoom_to_fit }
+import ../rules/chart { half_width, is_on_ring, note_nearest, note_point }
 import ../rules/orbit { Point }
-import ../rules/ring { Note }
 import ../state/gestures
 import ../state/studio
 import ./notes { Notes }
@@ -14,12 +13,13 @@ fn point_of(event: PointerEvent) -> Point {
 }
 
 pub view Sky() {
-  var hovered: Note? = none
+  var pointer: Point? = none
+  live is_over_something =
+    @pointer is some(point) and (is_on_ring(point) or gestures.planet_at(point) is not none)
 
   fn follow(event: PointerEvent) {
-    point = point_of(event)
-    @hovered = if is_on_ring(point) { note_nearest(point) } else { none }
-    gestures.drag(event.id, point)
+    @pointer = point_of(event)
+    gestures.drag(event.id, point_of(event))
   }
 
   <svg
@@ -27,17 +27,18 @@ pub view Sky() {
     viewBox="{-half_width} {-half_width} {2.0 * half_width} {2.0 * half_width}"
     role="img"
     aria-label="The sky from {studio.home.name}"
-    class.on-ring={@hovered is not none}
+    class.pointing={@is_over_something}
     on.pointerdown={if event.button == 0 { gestures.press(event.id, point_of(event)) }}
     on.pointermove={follow(event)}
     on.pointerup={gestures.release(event.id)}
     on.pointercancel={gestures.cancel()}
-    on.pointerleave={@hovered = none}
+    on.pointerleave={@pointer = none}
   >
     <Stars/>
     <Notes/>
-    <Orrery chart={Chart { home: studio.home.orbit, zoom: zoom_to_fit(studio.system) }}/>
-    if @hovered is some(note) {
+    <Orrery chart={gestures.chart}/>
+    if @pointer is some(point) and is_on_ring(point) {
+      note = note_nearest(point)
       <g class="cursor" transform={moved_to(note_point(note))}>
         <circle r="8"/>
         <text y="-15">{studio.scale.note_name(note.pitch)}</text>
@@ -46,5 +47,8 @@ pub view Sky() {
   </svg>
   <p class="muted">
     <span><b>"The ring:"</b>" click or draw to pin notes, and click one to take it off."</span>
+    <span>
+      <b>"The planets:"</b>" drag one to change its orbit, or click it to move home there."
+    </span>
   </p>
 }

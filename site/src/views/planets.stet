@@ -1,0 +1,86 @@
+// This panel builds the solar system.
+import icons { Icon }
+import ../rules/orbit { max_radius, min_radius }
+import ../rules/system { Instrument, Planet }
+import ../state/studio
+import ../state/transport
+
+pub view Planets() {
+  <ul class="planets" tabindex="-1">
+    // These stay in order of hue, so that a row doesn't jump away while its slider is held.
+    for planet in studio.planets.sorted_by(it => Int(it.hue)) { <PlanetRow planet={planet}/> }
+  </ul>
+  <footer>
+    <button class="small" disabled={studio.system.unused_hue() is none} on.click={add_planet()}>
+      <Icon name={icons.plus}/>"Add a planet"
+    </button>
+    <small class="muted">"There's room for six. Farther planets take longer to go round."</small>
+  </footer>
+}
+
+fn add_planet() { studio.change(it => it.system.add_planet(transport.day)) }
+
+fn set_radius(planet: Planet, radius: Int) {
+  longitude = planet.orbit.longitude(transport.day)
+  studio.sketch(it => it.system.place(planet.hue, radius, longitude, transport.day))
+}
+
+fn set_instrument(planet: Planet, instrument: Instrument) {
+  studio.change(it => it.system.put(Planet { ..planet, instrument }))
+  transport.audition(5, instrument: instrument)
+}
+
+view PlanetRow(planet: Planet) {
+  <li class={planet.hue.name} style.--hue={planet.hue.color}>
+    <strong>{planet.name}</strong>
+    <input
+      type="range"
+      aria-label="Orbit of {planet.name}"
+      aria-valuetext="{planet.orbit.distance().to_fixed(2)} AU"
+      min={min_radius}
+      max={max_radius}
+      value={Int(planet.orbit.radius)}
+      on.input={set_radius(planet, value)}
+      on.change={studio.keep_draft()}
+      on.pointerup={studio.keep_draft()}
+      on.pointercancel={studio.drop_draft()}
+    />
+    <small class="muted">
+      "{planet.orbit.distance().to_fixed(2)} AU · {planet.orbit.year().to_fixed(0)} days"
+    </small>
+    <select
+      aria-label="Instrument of {planet.name}"
+      value={planet.instrument}
+      on.change={set_instrument(planet, value)}
+    >
+      for instrument in Instrument.all {
+        <option value={instrument.name}>{instrument.label}</option>
+      }
+    </select>
+    if planet.hue == studio.home.hue {
+      <span class="home" role="img" aria-label="Home" data-tip="Home only listens">
+        <Icon name={icons.house}/>
+      </span>
+    } else {
+      <button
+        class="ghost icon small"
+        aria-label="Mute {planet.name}"
+        aria-pressed={planet.is_muted}
+        on.click={studio.change(it => it.system.put(Planet {
+          ..planet,
+          is_muted: not planet.is_muted,
+        }))}
+      >
+        <Icon name={if planet.is_muted { icons.volume_x } else { icons.volume_2 }}/>
+      </button>
+    }
+    <button
+      class="ghost icon small"
+      aria-label="Remove {planet.name}"
+      disabled={not studio.system.can_remove(planet.hue)}
+      on.click={studio.change(it => it.system.remove(planet.hue))}
+    >
+      <Icon name={icons.x}/>
+    </button>
+  </li>
+}
