@@ -3,7 +3,7 @@ import ./sound/speaker { Speaker, WebAudio }
 import ./views/controls { Controls }
 import ./views/homes { HomeChooser }
 import ./views/toolbar { Toolbar }
-import ./views/planets { Planets }
+import ./views/panels { Panels }
 import ./views/score { Score }
 import ./views/sky { Sky }
 
@@ -27,7 +27,7 @@ view Page() {
         </p>
         <HomeChooser/>
         <Score/>
-        <div><Planets/></div>
+        <Panels/>
       </div>
     </main>
     <tooltips.Tooltips/>

@@ -1,8 +1,9 @@
 // The transport runs the sky's clock.
 import ../rules/crossing { Crossing }
 import ../rules/player { Player, Speed }
+import ../rules/reversal { Reversal }
 import ../rules/ring { Pitch }
-import ../rules/system { Instrument, Planet }
+import ../rules/system { Instrument, Planet, Voice }
 import ../rules/units { to_days }
 import ../sound/speaker { Speaker, Tone }
 import ../sound/waves { Sound }
@@ -11,7 +12,10 @@ import ./studio
 // Notes are booked this far ahead, which covers a few slow frames.
 const lead = 150ms
 
+data Solo { voice: Voice, until: Int }
+
 var player = Player(0)
+var solo: Solo? = none
 var last_step = Clock.monotonic()
 
 pub var is_playing = false
@@ -19,6 +23,17 @@ pub var speed = Speed.normal
 
 pub live now = @player.now
 pub live day = to_days(@now)
+
+// A solo lasts for one pass, and is over if its voice is changed in any way.
+pub live soloist = match @solo {
+  some(Solo { voice, until }) if @now <= until and studio.voices.has(voice) =>
+    some(voice.planet.hue)
+  else => none
+}
+
+pub fn is_audible(planet: Planet) -> Bool {
+  if @soloist is some(hue) { planet.hue == hue } else { not planet.is_muted }
+}
 
 pub fn play() {
   Speaker.wake()
@@ -41,7 +56,21 @@ pub fn set_speed(chosen: Speed) {
 }
 
 // This jumps in silence, without sounding the notes on the way.
-pub fn seek(time: Int) { @player = Player(time) }
+pub fn seek(time: Int) {
+  @player = Player(time)
+  @solo = none
+}
+
+pub fn toggle_solo(voice: Voice, reversal: Reversal) {
+  if @soloist == voice.planet.hue {
+    @solo = none
+    return
+  }
+
+  seek(reversal.enters)
+  @solo = Solo { voice, until: reversal.leaves }
+  play()
+}
 
 // Sounds one note at once, so that a person can hear what they've just chosen.
 pub fn audition(pitch: Pitch, instrument: Instrument = :bell) {
@@ -51,7 +80,7 @@ pub fn audition(pitch: Pitch, instrument: Instrument = :bell) {
 }
 
 // The notes that are booked will sound anyway, so the playhead steps past them.
-fn catch_up() { seek(@player.booked) }
+fn catch_up() { @player = Player(@player.booked) }
 
 fn step() {
   moment = Clock.monotonic()
@@ -60,7 +89,7 @@ fn step() {
   parts =
     @player.advance(studio.voices, studio.ring, @speed.ticks_in(elapsed), @speed.ticks_in(lead))
   for i, voice in studio.voices {
-    if voice.planet.is_muted { continue }
+    if not is_audible(voice.planet) { continue }
     for crossing in parts[i] { Speaker.play(tone_for(voice.planet, crossing)) }
   }
 }

@@ -28,6 +28,7 @@ test "a dragged planet follows the pointer, and its reversal moves with it" {
 
 test "the slider sets an orbit and its year, but stops short of a neighbor" {
   tab = open_tab("/")
+  tab.click("Planets")
   tab.type("Orbit of Ember", "400")
   expect text_of(tab, ".planets .ember small") == "4.00 AU · 2922 days"
   tab.type("Orbit of Ember", "105")
@@ -36,6 +37,7 @@ test "the slider sets an orbit and its year, but stops short of a neighbor" {
 
 test "a slider that's let go over a neighbor's orbit is saved, as one step" {
   tab = open_tab("/")
+  tab.click("Planets")
   box = tab.bounding_box("Orbit of Ember")
   tab.point_at("Orbit of Ember", box.width * 0.9, box.height / 2.0)
   tab.pointer_down()
@@ -48,6 +50,7 @@ test "a slider that's let go over a neighbor's orbit is saved, as one step" {
 
 test "there can be two to six planets, and home always stays" {
   tab = open_tab("/")
+  tab.click("Planets")
   tab.click("Add a planet")
   expect tab.count(css(".lane")) == 5 and tab.is_disabled("Add a planet")
   expect tab.is_disabled("Remove Tide")
@@ -57,6 +60,7 @@ test "there can be two to six planets, and home always stays" {
 
 test "a muted planet is silent, and the others play their own instruments" {
   tab = open_tab("/")
+  tab.click("Planets")
   tab.set_frame_rate(4)
   tab.click("Mute Amber")
   tab.type("Instrument of Ember", "Flute")

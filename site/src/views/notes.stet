@@ -29,7 +29,7 @@ pub view Notes() {
     </circle>
   }
   for voice in studio.voices key voice.planet.hue {
-    if not voice.planet.is_muted { <Ripples voice={voice}/> }
+    if transport.is_audible(voice.planet) { <Ripples voice={voice}/> }
   }
 }
 

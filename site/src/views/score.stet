@@ -67,7 +67,11 @@ view VoiceLane(voice: Voice) {
 
   planet = voice.planet
 
-  <div class="lane {planet.hue.name}" class.silent={planet.is_muted} style.color={planet.hue.color}>
+  <div
+    class="lane {planet.hue.name}"
+    class.silent={not transport.is_audible(planet)}
+    style.color={planet.hue.color}
+  >
     <div class="label">
       <strong>{planet.name}</strong>
       <small class.turned={@next.has_time(transport.now)}>{countdown(@next, transport.now)}</small>

@@ -1,0 +1,46 @@
+import test_tabs { open_tab, wait }
+import ../sound/speaker { Speaker }
+import ./helpers { Listener, heard, text_of, tones }
+
+with test_tabs, Speaker = Listener {}
+
+test "a reversal is listed with its place, its days and its phrase" {
+  tab = open_tab("/")
+  expect text_of(tab, ".reversals .ember p") == "Ember retraces A4 D5 F5 G5 C6"
+  expect text_of(tab, ".reversals .ember small") == "in Taurus, days 63 to 138"
+}
+
+test "a new phrase is heard alone, three times over, and then the others come back" {
+  tab = open_tab("/")
+  tab.set_frame_rate(4)
+  tab.click("New phrase for Ember")
+  expect text_of(tab, ".reversals .ember b") == "D4 F4 G4 A4 D5"
+  tab.click("8×")
+  tab.click("Hear Ember alone")
+  expect text_of(tab, ".lane.silent strong") == "Amber | Iris | Moss"
+  wait(2500ms)
+  expect tones()[..15].all(tone => tone.hue == :ember)
+  expect heard(:ember)[..15]
+    == [294, 349, 392, 440, 587, -587, -440, -392, -349, -294, 294, 349, 392, 440, 587]
+  expect not heard(:amber).is_empty() and text_of(tab, ".lane.silent strong") == ""
+}
+
+test "a solo ends early if it's pressed again, or home moves, or the playhead jumps" {
+  tab = open_tab("/")
+  tab.set_frame_rate(4)
+  tab.click("Hear Moss alone")
+  tab.click(each("Hear Moss alone", "Listen from Moss", "Listen from Iris", "Back to the start"))
+  wait(2s)
+  expect not heard(:amber).is_empty()
+}
+
+test "a muted planet can be heard alone, and muting a soloist ends its solo" {
+  tab = open_tab("/")
+  tab.click("Hear Moss alone")
+  tab.click("Planets")
+  tab.click("Mute Moss")
+  expect text_of(tab, ".lane.silent strong") == "Moss"
+  tab.click("Coming reversals")
+  tab.click("Hear Moss alone")
+  expect text_of(tab, ".lane.silent strong") == "Amber | Ember | Iris"
+}

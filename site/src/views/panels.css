@@ -1,0 +1,1 @@
+.panel { padding: 6px 0 0; }
