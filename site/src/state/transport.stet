@@ -3,7 +3,7 @@ import ../rules/crossing { Crossing }
 import ../rules/player { Player, Speed }
 import ../rules/reversal { Reversal }
 import ../rules/ring { Pitch }
-import ../rules/system { Instrument, Planet, Voice }
+import ../rules/system { Hue, Instrument, Planet, Voice }
 import ../rules/units { to_days }
 import ../sound/speaker { Speaker, Tone }
 import ../sound/waves { Sound }
@@ -23,16 +23,16 @@ pub var speed = Speed.normal
 
 pub live now = @player.now
 pub live day = to_days(@now)
+pub live soloist = soloist_at(@now)
 
 // A solo lasts for one pass, and is over if its voice is changed in any way.
-pub live soloist = match @solo {
-  some(Solo { voice, until }) if @now <= until and studio.voices.has(voice) =>
-    some(voice.planet.hue)
-  else => none
+fn soloist_at(time: Int) -> Hue? {
+  Solo { voice, until } = try @solo
+  if time <= until and studio.voices.has(voice) { voice.planet.hue } else { none }
 }
 
-pub fn is_audible(planet: Planet) -> Bool {
-  if @soloist is some(hue) { planet.hue == hue } else { not planet.is_muted }
+pub fn is_audible(planet: Planet, time: Int) -> Bool {
+  if soloist_at(time) is some(hue) { planet.hue == hue } else { not planet.is_muted }
 }
 
 pub fn play() {
@@ -89,8 +89,9 @@ fn step() {
   parts =
     @player.advance(studio.voices, studio.ring, @speed.ticks_in(elapsed), @speed.ticks_in(lead))
   for i, voice in studio.voices {
-    if not is_audible(voice.planet) { continue }
-    for crossing in parts[i] { Speaker.play(tone_for(voice.planet, crossing)) }
+    for crossing in parts[i] {
+      if is_audible(voice.planet, crossing.time) { Speaker.play(tone_for(voice.planet, crossing)) }
+    }
   }
 }
 

@@ -1,4 +1,4 @@
-import test_tabs { open_tab, wait }
+import test_tabs { css, open_tab, wait }
 import ../sound/speaker { Speaker }
 import ./helpers { Listener, heard, text_of, tones }
 
@@ -43,4 +43,20 @@ test "a muted planet can be heard alone, and muting a soloist ends its solo" {
   tab.click("Coming reversals")
   tab.click("Hear Moss alone")
   expect text_of(tab, ".lane.silent strong") == "Amber | Ember | Iris"
+}
+
+test "the ring and the list keep a reversal until its third crossing is over" {
+  tab = open_tab("/")
+  tab.set_frame_rate(4)
+  shading = tab.attribute(css(".stretch.ember"), "d")
+  tab.click("8×")
+  tab.click("Play")
+  wait(1750ms)
+  expect tab.attribute(css(".stretch.ember"), "d") == shading
+  expect text_of(tab, ".reversals .ember small") == "in Taurus, days 63 to 138"
+
+  // The next comes 722 days later, and 8° short of a full turn further on.
+  wait(750ms)
+  expect tab.attribute(css(".stretch.ember"), "d") != shading
+  expect text_of(tab, ".reversals .ember small") == "in Taurus, days 785 to 860"
 }

@@ -1,6 +1,7 @@
 // What's on the ring: the pinned notes, each voice's next backward stretch, and the ripples.
 import ../rules/chart { note_point, ring_inside, ring_outside }
 import ../rules/crossing { crossings }
+import ../rules/reversal { reversal_at }
 import ../rules/ring { Note, slot_of }
 import ../rules/system { Voice }
 import ../rules/units { ticks_per_day, to_degrees }
@@ -29,12 +30,13 @@ pub view Notes() {
     </circle>
   }
   for voice in studio.voices key voice.planet.hue {
-    if transport.is_audible(voice.planet) { <Ripples voice={voice}/> }
+    if transport.is_audible(voice.planet, transport.now) { <Ripples voice={voice}/> }
   }
 }
 
+// The shading stays until the planet has crossed it for the third time.
 view Stretch(voice: Voice) {
-  live stretch = voice.track.next_reversal(transport.now)
+  live stretch = reversal_at(voice.track, transport.now).stretch
   live is_under_way = @stretch.has_time(transport.now)
 
   <path

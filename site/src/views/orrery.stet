@@ -61,9 +61,11 @@ view Sun(chart: Chart) {
   </g>
 }
 
-// The trail covers a little over one lap, so it always shows the latest loop.
+// The trail covers a little over one lap, so it shows the latest loop. A close neighbor's lap
+// winds round the sky several times, so that trail is cut shorter.
 view Trail(chart: Chart, voice: Voice) {
-  live piece_days = voice.track.sightline.days_per_lap() / 10.0
+  live longer_year = max(chart.home.year(), voice.planet.orbit.year())
+  live piece_days = min(voice.track.sightline.days_per_lap(), @longer_year) / 10.0
   live newest = (transport.day / @piece_days).floor().to_int_clamped()
 
   for piece in @newest - trail_pieces + 1..=@newest {

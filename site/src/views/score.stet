@@ -69,7 +69,7 @@ view VoiceLane(voice: Voice) {
 
   <div
     class="lane {planet.hue.name}"
-    class.silent={not transport.is_audible(planet)}
+    class.silent={not transport.is_audible(planet, transport.now)}
     style.color={planet.hue.color}
   >
     <div class="label">
