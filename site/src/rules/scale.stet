@@ -1,11 +1,11 @@
-// Every scale has five notes, so that voices which meet by chance still sound well together.
+// Every scale has five notes on D, so that voices which meet by chance still sound well together.
 import ./ring { Pitch }
 
-pub table Scale | label: Str                  | semitones: [Int; 5] {
-  dusk          | "Dusk (D minor pentatonic)" | [0, 3, 5, 7, 10]
-  dawn          | "Dawn (D major pentatonic)" | [0, 2, 4, 7, 9]
-  frost         | "Frost (D hirajōshi)"       | [0, 2, 3, 7, 8]
-  aurora        | "Aurora (D Ryūkyū)"         | [0, 4, 5, 7, 11]
+pub table Scale | label: Str          | semitones: [Int; 5] {
+  dusk          | "Dusk (minor)"      | [0, 3, 5, 7, 10]
+  dawn          | "Dawn (major)"      | [0, 2, 4, 7, 9]
+  frost         | "Frost (hirajōshi)" | [0, 2, 3, 7, 8]
+  aurora        | "Aurora (Ryūkyū)"   | [0, 4, 5, 7, 11]
 }
 
 const letters: List<Text> = ["D", "E♭", "E", "F", "F♯", "G", "G♯", "A", "B♭", "B", "C", "C♯"]

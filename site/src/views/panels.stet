@@ -1,10 +1,12 @@
 import widgets/tabs
+import ./closeup { Closeup }
 import ./planets { Planets }
 import ./reversals { Reversals }
 
 table Topic | label: Str {
   reversals | "Coming reversals"
   planets   | "Planets"
+  notes     | "Notes"
 }
 
 pub view Panels() {
@@ -24,6 +26,7 @@ pub view Panels() {
       match @topic {
         :reversals => <Reversals/>
         :planets => <Planets/>
+        :notes => <Closeup/>
       }
     </tabs.Panel>
   </div>
