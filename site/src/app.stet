@@ -1,8 +1,10 @@
+import widgets/toasts
 import widgets/tooltips
 import ./sound/speaker { Speaker, WebAudio }
 import ./views/controls { Controls }
 import ./views/homes { HomeChooser }
 import ./views/toolbar { Toolbar }
+import ./views/link { LinkNotice }
 import ./views/panels { Panels }
 import ./views/score { Score }
 import ./views/sky { Sky }
@@ -16,6 +18,7 @@ view Page() {
       <Controls/>
       <Toolbar/>
     </header>
+    <LinkNotice/>
     <main>
       <div class="chart"><Sky/></div>
       <div class="desk">
@@ -31,5 +34,6 @@ view Page() {
       </div>
     </main>
     <tooltips.Tooltips/>
+    <toasts.ToastList/>
   </div>
 }

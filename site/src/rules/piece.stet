@@ -1,4 +1,5 @@
 // A piece is all that a skywatcher composes. It's what is saved, shared and undone.
+import codec
 import json { Json }
 import ./ring { Ring }
 import ./scale { Scale }
@@ -6,3 +7,11 @@ import ./system { System }
 
 pub data Piece { system: System, ring: Ring, scale: Scale }
 pub Piece is Json
+
+// A piece's code is text that can go in a link.
+pub fn Piece.code(self) -> Text { codec.base64_url(json.encode(self)) }
+
+pub fn piece_from_code(code: Str) -> Piece? {
+  bytes = try codec.from_base64(code)
+  json.try_decode<Piece>(try bytes.utf8())
+}

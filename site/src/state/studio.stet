@@ -1,7 +1,8 @@
 // The studio holds the piece that's being composed, saves it, and remembers how to undo it.
+import router
 import storage
 import extra/undo
-import ../rules/piece { Piece }
+import ../rules/piece { Piece, piece_from_code }
 import ../rules/presets { Preset }
 
 var history = undo.History<Piece>.new(max_steps: 200)
@@ -12,7 +13,11 @@ live saved = storage.slot("piece", Preset.nocturne.piece(), on.outside_change: @
 // During a drag, the page shows and plays a draft, which is kept as one step or else dropped.
 var draft: Piece? = none
 
-pub live settled = @saved.value
+// A piece that came in a link is only borrowed, until it's changed.
+pub live has_link = not router.fragment().is_empty()
+pub live linked = piece_from_code(router.fragment())
+
+pub live settled = @linked else @saved.value
 pub live piece = @draft else @settled
 pub live system = @piece.system
 pub live ring = @piece.ring
@@ -20,8 +25,8 @@ pub live scale = @piece.scale
 pub live home = @system.home()
 pub live planets = @system.outward()
 pub live voices = @system.voices()
-pub live can_undo = @history.can_undo()
-pub live can_redo = @history.can_redo()
+pub live can_undo = @history.can_undo() and @linked is none
+pub live can_redo = @history.can_redo() and @linked is none
 
 // Each sketch starts afresh from the settled piece, and replaces the last.
 pub fn sketch(make_change: fn(edit Piece)) {
@@ -33,8 +38,14 @@ pub fn sketch(make_change: fn(edit Piece)) {
 pub fn keep_draft() {
   finished = @draft.take() else return
   if finished == @settled { return }
+  if @linked is not none { @history.record(@saved.value) }
   @history.record(@settled)
   @saved.set(finished)
+  leave_link()
+}
+
+pub fn leave_link() {
+  if @has_link { router.replace("/") }
 }
 
 pub fn drop_draft() { @draft = none }
@@ -47,11 +58,11 @@ pub fn change(make_change: fn(edit Piece)) {
 pub fn step_back() {
   drop_draft()
   var restored = copy @settled
-  if @history.undo(edit restored) { @saved.set(restored) }
+  if @can_undo and @history.undo(edit restored) { @saved.set(restored) }
 }
 
 pub fn step_forward() {
   drop_draft()
   var restored = copy @settled
-  if @history.redo(edit restored) { @saved.set(restored) }
+  if @can_redo and @history.redo(edit restored) { @saved.set(restored) }
 }

@@ -1,1 +1,2 @@
 .toolbar { display: flex; align-items: center; gap: 2px; margin-left: auto; }
+.preset { display: grid; padding: 3px 0; text-align: start; }

@@ -1,9 +1,27 @@
 // These buttons act on the piece as a whole.
 import icons { Icon }
+import widgets/menus
+import ../rules/presets { Preset }
 import ../state/studio
+import ../state/transport
+import ./link { ShareButton }
+
+fn start_from(preset: Preset) {
+  studio.change(it => it = preset.piece())
+  transport.seek(0)
+}
 
 pub view Toolbar() {
   <div class="toolbar">
+    <menus.Menu class="ghost">
+      view label() { <Icon name={icons.orbit}/>"Pieces" }
+      for preset in Preset.all {
+        <menus.MenuItem on.click={start_from(preset)}>
+          <span class="preset">{preset.title}<small class="muted">{preset.blurb}</small></span>
+        </menus.MenuItem>
+      }
+    </menus.Menu>
+    <ShareButton/>
     <button
       class="ghost icon"
       aria-label="Undo"
