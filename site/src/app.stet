@@ -1,6 +1,7 @@
 import widgets/toasts
 import widgets/tooltips
 import ./sound/speaker { Speaker, WebAudio }
+import ./state/keys
 import ./views/controls { Controls }
 import ./views/homes { HomeChooser }
 import ./views/toolbar { Toolbar }
@@ -12,7 +13,7 @@ import ./views/sky { Sky }
 with Speaker = WebAudio {}
 
 view Page() {
-  <div class="page">
+  <div class="page" on.keydown={keys.press(event)}>
     <header>
       <h1>"Retrograde " <em>"Night Music"</em></h1>
       <Controls/>

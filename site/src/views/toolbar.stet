@@ -4,6 +4,7 @@ import widgets/menus
 import ../rules/presets { Preset }
 import ../state/studio
 import ../state/transport
+import ./help { Help }
 import ./link { ShareButton }
 
 fn start_from(preset: Preset) {
@@ -40,5 +41,6 @@ pub view Toolbar() {
     >
       <Icon name={icons.redo_2}/>
     </button>
+    <Help/>
   </div>
 }

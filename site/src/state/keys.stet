@@ -1,0 +1,46 @@
+// These are the keyboard's shortcuts.
+import widgets/shortcuts { Command, Listener }
+import ./gestures
+import ./studio
+import ./transport
+
+pub type Action = toggle | rewind | next_home | undo | redo | cancel
+
+pub const commands: List<Command<Action>> = [
+  Command { id: Action.toggle, label: "Play or pause", keys: "p" },
+  Command { id: Action.rewind, label: "Go back to the start", keys: "0" },
+  Command { id: Action.next_home, label: "Move home to the next planet", keys: "h" },
+  Command { id: Action.undo, label: "Undo", keys: "mod+z" },
+  Command { id: Action.redo, label: "Redo", keys: "mod+shift+z" },
+  Command { id: Action.cancel, label: "Give up a drag in the sky", keys: "escape" },
+]
+
+var listener = Listener()
+
+pub fn press(event: KeyEvent) {
+  // The space bar plays too, unless it's meant for a control.
+  if event.key == " " and event.target_is_self {
+    event.prevent_default()
+    if not event.repeat { run(:toggle) }
+  } else if @listener.press(event, commands) is some(chosen) {
+    run(chosen)
+  }
+}
+
+fn run(chosen: Action) {
+  // A drag can't go on once the piece has changed under it.
+  if chosen != :toggle { gestures.cancel() }
+  match chosen {
+    :toggle => transport.toggle()
+    :rewind => transport.seek(0)
+    :next_home => move_home_outward()
+    :undo => studio.step_back()
+    :redo => studio.step_forward()
+    :cancel => {}
+  }
+}
+
+fn move_home_outward() {
+  next = studio.planets.first_where(planet => planet.orbit.radius > studio.home.orbit.radius) else studio.planets[0]
+  studio.change(it => it.system.move_home(next.hue))
+}

@@ -1,0 +1,39 @@
+import test_tabs { open_tab, role }
+import ../sound/speaker { Speaker }
+import ./helpers { Listener, has_note, sky }
+
+with test_tabs, Speaker = Listener {}
+
+test "the keys play, pause, move home, undo and redo" {
+  tab = open_tab("/")
+  tab.press("space")
+  expect tab.is_visible("Pause")
+  tab.press("p")
+  expect tab.is_visible("Play")
+  for _ in 0..4 { tab.press("h") }
+  expect tab.is_visible("Amber · home")
+  tab.press("ctrl+z")
+  expect tab.is_visible("Moss · home")
+  tab.press("ctrl+shift+z")
+  expect tab.is_visible("Amber · home")
+}
+
+test "the space bar is left to a button that has the focus" {
+  tab = open_tab("/")
+  tab.press_in("How it works", "space")
+  expect tab.has_text(role(:dialog), "three times")
+  tab.press("escape")
+  expect tab.count(role(:dialog)) == 0 and tab.is_visible("Play")
+}
+
+test "Escape or Undo gives up a drag" {
+  tab = open_tab("/")
+  tab.point_at(sky(), 349.0, 0.0)
+  tab.pointer_down()
+  tab.point_at(sky(), 329.5, -17.3)
+  expect not has_note(tab, "D5 at 0°")
+  tab.press(each("escape", "ctrl+z"))
+  tab.point_at(sky(), 320.0, -17.3)
+  tab.pointer_up()
+  expect has_note(tab, "D5 at 0°") and tab.is_disabled("Undo")
+}
