@@ -1,6 +1,6 @@
 import test_tabs { BrowserTab, css, open_tab, wait }
 import ../sound/speaker { Speaker }
-import ./helpers { Listener, heard, number_in, place_of, text_of }
+import ./helpers { Listener, heard, number_in, place_of, text_of, tones }
 
 with test_tabs, Speaker = Listener {}
 
@@ -39,4 +39,26 @@ test "backward notes sound just while the playhead is in the marked stretch" {
     expect (text_of(tab, ".lane.ember small") == "going backward") == is_backward
     count += 1
   }
+}
+
+test "dragging the score travels in silence, and the music goes on from there" {
+  tab = open_tab("/")
+  tab.set_frame_rate(4)
+  tab.point_at(css(".lanes"), 400.0, 50.0)
+  tab.pointer_down()
+  tab.point_at(css(".lanes"), 301.0, 50.0)
+  tab.pointer_up()
+  expect text_of(tab, ".day") == "Day 76" and tones().is_empty()
+  tab.click("Play")
+  wait(700ms)
+  expect heard(:ember) == [-1047]
+
+  // Holding the score holds the sky.
+  tab.point_at(css(".lanes"), 400.0, 50.0)
+  tab.pointer_down()
+  wait(2s)
+  expect heard(:ember) == [-1047]
+  tab.pointer_up()
+  wait(700ms)
+  expect heard(:ember) == [-1047, -784]
 }

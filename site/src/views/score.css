@@ -5,6 +5,8 @@
   border-radius: var(--radius);
   background: var(--card);
   user-select: none;
+  touch-action: pan-y;
+  cursor: ew-resize;
 }
 
 svg { display: block; max-width: none; fill: currentColor; }

@@ -3,7 +3,7 @@ import ../rules/crossing { Crossing }
 import ../rules/orbit { Point }
 import ../rules/score { Pass, lane_of }
 import ../rules/system { Voice }
-import ../rules/units { ticks_per_day, to_days }
+import ../rules/units { ticks_per_day, to_days, to_ticks }
 import ../state/studio
 import ../state/transport
 import ./shapes { moved_to, pair }
@@ -20,6 +20,8 @@ const page_time = 100 * ticks_per_day
 const pages_behind = 2
 const pages_ahead = 9
 
+data Grip { pointer: Int, x: F64, time: Int, was_playing: Bool }
+
 live page_start = transport.now.floor_div(page_time) * page_time
 live slide = moved_to(Point { x: playhead - x_of(transport.now), y: 0.0 })
 
@@ -30,8 +32,28 @@ fn point_of(note: Crossing) -> Point {
 }
 
 pub view Score() {
+  var grip: Grip? = none
+
+  // The score keeps the day that was grabbed under the pointer.
+  fn drag(event: PointerEvent) {
+    if @grip is some(held) and held.pointer == event.id {
+      transport.seek(held.time + to_ticks((held.x - event.x) / pixels_per_day))
+    }
+  }
+
+  fn grab(event: PointerEvent) {
+    if event.button != 0 or @grip is not none { return }
+    was_playing = transport.is_playing
+    transport.pause()
+    @grip = Grip { pointer: event.id, x: event.x, time: transport.now, was_playing }
+  }
+
+  fn let_go() {
+    if @grip.take() is some(held) and held.was_playing { transport.play() }
+  }
+
   <section aria-label="Score">
-    <div class="lanes">
+    <div class="lanes" on.pointerdown={grab(event)} on.pointermove={drag(event)} on.pointerup={let_go()} on.pointercancel={let_go()}>
       <Ruler/>
       for voice in studio.voices key voice.planet.hue { <VoiceLane voice={voice}/> }
       <div class="past" style.width="{playhead}px"></div>
@@ -39,7 +61,8 @@ pub view Score() {
     <p class="legend muted">
       <span>"● forward"</span>
       <span>"◀ backward"</span>
-      <span>"Joined notes sound three times: on, back, and on again."</span>
+      <span>"Joined notes sound three times."</span>
+      <span>"Drag to travel in time."</span>
     </p>
   </section>
 }
