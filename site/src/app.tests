@@ -36,3 +36,15 @@ fn direction_of(corner: Str) -> F64 {
   [x, y] = corner.split(',').list().filter_map(part => part.to_float()) else panic("not a point")
   (-y).atan2(x).to_degrees()
 }
+
+test "every panel fits a phone, and so do the controls" {
+  tab = open_tab("/")
+  tab.resize(360, 740)
+  for topic in ["Coming reversals", "Planets", "Notes"] {
+    tab.click(topic)
+    expect not tab.overflows_horizontally(css("html"))
+  }
+
+  fastest = tab.bounding_box("32×")
+  expect fastest.x + fastest.width <= 360.0
+}

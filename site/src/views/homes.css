@@ -10,3 +10,7 @@ button {
 
 button:hover { background: var(--accent); }
 button[aria-pressed="true"] { background: var(--hue); color: var(--background); }
+
+@media (width < 600px) {
+  span { flex-basis: 100%; }
+}

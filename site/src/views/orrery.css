@@ -21,3 +21,7 @@ text {
   .system { transform: none; }
   .beams.gliding { opacity: 1; }
 }
+
+@media (width < 600px) {
+  text { font-size: 23px; translate: 0 6px; }
+}

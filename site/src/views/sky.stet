@@ -48,7 +48,7 @@ pub view Sky() {
   <p class="muted">
     <span><b>"The ring:"</b>" click or draw to pin notes, and click one to take it off."</span>
     <span>
-      <b>"The planets:"</b>" drag one to change its orbit, or click it to move home there."
+      <b>"The planets:"</b>" drag one to a new orbit, or click it to live there."
     </span>
   </p>
 }

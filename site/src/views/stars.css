@@ -12,3 +12,7 @@ text {
   text-anchor: middle;
   dominant-baseline: central;
 }
+
+@media (width < 600px) {
+  text { font-size: 18px; letter-spacing: 0.08em; }
+}
