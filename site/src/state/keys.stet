@@ -41,6 +41,7 @@ fn run(chosen: Action) {
 }
 
 fn move_home_outward() {
-  next = studio.planets.first_where(planet => planet.orbit.radius > studio.home.orbit.radius) else studio.planets[0]
+  next = studio.planets.first_where(planet => planet.orbit.radius > studio.home.orbit.radius)
+    else studio.planets[0]
   studio.change(it => it.system.move_home(next.hue))
 }

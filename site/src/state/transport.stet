@@ -21,6 +21,9 @@ var last_step = Clock.monotonic()
 pub var is_playing = false
 pub var speed = Speed.normal
 
+// This is where the playhead last jumped to. Nothing before it has just been heard.
+pub var landed_at = 0
+
 pub live now = @player.now
 pub live day = to_days(@now)
 pub live soloist = soloist_at(@now)
@@ -58,6 +61,7 @@ pub fn set_speed(chosen: Speed) {
 // This jumps in silence, without sounding the notes on the way.
 pub fn seek(time: Int) {
   @player = Player(time)
+  @landed_at = time
   @solo = none
 }
 

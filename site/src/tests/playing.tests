@@ -1,4 +1,4 @@
-import test_tabs { becomes_true, open_tab, wait }
+import test_tabs { becomes_true, css, open_tab, wait }
 import ../sound/speaker { Speaker }
 import ./helpers { Listener, heard, is_at, place_of, text_of, tones }
 
@@ -62,6 +62,7 @@ test "pausing, changing speed and hiding the tab neither lose a note nor repeat 
 
 test "the note that ripples is the one that sounded" {
   tab = open_tab("/")
+  expect tab.count(css(".ripple")) == 0
   tab.click("Play")
   expect becomes_true(2s, () => heard(:ember) == [440])
   tab.click("Pause")

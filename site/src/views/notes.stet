@@ -48,7 +48,8 @@ view Stretch(voice: Voice) {
 }
 
 view Ripples(voice: Voice) {
-  recent = crossings(voice.track, studio.ring, transport.now - ripple_time, transport.now)
+  since = max(transport.now - ripple_time, transport.landed_at)
+  recent = crossings(voice.track, studio.ring, since, transport.now)
 
   for crossing in recent key (crossing.leg_number, crossing.mark) {
     age = F64(transport.now - crossing.time) / F64(ripple_time)

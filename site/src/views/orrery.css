@@ -9,6 +9,7 @@ text {
   fill: currentColor;
   font-size: 14px;
   text-anchor: middle;
+  dominant-baseline: central;
   paint-order: stroke;
   stroke: #0d1230;
   stroke-width: 3;
@@ -23,5 +24,5 @@ text {
 }
 
 @media (width < 600px) {
-  text { font-size: 23px; translate: 0 6px; }
+  text { font-size: 23px; }
 }

@@ -104,6 +104,11 @@ view Beam(voice: Voice) {
 view World(chart: Chart, planet: Planet) {
   is_home = planet.hue == studio.home.hue
 
+  // A name goes on the side away from the Sun, where there's most room.
+  outward = point_at(1.0, planet.orbit.longitude(transport.day))
+  name = if is_home { "{planet.name} · home" } else { planet.name }
+  half_width = 0.26 * F64(name.char_count())
+
   <g
     class="world {planet.hue.name}"
     style.color={planet.hue.color}
@@ -111,8 +116,6 @@ view World(chart: Chart, planet: Planet) {
   >
     <circle class="halo" class.home={is_home} r="13"/>
     <circle r="7" fill="currentColor"/>
-    <text y="29">
-      if is_home { "{planet.name} · home" } else { {planet.name} }
-    </text>
+    <text x="{(outward.x * (half_width + 1.2)).to_fixed(2)}em" y="{(outward.y * 1.8).to_fixed(2)}em">{name}</text>
   </g>
 }

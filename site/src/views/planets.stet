@@ -6,9 +6,13 @@ import ../state/studio
 import ../state/transport
 
 pub view Planets() {
+  // The rows keep the order that they had on opening, so none jumps away while its slider is held.
+  var order = studio.planets.map(planet => planet.hue)
+
   <ul class="planets" tabindex="-1">
-    // These stay in order of hue, so that a row doesn't jump away while its slider is held.
-    for planet in studio.planets.sorted_by(it => Int(it.hue)) { <PlanetRow planet={planet}/> }
+    for planet in studio.planets.sorted_by(it => @order.find(it.hue) else @order.size) {
+      <PlanetRow planet={planet}/>
+    }
   </ul>
   <footer>
     <button class="small" disabled={studio.system.unused_hue() is none} on.click={add_planet()}>

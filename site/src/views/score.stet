@@ -53,7 +53,13 @@ pub view Score() {
   }
 
   <section aria-label="Score">
-    <div class="lanes" on.pointerdown={grab(event)} on.pointermove={drag(event)} on.pointerup={let_go()} on.pointercancel={let_go()}>
+    <div
+      class="lanes"
+      on.pointerdown={grab(event)}
+      on.pointermove={drag(event)}
+      on.pointerup={let_go()}
+      on.pointercancel={let_go()}
+    >
       <Ruler/>
       for voice in studio.voices key voice.planet.hue { <VoiceLane voice={voice}/> }
       <div class="past" style.width="{playhead}px"></div>
