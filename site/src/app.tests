@@ -48,3 +48,10 @@ test "every panel fits a phone, and so do the controls" {
   fastest = tab.bounding_box("32×")
   expect fastest.x + fastest.width <= 360.0
 }
+
+test "a stranger can't break it" {
+  set_time_limit(3m)
+  tab = open_tab("/")
+  tab.set_frame_rate(2)
+  tab.run_random_steps(60)
+}
