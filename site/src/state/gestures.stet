@@ -2,17 +2,18 @@
 import ../rules/chart { Chart, direction_of, is_on_ring, note_nearest, note_point, zoom_to_fit }
 import ../rules/orbit { Point }
 import ../rules/ring { Note, notes_toward }
-import ../rules/system { Hue }
+import ../rules/system { Hue, Planet }
 import ./studio
 import ./transport
 
-// A press that strays no further than this is a click.
-const click_slack = 5.0
+// A press that strays no further than its slack is a click.
+const mouse_slack = 5.0
+const finger_slack = 14.0
 const note_reach = 8.0
 const planet_reach = 26.0
 
 type Held = stroke(List<Note>) | note(Note) | planet(Hue)
-data Gesture { pointer: Int, start: Point, held: Held, has_moved: Bool = false }
+data Gesture { pointer: Int, start: Point, slack: F64, held: Held, has_moved: Bool = false }
 
 var gesture: Gesture? = none
 
@@ -22,39 +23,38 @@ pub live chart = Chart {
   zoom: zoom_to_fit(if @gesture is none { studio.system } else { studio.settled.system }),
 }
 
-pub fn press(pointer: Int, point: Point) {
+pub fn press(pointer: Int, point: Point, is_finger: Bool) {
   // A second finger doesn't take over from the first.
   if @gesture is some(other) and other.pointer != pointer { return }
   held = thing_at(point) else return
-  @gesture = Gesture { pointer, start: point, held }
+  slack = if is_finger { finger_slack } else { mouse_slack }
+  @gesture = Gesture { pointer, start: point, slack, held }
   if held is :stroke(_) { paint([note_nearest(point)]) }
 }
 
 // Home is left out, since it's fixed at the center.
 pub fn planet_at(point: Point) -> Hue? {
-  gaps = studio.voices.map(
-    voice => (
-      voice.planet.hue,
-      @chart.planet(voice.planet.orbit, transport.day).minus(point).length(),
-    )
-  )
-  (hue, gap) = try gaps.min_by(((_, length)) => length)
-  if gap <= planet_reach and gap < point.length() { hue } else { none }
+  nearest = try studio.planets.min_by(planet => gap_to(planet, point))
+  if nearest != studio.home and gap_to(nearest, point) <= planet_reach { nearest.hue } else { none }
+}
+
+fn gap_to(planet: Planet, point: Point) -> F64 {
+  @chart.planet(planet.orbit, transport.day).minus(point).length()
+}
+
+pub fn note_at(point: Point) -> Note? {
+  studio.ring.notes().first_where(note => note_point(note).minus(point).length() <= note_reach)
 }
 
 fn thing_at(point: Point) -> Held? {
   if not is_on_ring(point) { return :planet(try planet_at(point)) }
-  match studio.ring.notes()
-      .first_where(note => note_point(note).minus(point).length() <= note_reach) {
-    some(note) => :note(note)
-    none => :stroke([])
-  }
+  if note_at(point) is some(note) { :note(note) } else { :stroke([]) }
 }
 
 pub fn drag(pointer: Int, point: Point) {
   current = @gesture else return
   if current.pointer != pointer { return }
-  if not current.has_moved and point.minus(current.start).length() <= click_slack { return }
+  if not current.has_moved and point.minus(current.start).length() <= current.slack { return }
   @gesture = Gesture { ..current, has_moved: true }
   match current.held {
     :stroke(notes) => extend_stroke(notes, note_nearest(point))

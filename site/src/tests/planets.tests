@@ -72,3 +72,11 @@ test "a muted planet is silent, and the others play their own instruments" {
   wait(1s)
   expect not heard(:amber).is_empty()
 }
+
+test "a tap on a planet moves home, even if the finger wobbles" {
+  tab = open_tab("/")
+  tab.finger_down(sky(), 19.4, -101.4)
+  tab.finger_move(sky(), 30.0, -101.4)
+  tab.finger_up()
+  expect tab.is_visible("Ember · home")
+}

@@ -116,6 +116,11 @@ view World(chart: Chart, planet: Planet) {
   >
     <circle class="halo" class.home={is_home} r="13"/>
     <circle r="7" fill="currentColor"/>
-    <text x="{(outward.x * (half_width + 1.2)).to_fixed(2)}em" y="{(outward.y * 1.8).to_fixed(2)}em">{name}</text>
+    <text
+      x="{(outward.x * (half_width + 1.2)).to_fixed(2)}em"
+      y="{(outward.y * 1.8).to_fixed(2)}em"
+    >
+      {name}
+    </text>
   </g>
 }

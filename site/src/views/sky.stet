@@ -28,7 +28,7 @@ pub view Sky() {
     role="img"
     aria-label="The sky from {studio.home.name}"
     class.pointing={@is_over_something}
-    on.pointerdown={if event.button == 0 { gestures.press(event.id, point_of(event)) }}
+    on.pointerdown={if event.button == 0 { gestures.press(event.id, point_of(event), event.touch) }}
     on.pointermove={follow(event)}
     on.pointerup={gestures.release(event.id)}
     on.pointercancel={gestures.cancel()}
@@ -38,7 +38,7 @@ pub view Sky() {
     <Notes/>
     <Orrery chart={gestures.chart}/>
     if @pointer is some(point) and is_on_ring(point) {
-      note = note_nearest(point)
+      note = gestures.note_at(point) else note_nearest(point)
       <g class="cursor" transform={moved_to(note_point(note))}>
         <circle r="8"/>
         <text y="-15">{studio.scale.note_name(note.pitch)}</text>
