@@ -72,8 +72,6 @@ pub fn Track.leg_number_at(self, time: Int) -> Int {
   if time <= @first.end + laps * @period { 2 * laps } else { 2 * laps + 1 }
 }
 
-pub fn Track.heading_at(self, time: Int) -> Heading { @leg(@leg_number_at(time)).heading() }
-
 // Returns the backward stretch that's under way, or else the one that comes next.
 pub fn Track.next_reversal(self, time: Int) -> Leg {
   claim result.heading() == :backward and time <= result.end

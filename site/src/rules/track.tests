@@ -50,7 +50,7 @@ test "the planet really turns round at each end of a stretch" (
 
 test "the heading is the way that the planet really moves" (home: Orbit, planet: Orbit, day: i16) {
   track = track_from(home, planet) else return
-  is_forward = track.heading_at(Int(day) * ticks_per_day) == :forward
+  is_forward = track.leg(track.leg_number_at(Int(day) * ticks_per_day)).heading() == :forward
   expect is_forward == (turning(home, planet, F64(day)) > 0.0)
 }
 

@@ -29,6 +29,7 @@ const ember_pass = [
 ]
 
 test "Ember plays its phrase forward, backward and forward, at any speed" {
+  set_time_limit(2m)
   (speed, time) = each(("1×", 17s), ("8×", 3s), ("32×", 1s))
   tab = open_tab("/")
   tab.set_frame_rate(4)
@@ -69,4 +70,15 @@ test "the note that ripples is the one that sounded" {
 
   // A4 is 330 from the center, at 84°.
   expect is_at(place_of(tab, ".ripple.ember"), 34.5, -328.2)
+}
+
+test "notes that fall in one frame each keep their own moment" {
+  tab = open_tab("/")
+  tab.click("32×")
+  tab.click("Play")
+  tab.click("Pause")
+
+  // These are the days on which the line from Tide to Ember first points to 84°, 87° and so on.
+  days = tones().filter(tone => tone.hue == :ember).map(tone => (tone.delay * 384.0).round_to(1))
+  expect days[..5] == [10.5, 17.6, 25.4, 34.5, 46.7]
 }

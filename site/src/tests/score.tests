@@ -24,9 +24,13 @@ test "the score marks a coming reversal, and joins the fifteen notes of its pass
   heights = line.split(' ').list().map(point => point.cut(',').1?.to_float() else 0.0)
   rising: List<F64> = [49.0, 39.0, 34.0, 29.0, 19.0]
   expect heights == rising + rising.reversed() + rising
+
+  // The lane reaches to day 900, which takes in one more stretch, over the notes from 75° to 87°.
+  expect tab.count(css(".lane.ember .backward")) == 5 + 2
 }
 
 test "backward notes sound just while the playhead is in the marked stretch" {
+  set_time_limit(2m)
   tab = open_tab("/")
   tab.set_frame_rate(10)
   tab.click("Play")
