@@ -31,6 +31,9 @@ test "the slider sets an orbit and its year, but stops short of a neighbor" {
   tab.click("Planets")
   tab.type("Orbit of Ember", "400")
   expect text_of(tab, ".planets .ember small") == "4.00 AU · 2922 days"
+
+  // Ember keeps its 40.5° from the Sun, and the chart shrinks to 55.2 for an AU.
+  expect is_at(place_of(tab, ".world.ember"), 113.5, -153.0)
   tab.type("Orbit of Ember", "105")
   expect text_of(tab, ".planets .ember small") == "1.15 AU · 450 days"
 }

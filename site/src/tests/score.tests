@@ -1,6 +1,6 @@
 import test_tabs { BrowserTab, css, open_tab, wait }
 import ../sound/speaker { Speaker }
-import ./helpers { Listener, heard, number_in, place_of, text_of, tones }
+import ./helpers { Listener, heard, is_at, number_in, place_of, text_of, tones }
 
 with test_tabs, Speaker = Listener {}
 
@@ -65,4 +65,22 @@ test "dragging the score travels in silence, and the music goes on from there" {
   tab.pointer_up()
   wait(700ms)
   expect heard(:ember) == [-1047, -784]
+}
+
+test "the score, its ruler and the chart all show the same day" {
+  tab = open_tab("/")
+  tab.click("32×")
+  tab.click("Play")
+  tab.click("Pause")
+
+  // That has moved the playhead past the 57.6 days that were booked.
+  expect place_of(tab, ".lane.ember .sheet").0.is_near(150.0 - 57.6 * 1.3, 0.01)
+  expect place_of(tab, ".ruler g") == place_of(tab, ".lane.ember .sheet")
+  expect tab.attribute(css(".ruler text", text: "day 100"), "x") == "135"
+  expect is_at(place_of(tab, ".world.ember"), -8.3, -63.6)
+  expect number_in(tab, ".needle.ember", "x1").is_near(-38.0, 0.1)
+
+  // Ember first crosses A4 on day 10.46.
+  line = tab.attribute(css("{first_pass} polyline"), "points") else panic("there's no line")
+  expect (line.cut(',').0.to_float() else 0.0).is_near(10.46 * 1.3, 0.05)
 }
