@@ -12,13 +12,18 @@ pub Listener is Speaker {
 
 pub fn tones() -> List<Tone> { Speaker.play.calls.map(call => call.args.tone) }
 
-// Lists the hertz of each note that a planet has played, with a minus if it was going backward.
-pub fn heard(hue: Hue) -> List<Int> {
-  tones().filter(tone => tone.hue == hue).map(tone => {
-    hertz = tone.hertz.round().to_int_clamped()
-    if tone.sound.heading == :forward { hertz } else { -hertz }
-  })
+// This has a minus if the planet was going backward.
+pub fn signed_hertz(tone: Tone) -> Int {
+  hertz = tone.hertz.round().to_int_clamped()
+  if tone.sound.heading == :forward { hertz } else { -hertz }
 }
+
+pub fn heard(hue: Hue) -> List<Int> { tones().filter(tone => tone.hue == hue).map(signed_hertz) }
+
+// Ember's first stretch runs from 97° back to 82°, over the notes A4, D5, F5, G5 and C6.
+pub const ember_pass = [
+  440, 587, 698, 784, 1047, -1047, -784, -698, -587, -440, 440, 587, 698, 784, 1047,
+]
 
 pub fn text_of(tab: BrowserTab, selector: Str) -> Text { tab.texts(css(selector)).join(" | ") }
 

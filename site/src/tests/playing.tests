@@ -1,6 +1,6 @@
 import test_tabs { becomes_true, css, open_tab, wait }
 import ../sound/speaker { Speaker }
-import ./helpers { Listener, heard, is_at, place_of, text_of, tones }
+import ./helpers { Listener, ember_pass, heard, is_at, place_of, text_of, tones }
 
 with test_tabs, Speaker = Listener {}
 
@@ -22,11 +22,6 @@ test "the sky moves at the chosen speed, and only while it's playing" {
   wait(1030ms)
   expect text_of(tab, ".day") == "Day 24"
 }
-
-// Ember's first stretch runs from 97° back to 82°, over the notes A4, D5, F5, G5 and C6.
-const ember_pass = [
-  440, 587, 698, 784, 1047, -1047, -784, -698, -587, -440, 440, 587, 698, 784, 1047,
-]
 
 test "Ember plays its phrase forward, backward and forward, at any speed" {
   set_time_limit(2m)
