@@ -8,7 +8,7 @@ all of its own sound.
 It's written in Stet, whose pages are experimental, and has only been tried in Chromium.
 
     stet run --watch    # serves it on port 8080, and needs Node 22.15 or later
-    stet test           # runs the tests, some of them in Chromium
+    stet test           # runs the tests, some of them in Chromium; --scripts adds test/
     stet prove          # proves the claims
     stet release        # writes the site to site/dist
 
@@ -52,13 +52,25 @@ speed.** These are proved:
   After a stall, the sky waits and skips nothing.
 
 The first needs one backward stretch never to overlap the next. That's checked whenever a track is
-made, and tested for every pair of radii. Passing the player's notes to the speaker is only tested.
+made, and tested for every pair of radii.
+
+**Each voice sounds its notes in the score's order, each once, through any pause, stall or change of
+speed.** One schedule gives every note its start, on the speaker's own clock. These are proved of it:
+
+- No note is given a start before that of an earlier note, or one that the clock has already passed.
+  After a jump or a new speed, the music goes on from the end of what was scheduled.
+- Any two notes are as far apart as they are on the score, to within a microsecond, unless the music
+  has waited, jumped or changed speed between them. It only waits if it would otherwise be late.
+
+Passing the player's notes through the schedule to the speaker is only tested. So is the rule that
+Play, Pause and a new speed are heard within a third of a second.
 
 It's also proved that home is always one of at least two planets, that each orbit is at least 15%
 wider than the one inside it, and that moving a note leaves as many on the ring as there were.
 
-Gestures, drawing, saving, links and the instruments' waves are only tested. The tests listen at the
-speaker's port, and of Web Audio itself they check only that it takes the tones without an error.
+Gestures, drawing, saving, links and the instruments' waves are only tested. The page tests listen at
+the speaker's port. test/web_audio.py plays the built page in real time, and checks the order and
+the rhythm of the starts that Web Audio is given.
 
 ## Where the brief was silent
 
@@ -68,7 +80,9 @@ speaker's port, and of Web Audio itself they check only that it takes the tones 
   and some notes would be crossed five times.
 - Inner planets reverse too, as they overtake home. Home and the Sun are silent.
 - A note exactly at a standstill sounds once there, as the planet arrives.
-- Notes are booked 0.15 seconds ahead. An edit is heard after that, and pausing steps past them.
+- Notes are booked 0.2 seconds ahead. An edit, a jump or a new speed is heard after them, and Pause
+  or a new speed steps the sky past them. After Play or a stall, the music starts in 0.05 seconds.
+- While the browser holds the sound, as for a phone call, the sky waits too.
 - An edit or a jump in time sounds none of the notes that a beam skips over. The count of three is
   for a pass that's played through unchanged.
 - A reload or a link starts at day 0. A linked piece replaces your own only if you change it.
@@ -76,8 +90,8 @@ speaker's port, and of Web Audio itself they check only that it takes the tones 
 ## The code
 
 In site/src, rules/ has the geometry and all of the claims, with no vars or views. Read orbit, track,
-crossing and player, in that order. state/ has the vars, sound/ the synthesizer, views/ what's
-drawn, and tests/ the page tests.
+crossing, player and schedule, in that order. state/ has the vars, sound/ the synthesizer, views/
+what's drawn, and tests/ the page tests.
 
 The page uses Stet's look, icons, tabs, menus, dialog, toasts, tooltips, shortcuts and extra/undo.
 It leaves out extra/data_table, since the planets and reversals are short lists of controls with

@@ -98,7 +98,7 @@ def play_clockwork(steps):
     return [[note["pitch"] for note in voice] for voice in voices]
 
 
-if __name__ == "__main__":
+def check_order():
     # This is about eight seconds of it.
     untouched = play_clockwork("await hear(2900);")
     disturbed = play_clockwork("""
@@ -111,3 +111,20 @@ if __name__ == "__main__":
         await hear(300);""")
     for whole, part in zip(untouched, disturbed):
         assert part == whole[:len(part)], "a press or a stall lost a note, or repeated one"
+
+
+def check_rhythm():
+    notes = run_in_page('await press("^32×"); await press("^Play$"); await hear(200); return notes;')
+    voices = [[note for note in notes if note["voice"] == voice] for voice in range(4)]
+    [ember] = [voice for voice in voices
+               if [round(note["pitch"] * 587.33) for note in voice[:4]] == [440, 587, 698, 784]]
+    for before, after, gap in zip(ember[5:], ember[6:], [29.6, 23.5, 23.2, 28.3]):
+        extra = 1000 * (after["start"] - before["start"]) - gap
+        # A busy machine can stall the page until its booked notes run out, and the music then waits.
+        has_stalled = after["asked"] > before["start"] - 0.01
+        assert abs(extra) <= 1 or has_stalled, f"a gap of {gap} ms was {extra:.1f} ms off"
+
+
+if __name__ == "__main__":
+    check_order()
+    check_rhythm()

@@ -13,12 +13,15 @@ pub table Speed | label: Str | days_per_second: Int {
   fastest       | "32×"      | 384
 }
 
-pub fn Speed.ticks_in(self, time: Duration) -> Int {
-  time.micros() * @days_per_second * (ticks_per_day / 1000) / 1000
+fn Speed.ticks_per_ms(self) -> Int { @days_per_second * (ticks_per_day / 1000) }
+
+// These products would overflow an Int after three days at top speed.
+pub fn Speed.ticks_in(self, micros: Int) -> Int {
+  Int((i128(micros) * @ticks_per_ms()).floor_div(1000))
 }
 
-pub fn Speed.seconds_for(self, ticks: Int) -> F64 {
-  F64(ticks) / F64(@days_per_second * ticks_per_day)
+pub fn Speed.micros_for(self, ticks: Int) -> Int {
+  Int((i128(ticks) * 1000).floor_div(@ticks_per_ms()))
 }
 
 // The playhead is at `now`, and every note up to `booked` has been handed out.
@@ -28,18 +31,17 @@ pub type Player { pub readonly now: Int, pub readonly booked: Int }
 
 pub fn Player.new(time: Int) -> Player { Player { now: time, booked: time } }
 
-// Moves the playhead on, and returns each voice's new notes up to `lead` ticks beyond it. After a
-// stall the playhead goes no further than what was booked, so the music waits and skips nothing.
+// Moves the playhead on to `heard`, and returns each voice's new notes up to `until`. After a stall
+// the playhead goes no further than what was booked, so the music waits and skips nothing.
 pub fn Player.advance(
   edit self,
   voices: [Voice],
   ring: Ring,
-  elapsed: Int,
-  lead: Int,
+  heard: Int,
+  until: Int,
 ) -> List<List<Crossing>> {
-  require elapsed >= 0, lead >= 0
-  claim @booked >= old @booked and @booked >= @now + lead
-  claim @now == min(old @now + elapsed, old @booked)
+  claim @booked == max(until, old @booked)
+  claim @now == min(max(heard, old @now), old @booked)
 
   // Each call takes up just where the last one stopped, so no note is lost or doubled at any speed.
   claim result.size == voices.size
@@ -51,7 +53,7 @@ pub fn Player.advance(
   }
 
   from = @booked
-  @now = min(@now + elapsed, from)
-  @booked = max(@now + lead, from)
+  @now = heard.clamp(@now, from)
+  @booked = max(until, from)
   voices.map(voice => crossings(voice.track, ring, from, @booked))
 }

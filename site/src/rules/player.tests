@@ -7,7 +7,8 @@ fn perform(voice: Voice, ring: Ring, speed: Speed, frames: [Duration], end: Int)
   var player = Player(0), heard = List<Crossing>()
   while player.now < end {
     for frame in frames {
-      heard.extend(player.advance([voice], ring, speed.ticks_in(frame), speed.ticks_in(150ms))[0])
+      now = min(player.now + speed.ticks_in(frame.micros()), player.booked)
+      heard.extend(player.advance([voice], ring, now, now + speed.ticks_in(150_000))[0])
     }
   }
 
@@ -38,6 +39,11 @@ test "at top speed, each note in a stretch sounds three times, from any home" (h
 }
 
 test "a second at normal speed is twelve days" {
-  expect Speed.normal.ticks_in(1s) == 12 * ticks_per_day
-  expect Speed.fast.seconds_for(48 * ticks_per_day) == 0.5
+  expect Speed.normal.ticks_in(1_000_000) == 12 * ticks_per_day
+  expect Speed.fast.micros_for(48 * ticks_per_day) == 500_000
+}
+
+test "the music can be left on for a year at top speed" {
+  year = (24h * 365).micros()
+  expect Speed.fastest.micros_for(Speed.fastest.ticks_in(year)) == year
 }

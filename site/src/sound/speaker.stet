@@ -3,20 +3,30 @@ import browser
 import ../rules/system { Hue }
 import ./waves { Sound, echo_size, middle_hertz, room_echo, sample_rate }
 
-// `delay` is the seconds from now at which it should start.
-pub data Tone { hue: Hue, sound: Sound, hertz: F64, delay: F64 = 0.0 }
+pub data Tone { hue: Hue, sound: Sound, hertz: F64 }
 
 pub port Speaker {
   // A browser allows sound only after a click or a key press, so call this from one.
   wake()
-  play(tone: Tone)
+
+  // This counts microseconds. It stands still while the sound is held, as by a phone call, and
+  // is none in a browser that has no sound.
+  clock() -> Int?
+
+  // A sound is slow to make the first time, so call this before choosing when it starts.
+  prepare(sound: Sound)
+
+  // The tone starts when the clock reads `start`, or at once if that's none.
+  play(tone: Tone, start: Int?)
 }
 
 pub data WebAudio {}
 
 pub WebAudio is Speaker {
   fn wake(self) { open_room() }
-  fn play(self, tone: Tone) { start_tone(tone) }
+  fn clock(self) -> Int? { read_clock() }
+  fn prepare(self, sound: Sound) { prepare_buffer(sound) }
+  fn play(self, tone: Tone, start: Int?) { start_tone(tone, start) }
 }
 
 // Each hue has its own seat, from left to right.
@@ -58,6 +68,15 @@ fn build_room() -> Room {
   Room { context, seats }
 }
 
+fn read_clock() -> Int? {
+  context = try @room?.context
+  (context.current_time * 1e6).round().to_int_clamped()
+}
+
+fn prepare_buffer(sound: Sound) {
+  if @room is not none { _ = buffer_for(sound) }
+}
+
 fn buffer_for(sound: Sound) -> AudioBuffer {
   if @buffers.get(sound) is some(made) { return made }
   wave = sound.wave()
@@ -67,16 +86,16 @@ fn buffer_for(sound: Sound) -> AudioBuffer {
   buffer
 }
 
-fn start_tone(tone: Tone) {
+fn start_tone(tone: Tone, start: Int?) {
   Room { context, seats } = @room else return
 
-  // While a phone call holds the sound's clock, tones would pile up, and then all go off at once.
-  if context.state != :running and context.current_time > 0.0 { return }
+  // While the clock is held, tones with no start would pile up, and then all go off at once.
+  if start is none and context.state != :running and context.current_time > 0.0 { return }
   source = AudioBufferSourceNode(
     context,
     buffer: buffer_for(tone.sound),
     playback_rate: tone.hertz / middle_hertz,
   )
   source.connect(seats[Int(tone.hue)])
-  source.start(context.current_time + tone.delay)
+  source.start(if start is some(micros) { F64(micros) / 1e6 } else { context.current_time })
 }

@@ -1,29 +1,31 @@
-// The transport runs the sky's clock.
+// The transport runs the sky, in time with the speaker's clock.
 import ../rules/crossing { Crossing }
 import ../rules/player { Player, Speed }
 import ../rules/reversal { Reversal }
 import ../rules/ring { Pitch }
+import ../rules/schedule { Schedule, lead }
 import ../rules/system { Hue, Instrument, Planet, Voice }
 import ../rules/units { to_days }
 import ../sound/speaker { Speaker, Tone }
 import ../sound/waves { Sound }
 import ./studio
 
-// Notes are booked this far ahead, which covers a few slow frames.
-const lead = 150ms
+// The playhead trails the speaker's clock by no more than this many microseconds.
+const max_lag = 50_000
 
 data Solo { voice: Voice, until: Int }
 
 var player = Player(0)
+var schedule = Schedule(:normal)
 var solo: Solo? = none
 var last_step = Clock.monotonic()
 
 pub var is_playing = false
-pub var speed = Speed.normal
 
 // This is where the playhead last jumped to. Nothing before it has just been heard.
 pub var landed_at = 0
 
+pub live speed = @schedule.speed
 pub live now = @player.now
 pub live day = to_days(@now)
 pub live soloist = soloist_at(@now)
@@ -54,13 +56,14 @@ pub fn toggle() {
 }
 
 pub fn set_speed(chosen: Speed) {
-  @speed = chosen
+  @schedule.go_on_from(@player.booked, chosen)
   catch_up()
 }
 
 // This jumps in silence, without sounding the notes on the way.
 pub fn seek(time: Int) {
   @player = Player(time)
+  @schedule.go_on_from(time, @speed)
   @landed_at = time
   @solo = none
 }
@@ -80,22 +83,46 @@ pub fn toggle_solo(voice: Voice, reversal: Reversal) {
 pub fn audition(pitch: Pitch, instrument: Instrument = :bell) {
   Speaker.wake()
   sound = Sound { instrument, heading: :forward }
-  Speaker.play(Tone { hue: studio.home.hue, sound, hertz: studio.scale.hertz(pitch) })
+  Speaker.play(Tone { hue: studio.home.hue, sound, hertz: studio.scale.hertz(pitch) }, none)
 }
 
 // The notes that are booked will sound anyway, so the playhead steps past them.
 fn catch_up() { @player = Player(@player.booked) }
 
+fn read_clock() -> Int { Speaker.clock() else Clock.monotonic_micros() }
+
 fn step() {
+  clock = read_clock()
+  _ = @schedule.reach(@player.booked, clock)
+
+  // The speaker's clock moves in jumps, so the page's own carries the playhead between them.
   moment = Clock.monotonic()
-  elapsed = min(moment - @last_step, lead)
+  heard = (@now + @speed.ticks_in(min((moment - @last_step).micros(), lead))).clamp(
+    @schedule.time_at(clock - max_lag),
+    @schedule.time_at(clock),
+  )
   @last_step = moment
-  parts =
-    @player.advance(studio.voices, studio.ring, @speed.ticks_in(elapsed), @speed.ticks_in(lead))
+  parts = @player.advance(studio.voices, studio.ring, heard, @schedule.time_at(clock + lead))
+
+  var notes = List<(Int, Tone)>()
   for i, voice in studio.voices {
     for crossing in parts[i] {
-      if is_audible(voice.planet, crossing.time) { Speaker.play(tone_for(voice.planet, crossing)) }
+      if is_audible(voice.planet, crossing.time) {
+        notes.push((crossing.time, tone_for(voice.planet, crossing)))
+      }
     }
+  }
+
+  book(notes)
+  _ = @schedule.reach(@player.booked, clock)
+}
+
+// The page can stall between any two notes, so the clock is read afresh for each. They go in the
+// score's order, so that all the voices wait at the same place.
+fn book(notes: [(Int, Tone)]) {
+  for (_, tone) in notes { Speaker.prepare(tone.sound) }
+  for (time, tone) in notes.sorted_by(note => note.0) {
+    Speaker.play(tone, @schedule.reach(time, read_clock()))
   }
 }
 
@@ -108,7 +135,6 @@ fn tone_for(planet: Planet, crossing: Crossing) -> Tone {
       is_brief: @speed is :fast | :fastest,
     },
     hertz: studio.scale.hertz(crossing.pitch),
-    delay: @speed.seconds_for(crossing.time - @now),
   }
 }
 

@@ -2,12 +2,16 @@
 import test_tabs { BrowserTab, css }
 import ../rules/system { Hue }
 import ../sound/speaker { Speaker, Tone }
+import ../sound/waves { Sound }
 
+// This has no clock, so the page goes by its own. The speaker in timing.tests has one.
 pub data Listener {}
 
 pub Listener is Speaker {
   fn wake(self) {}
-  fn play(self, _tone: Tone) {}
+  fn clock(self) -> Int? { none }
+  fn prepare(self, _sound: Sound) {}
+  fn play(self, _tone: Tone, _start: Int?) {}
 }
 
 pub fn tones() -> List<Tone> { Speaker.play.calls.map(call => call.args.tone) }

@@ -1,6 +1,6 @@
 import test_tabs { becomes_true, css, open_tab, wait }
 import ../sound/speaker { Speaker }
-import ./helpers { Listener, ember_pass, heard, is_at, place_of, text_of, tones }
+import ./helpers { Listener, ember_pass, heard, is_at, place_of, text_of }
 
 with test_tabs, Speaker = Listener {}
 
@@ -19,7 +19,9 @@ test "the sky moves at the chosen speed, and only while it's playing" {
   tab.click("Back to the start")
   tab.click("2×")
   tab.click("Play")
-  wait(1030ms)
+
+  // The music starts 0.05 seconds after Play.
+  wait(50ms + 1030ms)
   expect text_of(tab, ".day") == "Day 24"
 }
 
@@ -33,7 +35,6 @@ test "Ember plays its phrase forward, backward and forward, at any speed" {
   wait(time)
   expect heard(:ember)[..15] == ember_pass
   expect heard(:tide).is_empty()
-  expect tones().all(tone => 0.0 < tone.delay <= 0.15)
 }
 
 test "pausing, changing speed and hiding the tab neither lose a note nor repeat one" {
@@ -46,6 +47,10 @@ test "pausing, changing speed and hiding the tab neither lose a note nor repeat 
     tab.click("Pause")
   }
 
+  tab.click("32×")
+  tab.click("Play")
+  wait(500ms)
+  tab.click("Pause")
   expect heard(:ember)[..15] == ember_pass
   before = heard(:ember).size
   tab.click("Back to the start")
@@ -65,15 +70,4 @@ test "the note that ripples is the one that sounded" {
 
   // A4 is 330 from the center, at 84°.
   expect is_at(place_of(tab, ".ripple.ember"), 34.5, -328.2)
-}
-
-test "notes that fall in one frame each keep their own moment" {
-  tab = open_tab("/")
-  tab.click("32×")
-  tab.click("Play")
-  tab.click("Pause")
-
-  // These are the days on which the line from Tide to Ember first points to 84°, 87° and so on.
-  days = tones().filter(tone => tone.hue == :ember).map(tone => (tone.delay * 384.0).round_to(1))
-  expect days[..5] == [10.5, 17.6, 25.4, 34.5, 46.7]
 }

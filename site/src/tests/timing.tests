@@ -7,9 +7,10 @@ import ../rules/presets { Preset }
 import ../rules/system { Hue, Voice }
 import ../rules/units { ticks_per_day, to_days }
 import ../sound/speaker { Speaker, Tone }
+import ../sound/waves { Sound }
 import ./helpers { ember_pass, signed_hertz, text_of }
 
-data Sounded { tone: Tone, start: Duration }
+data Sounded { tone: Tone, asked: Duration, start: Duration }
 
 type Wait = Int where 0 <= it <= 400
 
@@ -19,30 +20,45 @@ data Stall { note: u8, ms: Wait }
 // Like a browser's, this speaker has a clock of its own, which moves in steps.
 shared type Recorder {
   began: MonotonicTime,
+  held_at: MonotonicTime? = none,
   stalls: List<Stall> = [],
   stalled: Duration = 0s,
   sounded: List<Sounded> = [],
 }
 
-fn Recorder.clock(self) -> Duration { (Clock.monotonic() - @began + @stalled).round_down(12ms) }
+fn Recorder.now(self) -> Duration { (@held_at else Clock.monotonic()) - @began + @stalled }
 
 Recorder is Speaker {
   fn wake(self) {}
+  fn clock(self) -> Int? { @now().micros() }
+  fn prepare(self, _sound: Sound) {}
 
-  fn play(edit self, tone: Tone) {
+  fn play(edit self, tone: Tone, start: Int?) {
     @stalled += 1ms * @stalls.filter(it => it.note == @sounded.size).sum(it => it.ms)
-    delay = Duration.from_float_seconds(tone.delay) else panic("not a delay")
-    @sounded.push(Sounded { tone, start: @clock() + delay })
+    @sounded.push(Sounded { tone, asked: @now(), start: max(1us * (start else 0), @now()) })
   }
 }
 
 with test_tabs, Speaker = Recorder { began: Clock.monotonic() }
+
+// A fake isn't sure to see the clock move during a `wait`, so this takes a step at a time.
+fn listen(time: Duration) {
+  var left = time
+  while left > 0s {
+    wait(min(left, 50ms))
+    left -= 50ms
+  }
+}
 
 fn sounded(hue: Hue) -> List<Sounded> {
   Speaker.sounded.filter(it => it.tone.hue == hue).sorted_by(it => it.start)
 }
 
 fn tune(hue: Hue) -> List<Int> { sounded(hue).map(it => signed_hertz(it.tone)) }
+
+fn day_shown(tab: BrowserTab) -> Int {
+  text_of(tab, ".day")[4..].replace(",", "").to_int() else panic("no day is shown")
+}
 
 fn play_at(speed: Str, preset: Preset = :nocturne) -> BrowserTab {
   tab = open_tab("/#{preset.piece().code()}")
@@ -54,27 +70,27 @@ fn play_at(speed: Str, preset: Preset = :nocturne) -> BrowserTab {
 
 test "speeding up doesn't scramble a retraced phrase" {
   tab = play_at("8×")
-  wait(1s * each(80, 86, 95, 102, 110) / 96)
+  listen(1s * each(80, 86, 95, 102, 110) / 96)
   tab.click("32×")
-  wait(600ms)
+  listen(600ms)
   expect tune(:ember)[..15] == ember_pass
 }
 
 test "nor does slowing down" {
   tab = play_at("32×")
-  wait(1s * each(30, 41, 50, 60) / 384)
+  listen(1s * each(30, 41, 50, 60) / 384)
   tab.click("8×")
-  wait(1500ms)
+  listen(1500ms)
   expect tune(:ember)[..15] == ember_pass
 }
 
 test "nor does a short pause" {
   tab = play_at("32×")
-  wait(1s * each(31, 41, 50, 60) / 384)
+  listen(1s * each(31, 41, 50, 60) / 384)
   tab.click("Pause")
-  wait(80ms)
+  listen(80ms)
   tab.click("Play")
-  wait(600ms)
+  listen(600ms)
   expect tune(:ember)[..15] == ember_pass
 }
 
@@ -82,15 +98,48 @@ test "a phrase keeps its rhythm to within a millisecond" {
   (speed, time, first, gaps) =
     each(("1×", 4s, 0, [592.1, 653.2, 759.2, 1013.8]), ("32×", 500ms, 5, [29.6, 23.5, 23.2, 28.3]))
   _ = play_at(speed)
-  wait(time)
+  listen(time)
   starts = sounded(:ember)[first..].map(it => 1000.0 * it.start.float_seconds())
   for i, gap in gaps { expect (starts[i + 1] - starts[i]).is_near(gap, 1.0) }
 }
 
+test "notes that fall in one frame each keep their own moment" {
+  play_at("32×").click("Pause")
+
+  // These are the days on which the line from Tide to Ember first points to 84°, 87° and so on.
+  days = sounded(:ember).map(it => ((it.start - 50ms).float_seconds() * 384.0).round_to(1))
+  expect days[..5] == [10.5, 17.6, 25.4, 34.5, 46.7]
+}
+
+test "Play, a new speed and Pause are each heard within a third of a second" {
+  tab = play_at("32×", preset: :clockwork)
+  expect Speaker.sounded[0].start < 333ms
+
+  // Only the notes of the two fastest speeds are brief.
+  listen(500ms)
+  for speed in ["½×", "32×", "1×", "2×"] { tab.click(speed) }
+  listen(500ms)
+  expect Speaker.sounded.any(it => not it.tone.sound.is_brief and it.start < 833ms)
+  expect Speaker.sounded.all(it => not it.tone.sound.is_brief or it.start < 833ms)
+  tab.click("Pause")
+  listen(1s)
+  expect Speaker.sounded.all(it => it.start < 1333ms)
+}
+
+test "the sky keeps to the speaker's clock, and waits while that's held" {
+  tab = play_at("8×")
+  listen(1s)
+  expect 86 <= day_shown(tab) <= 91
+  Speaker.held_at = Clock.monotonic()
+  listen(2s)
+
+  // That's 0.95 seconds of music.
+  expect day_shown(tab) == 91
+}
+
 // Lists a voice's notes from the start, and up to `spare` days past the day that the page shows.
 fn score_so_far(tab: BrowserTab, piece: Piece, voice: Voice, spare: Int) -> List<Crossing> {
-  day = text_of(tab, ".day")[4..].replace(",", "").to_int() else panic("no day is shown")
-  crossings(voice.track, piece.ring, 0, (day + spare) * ticks_per_day)
+  crossings(voice.track, piece.ring, 0, (day_shown(tab) + spare) * ticks_per_day)
 }
 
 type Press = play_or_pause | speed(Speed)
@@ -105,7 +154,7 @@ test "each voice keeps to its score, through any presses and stalls" (
   piece = Preset.clockwork.piece()
   tab = play_at(first.label, preset: :clockwork)
   for (ms, press) in presses {
-    wait(1ms * ms)
+    listen(1ms * ms)
     tab.click(if press is :speed(speed) { speed.label } else { css("button.play") })
   }
 
@@ -124,7 +173,7 @@ test "in steady play, any two notes are as far apart as they are on the score" {
   speed = each(Speed.all)
   piece = Preset.clockwork.piece()
   tab = play_at(speed.label, preset: :clockwork)
-  wait(1s)
+  listen(1s)
   tab.click("Pause")
 
   // Each note gives the moment at which day 0 must have sounded.
@@ -139,4 +188,5 @@ test "in steady play, any two notes are as far apart as they are on the score" {
   }
 
   expect origins.size >= 5 and origins.all(origin => origin.is_near(origins[0], 0.0005))
+  expect Speaker.sounded.all(it => 0s < it.start - it.asked <= 200ms)
 }

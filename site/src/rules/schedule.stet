@@ -1,0 +1,79 @@
+// The schedule says when each note starts, by the speaker's clock. A note can't be taken back once
+// the speaker has it, so whatever happens next has to follow on from there.
+import ./player { Speed }
+import ./units { ticks_per_day }
+
+// These are microseconds, as are the clock's readings.
+// The speaker needs this long to start a note on time.
+pub const notice = 10_000
+
+// Music that has fallen behind starts again this far ahead, so that it waits once and not at each
+// note.
+pub const head_start = 50_000
+
+// Notes are booked this far ahead, which covers a few slow frames.
+pub const lead = 200_000
+
+// The score is scheduled as far as the tick `reached`. Every start is measured from one origin, so
+// roundings don't add up.
+pub type Schedule {
+  pub readonly speed: Speed,
+  pub readonly reached: Int,
+  origin_time: Int,
+  origin_start: Int,
+}
+
+pub fn Schedule.new(speed: Speed) -> Schedule {
+  Schedule { speed, reached: 0, origin_time: 0, origin_start: 0 }
+}
+
+fn Schedule.start_of(self, time: Int) -> Int {
+  @origin_start + @speed.micros_for(time - @origin_time)
+}
+
+// No note that has been scheduled starts after this.
+fn Schedule.end(self) -> Int { @start_of(@reached) }
+
+pub fn Schedule.time_at(self, clock: Int) -> Int {
+  claim clock - 1 <= @start_of(result) <= clock
+
+  @origin_time + @speed.ticks_in(clock - @origin_start)
+}
+
+// Schedules the score as far as `time`, and returns the moment at which that sounds.
+pub fn Schedule.reach(edit self, time: Int, clock: Int) -> Int {
+  require time >= @reached
+  claim @reached == time and @end() == result and @speed == old @speed
+
+  // A note never starts before an earlier one, or too soon for the speaker.
+  claim result >= old @end() and result >= clock + notice
+
+  // It keeps its distance on the score, unless that moment has gone. Then all the rest waits too.
+  claim if old @start_of(time) >= clock + notice {
+    every other: Int { @start_of(other) == old @start_of(other) }
+  } else {
+    result == clock + head_start
+  }
+
+  if @start_of(time) < clock + notice {
+    @origin_time = time
+    @origin_start = clock + head_start
+  }
+
+  @reached = time
+  @end()
+}
+
+// Once what's scheduled has sounded, the music goes on from `time` at `speed`.
+pub fn Schedule.go_on_from(edit self, time: Int, speed: Speed) {
+  claim @end() == old @end() and @reached == time and @speed == speed
+
+  self = Schedule { speed, reached: time, origin_time: time, origin_start: @end() }
+}
+
+// Any two notes are as far apart as on the score, to within a microsecond.
+pub proof fn gaps_match_the_score(schedule: Schedule, first: Int, second: Int) {
+  spec ticks_per_second = schedule.speed.days_per_second * ticks_per_day
+  spec gap = schedule.start_of(second) - schedule.start_of(first)
+  claim (gap - 1) * ticks_per_second < (second - first) * 1_000_000 < (gap + 1) * ticks_per_second
+}
