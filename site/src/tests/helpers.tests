@@ -46,6 +46,11 @@ pub fn place_of(tab: BrowserTab, selector: Str) -> (F64, F64) {
 
 pub fn is_at(place: (F64, F64), x: F64, y: F64) -> Bool { (place.0 - x).hypot(place.1 - y) < 1.5 }
 
+pub fn choose(tab: BrowserTab, title: Str) {
+  tab.click("Pieces")
+  tab.click(css("[role=menuitem]", showing: title))
+}
+
 pub fn sky() -> Text { css("#sky") }
 
 pub fn click_sky(tab: BrowserTab, x: F64, y: F64) {

@@ -1,6 +1,6 @@
-import test_tabs { css, open_tab, wait }
+import test_tabs { becomes_true, css, open_tab, wait }
 import ../sound/speaker { Speaker }
-import ./helpers { Listener, heard, text_of, tones }
+import ./helpers { Listener, choose, heard, text_of, tones }
 
 with test_tabs, Speaker = Listener {}
 
@@ -8,6 +8,25 @@ test "a reversal is listed with its place, its days and its phrase" {
   tab = open_tab("/")
   expect text_of(tab, ".reversals .ember p") == "Ember retraces A4 D5 F5 G5 C6"
   expect text_of(tab, ".reversals .ember small") == "in Taurus, days 63 to 138"
+}
+
+test "our own sky's reversals are where a skywatcher finds them" {
+  tab = open_tab("/")
+  choose(tab, "Our own sky")
+  expect text_of(tab, ".reversals strong") == "Mercury | Venus | Mars | Jupiter"
+  expect tab.texts(css(".reversals small")).map(place => Text(place.cut(',').0))
+    == ["in Aquarius", "in Taurus", "in Leo", "in Cancer"]
+  expect text_of(tab, ".reversals .ember small") == "in Leo, days 13 to 86"
+}
+
+test "Amber turns back in Pisces, then Ophiuchus, then Leo" {
+  tab = open_tab("/")
+  tab.set_frame_rate(4)
+  tab.click("32×")
+  tab.click("Play")
+  for place in ["Pisces, days 183 to 216", "Ophiuchus, days 435 to 467", "Leo, days 686 to 719"] {
+    expect becomes_true(1s, () => text_of(tab, ".reversals .amber small") == "in {place}")
+  }
 }
 
 test "a new phrase is heard alone, three times over, and then the others come back" {

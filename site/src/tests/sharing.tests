@@ -1,13 +1,8 @@
-import test_tabs { BrowserTab, css, open_tab, role, wait }
+import test_tabs { css, open_tab, role, wait }
 import ../sound/speaker { Speaker }
-import ./helpers { Listener, note_count, text_of }
+import ./helpers { Listener, choose, note_count, text_of }
 
 with test_tabs, Speaker = Listener {}
-
-fn choose(tab: BrowserTab, title: Str) {
-  tab.click("Pieces")
-  tab.click(css("[role=menuitem]", showing: title))
-}
 
 fn link_to_our_own_sky() -> Text {
   tab = open_tab("/", browser: "friend")
