@@ -65,6 +65,11 @@ speed.** One schedule gives every note its start, on the speaker's own clock. Th
 Passing the player's notes through the schedule to the speaker is only tested. So is the rule that
 Play, Pause and a new speed are heard within a third of a second.
 
+**A direction has the same constellation wherever the page names it.** The thirteen have their real
+bounds, from one table. It's proved that every direction is in exactly one, and that the slots which
+a constellation lists are just those whose direction is in it. The bounds themselves are only tested,
+as is what the ring, the list of reversals and the close-up show.
+
 It's also proved that home is always one of at least two planets, that each orbit is at least 15%
 wider than the one inside it, and that moving a note leaves as many on the ring as there were.
 
@@ -85,6 +90,7 @@ the rhythm of the starts that Web Audio is given.
 - While the browser holds the sound, as for a phone call, the sky waits too.
 - An edit or a jump in time sounds none of the notes that a beam skips over. The count of three is
   for a pass that's played through unchanged.
+- A reversal is named for the constellation at the middle of its stretch.
 - A reload or a link starts at day 0. A linked piece replaces your own only if you change it.
 
 ## The code

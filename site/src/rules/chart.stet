@@ -3,23 +3,13 @@
 import ./orbit { Orbit, Point, polar }
 import ./ring { Note, angle_of, pitch_count, slot_angle, slot_of }
 import ./system { System }
-import ./units { degree, to_degrees }
+import ./units { to_degrees }
 
 // These are in the chart's own units, from its center. As on any screen, y counts downward.
 pub const half_width = 420.0
 pub const ring_inside = 292.0
 pub const pitch_gap = 9.5
 pub const ring_outside = ring_inside + pitch_gap * F64(pitch_count + 1)
-
-// These are evenly spaced, so each is only roughly where the real one is.
-pub const constellations: List<Text> = [
-  "Pisces", "Aries", "Taurus", "Gemini", "Cancer", "Leo", "Virgo", "Libra", "Scorpius",
-  "Sagittarius", "Capricornus", "Aquarius",
-]
-
-pub fn constellation_at(angle: Int) -> Text {
-  constellations[angle.floor_div(30 * degree).floor_mod(12)]
-}
 
 pub fn point_at(distance: F64, degrees: F64) -> Point { polar(distance, -degrees) }
 

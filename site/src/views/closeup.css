@@ -3,7 +3,8 @@
 .choices > * { flex: 1 1 150px; min-width: 0; }
 select { width: 100%; font-size: 13px; }
 
-.cells { flex: 20 1 320px; display: grid; grid-template-columns: repeat(11, minmax(0, 1fr)); gap: 2px; }
+.cells { flex: 20 1 320px; container-type: inline-size; }
+.cells > div { display: grid; grid-template-columns: repeat(var(--columns), minmax(0, 64px)); gap: 8px 2px; }
 .column { display: grid; grid-auto-rows: 17px; gap: 1px; }
 small { color: var(--muted-foreground); font-size: 10.5px; line-height: 1; place-self: center; }
 
@@ -20,6 +21,14 @@ input:focus-visible { outline: 2px solid var(--primary); }
 input:checked { background-image: radial-gradient(circle, var(--starlight) 4.5px, #f0cf8a40 5.5px, transparent 10px); }
 input.rest:not(:hover) { background-color: var(--card); }
 input.rest:checked { background-image: radial-gradient(circle, var(--input) 2px, transparent 3px); }
+
+@container (width < 380px) {
+  .cells > div { grid-template-columns: repeat(var(--folded-columns), minmax(0, 64px)); }
+}
+
+@container (width >= 380px) {
+  .again { display: none; }
+}
 
 @media (pointer: coarse) {
   .column { grid-auto-rows: 28px; }

@@ -1,16 +1,17 @@
 // This panel lays one constellation of the ring out flat, at a size that suits a finger or the
 // keys.
 import icons { Icon }
-import ../rules/chart { constellations }
-import ../rules/ring { Note, Pitch, Ring, Slot, pitch_count, slot_count, slot_of }
+import ../rules/constellation { Constellation }
+import ../rules/ring { Note, Pitch, Ring, Slot, pitch_count }
 import ../rules/scale { Scale }
 import ../state/studio
 import ../state/transport
 import ./words { note_label, slot_label }
 
-const slots_shown = slot_count / constellations.size
+// A phone has room for this many slots side by side.
+const slots_per_row = 12
 
-var shown = 0
+var shown = Constellation.pisces
 
 pub view Closeup() {
   <div class="closeup">
@@ -18,7 +19,7 @@ pub view Closeup() {
       <label>
         "Part of the sky"
         <select value={edit @shown}>
-          for i, name in constellations key i { <option value={i}>{name}</option> }
+          for part in Constellation.all { <option value={part.name}>{part.title}</option> }
         </select>
       </label>
       <label>
@@ -35,12 +36,25 @@ pub view Closeup() {
         <Icon name={icons.eraser}/>"Clear the whole ring"
       </button>
     </div>
-    <div class="cells">
-      <div class="column" aria-hidden="true">
-        for pitch in reverse 0..pitch_count { <small>{studio.scale.note_name(pitch)}</small> }
-        <small>"rest"</small>
-      </div>
-      for offset in 0..slots_shown { <Column slot={slot_of(@shown * slots_shown + offset)}/> }
+    <Cells slots={@shown.slots()}/>
+  </div>
+}
+
+// A constellation that's too wide for the panel folds in half, and names the pitches again.
+view Cells(slots: [Slot]) {
+  per_row = if slots.size > slots_per_row { slots.size.ceil_div(2) } else { slots.size }
+
+  <div class="cells">
+    <div style.--columns={slots.size + 1} style.--folded-columns={per_row + 1}>
+      for i, slot in slots key slot {
+        if i % per_row == 0 {
+          <div class="column" class.again={i > 0} aria-hidden="true">
+            for pitch in reverse 0..pitch_count { <small>{studio.scale.note_name(pitch)}</small> }
+            <small>"rest"</small>
+          </div>
+        }
+        <Column slot={slot}/>
+      }
     </div>
   </div>
 }

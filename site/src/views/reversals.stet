@@ -1,6 +1,6 @@
 // This panel lists each voice's next reversal, and the phrase that it will retrace.
 import icons { Icon }
-import ../rules/chart { constellation_at }
+import ../rules/constellation { constellation_at }
 import ../rules/reversal { reversal_at }
 import ../rules/system { Voice }
 import ../state/studio
@@ -30,7 +30,7 @@ view ReversalRow(voice: Voice) {
         }
       </p>
       <small class="muted">
-        "in {constellation_at((stretch.from + stretch.to) / 2)}, {days_of(stretch)}"
+        "in {constellation_at((stretch.from + stretch.to) / 2).title}, {days_of(stretch)}"
       </small>
     </div>
     <button

@@ -13,6 +13,9 @@ text {
   dominant-baseline: central;
 }
 
+text.tight { letter-spacing: 0; }
+
 @media (width < 600px) {
   text { font-size: 18px; letter-spacing: 0.08em; }
+  text.tight { font-size: 14px; }
 }

@@ -1,6 +1,7 @@
 // The part of the sky chart that never changes: the ring, its stars and their names.
 import random
-import ../rules/chart { constellations, pitch_distance, point_at, ring_inside, ring_outside }
+import ../rules/chart { pitch_distance, point_at, ring_inside, ring_outside }
+import ../rules/constellation { Constellation }
 import ../rules/orbit { Point }
 import ../rules/ring { pitch_count }
 
@@ -40,21 +41,19 @@ pub view Stars() {
         opacity={0.3 + star.brightness * 0.4}
       />
     }
-    for i, name in constellations key i {
-      <Constellation name={name} from={30.0 * F64(i)}/>
-    }
+    for constellation in Constellation.all { <Sign constellation={constellation}/> }
   </g>
 }
 
-view Constellation(name: Str, from: F64) {
-  middle = from + 15.0
-
-  <line class="border" x1={ring_inside} x2={ring_outside + 8.0} transform="rotate({-from})"/>
+view Sign(constellation: Constellation) {
+  (from, to) = (F64(constellation.from), F64(constellation.to()))
+  middle = (from + to) / 2.0
 
   // The names in the lower half are turned over, so that none is upside down.
-  if middle < 180.0 {
-    <text y={-ring_outside - 12.0} transform="rotate({90.0 - middle})">{name}</text>
-  } else {
-    <text y={ring_outside + 12.0} transform="rotate({270.0 - middle})">{name}</text>
-  }
+  (side, turn) = if middle < 180.0 { (-1.0, 90.0 - middle) } else { (1.0, 270.0 - middle) }
+
+  <line class="border" x1={ring_inside} x2={ring_outside + 8.0} transform="rotate({-from})"/>
+  <text class.tight={to - from < 20.0} y={side * (ring_outside + 12.0)} transform="rotate({turn})">
+    {constellation.title}
+  </text>
 }
