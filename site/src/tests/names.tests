@@ -1,5 +1,8 @@
 // These tests measure the planets' names as the browser draws them.
 import test_tabs { BrowserTab, css, open_tab }
+import ../rules/orbit { Orbit, Phase }
+import ../rules/presets { Preset }
+import ../rules/system { Hue, Name, Planet }
 import ../sound/speaker { Speaker }
 import ./helpers { Listener, choose }
 
@@ -26,4 +29,25 @@ test "in our own sky, no name covers another, and home's is shown" {
     tab.resize(width, 800)
     expect overlapping_names(tab) == [] and tab.is_visible("{home} · home")
   }
+}
+
+// A link can bring any names.
+const odd_names: List<Name> = ["Mercury", "WWWWWWWWWWWW", "mmmmmm", "Il", "Юпитер", "水星金星"]
+
+test "no name covers another, wherever the planets are and whatever they're called" (
+  phases: [Phase; 6],
+  home: Hue,
+  is_phone: Bool,
+) {
+  set_time_limit(5m)
+  var piece = Preset.clockwork.piece()
+  for i, planet in piece.system.outward() {
+    orbit = Orbit { ..planet.orbit, phase: phases[i] }
+    piece.system.put(Planet { ..planet, name: odd_names[i], orbit })
+  }
+
+  piece.system.move_home(home)
+  tab = open_tab("/#{piece.code()}")
+  tab.resize(if is_phone { 599 } else { 600 }, 800)
+  expect overlapping_names(tab) == [] and tab.is_visible("{piece.system.home().name} · home")
 }
