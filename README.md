@@ -70,6 +70,10 @@ bounds, from one table. It's proved that every direction is in exactly one, and 
 a constellation lists are just those whose direction is in it. The bounds themselves are only tested,
 as is what the ring, the list of reversals and the close-up show.
 
+**No planet's name covers another's, and home's is always shown.** A crowded name moves a quarter of
+the way round its planet, or is left out until there's room. It's proved that home's name is given a
+box, and that no two boxes overlap. That the drawn names fit their boxes is only tested, in one font.
+
 It's also proved that home is always one of at least two planets, that each orbit is at least 15%
 wider than the one inside it, and that moving a note leaves as many on the ring as there were.
 

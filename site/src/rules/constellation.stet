@@ -3,20 +3,20 @@ import ./ring { Slot, angle_of, slot_count }
 import ./units { degree, full_turn }
 
 // Each begins at `from` degrees, and runs up to the next. Pisces begins at 352°, which is -8.
-pub table Constellation | title: Str | from: Int {
-  pisces | "Pisces" | -8
-  aries | "Aries" | 29
-  taurus | "Taurus" | 53
-  gemini | "Gemini" | 90
-  cancer | "Cancer" | 118
-  leo | "Leo" | 138
-  virgo | "Virgo" | 174
-  libra | "Libra" | 218
-  scorpius | "Scorpius" | 241
-  ophiuchus | "Ophiuchus" | 248
-  sagittarius | "Sagittarius" | 266
-  capricornus | "Capricornus" | 300
-  aquarius | "Aquarius" | 328
+pub table Constellation | title: Str    | from: Int {
+  pisces                | "Pisces"      | -8
+  aries                 | "Aries"       | 29
+  taurus                | "Taurus"      | 53
+  gemini                | "Gemini"      | 90
+  cancer                | "Cancer"      | 118
+  leo                   | "Leo"         | 138
+  virgo                 | "Virgo"       | 174
+  libra                 | "Libra"       | 218
+  scorpius              | "Scorpius"    | 241
+  ophiuchus             | "Ophiuchus"   | 248
+  sagittarius           | "Sagittarius" | 266
+  capricornus           | "Capricornus" | 300
+  aquarius              | "Aquarius"    | 328
 }
 
 pub fn Constellation.to(self) -> Int {
@@ -39,7 +39,9 @@ pub fn constellation_at(angle: Int) -> Constellation {
 
 pub fn Constellation.slots(self) -> List<Slot> {
   // A slot is listed under the constellation that its direction is named for, and no other.
-  claim every slot: Slot { result.has(slot) == (constellation_at(angle_of(slot)) == self) }
+  claim every slot: Slot {
+    result.has(slot) == (constellation_at(angle_of(slot)) == self)
+  }
 
   var slots = List<Slot>()
   for slot in 0..slot_count {

@@ -1,10 +1,14 @@
 // These tests measure the planets' names as the browser draws them.
-import test_tabs { BrowserTab, css, open_tab }
-import ../rules/orbit { Orbit, Phase }
+import random
+import test_tabs { BrowserTab, becomes_true, css, open_tab }
+import ../rules/chart { Chart, half_width }
+import ../rules/labels { place_labels }
+import ../rules/orbit { Orbit }
 import ../rules/presets { Preset }
 import ../rules/system { Hue, Name, Planet }
+import ../rules/units { full_turn }
 import ../sound/speaker { Speaker }
-import ./helpers { Listener, choose }
+import ./helpers { Listener, choose, text_of }
 
 with test_tabs, Speaker = Listener {}
 
@@ -31,23 +35,53 @@ test "in our own sky, no name covers another, and home's is shown" {
   }
 }
 
+test "a crowded name moves round its planet, and is only left out until there's room" {
+  tab = open_tab("/")
+  tab.set_frame_rate(4)
+  choose(tab, "Our own sky")
+  expect text_of(tab, ".world text") == "Mercury | Venus | Earth · home | Mars | Jupiter"
+  tab.click("Listen from Jupiter")
+  tab.resize(360, 800)
+  tab.click("8×")
+  tab.click("Play")
+  expect becomes_true(10s, () => tab.count(css(".world text")) < 5)
+  expect becomes_true(10s, () => tab.count(css(".world text")) == 5)
+}
+
 // A link can bring any names.
 const odd_names: List<Name> = ["Mercury", "WWWWWWWWWWWW", "mmmmmm", "Il", "Юпитер", "水星金星"]
 
-test "no name covers another, wherever the planets are and whatever they're called" (
-  phases: [Phase; 6],
-  home: Hue,
-  is_phone: Bool,
-) {
-  set_time_limit(5m)
+test "no name covers another, wherever the planets are and whatever they're called" {
+  set_time_limit(3m)
+  (home, spread) = (each(Hue.all), each(1, full_turn / 8, full_turn / 2, full_turn))
+  var chance = random.new(Int(home) + spread)
   var piece = Preset.clockwork.piece()
   for i, planet in piece.system.outward() {
-    orbit = Orbit { ..planet.orbit, phase: phases[i] }
+    orbit = Orbit { ..planet.orbit, phase: chance.below(spread) }
     piece.system.put(Planet { ..planet, name: odd_names[i], orbit })
   }
 
   piece.system.move_home(home)
   tab = open_tab("/#{piece.code()}")
-  tab.resize(if is_phone { 599 } else { 600 }, 800)
-  expect overlapping_names(tab) == [] and tab.is_visible("{piece.system.home().name} · home")
+  for width in [599, 600] {
+    tab.resize(width, 800)
+    expect overlapping_names(tab) == [] and tab.is_visible("{piece.system.home().name} · home")
+  }
+}
+
+test "a name fits in the room that's kept for it" {
+  set_time_limit(3m)
+  var piece = Preset.blank.piece()
+  tab = open_tab("/")
+
+  // These are the widest of their kinds.
+  for letter in "rtfbgmwMW@%OQ#0Ж水".chars {
+    piece.system.put(Planet { ..piece.system.outward()[1], name: "{letter}".repeat(4) })
+    tab.visit("/#{piece.code()}")
+    chart = Chart { home: piece.system.home().orbit, zoom: 100.0 }
+    label = place_labels(piece.system, chart, 0.0, 14.0)[1]
+    units = 2.0 * half_width / tab.bounding_box(css("#sky")).width
+    box = tab.bounding_box(css(".world text", text: label.text))
+    expect box.width * units <= label.width and box.height * units <= label.height
+  }
 }

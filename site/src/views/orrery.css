@@ -7,7 +7,6 @@
 
 text {
   fill: currentColor;
-  font-size: 14px;
   text-anchor: middle;
   dominant-baseline: central;
   paint-order: stroke;
@@ -21,8 +20,4 @@ text {
 @media (prefers-reduced-motion: reduce) {
   .system { transform: none; }
   .beams.gliding { opacity: 1; }
-}
-
-@media (width < 600px) {
-  text { font-size: 23px; }
 }

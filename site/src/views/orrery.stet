@@ -1,5 +1,7 @@
 // The solar system inside the ring, as it looks with home held still.
+import viewport
 import ../rules/chart { Chart, point_at, ring_inside, ring_outside }
+import ../rules/labels { Label, place_labels }
 import ../rules/orbit { Point }
 import ../rules/system { Planet, Voice }
 import ../state/studio
@@ -13,9 +15,13 @@ const points_per_piece = 12
 const glide_ms = 700.0
 const center = Point { x: 0.0, y: 0.0 }
 
+// The chart shrinks to fit a phone, so its names have to be larger there.
+live font_size = if viewport.width < 600 { 23.0 } else { 14.0 }
+
 pub view Orrery(chart: Chart) {
   var last_home = studio.home.hue
   var shift = center
+  live labels = place_labels(studio.system, chart, transport.day, @font_size)
 
   // When home moves, the system slides across to put the new one in the center.
   task glide {
@@ -42,7 +48,9 @@ pub view Orrery(chart: Chart) {
     for voice in studio.voices key voice.planet.hue {
       <g style.color={voice.planet.hue.color}><Trail chart={chart} voice={voice}/></g>
     }
-    for planet in studio.planets { <World chart={chart} planet={planet}/> }
+    for planet in studio.planets {
+      <World chart={chart} planet={planet} label={@labels.first_where(it => it.hue == planet.hue)}/>
+    }
   </g>
 }
 
@@ -101,26 +109,18 @@ view Beam(voice: Voice) {
   <line class="needle {voice.planet.hue.name}" x1={near.x} y1={near.y} x2={far.x} y2={far.y}/>
 }
 
-view World(chart: Chart, planet: Planet) {
+view World(chart: Chart, planet: Planet, label: Label?) {
   is_home = planet.hue == studio.home.hue
+  at = chart.planet(planet.orbit, transport.day)
 
-  // A name goes on the side away from the Sun, where there's most room.
-  outward = point_at(1.0, planet.orbit.longitude(transport.day))
-  name = if is_home { "{planet.name} · home" } else { planet.name }
-  half_width = 0.26 * F64(name.char_count())
-
-  <g
-    class="world {planet.hue.name}"
-    style.color={planet.hue.color}
-    transform={moved_to(chart.planet(planet.orbit, transport.day))}
-  >
+  <g class="world {planet.hue.name}" style.color={planet.hue.color} transform={moved_to(at)}>
     <circle class="halo" class.home={is_home} r="13"/>
     <circle r="7" fill="currentColor"/>
-    <text
-      x="{(outward.x * (half_width + 1.2)).to_fixed(2)}em"
-      y="{(outward.y * 1.8).to_fixed(2)}em"
-    >
-      {name}
-    </text>
+    if label is some(name) {
+      offset = name.center.minus(at)
+      <text x={offset.x.round_to(2)} y={offset.y.round_to(2)} font-size={@font_size}>
+        {name.text}
+      </text>
+    }
   </g>
 }
