@@ -94,6 +94,15 @@ test "nor does a short pause" {
   expect tune(:ember)[..15] == ember_pass
 }
 
+test "a jump is heard after the notes that were already booked" {
+  tab = play_at("32×")
+  tab.click("2×")
+  tab.click("Back to the start")
+  tab.click("32×")
+  listen(800ms)
+  expect tune(:ember)[..5] == ember_pass[..5] and tune(:ember)[5..20] == ember_pass
+}
+
 test "a phrase keeps its rhythm to within a millisecond" {
   (speed, time, first, gaps) =
     each(("1×", 4s, 0, [592.1, 653.2, 759.2, 1013.8]), ("32×", 500ms, 5, [29.6, 23.5, 23.2, 28.3]))
