@@ -72,9 +72,20 @@ pub fn Track.leg_number_at(self, time: Int) -> Int {
   if time <= @first.end + laps * @period { 2 * laps } else { 2 * laps + 1 }
 }
 
+// Says whether this is one of the track's backward stretches.
+pub spec fn Track.is_stretch(self, leg: Leg) -> Bool {
+  leg.to < leg.from and any number: Int { @leg(number) returns _ and @leg(number) == leg }
+}
+
 // Returns the backward stretch that's under way, or else the one that comes next.
 pub fn Track.next_reversal(self, time: Int) -> Leg {
   claim result.heading() == :backward and time <= result.end
+  claim @is_stretch(result)
+
+  // None is skipped: any other stretch that isn't over yet begins after this one has ended.
+  claim every other: Leg {
+    if @is_stretch(other) and time <= other.end { other == result or result.end < other.start }
+  }
 
   number = @leg_number_at(time)
   @leg(number + number.floor_mod(2))

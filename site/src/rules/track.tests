@@ -23,6 +23,8 @@ test "Mars backs up 16 degrees in 73 days, as Earth overtakes it" {
   expect stretch.start == -stretch.end
   expect track.reversals(0, 1600 * ticks_per_day).map(leg => leg.start / ticks_per_day)
     == [-36, 746, 1530]
+  expect track.next_reversal(stretch.start) == stretch
+  expect track.next_reversal(stretch.end) == stretch
   expect track.next_reversal(stretch.end + 1).start / ticks_per_day == 746
 }
 
