@@ -44,6 +44,11 @@ pub fn orbit_through(radius: Radius, longitude: F64, day: F64) -> Orbit {
 // The line from home to another planet. Either end sees the same motion, half a turn apart.
 pub type Sightline { inner: Orbit, outer: Orbit, looks_outward: Bool }
 
+// The first end is the watcher's.
+pub spec fn Sightline.ends(self) -> (Orbit, Orbit) {
+  if @looks_outward { (@inner, @outer) } else { (@outer, @inner) }
+}
+
 pub fn Sightline.new(home: Orbit, planet: Orbit) -> Sightline {
   if home.radius < planet.radius {
     Sightline { inner: home, outer: planet, looks_outward: true }

@@ -72,12 +72,23 @@ pub fn System.home(self) -> Planet { @planet(@home_hue) else panic("home is alwa
 
 // Lists the planets from the Sun outward.
 pub fn System.outward(self) -> List<Planet> {
+  claim every _, planet in @planets { result.has(planet) }
+  claim every planet in result { @planets.get(planet.hue) == planet }
+  claim every outer in 0..result.size {
+    every inner in 0..outer {
+      result[inner].orbit.radius * 115 <= result[outer].orbit.radius * 100
+    }
+  }
+
   @planets.values().sorted_by(planet => planet.orbit.radius)
 }
 
 pub fn System.unused_hue(self) -> Hue? { Hue.all.first_where(hue => not @planets.has(hue)) }
 
 pub fn System.move_home(edit self, hue: Hue) {
+  claim @home_hue == (if @planets.has(hue) { hue } else { old @home_hue })
+  claim identical(@planets, old @planets)
+
   if @planets.has(hue) { @home_hue = hue }
 }
 
@@ -126,6 +137,25 @@ pub fn System.remove(edit self, hue: Hue) {
 pub data Voice { planet: Planet, track: Track }
 
 pub fn System.voices(self) -> List<Voice> {
+  claim every hue, planet in @planets {
+    result.any(voice => voice.planet == planet) == (hue != @home_hue)
+  }
+
+  // Each is one of the planets, and follows its own track as home sees it.
+  spec home_orbit = @planets[@home_hue].orbit
+  claim every voice in result {
+    @planets.get(voice.planet.hue) == voice.planet
+      and track_from(home_orbit, voice.planet.orbit) == voice.track
+      and voice.track.sightline.ends() == (home_orbit, voice.planet.orbit)
+  }
+
+  // They go from the Sun outward, so no planet has two voices.
+  claim every outer in 0..result.size {
+    every inner in 0..outer {
+      result[inner].planet.orbit.radius < result[outer].planet.orbit.radius
+    }
+  }
+
   home = @home().orbit
   @outward().filter_map(planet => Voice { planet, track: try track_from(home, planet.orbit) })
 }

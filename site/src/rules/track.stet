@@ -25,6 +25,9 @@ pub type Track { pub readonly sightline: Sightline, first: Leg, period: Int, adv
 
 // Returns none if the two share an orbit, and so never overtake.
 pub fn track_from(home: Orbit, planet: Orbit) -> Track? {
+  claim (result is none) == (home.radius == planet.radius)
+  claim if result is some(track) { track.sightline.ends() == (home, planet) }
+
   if home.radius == planet.radius { return none }
   sightline = Sightline(home, planet)
   first_day = sightline.overtaking_day() - sightline.days_backward() / 2.0
