@@ -100,6 +100,12 @@ pub spec fn is_marked(stretches: [Leg], time: Int) -> Bool {
 
 // Returns the backward stretches that are under way at any time from `from` to `to`.
 pub fn Track.reversals(self, from: Int, to: Int) -> List<Leg> {
+  claim every stretch: Leg {
+    result.has(stretch) == (@is_stretch(stretch) and from <= stretch.end and stretch.start < to)
+  }
+
+  claim every i in 1..result.size { result[i - 1].end < result[i].start }
+
   // A moment is marked if, and only if, the planet is going backward then.
   claim every time in from..=to {
     every number: Int {
@@ -112,6 +118,14 @@ pub fn Track.reversals(self, from: Int, to: Int) -> List<Leg> {
   var found = List<Leg>()
   first = @leg_number_at(from)
   for number in first..=@leg_number_at(to) {
+    invariant every leg in found { @is_stretch(leg) and from <= leg.end and leg.start < to }
+    invariant every i in 1..found.size { found[i - 1].end < found[i].start }
+    invariant every other: Int {
+      if @leg(other) returns leg {
+        found.has(leg) == (first <= other < number and leg.to < leg.from)
+      }
+    }
+
     invariant every time: Int {
       every other: Int {
         if @leg(other) returns current and current.has_time(time) {
