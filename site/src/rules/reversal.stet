@@ -1,13 +1,39 @@
 // A reversal is a backward stretch together with its pass, which begins when the planet first
 // enters that part of the sky, and ends when it leaves for good.
-import ./ring { Pitch, Ring }
-import ./score { marks_inside }
-import ./track { Leg, Track }
+import ./crossing { Crossing, is_crossing }
+import ./ring { Pitch, Ring, angle_of }
+import ./score { is_inside, marks_inside }
+import ./track { Leg, Track, angles_are_met_in_order, three_legs_share_a_stretch }
 
 pub data Reversal { stretch: Leg, enters: Int, leaves: Int }
 
+// The planet enters by the low end of the stretch on the leg before it, and leaves by the high end
+// on the leg after. Playing starts just after `enters`, so that's one tick early.
+pub spec fn is_reversal(track: Track, number: Int, reversal: Reversal) -> Bool {
+  stretch = reversal.stretch
+  Int.min_value() < number < Int.max_value()
+    and track.leg(number) returns _
+    and track.leg(number) == stretch
+    and stretch.to < stretch.from
+    and track.reaches(number - 1, stretch.to, reversal.enters + 1)
+    and track.reaches(number + 1, stretch.from, reversal.leaves)
+}
+
 // Returns the reversal whose pass is under way, or else the next.
 pub fn reversal_at(track: Track, time: Int) -> Reversal {
+  claim any number: Int { is_reversal(track, number, result) }
+  claim result.enters < result.stretch.start and result.stretch.end < result.leaves
+
+  // It's the earliest that isn't over.
+  claim time <= result.leaves
+  claim every number: Int {
+    every other: Reversal {
+      if is_reversal(track, number, other) and time <= other.leaves {
+        other == result or result.stretch.end < other.stretch.start
+      }
+    }
+  }
+
   number = track.leg_number_at(time)
   latest = number - number.floor_mod(2)
   reversal = reversal_on(track, latest)
@@ -20,6 +46,30 @@ fn reversal_on(track: Track, number: Int) -> Reversal {
     stretch,
     enters: track.time_at(number - 1, stretch.to) - 1,
     leaves: track.time_at(number + 1, stretch.from),
+  }
+}
+
+// Hear alone plays from `enters` to `leaves`. That takes in all three crossings of each note inside
+// the stretch. No other note is heard, unless it shares the very first or last tick.
+pub proof fn a_pass_is_just_its_phrase(
+  track: Track,
+  number: Int,
+  reversal: Reversal,
+  ring: Ring,
+  note: Crossing,
+) {
+  require is_reversal(track, number, reversal), is_crossing(track, ring, note)
+
+  claim if is_inside(reversal.stretch, note) { reversal.enters < note.time <= reversal.leaves }
+  claim if reversal.enters + 1 < note.time < reversal.leaves {
+    reversal.stretch.to <= angle_of(note.mark) <= reversal.stretch.from
+  }
+
+  (leg, angle, stretch) = (note.leg_number, angle_of(note.mark), reversal.stretch)
+  if is_inside(stretch, note) { three_legs_share_a_stretch(track, number, angle, leg) }
+  if note.heading == :forward {
+    angles_are_met_in_order(track, leg, min(angle, stretch.to), max(angle, stretch.to))
+    angles_are_met_in_order(track, leg, min(angle, stretch.from), max(angle, stretch.from))
   }
 }
 

@@ -9,6 +9,8 @@ pub fn marks_inside(stretch: Leg) -> List<Int> {
     result.has(mark) == (stretch.to < mark * slot_angle < stretch.from)
   }
 
+  claim every i in 1..result.size { result[i - 1] < result[i] }
+
   first = stretch.to.floor_div(slot_angle) + 1
   var marks = List<Int>()
   for mark in first..stretch.from.ceil_div(slot_angle) { marks.push(mark) }

@@ -150,6 +150,10 @@ pub fn Track.time_at(self, number: Int, angle: Int) -> Int {
   search(@sightline, leg.heading(), angle, leg.start, leg.end)
 }
 
+pub spec fn Track.reaches(self, number: Int, angle: Int, time: Int) -> Bool {
+  @time_at(number, angle) returns _ and @time_at(number, angle) == time
+}
+
 fn search(sightline: Sightline, heading: Heading, angle: Int, early: Int, late: Int) -> Int {
   require early < late
   claim early < result <= late
