@@ -1,10 +1,10 @@
 // The transport runs the sky, in time with the speaker's clock.
-import ../rules/crossing { Crossing }
+import ../rules/band { Band, Cue, Solo }
 import ../rules/player { Player, Speed }
 import ../rules/reversal { Reversal }
 import ../rules/ring { Pitch }
 import ../rules/schedule { Schedule, lead }
-import ../rules/system { Hue, Instrument, Planet, Voice }
+import ../rules/system { Instrument, Planet, Voice }
 import ../rules/units { to_days }
 import ../sound/speaker { Speaker, Tone }
 import ../sound/waves { Sound }
@@ -12,8 +12,6 @@ import ./studio
 
 // The playhead trails the speaker's clock by no more than this many microseconds.
 const max_lag = 50_000
-
-data Solo { voice: Voice, until: Int }
 
 var player = Player(0)
 var schedule = Schedule(:normal)
@@ -28,17 +26,10 @@ pub var landed_at = 0
 pub live speed = @schedule.speed
 pub live now = @player.now
 pub live day = to_days(@now)
-pub live soloist = soloist_at(@now)
+live band = Band { voices: studio.voices, ring: studio.ring, scale: studio.scale, solo: @solo }
+pub live soloist = @band.soloist_at(@now)
 
-// A solo lasts for one pass, and is over if its voice is changed in any way.
-fn soloist_at(time: Int) -> Hue? {
-  Solo { voice, until } = try @solo
-  if time <= until and studio.voices.has(voice) { voice.planet.hue } else { none }
-}
-
-pub fn is_audible(planet: Planet, time: Int) -> Bool {
-  if soloist_at(time) is some(hue) { planet.hue == hue } else { not planet.is_muted }
-}
+pub fn is_audible(planet: Planet, time: Int) -> Bool { @band.is_audible(planet, time) }
 
 pub fn play() {
   Speaker.wake()
@@ -102,39 +93,29 @@ fn step() {
     @schedule.time_at(clock),
   )
   @last_step = moment
-  parts = @player.advance(studio.voices, studio.ring, heard, @schedule.time_at(clock + lead))
-
-  var notes = List<(Int, Tone)>()
-  for i, voice in studio.voices {
-    for crossing in parts[i] {
-      if is_audible(voice.planet, crossing.time) {
-        notes.push((crossing.time, tone_for(voice.planet, crossing)))
-      }
-    }
-  }
-
-  book(notes)
+  book(@band.next_cues(edit @player, heard, @schedule.time_at(clock + lead)))
   _ = @schedule.reach(@player.booked, clock)
 }
 
 // The page can stall between any two notes, so the clock is read afresh for each. They go in the
 // score's order, so that all the voices wait at the same place.
-fn book(notes: [(Int, Tone)]) {
-  for (_, tone) in notes { Speaker.prepare(tone.sound) }
-  for (time, tone) in notes.sorted_by(note => note.0) {
-    Speaker.play(tone, @schedule.reach(time, read_clock()))
+fn book(cues: [Cue]) {
+  for cue in cues { Speaker.prepare(tone_for(cue).sound) }
+  for cue in cues {
+    Speaker.play(tone_for(cue), @schedule.reach(cue.crossing.time, read_clock()))
   }
 }
 
-fn tone_for(planet: Planet, crossing: Crossing) -> Tone {
+fn tone_for(cue: Cue) -> Tone {
+  planet = @band.voices[cue.voice].planet
   Tone {
     hue: planet.hue,
     sound: Sound {
       instrument: planet.instrument,
-      heading: crossing.heading,
+      heading: cue.crossing.heading,
       is_brief: @speed is :fast | :fastest,
     },
-    hertz: studio.scale.hertz(crossing.pitch),
+    hertz: @band.scale.hertz(cue.crossing.pitch),
   }
 }
 
