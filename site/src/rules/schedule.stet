@@ -27,12 +27,12 @@ pub fn Schedule.new(speed: Speed) -> Schedule {
   Schedule { speed, reached: 0, origin_time: 0, origin_start: 0 }
 }
 
-fn Schedule.start_of(self, time: Int) -> Int {
+pub fn Schedule.start_of(self, time: Int) -> Int {
   @origin_start + @speed.micros_for(time - @origin_time)
 }
 
 // No note that has been scheduled starts after this.
-fn Schedule.end(self) -> Int { @start_of(@reached) }
+pub fn Schedule.end(self) -> Int { @start_of(@reached) }
 
 pub fn Schedule.time_at(self, clock: Int) -> Int {
   claim clock - 1 <= @start_of(result) <= clock

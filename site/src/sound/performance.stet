@@ -1,0 +1,132 @@
+// A performance takes the player's notes through the schedule to the speaker.
+import ../rules/band { Band, Cue }
+import ../rules/player { Player, Speed }
+import ../rules/schedule { Schedule, lead, notice }
+import ./speaker { Speaker, Tone }
+import ./waves { Sound }
+
+// The playhead trails the speaker's clock by no more than this many microseconds.
+const max_lag = 50_000
+
+pub type Performance { pub readonly player: Player, pub readonly schedule: Schedule }
+  // The schedule has got just as far as the player, so no note is left between them.
+  claim @schedule.reached == @player.booked
+
+// These are notes that the speaker has been given, and the start of each.
+pub data Booking { cues: List<Cue>, starts: List<Int> }
+
+pub fn Performance.new() -> Performance {
+  claim result.player.booked == 0
+
+  Performance { player: Player(0), schedule: Schedule(:normal) }
+}
+
+// The notes that are booked will sound anyway, so the playhead steps past them.
+pub fn Performance.pause(edit self) {
+  claim @player.now == @player.booked == old @player.booked
+  claim identical(@schedule, old @schedule)
+
+  @player = Player(@player.booked)
+}
+
+pub fn Performance.set_speed(edit self, speed: Speed) {
+  claim @player.now == @player.booked == old @player.booked
+  claim @schedule.end() == old @schedule.end() and @schedule.speed == speed
+
+  @schedule.go_on_from(@player.booked, speed)
+  @player = Player(@player.booked)
+}
+
+// This jumps in silence, without sounding the notes on the way.
+pub fn Performance.jump(edit self, time: Int) {
+  claim @player.now == @player.booked == time
+  claim @schedule.end() == old @schedule.end() and @schedule.speed == old @schedule.speed
+
+  @schedule.go_on_from(time, @schedule.speed)
+  @player = Player(time)
+}
+
+// Books the notes that are coming up. `elapsed` is the page's microseconds since the last step.
+pub fn Performance.step(edit self, band: Band, elapsed: Int) -> Booking {
+  // The speaker gets the band's next notes, from just where the last step stopped, and no others.
+  claim band.plays(result.cues, old @player.booked, @player.booked)
+  claim was_played(Speaker.play.calls, band, result.cues, result.starts)
+
+  // They start in that order, after all that was booked before.
+  claim are_in_order(old @schedule.end(), result.starts, @schedule.end())
+
+  claim old @player.now <= @player.now <= old @player.booked <= @player.booked
+  claim @schedule.speed == old @schedule.speed
+
+  clock = read_clock()
+  _ = @schedule.reach(@player.booked, clock)
+
+  // The speaker's clock moves in jumps, so the page's own carries the playhead between them.
+  heard = (@player.now + @schedule.speed.ticks_in(min(elapsed, lead))).clamp(
+    @schedule.time_at(clock - max_lag),
+    @schedule.time_at(clock),
+  )
+  cues = band.next_cues(edit @player, heard, @schedule.time_at(clock + lead))
+  starts = book(edit @schedule, band, cues)
+  _ = @schedule.reach(@player.booked, clock)
+  Booking { cues, starts }
+}
+
+fn read_clock() -> Int { Speaker.clock() else Clock.monotonic_micros() }
+
+// The page can stall between any two notes, so the clock is read afresh for each. They go in the
+// score's order, so that all the voices wait at the same place.
+fn book(edit schedule: Schedule, band: Band, cues: [Cue]) -> List<Int> {
+  claim was_played(Speaker.play.calls, band, cues, result)
+  claim are_in_order(old schedule.end(), result, schedule.end())
+  claim schedule.speed == old schedule.speed
+
+  for cue in cues { Speaker.prepare(tone_for(band, cue, schedule.speed).sound) }
+  var starts = List<Int>()
+  for at, cue in cues {
+    invariant was_played(Speaker.play.calls, band, cues[..at], starts)
+    invariant are_in_order(old schedule.end(), starts, schedule.end())
+
+    tone = tone_for(band, cue, schedule.speed)
+    start = schedule.reach(cue.crossing.time, read_clock())
+    Speaker.play(tone, start)
+    starts.push(start)
+  }
+
+  starts
+}
+
+fn tone_for(band: Band, cue: Cue, speed: Speed) -> Tone {
+  claim is_tone_of(result, band, cue)
+
+  planet = band.voices[cue.voice].planet
+  Tone {
+    hue: planet.hue,
+    sound: Sound {
+      instrument: planet.instrument,
+      heading: cue.crossing.heading,
+      is_brief: speed is :fast | :fastest,
+    },
+    hertz: band.scale.hertz(cue.crossing.pitch),
+  }
+}
+
+spec fn is_tone_of(tone: Tone, band: Band, cue: Cue) -> Bool {
+  band.voices.get(cue.voice) is some(voice)
+    and tone.hue == voice.planet.hue
+    and tone.sound.instrument == voice.planet.instrument
+    and tone.sound.heading == cue.crossing.heading
+    and identical(tone.hertz, band.scale.hertz(cue.crossing.pitch))
+}
+
+spec fn was_played(calls: [CallOf<Speaker.play>], band: Band, cues: [Cue], starts: [Int]) -> Bool {
+  calls.size == cues.size == starts.size and every i, call in calls {
+    is_tone_of(call.args.tone, band, cues[i]) and call.args.start == starts[i]
+  }
+}
+
+spec fn are_in_order(first: Int, starts: [Int], last: Int) -> Bool {
+  first <= last
+    and starts.all(start => first <= start <= last)
+    and every i in 1..starts.size { starts[i - 1] <= starts[i] }
+}
