@@ -13,7 +13,7 @@ pub table Speed | label: Str | days_per_second: Int {
   fastest       | "32×"      | 384
 }
 
-fn Speed.ticks_per_ms(self) -> Int { @days_per_second * (ticks_per_day / 1000) }
+pub fn Speed.ticks_per_ms(self) -> Int { @days_per_second * (ticks_per_day / 1000) }
 
 // These products would overflow an Int after three days at top speed.
 pub fn Speed.ticks_in(self, micros: Int) -> Int {

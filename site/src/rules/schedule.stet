@@ -27,8 +27,23 @@ pub fn Schedule.new(speed: Speed) -> Schedule {
   Schedule { speed, reached: 0, origin_time: 0, origin_start: 0 }
 }
 
+// This is `start_of` in a proof's numbers, which can't overflow.
+pub spec fn Schedule.exact_start_of(self, time: Int) -> Int {
+  @origin_start + ((time - @origin_time) * 1000).floor_div(@speed.ticks_per_ms())
+}
+
 pub fn Schedule.start_of(self, time: Int) -> Int {
   @origin_start + @speed.micros_for(time - @origin_time)
+}
+
+// Says that the two give every note the same start.
+pub spec fn Schedule.is_in_step_with(self, other: Schedule) -> Bool {
+  identical(self, Schedule { ..other, reached: @reached })
+}
+
+// This is how much longer this schedule has waited than an earlier one at the same speed.
+pub spec fn Schedule.delay_since(self, earlier: Schedule) -> Int {
+  @origin_start - earlier.exact_start_of(@origin_time)
 }
 
 // No note that has been scheduled starts after this.
@@ -76,4 +91,11 @@ pub proof fn gaps_match_the_score(schedule: Schedule, first: Int, second: Int) {
   spec ticks_per_second = schedule.speed.days_per_second * ticks_per_day
   spec gap = schedule.start_of(second) - schedule.start_of(first)
   claim (gap - 1) * ticks_per_second < (second - first) * 1_000_000 < (gap + 1) * ticks_per_second
+}
+
+pub proof fn a_wait_delays_every_note(earlier: Schedule, later: Schedule, time: Int) {
+  require later.speed == earlier.speed
+
+  spec delay = later.delay_since(earlier)
+  claim delay - 1 <= later.exact_start_of(time) - earlier.exact_start_of(time) <= delay
 }

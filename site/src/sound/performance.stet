@@ -1,7 +1,7 @@
 // A performance takes the player's notes through the schedule to the speaker.
 import ../rules/band { Band, Cue }
 import ../rules/player { Player, Speed }
-import ../rules/schedule { Schedule, lead, notice }
+import ../rules/schedule { Schedule, a_wait_delays_every_note, head_start, lead, notice }
 import ./speaker { Speaker, Tone }
 import ./waves { Sound }
 
@@ -55,6 +55,22 @@ pub fn Performance.step(edit self, band: Band, elapsed: Int) -> Booking {
   // They start in that order, after all that was booked before.
   claim are_in_order(old @schedule.end(), result.starts, @schedule.end())
 
+  // No note is sent too late to start on time, however long the one before it took.
+  claim before Speaker.play(_, start) {
+    last read_clock returned clock and start is some(moment) and moment >= clock + notice
+  }
+
+  // While the clock is short of what was booked before, the rhythm goes on unbroken.
+  claim if is_clock_within(old @schedule.end() - notice) {
+    keeps_time(old @schedule, @schedule, result.cues, result.starts)
+  }
+
+  // The music does get booked, but never so far ahead that a press would be slow to be heard.
+  claim any read_clock returned clock { @schedule.end() >= clock + 199_000 }
+  claim every clock: Int {
+    if is_clock_within(clock) { @schedule.end() <= max(old @schedule.end(), clock + 250_000) }
+  }
+
   claim old @player.now <= @player.now <= old @player.booked <= @player.booked
   claim @schedule.speed == old @schedule.speed
 
@@ -67,8 +83,15 @@ pub fn Performance.step(edit self, band: Band, elapsed: Int) -> Booking {
     @schedule.time_at(clock),
   )
   cues = band.next_cues(edit @player, heard, @schedule.time_at(clock + lead))
+  spec planned = @schedule
+  spec planned_end = planned.exact_start_of(@player.booked)
+  prove clock + lead - 1 <= planned_end <= max(planned.end(), clock + lead)
   starts = book(edit @schedule, band, cues)
+  spec delay = @schedule.delay_since(planned)
+  proof a_wait_delays_every_note(planned, @schedule, @player.booked)
   _ = @schedule.reach(@player.booked, clock)
+  prove planned_end + delay - 1 <= @schedule.end() <= planned_end + delay
+  prove @schedule.end() >= clock + 199_000
   Booking { cues, starts }
 }
 
@@ -79,13 +102,20 @@ fn read_clock() -> Int { Speaker.clock() else Clock.monotonic_micros() }
 fn book(edit schedule: Schedule, band: Band, cues: [Cue]) -> List<Int> {
   claim was_played(Speaker.play.calls, band, cues, result)
   claim are_in_order(old schedule.end(), result, schedule.end())
-  claim schedule.speed == old schedule.speed
+  claim has_only_waited(old schedule, schedule)
+  claim if is_clock_within(old schedule.end() - notice) {
+    keeps_time(old schedule, schedule, cues, result)
+  }
 
   for cue in cues { Speaker.prepare(tone_for(band, cue, schedule.speed).sound) }
   var starts = List<Int>()
   for at, cue in cues {
     invariant was_played(Speaker.play.calls, band, cues[..at], starts)
     invariant are_in_order(old schedule.end(), starts, schedule.end())
+    invariant has_only_waited(old schedule, schedule)
+    invariant if is_clock_within(old schedule.end() - notice) {
+      keeps_time(old schedule, schedule, cues[..at], starts)
+    }
 
     tone = tone_for(band, cue, schedule.speed)
     start = schedule.reach(cue.crossing.time, read_clock())
@@ -123,6 +153,27 @@ spec fn was_played(calls: [CallOf<Speaker.play>], band: Band, cues: [Cue], start
   calls.size == cues.size == starts.size and every i, call in calls {
     is_tone_of(call.args.tone, band, cues[i]) and call.args.start == starts[i]
   }
+}
+
+spec fn is_clock_within(limit: Int) -> Bool {
+  every read_clock returned clock { clock <= limit }
+}
+
+// However many stalls there were, the music is put back no further than the latest one called for.
+spec fn has_only_waited(before: Schedule, after: Schedule) -> Bool {
+  delay = after.delay_since(before)
+  after.speed == before.speed
+    and after.reached >= before.reached
+    and delay >= 0
+    and every clock: Int {
+      if is_clock_within(clock) { delay <= max(0, clock + head_start - before.end()) }
+    }
+}
+
+spec fn keeps_time(before: Schedule, after: Schedule, cues: [Cue], starts: [Int]) -> Bool {
+  after.is_in_step_with(before)
+    and cues.size == starts.size
+    and every i, cue in cues { starts[i] == before.start_of(cue.crossing.time) }
 }
 
 spec fn are_in_order(first: Int, starts: [Int], last: Int) -> Bool {
