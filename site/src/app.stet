@@ -1,7 +1,9 @@
 import widgets/toasts
 import widgets/tooltips
+import ./sound/performance { Performance }
 import ./sound/speaker { Speaker, WebAudio }
 import ./state/keys
+import ./state/transport
 import ./views/controls { Controls }
 import ./views/homes { HomeChooser }
 import ./views/toolbar { Toolbar }
@@ -11,6 +13,9 @@ import ./views/score { Score }
 import ./views/sky { Sky }
 
 with Speaker = WebAudio {}
+
+// Apart from a note that's just been chosen by hand, nothing sounds but by the performance.
+claim never uses Speaker.play except [Performance.step, transport.audition]
 
 view Page() {
   <div class="page" on.keydown={keys.press(event)}>

@@ -57,7 +57,7 @@ pub fn Schedule.time_at(self, clock: Int) -> Int {
 
 // Schedules the score as far as `time`, and returns the moment at which that sounds.
 pub fn Schedule.reach(edit self, time: Int, clock: Int) -> Int {
-  require time >= @reached
+  proved require time >= @reached
   claim @reached == time and @end() == result and @speed == old @speed
 
   // A note never starts before an earlier one, or too soon for the speaker.

@@ -100,6 +100,9 @@ fn read_clock() -> Int { Speaker.clock() else Clock.monotonic_micros() }
 // The page can stall between any two notes, so the clock is read afresh for each. They go in the
 // score's order, so that all the voices wait at the same place.
 fn book(edit schedule: Schedule, band: Band, cues: [Cue]) -> List<Int> {
+  proved require every cue in cues { cue.crossing.time >= schedule.reached }
+  proved require every i in 1..cues.size { cues[i - 1].crossing.time <= cues[i].crossing.time }
+  claim schedule.reached == (cues.last()?.crossing.time else old schedule.reached)
   claim was_played(Speaker.play.calls, band, cues, result)
   claim are_in_order(old schedule.end(), result, schedule.end())
   claim has_only_waited(old schedule, schedule)
@@ -110,6 +113,7 @@ fn book(edit schedule: Schedule, band: Band, cues: [Cue]) -> List<Int> {
   for cue in cues { Speaker.prepare(tone_for(band, cue, schedule.speed).sound) }
   var starts = List<Int>()
   for at, cue in cues {
+    invariant schedule.reached == (cues[..at].last()?.crossing.time else old schedule.reached)
     invariant was_played(Speaker.play.calls, band, cues[..at], starts)
     invariant are_in_order(old schedule.end(), starts, schedule.end())
     invariant has_only_waited(old schedule, schedule)
@@ -149,7 +153,12 @@ spec fn is_tone_of(tone: Tone, band: Band, cue: Cue) -> Bool {
     and identical(tone.hertz, band.scale.hertz(cue.crossing.pitch))
 }
 
-spec fn was_played(calls: [CallOf<Speaker.play>], band: Band, cues: [Cue], starts: [Int]) -> Bool {
+pub spec fn was_played(
+  calls: [CallOf<Speaker.play>],
+  band: Band,
+  cues: [Cue],
+  starts: [Int],
+) -> Bool {
   calls.size == cues.size == starts.size and every i, call in calls {
     is_tone_of(call.args.tone, band, cues[i]) and call.args.start == starts[i]
   }
@@ -176,7 +185,7 @@ spec fn keeps_time(before: Schedule, after: Schedule, cues: [Cue], starts: [Int]
     and every i, cue in cues { starts[i] == before.start_of(cue.crossing.time) }
 }
 
-spec fn are_in_order(first: Int, starts: [Int], last: Int) -> Bool {
+pub spec fn are_in_order(first: Int, starts: [Int], last: Int) -> Bool {
   first <= last
     and starts.all(start => first <= start <= last)
     and every i in 1..starts.size { starts[i - 1] <= starts[i] }

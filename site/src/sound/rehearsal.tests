@@ -1,0 +1,43 @@
+import ../rules/crossing { crossings }
+import ../rules/presets { Preset }
+import ../rules/units { ticks_per_day }
+import ./speaker { Tone }
+import ./waves { Sound }
+
+// This speaker's clock moves on at each reading, by the next of its gaps, in milliseconds.
+type Unsteady { gaps: List<u8>, readings: Int = 0, micros: Int = 0 }
+
+Unsteady is Speaker {
+  fn wake(self) {}
+  fn prepare(self, _sound: Sound) {}
+  fn play(self, _tone: Tone, _start: Int?) {}
+
+  fn clock(edit self) -> Int? {
+    @micros += 1000 * Int(@gaps.get(@readings) else 0)
+    @readings += 1
+    @micros
+  }
+}
+
+type Press = wait(micros: u32) | pause | speed(Speed) | jump(day: i16)
+type Presses = List<Press> where it.size <= 12
+
+// The claims only cover a rehearsal that gets to its end, and this shows that it does.
+test "any presses can be played through, on any clock" (presses: Presses, gaps: List<u8>)
+    with Speaker = Unsteady { gaps } {
+  piece = Preset.clockwork.piece()
+  band = Band { voices: piece.system.voices(), ring: piece.ring, scale: piece.scale }
+  moves = presses.map(press => match press {
+    :wait(micros) => Move.step(micros)
+    :pause => Move.pause
+    :speed(speed) => Move.set_speed(speed)
+    :jump(day) => Move.jump(Int(day) * ticks_per_day)
+  })
+
+  done = rehearse(band, moves + [Move.step(0)])
+  expect done.booked >= done.landed_at
+  for i, voice in band.voices {
+    expect done.latest.filter(cue => cue.voice == i).map(cue => cue.crossing)
+      == crossings(voice.track, piece.ring, done.landed_at, done.booked)
+  }
+}
