@@ -71,6 +71,14 @@ pub fn Performance.step(edit self, band: Band, elapsed: Int) -> Booking {
     if is_clock_within(clock) { @schedule.end() <= max(old @schedule.end(), clock + 250_000) }
   }
 
+  // In steady play, the playhead never moves ahead of what's sounding, or trails it by over 50 ms.
+  claim if is_clock_within(old @schedule.end() - notice) {
+    shown = @schedule.exact_start_of(@player.now)
+    any read_clock returned clock {
+      shown >= clock - 50_001 and (shown <= clock or @player.now == old @player.now)
+    }
+  }
+
   claim old @player.now <= @player.now <= old @player.booked <= @player.booked
   claim @schedule.speed == old @schedule.speed
 
