@@ -1,6 +1,6 @@
-import test_tabs { css, open_tab }
+import test_tabs { css, open_tab, wait }
 import ../sound/speaker { Speaker }
-import ./helpers { Listener, click_sky, has_note, note_count, sky, tones }
+import ./helpers { Listener, click_sky, has_note, heard, note_count, sky, tones }
 
 with test_tabs, Speaker = Listener {}
 
@@ -46,6 +46,18 @@ test "a dragged note stops short of another, and doesn't wipe it out" {
   tab.point_at(sky(), 300.0, -31.5)
   tab.pointer_up()
   expect has_note(tab, "A4 at 3°") and has_note(tab, "C5 at 6°") and note_count(tab) == before
+}
+
+test "a note is played as soon as it's drawn, before the pointer lets go" {
+  tab = open_tab("/")
+  tab.set_frame_rate(4)
+  tab.click("Play")
+
+  // This puts D4 in place of the A4 at 84°, which Ember is about to reach.
+  tab.point_at(sky(), 31.5, -299.8)
+  tab.pointer_down()
+  wait(1s)
+  expect heard(:ember) == [294]
 }
 
 test "a second finger is ignored, and an interrupted touch changes nothing" {

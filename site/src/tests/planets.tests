@@ -26,6 +26,20 @@ test "a dragged planet follows the pointer, and its reversal moves with it" {
   expect text_of(tab, ".lane.ember small") == "turns in 64 days"
 }
 
+test "a planet plays from where it's being held" {
+  tab = open_tab("/")
+  tab.set_frame_rate(4)
+  tab.click("8×")
+  tab.point_at(sky(), 19.4, -101.4)
+  tab.pointer_down()
+
+  // From straight behind home, at 350°, Ember backs over the C6 at 348°.
+  tab.point_at(sky(), 164.7, 29.0)
+  tab.press("p")
+  wait(250ms)
+  expect heard(:ember) == [-1047]
+}
+
 test "the slider sets an orbit and its year, but stops short of a neighbor" {
   tab = open_tab("/")
   tab.click("Planets")

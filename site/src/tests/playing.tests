@@ -71,3 +71,20 @@ test "the note that ripples is the one that sounded" {
   // A4 is 330 from the center, at 84°.
   expect is_at(place_of(tab, ".ripple.ember"), 34.5, -328.2)
 }
+
+test "a note that didn't sound doesn't ripple, whether it was muted or jumped over" {
+  tab = open_tab("/")
+  tab.set_frame_rate(4)
+  if each(true, false) {
+    for label in ["Planets", "Mute Ember", "8×", "Play", "Pause"] { tab.click(label) }
+  } else {
+    tab.point_at(css(".lanes"), 400.0, 50.0)
+    tab.pointer_down()
+    tab.point_at(css(".lanes"), 381.0, 50.0)
+    tab.pointer_up()
+  }
+
+  // Ember crossed its first note on day 10.
+  expect text_of(tab, ".day") == "Day 14" and heard(:ember).is_empty()
+  expect tab.count(css(".ripple.ember")) == 0
+}

@@ -1,4 +1,8 @@
 import test_tabs { becomes_true, css, open_tab, wait }
+import ../rules/crossing { crossings }
+import ../rules/presets { Preset }
+import ../rules/reversal { reversal_at }
+import ../rules/units { ticks_per_day }
 import ../sound/speaker { Speaker }
 import ./helpers { Listener, choose, heard, text_of, tones }
 
@@ -42,6 +46,26 @@ test "a new phrase is heard alone, three times over, and then the others come ba
   expect heard(:ember)[..15]
     == [294, 349, 392, 440, 587, -587, -440, -392, -349, -294, 294, 349, 392, 440, 587]
   expect not heard(:amber).is_empty() and text_of(tab, ".lane.silent strong") == ""
+}
+
+test "Hear alone starts at the pass, and the others lose no note after it" {
+  piece = Preset.clockwork.piece()
+  tab = open_tab("/#{piece.code()}")
+  tab.set_frame_rate(4)
+  tab.click("32×")
+  soloist = piece.system.voices()[each(0, 4)]
+  tab.click("Hear {soloist.planet.name} alone")
+  pass = reversal_at(soloist.track, 0)
+  expect text_of(tab, ".day") == "Day {pass.enters.floor_div(ticks_per_day)}"
+  wait(1s)
+  for voice in piece.system.voices() {
+    from = if voice == soloist { pass.enters } else { pass.leaves }
+    written = crossings(voice.track, piece.ring, from, pass.leaves + 120 * ticks_per_day)
+    played = tones().filter(tone => tone.hue == voice.planet.hue)
+    expect 5 <= written.size <= played.size
+    expect played[..written.size].map(tone => (tone.hertz, tone.sound.heading))
+      == written.map(note => (piece.scale.hertz(note.pitch), note.heading))
+  }
 }
 
 test "a solo ends early if it's pressed again, or home moves, or the playhead jumps" {

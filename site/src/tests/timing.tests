@@ -135,6 +135,14 @@ test "Play, a new speed and Pause are each heard within a third of a second" {
   expect Speaker.sounded.all(it => it.start < 1333ms)
 }
 
+test "notes are brief at the two fastest speeds, and no others" {
+  (speed, is_brief) = each(("½×", false), ("1×", false), ("2×", false), ("8×", true), ("32×", true))
+  _ = play_at(speed, preset: :clockwork)
+  listen(300ms)
+  expect not Speaker.sounded.is_empty()
+  expect Speaker.sounded.all(it => it.tone.sound.is_brief == is_brief)
+}
+
 test "the sky keeps to the speaker's clock, and waits while that's held" {
   tab = play_at("8×")
   listen(1s)
