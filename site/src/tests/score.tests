@@ -1,4 +1,7 @@
 import test_tabs { BrowserTab, css, open_tab, wait }
+import ../rules/crossing { crossings }
+import ../rules/presets { Preset }
+import ../rules/units { to_days, to_ticks }
 import ../sound/speaker { Speaker }
 import ./helpers { Listener, heard, is_at, number_in, place_of, text_of, tones }
 
@@ -83,4 +86,34 @@ test "the score, its ruler and the chart all show the same day" {
   // Ember first crosses A4 on day 10.46.
   line = tab.attribute(css("{first_pass} polyline"), "points") else panic("there's no line")
   expect (line.cut(',').0.to_float() else 0.0).is_near(10.46 * 1.3, 0.05)
+}
+
+// The lane is laid out afresh on day 200, so these are its fullest reaches ahead and behind.
+test "every note in sight is drawn at its day and pitch, and a backward one is an arrow" {
+  set_time_limit(2m)
+  pixels = each(259.0, 261.0)
+  tab = open_tab("/")
+  tab.point_at(css(".lanes"), 400.0, 50.0)
+  tab.pointer_down()
+  tab.point_at(css(".lanes"), 400.0 - pixels, 50.0)
+  tab.pointer_up()
+
+  slide = place_of(tab, ".lane.ember .sheet").0
+  var drawn = List<(F64, F64, Bool)>()
+  for number in 1..=tab.count(css(".lane.ember .sheet > path")) {
+    note = ".lane.ember .sheet > path:nth-of-type({number})"
+    (x, y) = place_of(tab, note)
+    is_arrow = tab.attribute(css(note), "d") == "M-5,0 L4,-4.5 V4.5Z"
+    if 0.0 < slide + x <= 1100.0 { drawn.push((slide + x, y, is_arrow)) }
+  }
+
+  piece = Preset.nocturne.piece()
+  (from, to) = (to_ticks((pixels - 150.0) / 1.3), to_ticks((pixels + 950.0) / 1.3))
+  written = crossings(piece.system.voices()[1].track, piece.ring, from, to)
+  expect drawn.size == written.size > 50
+  for i, note in written {
+    (x, y, is_arrow) = drawn[i]
+    expect x.is_near(150.0 - pixels + to_days(note.time) * 1.3, 0.05)
+    expect y == 64.0 - 5.0 * F64(note.pitch) and is_arrow == (note.heading == :backward)
+  }
 }
