@@ -1,6 +1,6 @@
 // The ring of stars has a slot every three degrees, and each slot can hold one note.
 import json { Json }
-import ./units { full_turn }
+import ./units { degree, full_turn }
 
 pub const slot_count = 120
 pub const slot_angle = full_turn / slot_count
@@ -33,7 +33,18 @@ pub fn Ring.notes(self) -> List<Note> {
 }
 
 // This replaces any note that's in the slot.
-pub fn Ring.pin(edit self, note: Note) { @pitches[note.slot] = note.pitch }
+pub fn Ring.pin(edit self, note: Note) {
+  // It's found in that direction on every trip round the sky, and nothing else changes.
+  claim every mark: Int {
+    if angle_of(mark) returns angle {
+      is_there = angle.floor_mod(360 * degree) == note.slot * 3 * degree
+      @pitch_at(mark) == (if is_there { some(note.pitch) } else { old @pitch_at(mark) })
+    }
+  }
+
+  @pitches[note.slot] = note.pitch
+}
+
 pub fn Ring.unpin(edit self, slot: Slot) { @pitches[slot] = none }
 
 // Pins a tune that's written with a digit for each pitch and a dot for each rest, as in "02.4".
@@ -51,6 +62,9 @@ pub fn Ring.move(edit self, from: Slot, to: Note) -> Bool {
 
   // Dragging a note across the others never wipes one out.
   claim @pitches.count(pitch => pitch is none) == old @pitches.count(pitch => pitch is none)
+  claim every slot: Slot {
+    slot == from or slot == to.slot or @pitches[slot] == old @pitches[slot]
+  }
 
   if @pitches[from] is none or (to.slot != from and @pitches[to.slot] is not none) { return false }
   @unpin(from)

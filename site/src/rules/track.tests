@@ -15,6 +15,14 @@ fn velocity(orbit: Orbit, day: F64) -> Point {
   polar(orbit.distance() / orbit.year(), orbit.longitude(day) + 90.0)
 }
 
+// The claims about crossings rest on this, and a real standstill hardly ever falls on a slot.
+test "a note exactly at a standstill sounds once, as the planet arrives" {
+  track = track_from(earth, mars) else panic("the orbits differ")
+  stretch = track.leg(0)
+  expect [-1, 0].filter(number => track.leg(number).has_angle(stretch.from)) == [-1]
+  expect [0, 1].filter(number => track.leg(number).has_angle(stretch.to)) == [0]
+}
+
 test "Mars backs up 16 degrees in 73 days, as Earth overtakes it" {
   track = track_from(earth, mars) else panic("the orbits differ")
   stretch = track.next_reversal(0)
