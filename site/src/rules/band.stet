@@ -70,9 +70,7 @@ fn Band.audible_cues(self, voice: Int, part: [Crossing]) -> List<Cue> {
   claim every cue: Cue { result.count_of(cue) == @count_heard(cue, voice, part) }
 
   var cues = List<Cue>()
-  for at, crossing in part {
-    invariant every cue: Cue { cues.count_of(cue) == @count_heard(cue, voice, part[..at]) }
-
+  for crossing in part {
     if @is_audible(@voices[voice].planet, crossing.time) { cues.push(Cue { voice, crossing }) }
   }
 

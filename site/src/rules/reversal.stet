@@ -3,7 +3,7 @@
 import ./crossing { Crossing, is_crossing }
 import ./ring { Pitch, Ring, angle_of }
 import ./score { is_inside, marks_inside }
-import ./track { Leg, Track, angles_are_met_in_order, three_legs_share_a_stretch }
+import ./track { Leg, Track, angles_are_met_in_order }
 
 pub data Reversal { stretch: Leg, enters: Int, leaves: Int }
 
@@ -65,8 +65,8 @@ pub proof fn a_pass_is_just_its_phrase(
     reversal.stretch.to <= angle_of(note.mark) <= reversal.stretch.from
   }
 
+  // On a forward leg, the note and the stretch's two ends are met in order of their angles.
   (leg, angle, stretch) = (note.leg_number, angle_of(note.mark), reversal.stretch)
-  if is_inside(stretch, note) { three_legs_share_a_stretch(track, number, angle, leg) }
   if note.heading == :forward {
     angles_are_met_in_order(track, leg, min(angle, stretch.to), max(angle, stretch.to))
     angles_are_met_in_order(track, leg, min(angle, stretch.from), max(angle, stretch.from))

@@ -91,6 +91,8 @@ pub fn Performance.step(edit self, band: Band, elapsed: Int) -> Booking {
     @schedule.time_at(clock),
   )
   cues = band.next_cues(edit @player, heard, @schedule.time_at(clock + lead))
+
+  // For the proof: the music ends where it was planned to, plus any wait while it was being booked.
   spec planned = @schedule
   spec planned_end = planned.exact_start_of(@player.booked)
   prove clock + lead - 1 <= planned_end <= max(planned.end(), clock + lead)
@@ -122,7 +124,6 @@ fn book(edit schedule: Schedule, band: Band, cues: [Cue]) -> List<Int> {
   var starts = List<Int>()
   for at, cue in cues {
     invariant schedule.reached == (cues[..at].last()?.crossing.time else old schedule.reached)
-    invariant was_played(Speaker.play.calls, band, cues[..at], starts)
     invariant are_in_order(old schedule.end(), starts, schedule.end())
     invariant has_only_waited(old schedule, schedule)
     invariant if is_clock_within(old schedule.end() - notice) {
