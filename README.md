@@ -30,17 +30,28 @@ The piece is saved in the browser, and each change to it can be undone until the
 A planet's track among the stars is cut into *legs*, which run forward or backward from one
 standstill to the next. Floating-point geometry finds where they end. From there on, times and
 directions are whole numbers, and both the sound and the score come from the same legs. The proofs
-are about those numbers, for as long as they fit in 64 bits.
+are about those numbers, for as long as they fit in 64 bits, and about calls that don't panic.
 
-**Notes sound by the direction seen from home.** This is only tested. The tests compare the notes
-with those found by watching the planets' positions fifty times a day, check on generated orbits
-that each note is in line with home and its planet, and compare Venus, Mars and Jupiter with the
-real ones.
+**Notes sound by the direction seen from home.** It's proved that every planet but home has exactly
+one voice, whose line of sight runs from home's orbit to its own, and that moving home changes no
+planet. The geometry that turns that line into a direction is only tested. The tests compare the
+notes with those found by watching the planets' positions fifty times a day, check on generated
+orbits that each note is in line with home and its planet, and compare Venus, Mars and Jupiter with
+the real ones.
 
-**Marked reversals match the audible ones.** It's proved that a crossing counts as backward if, and
-only if, it falls in one of the stretches that are listed for the score. It's only tested that the
-planet really turns round at their ends, that the score draws them in the right place, and that a
-backward crossing gets the backward sound.
+**Marked reversals match the audible ones.** These are proved:
+
+- A lane of the score has each of its voice's notes once, in order, and no others. It has every
+  backward stretch that's in its range, or has a note there, and joins just the notes inside each.
+- A note counts as backward if, and only if, it falls in one of those stretches. The speaker is
+  asked for the backward sound for just those notes.
+- A lane counts down to the earliest stretch that isn't over.
+- The list and the ring are given the earliest pass that isn't over. Its span, which Hear alone
+  plays, has all three crossings of each note inside the stretch. It has no note from beyond the
+  stretch, unless that shares the span's first or last millisecond of the sky's time.
+
+It's only tested that the planet really turns round at a stretch's ends, that the views ask for the
+right days and draw what they're given, and that Hear alone starts and ends with that span.
 
 **A note strictly inside a backward stretch is crossed exactly three times in that pass, at any
 speed.** These are proved:
@@ -55,15 +66,31 @@ The first needs one backward stretch never to overlap the next. That's checked w
 made, and tested for every pair of radii.
 
 **Each voice sounds its notes in the score's order, each once, through any pause, stall or change of
-speed.** One schedule gives every note its start, on the speaker's own clock. These are proved of it:
+speed.** A *performance* takes the player's notes through one schedule, which gives each its start on
+the speaker's own clock. These are proved of its calls to the speaker, whatever that clock says:
 
-- No note is given a start before that of an earlier note, or one that the clock has already passed.
-  After a jump or a new speed, the music goes on from the end of what was scheduled.
+- Through any run of pauses and new speeds, the speaker gets each note since the last jump exactly
+  once, in order, with its own planet, instrument, pitch and heading. Only the notes that a mute or a
+  solo hushes are left out. After an edit, the new piece goes on from just where the old one stopped.
+- No note is given a start before that of an earlier note, even across a jump, or one that the clock
+  had passed when it was last read.
 - Any two notes are as far apart as they are on the score, to within a microsecond, unless the music
-  has waited, jumped or changed speed between them. It only waits if it would otherwise be late.
+  has waited, jumped or changed speed between them. It only waits if the clock comes within 0.01
+  seconds of the end of what was booked.
+- Each step books the music 0.199 to 0.25 seconds ahead, and a press books nothing more.
+- In steady play, a step never moves the playhead ahead of the clock, or leaves it over 0.05 seconds
+  behind.
 
-Passing the player's notes through the schedule to the speaker is only tested. So is the rule that
-Play, Pause and a new speed are heard within a third of a second.
+The compiler checks that nothing else plays a note, apart from one that's just been chosen by hand.
+It's only tested that the page takes a step on each frame, with the piece that it shows, and passes
+each press on. So is the rule that Play, Pause and a new speed are heard within a third of a second.
+
+**What the speaker is asked for is what comes out.** This is only tested, in Chromium.
+test/loudspeaker.py has Web Audio render the built page's sound, on a clock that the script moves,
+and measures the samples: a note's moment, pitch, instrument and place from left to right, that it's
+struck going forward and swells going back, that a muted planet is silent, and that a crowded sky
+doesn't clip. test/web_audio.py plays the page in real time, and checks the order and the rhythm of
+the starts that Web Audio is given.
 
 **A direction has the same constellation wherever the page names it.** The thirteen have their real
 bounds, from one table. It's proved that every direction is in exactly one, and that the slots which
@@ -75,11 +102,11 @@ the way round its planet, or is left out until there's room. It's proved that ho
 box, and that no two boxes overlap. That the drawn names fit their boxes is only tested, in one font.
 
 It's also proved that home is always one of at least two planets, that each orbit is at least 15%
-wider than the one inside it, and that moving a note leaves as many on the ring as there were.
+wider than the one inside it, that a pinned note is in its direction on every trip round the sky, and
+that moving a note leaves the others as they were.
 
-Gestures, drawing, saving, links and the instruments' waves are only tested. The page tests listen at
-the speaker's port. test/web_audio.py plays the built page in real time, and checks the order and
-the rhythm of the starts that Web Audio is given.
+Gestures, drawing, saving, links, the scales' tuning and the instruments' waves are only tested. The
+page tests listen at the speaker's port.
 
 ## Where the brief was silent
 
@@ -99,9 +126,10 @@ the rhythm of the starts that Web Audio is given.
 
 ## The code
 
-In site/src, rules/ has the geometry and all of the claims, with no vars or views. Read orbit, track,
-crossing, player and schedule, in that order. state/ has the vars, sound/ the synthesizer, views/
-what's drawn, and tests/ the page tests.
+In site/src, rules/ has the geometry and most of the claims, with no vars or views. Read orbit, track,
+crossing, player, band and schedule, in that order. sound/ has the synthesizer, and the performance
+that joins those to it. The claims about a whole run of presses are in sound/rehearsal.stet. state/
+has the vars, views/ what's drawn, and tests/ the page tests.
 
 The page uses Stet's look, icons, tabs, menus, dialog, toasts, tooltips, shortcuts and extra/undo.
 It leaves out extra/data_table, since the planets and reversals are short lists of controls with
