@@ -77,11 +77,11 @@ the speaker's own clock. These are proved of its calls to the speaker, whatever 
 - Any two notes are as far apart as they are on the score, to within a microsecond, unless the music
   has waited, jumped or changed speed between them. It only waits if the clock comes within 0.01
   seconds of the end of what was booked.
-- Each step books the music 0.199 to 0.25 seconds ahead, and a press books nothing more.
+- Each step leaves at least 0.199 seconds of music booked, and books none over 0.25 seconds ahead.
 - In steady play, a step never moves the playhead ahead of the clock, or leaves it over 0.05 seconds
   behind.
 
-The compiler checks that nothing else plays a note, apart from one that's just been chosen by hand.
+The compiler checks that the speaker gets no other notes, apart from those just chosen by hand.
 It's only tested that the page takes a step on each frame, with the piece that it shows, and passes
 each press on. So is the rule that Play, Pause and a new speed are heard within a third of a second.
 
@@ -103,7 +103,7 @@ box, and that no two boxes overlap. That the drawn names fit their boxes is only
 
 It's also proved that home is always one of at least two planets, that each orbit is at least 15%
 wider than the one inside it, that a pinned note is in its direction on every trip round the sky, and
-that moving a note leaves the others as they were.
+that moving a note leaves as many on the ring as there were, and the others as they were.
 
 Gestures, drawing, saving, links, the scales' tuning and the instruments' waves are only tested. The
 page tests listen at the speaker's port.
