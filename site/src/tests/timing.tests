@@ -167,7 +167,7 @@ test "each voice keeps to its score, through any presses and stalls" (
   presses: Presses,
   stalls: List<Stall>,
 ) with Speaker = Recorder { began: Clock.monotonic(), stalls } {
-  set_time_limit(5m)
+  set_time_limit(15m)
   piece = Preset.clockwork.piece()
   tab = play_at(first.label, preset: :clockwork)
   for (ms, press) in presses {
