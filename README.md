@@ -23,7 +23,8 @@ It's written in Stet, whose pages are experimental, and has only been tried in C
 - Drag the score to travel in time.
 - **Pieces** has five to start from, including our own sky in 2027. **Share** copies a link.
 
-The piece is saved in the browser, and each change to it can be undone until the page is closed.
+When you turn to another piece, or change one that came in a link, your own is set aside at the end
+of **Pieces**. The piece is saved in the browser, and each change to it can be undone until the page is closed.
 
 ## The rules, and how they're kept
 
@@ -122,7 +123,9 @@ page tests listen at the speaker's port.
 - An edit or a jump in time sounds none of the notes that a beam skips over. The count of three is
   for a pass that's played through unchanged.
 - A reversal is named for the constellation at the middle of its stretch.
-- A reload or a link starts at day 0. A linked piece replaces your own only if you change it.
+- A reload or a link starts at day 0. A linked piece becomes your own only if you change it.
+- A ready-made piece isn't set aside if only its home has moved. A piece that's set aside stays on the
+  list as it was, even after you go back to it.
 
 ## The code
 

@@ -4,11 +4,16 @@ import storage
 import extra/undo
 import ../rules/piece { Piece, piece_from_code }
 import ../rules/presets { Preset }
+import ../rules/shelf { Shelf }
 
 var history = undo.History<Piece>.new(max_steps: 200)
 
 // Undo mustn't wipe out what another tab has done.
 live saved = storage.slot("piece", Preset.nocturne.piece(), on.outside_change: @history.clear())
+
+// Undo ends with the page, so a piece that's left for another is kept here too.
+live shelf = storage.slot("shelf", Shelf())
+pub live pieces_set_aside = @shelf.value.pieces
 
 // During a drag, the page shows and plays a draft, which is kept as one step or else dropped.
 var draft: Piece? = none
@@ -38,10 +43,24 @@ pub fn sketch(make_change: fn(edit Piece)) {
 pub fn keep_draft() {
   finished = @draft.take() else return
   if finished == @settled { return }
-  if @linked is not none { @history.record(@saved.value) }
+  if @linked is not none {
+    set_own_aside()
+    @history.record(@saved.value)
+  }
+
   @history.record(@settled)
   @saved.set(finished)
   leave_link()
+}
+
+fn set_own_aside() {
+  own = @saved.value
+  @shelf.change(it => it.set_aside(own))
+}
+
+pub fn turn_to(other: Piece) {
+  set_own_aside()
+  change(it => it = other)
 }
 
 pub fn leave_link() {

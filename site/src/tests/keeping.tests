@@ -1,8 +1,10 @@
 // Nothing that a person has composed is lost to a look at another piece.
 import json
+import random
 import test_tabs { BrowserTab, css, open_blank_tab, open_tab }
 import ../rules/piece { Piece }
 import ../rules/presets { Preset }
+import ../rules/shelf { Shelf }
 import ../sound/speaker { Speaker }
 import ./helpers { Listener, choose, text_of }
 
@@ -36,6 +38,12 @@ fn count_set_aside(tab: BrowserTab) -> Int {
   count
 }
 
+// The oldest is the last in the menu.
+fn choose_set_aside(tab: BrowserTab, number: Int) {
+  tab.click("Pieces")
+  tab.click(css("[role=menuitem]:nth-last-of-type({number})", showing: "Set aside {number}"))
+}
+
 // Each ring that's made here is different, and none is a ready-made piece's.
 fn tune_number(number: Int) -> Piece {
   var piece = Preset.blank.piece()
@@ -44,10 +52,13 @@ fn tune_number(number: Int) -> Piece {
 }
 
 type Step = compose | undo | reload | choose_ready_made | change_link | choose_set_aside
-type Steps = List<Step> where it.size <= 6
 
-test "every piece that was left for another can be had back, whatever happens next" (steps: Steps) {
-  set_time_limit(15m)
+test "every piece that was left for another can be had back, whatever happens next" {
+  set_time_limit(3m)
+
+  // Loading the page is slow, so this has a few long sittings in place of many short ones.
+  var chance = random.new(each(0..3))
+  steps = List.filled_by(30, _ => Step.all[chance.below(Step.all.size)])
   tab = open_blank_tab()
   tab.store(:local, "piece", json.encode(tune_number(0)))
   tab.visit("/")
@@ -63,7 +74,10 @@ test "every piece that was left for another can be had back, whatever happens ne
         tab.visit("/#{tune_number(i + 1).code()}")
         tab.click("New phrase for Ember")
       }
-      :choose_set_aside => if count_set_aside(tab) > 0 { choose(tab, "Set aside 1") }
+      :choose_set_aside => {
+        if count_set_aside(tab) == 0 { continue }
+        choose_set_aside(tab, 1)
+      }
     }
 
     is_left = step is :choose_ready_made | :change_link | :choose_set_aside
@@ -73,9 +87,25 @@ test "every piece that was left for another can be had back, whatever happens ne
   tab.reload()
   var found: List<Piece> = [saved_piece(tab)]
   for number in 1..=count_set_aside(tab) {
-    choose(tab, "Set aside {number}")
+    choose_set_aside(tab, number)
     found.push(saved_piece(tab))
   }
 
   expect left.all(piece => found.has(piece))
+}
+
+test "on a phone, the oldest of many pieces is still in reach" {
+  var shelf = Shelf()
+  for number in 0..30 { shelf.set_aside(tune_number(number)) }
+  tab = open_blank_tab()
+  tab.store(:local, "shelf", json.encode(shelf))
+  tab.resize(360, 740)
+  tab.visit("/")
+  tab.click("Pieces")
+  menu = tab.bounding_box(css("[role=menu]"))
+  expect menu.y >= 0.0 and menu.y + menu.height <= 740.0
+  tab.press("end")
+  expect tab.texts(css("[role=menuitem]:focus small")) == ["1 note and 2 planets, from Tide"]
+  tab.press("enter")
+  expect saved_piece(tab) == tune_number(0)
 }

@@ -24,7 +24,7 @@ pub view ShareButton() {
 pub view LinkNotice() {
   if studio.linked is not none {
     <p class="notice" role="status">
-      "This piece came from a link. If you change it, it takes the place of your own. "
+      "This piece came from a link. If you change it, your own is set aside under Pieces. "
       <button class="link" on.click={studio.leave_link()}>"Back to mine"</button>
     </p>
   } else if studio.has_link {

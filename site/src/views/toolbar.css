@@ -1,5 +1,5 @@
 .toolbar { display: flex; align-items: center; gap: 2px; margin-left: auto; }
-.preset { display: grid; padding: 3px 0; text-align: start; }
+.piece { display: grid; padding: 3px 0; text-align: start; }
 
 @media (width < 600px) {
   .toolbar { flex: 1; justify-content: space-between; margin-inline: -8px; }

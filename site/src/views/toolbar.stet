@@ -1,15 +1,27 @@
 // These buttons act on the piece as a whole.
 import icons { Icon }
 import widgets/menus
+import ../rules/piece { Piece }
 import ../rules/presets { Preset }
 import ../state/studio
 import ../state/transport
 import ./help { Help }
 import ./link { ShareButton }
 
-fn start_from(preset: Preset) {
-  studio.change(it => it = preset.piece())
+fn start_from(piece: Piece) {
+  studio.turn_to(piece)
   transport.seek(0)
+}
+
+fn summary(piece: Piece) -> Text {
+  notes = piece.ring.notes().size.with_noun("note", "notes")
+  "{notes} and {piece.system.outward().size} planets, from {piece.system.home().name}"
+}
+
+view PieceItem(piece: Piece, title: Str, blurb: Str) {
+  <menus.MenuItem on.click={start_from(piece)}>
+    <span class="piece">{title}<small class="muted">{blurb}</small></span>
+  </menus.MenuItem>
 }
 
 pub view Toolbar() {
@@ -17,9 +29,10 @@ pub view Toolbar() {
     <menus.Menu class="ghost">
       view label() { <Icon name={icons.orbit}/>"Pieces" }
       for preset in Preset.all {
-        <menus.MenuItem on.click={start_from(preset)}>
-          <span class="preset">{preset.title}<small class="muted">{preset.blurb}</small></span>
-        </menus.MenuItem>
+        <PieceItem piece={preset.piece()} title={preset.title} blurb={preset.blurb}/>
+      }
+      for i, piece in reverse studio.pieces_set_aside key i {
+        <PieceItem piece={piece} title="Set aside {i + 1}" blurb={summary(piece)}/>
       }
     </menus.Menu>
     <ShareButton/>

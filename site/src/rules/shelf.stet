@@ -1,0 +1,29 @@
+// The shelf keeps the pieces that a person has composed, and then left for another.
+import json { Json }
+import ./piece { Piece }
+import ./presets { Preset }
+
+pub type Shelf { pub readonly pieces: List<Piece> }
+pub Shelf is Json
+
+pub fn Shelf.new() -> Shelf { Shelf { pieces: [] } }
+
+pub fn Shelf.set_aside(edit self, piece: Piece) {
+  claim @pieces.has(piece) or is_ready_made(piece)
+
+  // Those that were there stay, in their places.
+  claim @pieces.size >= old @pieces.size
+  claim every i, earlier in old @pieces { @pieces[i] == earlier }
+
+  if not @pieces.has(piece) and not is_ready_made(piece) { @pieces.push(piece) }
+}
+
+// Listening to a ready-made piece from another planet doesn't make it one's own.
+fn is_ready_made(piece: Piece) -> Bool {
+  Preset.all.any(preset => heard_from_home_of(preset.piece(), piece) == piece)
+}
+
+fn heard_from_home_of(take heard: Piece, other: Piece) -> Piece {
+  heard.system.move_home(other.system.home_hue)
+  heard
+}
