@@ -109,3 +109,15 @@ test "on a phone, the oldest of many pieces is still in reach" {
   tab.press("enter")
   expect saved_piece(tab) == tune_number(0)
 }
+
+test "Undo goes all the way back, after a key has been held down for ten seconds" {
+  set_time_limit(3m)
+  tab = open_blank_tab()
+  tab.store(:local, "piece", json.encode(tune_number(0)))
+  tab.visit("/")
+  tab.click("Notes")
+  tab.click("Clear the whole ring")
+  for _ in 0..300 { tab.press("h") }
+  for _ in 0..301 { tab.press("ctrl+z") }
+  expect saved_piece(tab) == tune_number(0) and tab.is_disabled("Undo")
+}
