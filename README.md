@@ -23,8 +23,9 @@ It's written in Stet, whose pages are experimental, and has only been tried in C
 - Drag the score to travel in time.
 - **Pieces** has five to start from, including our own sky in 2027. **Share** copies a link.
 
-When you turn to another piece, or change one that came in a link, your own is set aside at the end
-of **Pieces**. The piece is saved in the browser, and each change to it can be undone until the page is closed.
+The piece is saved in the browser. Each change to it can be undone until the page is closed, or
+another tab changes it. When you turn to another piece, or change one that came in a link, your own
+is set aside at the end of **Pieces**.
 
 ## The rules, and how they're kept
 

@@ -6,7 +6,8 @@ import ../rules/piece { Piece, piece_from_code }
 import ../rules/presets { Preset }
 import ../rules/shelf { Shelf }
 
-var history = undo.History<Piece>.new(max_steps: 200)
+// Each repeat of a held key is a step, so any limit would soon be reached. A piece is small.
+var history = undo.History<Piece>.new(max_steps: Size.largest())
 
 // Undo mustn't wipe out what another tab has done.
 live saved = storage.slot("piece", Preset.nocturne.piece(), on.outside_change: @history.clear())
