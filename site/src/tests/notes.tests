@@ -70,3 +70,12 @@ test "a second finger is ignored, and an interrupted touch changes nothing" {
   tab.cancel_touch()
   expect note_count(tab) == before and tab.is_disabled("Undo")
 }
+
+test "a finger that strays across the middle of the sky leaves the ring alone" {
+  tab = open_tab("/")
+  before = note_count(tab)
+  tab.finger_down(sky(), 0.0, 330.0)
+  tab.finger_move(sky(), 5.0, -200.0)
+  tab.finger_up()
+  expect note_count(tab) == before + 1 and has_note(tab, "D5 at 0°") and has_note(tab, "C5 at 6°")
+}
