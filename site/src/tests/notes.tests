@@ -1,4 +1,8 @@
+import random
 import test_tabs { css, open_tab, wait }
+import ../rules/chart { direction_of, is_on_ring, note_nearest, point_at }
+import ../rules/orbit { Point }
+import ../rules/presets { Preset }
 import ../sound/speaker { Speaker }
 import ./helpers { Listener, click_sky, has_note, heard, note_count, sky, tones }
 
@@ -78,4 +82,39 @@ test "a finger that strays across the middle of the sky leaves the ring alone" {
   tab.finger_move(sky(), 5.0, -200.0)
   tab.finger_up()
   expect note_count(tab) == before + 1 and has_note(tab, "D5 at 0°") and has_note(tab, "C5 at 6°")
+}
+
+// Lists the directions in which a straight move comes within a finger's width of the ring.
+fn directions_touched(from: Point, to: Point) -> List<F64> {
+  List
+    .filled_by(201, i => F64(i) / 200.0)
+    .map(part => Point { x: from.x + (to.x - from.x) * part, y: from.y + (to.y - from.y) * part })
+    .filter(point => 240.0 < point.length() < 450.0)
+    .map(direction_of)
+}
+
+test "a stroke pins notes where it meets the ring and nowhere else, however it wanders" {
+  set_time_limit(3m)
+  var chance = random.new(each(0..8))
+  tab = open_tab("/#{Preset.blank.piece().code()}")
+  var at = point_at(340.0, 360.0 * chance.float())
+  var touched: List<F64> = [direction_of(at)]
+  tab.point_at(sky(), at.x, at.y)
+  tab.pointer_down()
+  for _ in 0..4 {
+    next = point_at([60.0, 200.0, 300.0, 390.0, 500.0][chance.below(5)], 360.0 * chance.float())
+    tab.point_at(sky(), next.x, next.y)
+    touched.append(directions_touched(at, next))
+    at = next
+    if is_on_ring(at) {
+      expect tab.count(css("[data-note$=' {3 * note_nearest(at).slot}°']")) == 1
+    }
+  }
+
+  tab.pointer_up()
+  for degrees in 0..360 by 3 {
+    if not touched.any(it => (it - F64(degrees) + 180.0).floor_mod(360.0).is_near(180.0, 3.0)) {
+      expect tab.count(css("[data-note$=' {degrees}°']")) == 0
+    }
+  }
 }
