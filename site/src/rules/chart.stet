@@ -40,6 +40,18 @@ pub fn direction_of(point: Point) -> F64 { -point.direction() }
 
 pub fn is_on_ring(point: Point) -> Bool { ring_inside <= point.length() <= ring_outside }
 
+// A hand that draws the highest or lowest notes may overshoot the ring by this much.
+const overshoot = 25.0
+
+pub fn is_near_ring(point: Point) -> Bool {
+  ring_inside - overshoot <= point.length() <= ring_outside + overshoot
+}
+
+// Says whether a straight move follows the ring, and doesn't cut across the sky.
+pub fn runs_along_ring(from: Point, to: Point) -> Bool {
+  [from, Point { x: (from.x + to.x) / 2.0, y: (from.y + to.y) / 2.0 }, to].all(is_near_ring)
+}
+
 // Returns the nearest place on the ring where a note could go.
 pub fn note_nearest(point: Point) -> Note {
   mark = (direction_of(point) / to_degrees(slot_angle)).round().to_int_clamped()

@@ -1,5 +1,8 @@
 // These turn presses and drags on the sky into changes to the piece. Points are the chart's.
-import ../rules/chart { Chart, direction_of, is_on_ring, note_nearest, note_point, zoom_to_fit }
+import ../rules/chart {
+  Chart, direction_of, is_near_ring, is_on_ring, note_nearest, note_point, runs_along_ring,
+  zoom_to_fit,
+}
 import ../rules/orbit { Point }
 import ../rules/ring { Note, notes_toward }
 import ../rules/system { Hue, Planet }
@@ -13,7 +16,9 @@ const note_reach = 8.0
 const planet_reach = 26.0
 
 type Held = stroke(List<Note>) | note(Note) | planet(Hue)
-data Gesture { pointer: Int, start: Point, slack: F64, held: Held, has_moved: Bool = false }
+
+// `at` stays where the press was until the pointer has moved by more than its slack.
+data Gesture { pointer: Int, at: Point, slack: F64, held: Held, has_moved: Bool = false }
 
 var gesture: Gesture? = none
 
@@ -28,7 +33,7 @@ pub fn press(pointer: Int, point: Point, is_finger: Bool) {
   if @gesture is some(other) and other.pointer != pointer { return }
   held = thing_at(point) else return
   slack = if is_finger { finger_slack } else { mouse_slack }
-  @gesture = Gesture { pointer, start: point, slack, held }
+  @gesture = Gesture { pointer, at: point, slack, held }
   if held is :stroke(_) { paint([note_nearest(point)]) }
 }
 
@@ -54,10 +59,10 @@ fn thing_at(point: Point) -> Held? {
 pub fn drag(pointer: Int, point: Point) {
   current = @gesture else return
   if current.pointer != pointer { return }
-  if not current.has_moved and point.minus(current.start).length() <= current.slack { return }
-  @gesture = Gesture { ..current, has_moved: true }
+  if not current.has_moved and point.minus(current.at).length() <= current.slack { return }
+  @gesture = Gesture { ..current, at: point, has_moved: true }
   match current.held {
-    :stroke(notes) => extend_stroke(notes, note_nearest(point))
+    :stroke(notes) => extend_stroke(notes, current.at, point)
     :note(note) => move_note(note, note_nearest(point))
     :planet(hue) => move_planet(hue, point)
   }
@@ -84,8 +89,17 @@ fn move_planet(hue: Hue, point: Point) {
   studio.sketch(it => it.system.place(hue, radius, direction_of(from_sun), transport.day))
 }
 
-fn extend_stroke(notes: [Note], target: Note) {
-  if notes.last() is some(tip) and tip != target { paint(notes + notes_toward(tip, target)) }
+// A stroke that leaves the ring is lifted, and goes on from wherever it comes back.
+fn extend_stroke(notes: [Note], from: Point, to: Point) {
+  target = note_nearest(to)
+  if not is_near_ring(to) or notes.last() == target { return }
+  added: List<Note> = if runs_along_ring(from, to) {
+    notes_toward(note_nearest(from), target)
+  } else {
+    [target]
+  }
+
+  paint(notes + added)
 }
 
 fn paint(notes: List<Note>) {

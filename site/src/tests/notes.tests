@@ -97,6 +97,9 @@ test "a stroke pins notes where it meets the ring and nowhere else, however it w
   set_time_limit(3m)
   var chance = random.new(each(0..8))
   tab = open_tab("/#{Preset.blank.piece().code()}")
+
+  // This leaves room for the pointer on every side of the sky.
+  tab.resize(880, 1200)
   var at = point_at(340.0, 360.0 * chance.float())
   var touched: List<F64> = [direction_of(at)]
   tab.point_at(sky(), at.x, at.y)
