@@ -180,6 +180,15 @@ def check_held_sound():
     assert level(ear, DUSK[5] / 4, 3, 3.1) < 0.002 < level(ear, DUSK[5], 3, 3.1)
 
 
+def check_first_touch():
+    """A browser holds the sound until the first finger lifts. Its stroke mustn't come all at once."""
+    planets = [planet("tide", 100, 0), planet("ember", 152, 42)]
+    ear, _ = record(planets, {}, 1, """
+        hold(); await choose("bass"); await choose("marimba");
+        release(); await choose("flute")""")
+    assert level(ear, DUSK[5] / 4, 0, 0.1) < 0.002 < level(ear, DUSK[5], 0, 0.1), "notes piled up"
+
+
 def check_mute():
     planets = [planet("tide", 100, 0), planet("ember", 152, 42, is_muted=True)]
     for ear in record(planets, FULL_RING, 1, 'await play("32×")'):
@@ -198,5 +207,6 @@ if __name__ == "__main__":
     check_seats()
     check_instruments()
     check_held_sound()
+    check_first_touch()
     check_mute()
     check_crowded_sky()

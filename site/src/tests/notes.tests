@@ -121,3 +121,12 @@ test "a stroke pins notes where it meets the ring and nowhere else, however it w
     }
   }
 }
+
+// A browser doesn't count a finger as a press, which may start the sound, until it lifts.
+test "the sound is woken as a finger lifts from the ring" {
+  tab = open_tab("/")
+  tab.finger_down(sky(), 329.5, -17.3)
+  before = Speaker.wake.calls.size
+  tab.finger_up()
+  expect Speaker.wake.calls.size > before
+}
