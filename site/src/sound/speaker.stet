@@ -35,6 +35,7 @@ data Room { context: AudioContext, seats: List<StereoPannerNode> }
 const pans = [0.55, -0.45, 0.3, -0.1, 0.1, -0.65]
 
 var room: Room? = none
+var waiting: AudioBufferSourceNode? = none
 var buffers = Map<Sound, AudioBuffer>()
 
 fn open_room() {
@@ -89,8 +90,10 @@ fn buffer_for(sound: Sound) -> AudioBuffer {
 fn start_tone(tone: Tone, start: Int?) {
   Room { context, seats } = @room else return
 
-  // While the clock is held, tones with no start would pile up, and then all go off at once.
-  if start is none and context.state != :running and context.current_time > 0.0 { return }
+  // While the clock is held, tones with no start would pile up, and then all go off at once. So
+  // they're dropped, except that the latest one waits for the sound to start for the first time.
+  is_held = start is none and context.state != :running
+  if is_held and context.current_time > 0.0 { return }
   source = AudioBufferSourceNode(
     context,
     buffer: buffer_for(tone.sound),
@@ -98,4 +101,5 @@ fn start_tone(tone: Tone, start: Int?) {
   )
   source.connect(seats[Int(tone.hue)])
   source.start(if start is some(micros) { F64(micros) / 1e6 } else { context.current_time })
+  if is_held and replace(edit @waiting, source) is some(earlier) { earlier.stop() }
 }

@@ -6,6 +6,7 @@ import ../rules/chart {
 import ../rules/orbit { Point }
 import ../rules/ring { Note, notes_toward }
 import ../rules/system { Hue, Planet }
+import ../sound/speaker { Speaker }
 import ./studio
 import ./transport
 
@@ -72,6 +73,9 @@ pub fn release(pointer: Int) {
   ended = @gesture else return
   if ended.pointer != pointer { return }
   @gesture = none
+
+  // A browser won't start the sound for a finger until it lifts.
+  Speaker.wake()
   match ended.held {
     :note(note) if not ended.has_moved => studio.change(it => it.ring.unpin(note.slot))
     :planet(hue) if not ended.has_moved => studio.change(it => it.system.move_home(hue))
