@@ -91,8 +91,9 @@ each press on. So is the rule that Play, Pause and a new speed are heard within 
 test/loudspeaker.py has Web Audio render the built page's sound, on a clock that the script moves,
 and measures the samples: a note's moment, pitch, instrument and place from left to right, that it's
 struck going forward and swells going back, that a muted planet is silent, and that a crowded sky
-doesn't clip. test/web_audio.py plays the page in real time, and checks the order and the rhythm of
-the starts that Web Audio is given.
+doesn't clip. test/held_sound.py does the same for notes that are chosen while the browser holds the
+sound. test/web_audio.py plays the page in real time, and checks the order and the rhythm of the
+starts that Web Audio is given.
 
 **A direction has the same constellation wherever the page names it.** The thirteen have their real
 bounds, from one table. It's proved that every direction is in exactly one, and that the slots which
