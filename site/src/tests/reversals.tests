@@ -103,3 +103,9 @@ test "the ring and the list keep a reversal until its third crossing is over" {
   expect tab.attribute(css(".stretch.ember"), "d") != shading
   expect text_of(tab, ".reversals .ember small") == "in Taurus, days 785 to 860"
 }
+
+test "a solo that has been ended doesn't come back" {
+  tab = open_tab("/")
+  for label in ["Hear Moss alone", "Planets", "Mute Moss", "Mute Moss"] { tab.click(label) }
+  expect text_of(tab, ".lane.silent strong") == ""
+}
