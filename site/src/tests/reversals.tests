@@ -109,3 +109,23 @@ test "a solo that has been ended doesn't come back" {
   for label in ["Hear Moss alone", "Planets", "Mute Moss", "Mute Moss"] { tab.click(label) }
   expect text_of(tab, ".lane.silent strong") == ""
 }
+
+test "whatever ends a solo, the others go on sounding after it's undone" {
+  tab = open_tab("/")
+  tab.set_frame_rate(4)
+  tab.click("Hear Moss alone")
+  tab.click("Planets")
+  match each(0..6) {
+    0 => tab.click("Listen from Moss")
+    1 => tab.click("Listen from Iris")
+    2 => tab.click("Remove Moss")
+    3 => tab.click("Mute Moss")
+    4 => tab.type("Instrument of Moss", "Flute")
+    else => tab.type("Orbit of Tide", "90")
+  }
+
+  tab.click("Undo")
+  before = heard(:amber).size
+  wait(2s)
+  expect heard(:amber).size > before and text_of(tab, ".lane.silent strong") == ""
+}
