@@ -96,3 +96,10 @@ task play_unseen {
     if Clock.monotonic() - @last_step > 30ms { step() }
   }
 }
+
+// A solo that's over stays over, even if its voice is put back as it was.
+task forget_solo {
+  run while @solo is not none and @soloist is none
+
+  @solo = none
+}
