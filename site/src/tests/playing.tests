@@ -88,3 +88,9 @@ test "a note that didn't sound doesn't ripple, whether it was muted or jumped ov
   expect text_of(tab, ".day") == "Day 14" and heard(:ember).is_empty()
   expect tab.count(css(".ripple.ember")) == 0
 }
+
+test "nor does it ripple once its planet is unmuted" {
+  tab = open_tab("/")
+  for label in ["Planets", "Mute Ember", "8×", "Play", "Pause", "Mute Ember"] { tab.click(label) }
+  expect heard(:ember).is_empty() and tab.count(css(".ripple.ember")) == 0
+}
