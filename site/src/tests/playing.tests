@@ -1,4 +1,6 @@
 import test_tabs { becomes_true, css, open_tab, wait }
+import ../rules/presets { Preset }
+import ../rules/system { Hue }
 import ../sound/speaker { Speaker }
 import ./helpers { Listener, ember_pass, heard, is_at, place_of, text_of }
 
@@ -93,4 +95,17 @@ test "nor does it ripple once its planet is unmuted" {
   tab = open_tab("/")
   for label in ["Planets", "Mute Ember", "8×", "Play", "Pause", "Mute Ember"] { tab.click(label) }
   expect heard(:ember).is_empty() and tab.count(css(".ripple.ember")) == 0
+}
+
+test "each planet has a ripple for each note that it has just sounded, whatever changes next" {
+  tab = open_tab("/#{Preset.clockwork.piece().code()}")
+
+  // That plays 3.6 days, which is less than a ripple lasts.
+  for label in ["Planets", "Mute Iris", "2×", "Play", "Pause"] { tab.click(label) }
+  expect heard(:amber).size > 0
+  tab.click(each("Listen from Amber", "Mute Iris", "Mute Amber", "Remove Amber", "Undo", "Notes"))
+  if tab.is_visible("Clear the whole ring") { tab.click("Clear the whole ring") }
+  for hue in Hue.all {
+    expect tab.count(css(".ripple.{hue.name}")) == heard(hue).size
+  }
 }
