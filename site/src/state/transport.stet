@@ -1,10 +1,11 @@
 // The transport runs the sky, in time with the speaker's clock.
 import ../rules/band { Band, Solo }
+import ../rules/crossing { Crossing }
 import ../rules/player { Speed }
 import ../rules/reversal { Reversal }
 import ../rules/ring { Pitch }
-import ../rules/system { Instrument, Planet, Voice }
-import ../rules/units { to_days }
+import ../rules/system { Hue, Instrument, Planet, Voice }
+import ../rules/units { ticks_per_day, to_days }
 import ../sound/performance { Performance }
 import ../sound/speaker { Speaker, Tone }
 import ../sound/waves { Sound }
@@ -16,8 +17,14 @@ var last_step = Clock.monotonic()
 
 pub var is_playing = false
 
-// This is where the playhead last jumped to. Nothing before it has just been heard.
-pub var landed_at = 0
+// A note is remembered for a while of the sky's time, so it stays when the sky stands still.
+pub const memory_time = 10 * ticks_per_day
+
+pub data Played { hue: Hue, crossing: Crossing }
+
+// These are the latest notes that the speaker was given, some of which are still to sound.
+var played = List<Played>()
+pub live just_heard = @played.filter(note => @now - memory_time < note.crossing.time <= @now)
 
 pub live speed = @performance.schedule.speed
 pub live now = @performance.player.now
@@ -46,7 +53,7 @@ pub fn set_speed(chosen: Speed) { @performance.set_speed(chosen) }
 
 pub fn seek(time: Int) {
   @performance.jump(time)
-  @landed_at = time
+  @played.clear()
   @solo = none
 }
 
@@ -73,9 +80,15 @@ fn step() {
 
   // The speaker has vars of its own, so it can't be called in the middle of editing one here.
   var stepped = @performance
-  _ = stepped.step(@band, (moment - @last_step).micros())
+  booking = stepped.step(@band, (moment - @last_step).micros())
   @performance = stepped
   @last_step = moment
+
+  forgotten = @now - memory_time
+  @played.retain(note => note.crossing.time > forgotten)
+  for cue in booking.cues {
+    @played.push(Played { hue: @band.voices[cue.voice].planet.hue, crossing: cue.crossing })
+  }
 }
 
 task follow_frames {

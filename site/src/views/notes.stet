@@ -1,17 +1,13 @@
 // What's on the ring: the pinned notes, each voice's next backward stretch, and the ripples.
 import ../rules/chart { note_point, ring_inside, ring_outside }
-import ../rules/crossing { crossings }
 import ../rules/reversal { reversal_at }
 import ../rules/ring { Note, slot_of }
 import ../rules/system { Voice }
-import ../rules/units { ticks_per_day, to_degrees }
+import ../rules/units { to_degrees }
 import ../state/studio
 import ../state/transport
 import ./shapes { moved_to, pair, sector }
 import ./words { note_label }
-
-// A ripple lasts for a while of the sky's time, so it stands still when the sky does.
-const ripple_time = 10 * ticks_per_day
 
 pub view Notes() {
   for voice in studio.voices key voice.planet.hue { <Stretch voice={voice}/> }
@@ -29,9 +25,7 @@ pub view Notes() {
       <title>{note_label(note, studio.scale)}</title>
     </circle>
   }
-  for voice in studio.voices key voice.planet.hue {
-    if transport.is_audible(voice.planet, transport.now) { <Ripples voice={voice}/> }
-  }
+  <Ripples/>
 }
 
 // The shading stays until the planet has crossed it for the third time.
@@ -47,15 +41,13 @@ view Stretch(voice: Voice) {
   />
 }
 
-view Ripples(voice: Voice) {
-  since = max(transport.now - ripple_time, transport.landed_at)
-  recent = crossings(voice.track, studio.ring, since, transport.now)
-
-  for crossing in recent key (crossing.leg_number, crossing.mark) {
-    age = F64(transport.now - crossing.time) / F64(ripple_time)
+view Ripples() {
+  for note in transport.just_heard key (note.hue, note.crossing.time, note.crossing.mark) {
+    crossing = note.crossing
+    age = F64(transport.now - crossing.time) / F64(transport.memory_time)
     <g
-      class="ripple {voice.planet.hue.name}"
-      style.color={voice.planet.hue.color}
+      class="ripple {note.hue.name}"
+      style.color={note.hue.color}
       transform={moved_to(note_point(Note { slot: slot_of(crossing.mark), pitch: crossing.pitch }))}
       opacity={1.0 - age}
     >
