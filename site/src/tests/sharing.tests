@@ -51,3 +51,16 @@ test "a link that was cut short says so" {
   tab = open_tab(link_to_our_own_sky().first_bytes(200))
   expect tab.has_text(css(".notice"), "can't be read") and tab.is_visible("Tide · home")
 }
+
+test "a link starts at day 0, even in a tab that has the page open" {
+  tab = open_tab("/")
+  for label in ["32×", "Play", "Pause"] { tab.click(label) }
+  tab.visit(link_to_our_own_sky())
+  expect text_of(tab, ".day") == "Day 0"
+
+  // Making it one's own doesn't go back there.
+  for label in ["Play", "Pause"] { tab.click(label) }
+  day = text_of(tab, ".day")
+  tab.click("Listen from Mars")
+  expect text_of(tab, ".day") == day and day != "Day 0"
+}
