@@ -116,3 +116,10 @@ task forget_solo {
 
   @solo = none
 }
+
+// A link that's pasted into the open page doesn't reload it.
+task start_link {
+  restart on studio.linked
+
+  if studio.linked is not none { seek(0) }
+}

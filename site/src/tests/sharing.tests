@@ -58,7 +58,8 @@ test "a link starts at day 0, even in a tab that has the page open" {
   tab.visit(link_to_our_own_sky())
   expect text_of(tab, ".day") == "Day 0"
 
-  // Making it one's own doesn't go back there.
+  // Making it one's own doesn't go back there. The wait lets the old piece's booked notes sound.
+  wait(1s)
   for label in ["Play", "Pause"] { tab.click(label) }
   day = text_of(tab, ".day")
   tab.click("Listen from Mars")
