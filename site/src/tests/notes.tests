@@ -130,3 +130,12 @@ test "the sound is woken as a finger lifts from the ring" {
   tab.finger_up()
   expect Speaker.wake.calls.size > before
 }
+
+// A tablet does this to a palm that rests beside the pen.
+test "a stroke outlasts the canceling of another pointer" {
+  tab = open_tab("/")
+  tab.finger_down(sky(), 329.5, -17.3)
+  tab.fire_event(sky(), "pointercancel")
+  tab.finger_up()
+  expect has_note(tab, "A4 at 3°")
+}

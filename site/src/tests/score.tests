@@ -117,3 +117,23 @@ test "every note in sight is drawn at its day and pitch, and a backward one is a
     expect y == 64.0 - 5.0 * F64(note.pitch) and is_arrow == (note.heading == :backward)
   }
 }
+
+test "a second finger doesn't end a drag of the score" {
+  tab = open_tab("/")
+  tab.finger_down(css(".lanes"), 400.0, 50.0)
+  tab.finger_down(css(".lanes"), 500.0, 50.0, finger: 2)
+  tab.finger_up(finger: 2)
+  tab.finger_move(css(".lanes"), 301.0, 50.0)
+  tab.finger_up()
+  expect text_of(tab, ".day") == "Day 76"
+}
+
+test "scrolling the page by the score doesn't end a solo" {
+  tab = open_tab("/")
+  tab.set_frame_rate(4)
+  tab.click("Hear Moss alone")
+  tab.finger_down(css(".lanes"), 400.0, 150.0)
+  tab.finger_move(css(".lanes"), 403.0, 50.0)
+  tab.finger_up()
+  expect text_of(tab, ".lane.silent strong") == "Amber | Ember | Iris" and tab.is_visible("Pause")
+}
