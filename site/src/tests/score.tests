@@ -3,7 +3,7 @@ import ../rules/crossing { crossings }
 import ../rules/presets { Preset }
 import ../rules/units { to_days, to_ticks }
 import ../sound/speaker { Speaker }
-import ./helpers { Listener, heard, is_at, number_in, place_of, text_of, tones }
+import ./helpers { Listener, has_note, heard, is_at, number_in, place_of, sky, text_of, tones }
 
 with test_tabs, Speaker = Listener {}
 
@@ -136,4 +136,46 @@ test "scrolling the page by the score doesn't end a solo" {
   tab.finger_move(css(".lanes"), 403.0, 50.0)
   tab.finger_up()
   expect text_of(tab, ".lane.silent strong") == "Amber | Ember | Iris" and tab.is_visible("Pause")
+}
+
+test "only a sideways drag of the score moves the playhead" {
+  set_time_limit(3m)
+  tab = open_tab("/")
+  tab.resize(360, 740)
+  slide = place_of(tab, ".ruler g")
+  for (x, y) in [(2.0, 0.0), (-2.0, 1.0)] {
+    tab.point_at(css(".lanes"), 200.0, 100.0)
+    tab.pointer_down()
+    tab.point_at(css(".lanes"), 200.0 + x, 100.0 + y)
+    tab.pointer_up()
+    expect place_of(tab, ".ruler g") == slide
+  }
+
+  for (x, y) in [(8.0, 0.0), (-6.0, 5.0), (3.0, -90.0), (-40.0, 90.0), (100.0, -160.0)] {
+    tab.finger_down(css(".lanes"), 200.0, 100.0)
+    tab.finger_move(css(".lanes"), 200.0 + x, 100.0 + y)
+    tab.finger_up()
+    expect place_of(tab, ".ruler g") == slide
+  }
+
+  // A real drag can still come back to within a pixel of where it began.
+  tab.point_at(css(".lanes"), 200.0, 100.0)
+  tab.pointer_down()
+  for x in [150.0, 199.0] { tab.point_at(css(".lanes"), x, 100.0) }
+  expect place_of(tab, ".ruler g").0 == slide.0 - 1.0
+}
+
+test "a drag of the sky or the score heeds no other pointer" {
+  set_time_limit(3m)
+  tab = open_tab("/")
+  tab.finger_down(css(".lanes"), 400.0, 50.0)
+  tab.finger_down(sky(), 329.5, -17.3, finger: 2)
+  for event in ["pointerdown", "pointermove", "pointerup", "pointercancel"] {
+    tab.fire_event(css(".lanes"), event)
+    tab.fire_event(sky(), event)
+  }
+
+  tab.finger_up(finger: 2)
+  tab.finger_move(css(".lanes"), 301.0, 50.0)
+  expect text_of(tab, ".day") == "Day 76" and has_note(tab, "A4 at 3°")
 }
