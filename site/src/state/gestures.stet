@@ -83,6 +83,10 @@ pub fn release(pointer: Int) {
   }
 }
 
+pub fn lose(pointer: Int) {
+  if @gesture?.pointer == pointer { cancel() }
+}
+
 pub fn cancel() {
   if @gesture.take() is not none { studio.drop_draft() }
 }

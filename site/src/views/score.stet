@@ -20,7 +20,16 @@ const page_time = 100 * ticks_per_day
 const pages_behind = 2
 const pages_ahead = 9
 
-data Grip { pointer: Int, x: F64, time: Int, was_playing: Bool }
+const mouse_slack = 3.0
+const finger_slack = 10.0
+
+data Grip { pointer: Int, at: Point, time: Int, was_playing: Bool, is_dragged: Bool = false }
+
+// A wobble isn't a drag, and nor is a finger that's scrolling the page.
+fn is_drag_from(start: Point, event: PointerEvent) -> Bool {
+  (across, down) = ((event.x - start.x).abs(), (event.y - start.y).abs())
+  across > (if event.touch { max(finger_slack, down) } else { mouse_slack })
+}
 
 live page_start = transport.now.floor_div(page_time) * page_time
 live slide = moved_to(Point { x: playhead - x_of(transport.now), y: 0.0 })
@@ -36,19 +45,22 @@ pub view Score() {
 
   // The score keeps the day that was grabbed under the pointer.
   fn drag(event: PointerEvent) {
-    if @grip is some(held) and held.pointer == event.id {
-      transport.seek(held.time + to_ticks((held.x - event.x) / pixels_per_day))
-    }
+    held = @grip else return
+    if held.pointer != event.id or not (held.is_dragged or is_drag_from(held.at, event)) { return }
+    @grip = Grip { ..held, is_dragged: true }
+    transport.seek(held.time + to_ticks((held.at.x - event.x) / pixels_per_day))
   }
 
   fn grab(event: PointerEvent) {
     if event.button != 0 or @grip is not none { return }
     was_playing = transport.is_playing
     transport.pause()
-    @grip = Grip { pointer: event.id, x: event.x, time: transport.now, was_playing }
+    at = Point { x: event.x, y: event.y }
+    @grip = Grip { pointer: event.id, at, time: transport.now, was_playing }
   }
 
-  fn let_go() {
+  fn let_go(event: PointerEvent) {
+    if @grip?.pointer != event.id { return }
     if @grip.take() is some(held) and held.was_playing { transport.play() }
   }
 
@@ -57,8 +69,8 @@ pub view Score() {
       class="lanes"
       on.pointerdown={grab(event)}
       on.pointermove={drag(event)}
-      on.pointerup={let_go()}
-      on.pointercancel={let_go()}
+      on.pointerup={let_go(event)}
+      on.pointercancel={let_go(event)}
     >
       <Ruler/>
       for voice in studio.voices key voice.planet.hue { <VoiceLane voice={voice}/> }

@@ -31,7 +31,7 @@ pub view Sky() {
     on.pointerdown={if event.button == 0 { gestures.press(event.id, point_of(event), event.touch) }}
     on.pointermove={follow(event)}
     on.pointerup={gestures.release(event.id)}
-    on.pointercancel={gestures.cancel()}
+    on.pointercancel={gestures.lose(event.id)}
     on.pointerleave={@pointer = none}
   >
     <Stars/>
