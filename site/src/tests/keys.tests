@@ -37,3 +37,30 @@ test "Escape or Undo gives up a drag" {
   tab.pointer_up()
   expect has_note(tab, "D5 at 0°") and tab.is_disabled("Undo")
 }
+
+test "Undo in the middle of any drag takes back just that drag" {
+  tab = open_tab("/")
+  tab.click("New phrase for Ember")
+  tab.click("Planets")
+  (target, x, y) = each(
+    (sky(), 329.5, -17.3),
+    (sky(), 349.0, 0.0),
+    (sky(), 19.4, -101.4),
+    (Text("Orbit of Ember"), 120.0, 8.0),
+  )
+  before = tab.stored(:local, "piece")
+  tab.point_at(target, x, y)
+  tab.pointer_down()
+  tab.point_at(target, x - 20.0, y - 4.0)
+  tab.press("ctrl+z")
+  tab.pointer_up()
+  expect tab.stored(:local, "piece") == before and tab.is_disabled("Redo")
+}
+
+test "a key that's held down plays just once" {
+  key = each("p", "space")
+  tab = open_tab("/")
+  tab.key_down(key)
+  tab.key_repeat(key)
+  expect tab.is_visible("Pause")
+}
