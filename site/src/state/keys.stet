@@ -19,17 +19,13 @@ var listener = Listener()
 
 pub fn press(event: KeyEvent) {
   // The space bar plays too, unless it's meant for a control.
-  if event.key == " " and event.target_is_self {
-    event.prevent_default()
-    if not event.repeat { run(:toggle) }
-  } else if @listener.press(event, commands) is some(chosen) {
-    run(chosen)
-  }
+  is_space = event.key == " " and event.target_is_self
+  if is_space { event.prevent_default() }
+  chosen = if is_space { Action.toggle } else { @listener.press(event, commands) else return }
+  if not (chosen == :toggle and event.repeat) { run(chosen) }
 }
 
 fn run(chosen: Action) {
-  // A drag can't go on once the piece has changed under it.
-  if chosen != :toggle { gestures.cancel() }
   match chosen {
     :toggle => transport.toggle()
     :rewind => transport.seek(0)
@@ -38,6 +34,9 @@ fn run(chosen: Action) {
     :redo => studio.step_forward()
     :cancel => {}
   }
+
+  // A drag can't go on once the piece has changed under it.
+  if chosen != :toggle { gestures.cancel() }
 }
 
 fn move_home_outward() {

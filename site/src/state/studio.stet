@@ -76,7 +76,8 @@ pub fn change(make_change: fn(edit Piece)) {
 }
 
 pub fn step_back() {
-  drop_draft()
+  // A drag that's under way is the latest change.
+  if @draft.take() is not none { return }
   var restored = copy @settled
   if @can_undo and @history.undo(edit restored) { @saved.set(restored) }
 }
