@@ -1,6 +1,6 @@
 import test_tabs { open_tab, role }
 import ../sound/speaker { Speaker }
-import ./helpers { Listener, has_note, sky }
+import ./helpers { Listener, has_note, sky, text_of, tones }
 
 with test_tabs, Speaker = Listener {}
 
@@ -63,4 +63,38 @@ test "a key that's held down plays just once" {
   tab.key_down(key)
   tab.key_repeat(key)
   expect tab.is_visible("Pause")
+}
+
+test "the arrows take a planet past its neighbors' orbits" {
+  tab = open_tab("/")
+  tab.click("Planets")
+  tab.type("Orbit of Ember", "169")
+  tab.press_in("Orbit of Ember", "right")
+  expect tab.value("Orbit of Ember") == "265"
+  tab.press("down")
+  expect tab.value("Orbit of Ember") == "169"
+}
+
+test "the keys move a planet round its orbit" {
+  tab = open_tab("/")
+  tab.click("Planets")
+
+  // Home gains half a degree a day on Ember.
+  tab.press_in("Orbit of Ember", "shift+right")
+  expect text_of(tab, ".lane.ember small") == "turns in 66 days"
+  for _ in 0..2 { tab.press("shift+left") }
+  expect text_of(tab, ".lane.ember small") == "turns in 62 days"
+  expect tab.value("Orbit of Ember") == "160"
+  tab.reload()
+  expect text_of(tab, ".lane.ember small") == "turns in 62 days"
+}
+
+test "the keys travel in time, in silence" {
+  tab = open_tab("/")
+  for (key, day) in [("l", 10), ("l", 20), ("shift+j", 19), ("j", 9), ("j", -1), ("shift+l", 0)] {
+    tab.press(key)
+    expect text_of(tab, ".day") == "Day {day}"
+  }
+
+  expect tones().is_empty()
 }
