@@ -1,4 +1,5 @@
 import test_tabs { open_tab, role }
+import ../rules/presets { Preset }
 import ../sound/speaker { Speaker }
 import ./helpers { Listener, has_note, sky, text_of, tones }
 
@@ -97,4 +98,27 @@ test "the keys travel in time, in silence" {
   }
 
   expect tones().is_empty()
+}
+
+test "the arrows visit each orbit that has room, in order, and stop at the ends" {
+  set_time_limit(3m)
+  (key, start) = each(("right", "30"), ("left", "550"))
+  var piece = Preset.blank.piece()
+  piece.system.add_planet(0.0)
+  piece.system.place(:iris, 460, 0.0, 0.0)
+  tab = open_tab("/#{piece.code()}")
+  tab.click("Planets")
+  tab.type("Orbit of Ember", start)
+
+  // The neighbors are at 100 and 460.
+  var radii = List<Int>()
+  for (from, to) in [(30, 86), (115, 400), (529, 550)] {
+    for radius in from..=to { radii.push(radius) }
+  }
+
+  if key == "left" { radii.reverse() }
+  for radius in radii[1..] + [radii[radii.size - 1]] {
+    tab.press_in("Orbit of Ember", key)
+    expect tab.value("Orbit of Ember") == "{radius}"
+  }
 }
