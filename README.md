@@ -18,9 +18,10 @@ It's written in Stet, whose pages are experimental, and has only been tried in C
   swells on the way back. **Hear alone** plays one voice's pass by itself.
 - Click or draw on the ring to pin notes, with higher ones farther out. Drag a note to move it, or
   click it to take it off. The **Notes** tab is a close-up for a finger or the keyboard.
-- Drag a planet to a new orbit. The **Planets** tab adds, removes and mutes them.
+- Drag a planet to a new orbit. The **Planets** tab adds, removes and mutes them. On a planet's
+  slider, the arrows change its orbit, and with Shift they move it along that orbit.
 - Click a planet, or its name beside **Listen from**, to move home there.
-- Drag the score to travel in time.
+- Drag the score to travel in time. J and L go ten days back and on, or one with Shift.
 - **Pieces** has five to start from, including our own sky in 2027. **Share** copies a link.
 
 The piece is saved in the browser. Each change to it can be undone until the page is closed, or

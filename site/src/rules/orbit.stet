@@ -35,6 +35,10 @@ pub fn Orbit.longitude(self, day: F64) -> F64 { to_degrees(@phase) + @degrees_pe
 
 pub fn Orbit.position(self, day: F64) -> Point { polar(@distance(), @longitude(day)) }
 
+pub fn Orbit.turned(self, angle: Int) -> Orbit {
+  Orbit { radius: @radius, phase: (@phase + angle).floor_mod(full_turn) }
+}
+
 // Returns the orbit of this radius whose planet is at `longitude` on `day`.
 pub fn orbit_through(radius: Radius, longitude: F64, day: F64) -> Orbit {
   traveled = Orbit { radius, phase: 0 }.longitude(day)

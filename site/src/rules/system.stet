@@ -117,6 +117,16 @@ pub fn System.place(edit self, hue: Hue, radius: Int, longitude: F64, day: F64) 
   @put(Planet { ..planet, orbit: orbit_through(@free_radius_near(hue, radius), longitude, day) })
 }
 
+// Returns the next radius that has room, beyond any neighbors that are in the way.
+pub fn System.next_radius(self, planet: Planet, is_outward: Bool) -> Radius? {
+  free = @free_radii(planet.hue)
+  if is_outward {
+    free.first_where(radius => radius > planet.orbit.radius)
+  } else {
+    free.last_where(radius => radius < planet.orbit.radius)
+  }
+}
+
 // A new planet starts a little short of an overtaking, so its first reversal isn't long in coming.
 pub fn System.add_planet(edit self, day: F64) {
   hue = @unused_hue() else return

@@ -1,14 +1,19 @@
 // These are the keyboard's shortcuts.
 import widgets/shortcuts { Command, Listener }
+import ../rules/units { ticks_per_day }
 import ./gestures
 import ./studio
 import ./transport
 
-pub type Action = toggle | rewind | next_home | undo | redo | cancel
+pub type Action = toggle | rewind | travel(days: Int) | next_home | undo | redo | cancel
 
 pub const commands: List<Command<Action>> = [
   Command { id: Action.toggle, label: "Play or pause", keys: "p" },
   Command { id: Action.rewind, label: "Go back to the start", keys: "0" },
+  Command { id: Action.travel(-10), label: "Go back ten days", keys: "j" },
+  Command { id: Action.travel(10), label: "Go on ten days", keys: "l" },
+  Command { id: Action.travel(-1), label: "Go back a day", keys: "shift+j" },
+  Command { id: Action.travel(1), label: "Go on a day", keys: "shift+l" },
   Command { id: Action.next_home, label: "Move home to the next planet", keys: "h" },
   Command { id: Action.undo, label: "Undo", keys: "mod+z" },
   Command { id: Action.redo, label: "Redo", keys: "mod+shift+z" },
@@ -29,6 +34,7 @@ fn run(chosen: Action) {
   match chosen {
     :toggle => transport.toggle()
     :rewind => transport.seek(0)
+    :travel(days) => transport.seek(transport.now + days * ticks_per_day)
     :next_home => move_home_outward()
     :undo => studio.step_back()
     :redo => studio.step_forward()

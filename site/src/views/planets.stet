@@ -2,6 +2,7 @@
 import icons { Icon }
 import ../rules/orbit { max_radius, min_radius }
 import ../rules/system { Instrument, Planet }
+import ../rules/units { degree }
 import ../state/studio
 import ../state/transport
 
@@ -18,7 +19,10 @@ pub view Planets() {
     <button class="small" disabled={studio.system.unused_hue() is none} on.click={add_planet()}>
       <Icon name={icons.plus}/>"Add a planet"
     </button>
-    <small class="muted">"There's room for six. Farther planets take longer to go round."</small>
+    <small class="muted">
+      "There's room for six. Farther planets take longer to go round. "
+      "On a slider, Shift and an arrow move one along its orbit."
+    </small>
   </footer>
 }
 
@@ -27,6 +31,22 @@ fn add_planet() { studio.change(it => it.system.add_planet(transport.day)) }
 fn set_radius(planet: Planet, radius: Int) {
   longitude = planet.orbit.longitude(transport.day)
   studio.sketch(it => it.system.place(planet.hue, radius, longitude, transport.day))
+}
+
+// The slider's own step would land too near a neighbor, and be put back. With Shift, an arrow moves
+// the planet a degree round its orbit instead.
+fn nudge(planet: Planet, event: KeyEvent) {
+  is_up = event.key is "ArrowRight" | "ArrowUp"
+  is_down = event.key is "ArrowLeft" | "ArrowDown"
+  if not (is_up or is_down) or event.ctrl or event.alt or event.meta { return }
+  event.prevent_default()
+  if event.shift {
+    orbit = planet.orbit.turned(if is_up { degree } else { -degree })
+    studio.change(it => it.system.put(Planet { ..planet, orbit }))
+  } else if studio.system.next_radius(planet, is_up) is some(radius) {
+    set_radius(planet, radius)
+    studio.keep_draft()
+  }
 }
 
 fn set_instrument(planet: Planet, instrument: Instrument) {
@@ -44,6 +64,7 @@ view PlanetRow(planet: Planet) {
       min={min_radius}
       max={max_radius}
       value={Int(planet.orbit.radius)}
+      on.keydown={nudge(planet, event)}
       on.input={set_radius(planet, value)}
       on.change={studio.keep_draft()}
       on.pointerup={studio.keep_draft()}

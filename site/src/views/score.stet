@@ -80,7 +80,7 @@ pub view Score() {
       <span>"● forward"</span>
       <span>"◀ backward"</span>
       <span>"Joined notes sound three times."</span>
-      <span>"Drag to travel in time."</span>
+      <span>"Drag, or press J or L, to travel in time."</span>
     </p>
   </section>
 }
