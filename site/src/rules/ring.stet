@@ -24,6 +24,9 @@ pub fn Ring.new() -> Ring { Ring { pitches: List.filled(slot_count, none) } }
 pub fn Ring.pitch_at(self, mark: Int) -> Pitch? { @pitches[slot_of(mark)] }
 
 pub fn Ring.notes(self) -> List<Note> {
+  // The ring draws these, so it shows just the notes that the planets play.
+  claim every note: Note { result.has(note) == (@pitch_at(note.slot) == note.pitch) }
+
   var notes = List<Note>()
   for slot, pinned in @pitches {
     if pinned is some(pitch) { notes.push(Note { slot, pitch }) }

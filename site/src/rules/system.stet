@@ -92,8 +92,22 @@ pub fn System.move_home(edit self, hue: Hue) {
   if @planets.has(hue) { @home_hue = hue }
 }
 
+// A change to one planet leaves home where it was, and the other planets as they were.
+spec fn System.keeps_all_but(self, changed: Hue, before: System) -> Bool {
+  @home_hue == before.home_hue and every hue: Hue {
+    hue == changed or @planets.get(hue) == before.planets.get(hue)
+  }
+}
+
 // Adds a planet, or replaces the one of its hue. It does nothing if that would crowd another.
 pub fn System.put(edit self, planet: Planet) {
+  claim @keeps_all_but(planet.hue, old self)
+  claim if has_room(old @planets, planet.hue, planet.orbit.radius) {
+    @planets.get(planet.hue) == planet
+  } else {
+    identical(self, old self)
+  }
+
   if has_room(@planets, planet.hue, planet.orbit.radius) { @planets[planet.hue] = planet }
 }
 
@@ -113,6 +127,8 @@ fn System.free_radius_near(self, hue: Hue, wanted: Int) -> Radius {
 
 // Puts a planet at `longitude` on `day`, and as near to `radius` as its neighbors allow.
 pub fn System.place(edit self, hue: Hue, radius: Int, longitude: F64, day: F64) {
+  claim @keeps_all_but(hue, old self)
+
   planet = @planet(hue) else return
   @put(Planet { ..planet, orbit: orbit_through(@free_radius_near(hue, radius), longitude, day) })
 }
@@ -129,6 +145,9 @@ pub fn System.next_radius(self, planet: Planet, is_outward: Bool) -> Radius? {
 
 // A new planet starts a little short of an overtaking, so its first reversal isn't long in coming.
 pub fn System.add_planet(edit self, day: F64) {
+  claim @home_hue == old @home_hue
+  claim every known, planet in old @planets { @planets.get(known) == planet }
+
   hue = @unused_hue() else return
   home = @home().orbit
   radius = @free_radius_near(hue, home.radius * 2)
@@ -140,6 +159,9 @@ pub fn System.add_planet(edit self, day: F64) {
 pub fn System.can_remove(self, hue: Hue) -> Bool { hue != @home_hue and @planets.size > 2 }
 
 pub fn System.remove(edit self, hue: Hue) {
+  claim @keeps_all_but(hue, old self)
+  claim if hue != @home_hue and old @planets.size > 2 { not @planets.has(hue) }
+
   if @can_remove(hue) { _ = @planets.swap_remove(hue) }
 }
 

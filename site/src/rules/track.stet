@@ -146,6 +146,12 @@ pub fn Track.reversals(self, from: Int, to: Int) -> List<Leg> {
 pub fn Track.time_at(self, number: Int, angle: Int) -> Int {
   claim @leg(number).has_time(result)
 
+  // On that tick the line of sight has got to the angle, and on the one before it hadn't. Where a
+  // rounding leaves no such tick, it's the leg's first or last.
+  spec whole = @leg(number)
+  claim result == whole.end or is_there(@sightline, whole.heading(), angle, result)
+  claim result - 1 == whole.start or not is_there(@sightline, whole.heading(), angle, result - 1)
+
   leg = @leg(number)
   search(@sightline, leg.heading(), angle, leg.start, leg.end)
 }
@@ -154,9 +160,16 @@ pub spec fn Track.reaches(self, number: Int, angle: Int, time: Int) -> Bool {
   @time_at(number, angle) returns _ and @time_at(number, angle) == time
 }
 
+spec fn is_there(sightline: Sightline, heading: Heading, angle: Int, time: Int) -> Bool {
+  seen = angle_at(sightline, time)
+  if heading == :forward { seen >= angle } else { seen <= angle }
+}
+
 fn search(sightline: Sightline, heading: Heading, angle: Int, early: Int, late: Int) -> Int {
   require early < late
   claim early < result <= late
+  claim result == late or is_there(sightline, heading, angle, result)
+  claim result - 1 == early or not is_there(sightline, heading, angle, result - 1)
 
   if late - early == 1 { return late }
   middle = early + (late - early) / 2
