@@ -18,3 +18,18 @@ test "a code that breaks a rule is refused" {
   text = json.encode(Preset.duet.piece())
   expect piece_from_code(codec.base64_url(text.replace(good, bad))) is none
 }
+
+// This is written out, so that a link which someone has kept goes on opening.
+test "a link that was made by hand opens as its piece" {
+  text = `{"system":{"planets":[`
+    + `["tide",{"hue":"tide","name":"Terre","orbit":{"radius":30,"phase":0},"instrument":"harp"}],`
+    + `["rose",{"hue":"rose","name":"木星","orbit":{"radius":550,"phase":359999999},`
+    + `"instrument":"bass","is_muted":true}]],"home_hue":"rose"},`
+    + `"ring":{"pitches":[0,`
+    + "null,".repeat(118)
+    + `9]},"scale":"frost"}`
+  piece = piece_from_code(codec.base64_url(text)) else panic("it wasn't read")
+  expect piece.system.voices().map(voice => voice.planet.name) == ["Terre"]
+  expect piece.system.home().is_muted and piece.scale == :frost
+  expect piece.ring.notes().map(note => (note.slot, note.pitch)) == [(0, 0), (119, 9)]
+}
