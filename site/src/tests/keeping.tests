@@ -121,3 +121,18 @@ test "Undo goes all the way back, after a key has been held down for ten seconds
   for _ in 0..301 { tab.press("ctrl+z") }
   expect saved_piece(tab) == tune_number(0) and tab.is_disabled("Undo")
 }
+
+test "two tabs share one list of the pieces that are set aside" {
+  tabs = [open_tab("/"), open_tab("/")]
+  var left = List<Piece>()
+  for tab in tabs {
+    tab.click("New phrase for Ember")
+    left.push(saved_piece(tab))
+    choose(tab, "Empty sky")
+  }
+
+  for i, tab in tabs {
+    choose_set_aside(tab, 2 - i)
+    expect saved_piece(tab) == left[1 - i]
+  }
+}
