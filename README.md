@@ -12,6 +12,26 @@ It's written in Stet, whose pages are experimental, and has only been tried in C
     stet prove          # proves the claims
     stet release        # writes the site to site/dist
 
+## Questions for the owner
+
+The spec doesn't settle these. Each says what the page does today, and what it could do instead.
+
+1. **Should an edit be heard at once?** The old piece plays on for the 0.2 seconds that are booked,
+   while the score shows the new one. At 32× that's 77 days, so moving home can pass a whole marked
+   reversal unheard, and Pause steps the sky as far. Booked notes could be taken back instead.
+2. **Must the busiest sky keep its rhythm at 32×?** With six inner planets and a full ring, drawing
+   the score stalls the music, which ran at 300 days a second in place of 384 on four cores.
+   Clockwork does the same on a machine a quarter as fast. No note is lost. The score could show
+   less at 32×.
+3. **Should a piece that's set aside be removable?** The list only grows, by about 1 KB a piece.
+4. **Must the last minute's work outlast a crash of the browser?** It's in local storage, which may
+   lose that much. Stet's `:unsent` area wouldn't, but saved pieces would have to move there.
+5. **Will it be left on for days?** Each lap rounds by up to a millionth of a degree, so after 24
+   hours at 32× the marked turns can be half a degree from the beam's. The score and the sound still
+   agree.
+6. **May a planet's disc cover another's name?** It does on day 0 of Clockwork. Names only avoid
+   names.
+
 ## Using it
 
 - Press **Play**. Ember turns back after five seconds. A note is struck on the way forward, and
@@ -37,10 +57,11 @@ are about those numbers, for as long as they fit in 64 bits, and about calls tha
 
 **Notes sound by the direction seen from home.** It's proved that every planet but home has exactly
 one voice, whose line of sight runs from home's orbit to its own, and that moving home changes no
-planet. The geometry that turns that line into a direction is only tested. The tests compare the
-notes with those found by watching the planets' positions fifty times a day, check on generated
-orbits that each note is in line with home and its planet, and compare Venus, Mars and Jupiter with
-the real ones.
+planet. It's proved too that a note's time is a millisecond in which that line's direction gets to
+the note, unless it's the first or last of its leg. The geometry that works out the direction is
+only tested. The tests compare the notes with those found by watching the planets' positions fifty
+times a day, check on generated orbits that each note is in line with home and its planet, and
+compare Venus, Mars and Jupiter with the real ones.
 
 **Marked reversals match the audible ones.** These are proved:
 
@@ -69,24 +90,27 @@ The first needs one backward stretch never to overlap the next. That's checked w
 made, and tested for every pair of radii.
 
 **Each voice sounds its notes in the score's order, each once, through any pause, stall or change of
-speed.** A *performance* takes the player's notes through one schedule, which gives each its start on
-the speaker's own clock. These are proved of its calls to the speaker, whatever that clock says:
+speed.** A *performance* takes the player's notes through one schedule, which gives each its start
+on the speaker's own clock. These are proved of its calls to the speaker, whatever that clock says:
 
 - Through any run of pauses and new speeds, the speaker gets each note since the last jump exactly
-  once, in order, with its own planet, instrument, pitch and heading. Only the notes that a mute or a
-  solo hushes are left out. After an edit, the new piece goes on from just where the old one stopped.
+  once, in order, with its own planet, instrument, pitch and heading. Only the notes that a mute or
+  a solo hushes are left out. After an edit, the new piece goes on from just where the old one
+  stopped.
 - No note is given a start before that of an earlier note, even across a jump, or one that the clock
   had passed when it was last read.
 - Any two notes are as far apart as they are on the score, to within a microsecond, unless the music
   has waited, jumped or changed speed between them. It only waits if the clock comes within 0.01
   seconds of the end of what was booked.
-- Each step leaves at least 0.199 seconds of music booked, and books none over 0.25 seconds ahead.
+- Each step books the music to at least 0.199 seconds past one of its readings of the clock, and
+  none over 0.25 seconds past the latest. If the step itself is slow, less is left when it ends.
 - In steady play, a step never moves the playhead ahead of the clock, or leaves it over 0.05 seconds
   behind.
 
-The compiler checks that the speaker gets no other notes, apart from those just chosen by hand.
-It's only tested that the page takes a step on each frame, with the piece that it shows, and passes
-each press on. So is the rule that Play, Pause and a new speed are heard within a third of a second.
+The compiler checks that the speaker gets no other notes, except through `audition`. It's only
+tested that this sounds just the notes that are chosen by hand, and that the page takes a step on
+each frame, with the piece that it shows, and passes each press on. So is the rule that Play, Pause
+and a new speed are heard within a third of a second.
 
 **What the speaker is asked for is what comes out.** This is only tested, in Chromium.
 test/loudspeaker.py has Web Audio render the built page's sound, on a clock that the script moves,
@@ -98,16 +122,23 @@ starts that Web Audio is given.
 
 **A direction has the same constellation wherever the page names it.** The thirteen have their real
 bounds, from one table. It's proved that every direction is in exactly one, and that the slots which
-a constellation lists are just those whose direction is in it. The bounds themselves are only tested,
-as is what the ring, the list of reversals and the close-up show.
+a constellation lists are just those whose direction is in it. The bounds themselves are only
+tested, as is what the ring, the list of reversals and the close-up show.
 
 **No planet's name covers another's, and home's is always shown.** A crowded name moves a quarter of
 the way round its planet, or is left out until there's room. It's proved that home's name is given a
-box, and that no two boxes overlap. That the drawn names fit their boxes is only tested, in one font.
+box, and that no two boxes overlap. That the drawn names fit their boxes is only tested, in one
+font.
 
-It's also proved that home is always one of at least two planets, that each orbit is at least 15%
-wider than the one inside it, that a pinned note is in its direction on every trip round the sky, and
-that moving a note leaves as many on the ring as there were, and the others as they were.
+**A piece isn't lost to a look at another.** It's proved that the shelf takes any piece that it
+doesn't count as ready-made, and keeps all that it had. Which pieces count, and that the page sets
+one aside each time it turns to another, are only tested.
+
+It's also proved that changing, adding or removing a planet leaves the others and home as they were,
+and that the ring is given just the pinned notes to draw. So are these: home is always one of at
+least two planets, each orbit is at least 15% wider than the one inside it, a pinned note is in its
+direction on every trip round the sky, and moving a note leaves as many on the ring as there were,
+and the others as they were.
 
 Gestures, drawing, saving, links, the scales' tuning and the instruments' waves are only tested. The
 page tests listen at the speaker's port.
@@ -125,17 +156,19 @@ page tests listen at the speaker's port.
 - While the browser holds the sound, as for a phone call, the sky waits too.
 - An edit or a jump in time sounds none of the notes that a beam skips over. The count of three is
   for a pass that's played through unchanged.
+- A solo ends for good at a jump, or at any change to its planet or to home's orbit.
+- A stroke pins nothing while it's off the ring. Undo during a drag takes back just that drag.
 - A reversal is named for the constellation at the middle of its stretch.
 - A reload or a link starts at day 0. A linked piece becomes your own only if you change it.
-- A ready-made piece isn't set aside if only its home has moved. A piece that's set aside stays on the
-  list as it was, even after you go back to it.
+- A ready-made piece isn't set aside if only its home has moved. A piece that's set aside stays on
+  the list as it was, even after you go back to it.
 
 ## The code
 
-In site/src, rules/ has the geometry and most of the claims, with no vars or views. Read orbit, track,
-crossing, player, band and schedule, in that order. sound/ has the synthesizer, and the performance
-that joins those to it. The claims about a whole run of presses are in sound/rehearsal.stet. state/
-has the vars, views/ what's drawn, and tests/ the page tests.
+In site/src, rules/ has the geometry and most of the claims, with no vars or views. Read orbit,
+track, crossing, player, band and schedule, in that order. sound/ has the synthesizer, and the
+performance that joins those to it. The claims about a whole run of presses are in
+sound/rehearsal.stet. state/ has the vars, views/ what's drawn, and tests/ the page tests.
 
 The page uses Stet's look, icons, tabs, menus, dialog, toasts, tooltips, shortcuts and extra/undo.
 It leaves out extra/data_table, since the planets and reversals are short lists of controls with
