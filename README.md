@@ -20,9 +20,9 @@ The spec doesn't settle these. Each says what the page does today, and what it c
    while the score shows the new one. At 32× that's 77 days, so moving home can pass a whole marked
    reversal unheard, and Pause steps the sky as far. Booked notes could be taken back instead.
 2. **Must the busiest sky keep its rhythm at 32×?** With six inner planets and a full ring, drawing
-   the score stalls the music, which ran at 300 days a second in place of 384 on four cores.
-   Clockwork does the same on a machine a quarter as fast. No note is lost. The score could show
-   less at 32×.
+   the score stalls the music, which ran at 230 to 300 days a second in place of 384 on four cores.
+   Nocturne and Clockwork slow down too on a machine a quarter as fast. No note is lost. The score
+   could show less at 32×.
 3. **Should a piece that's set aside be removable?** The list only grows, by about 1 KB a piece.
 4. **Must the last minute's work outlast a crash of the browser?** It's in local storage, which may
    lose that much. Stet's `:unsent` area wouldn't, but saved pieces would have to move there.
