@@ -8,65 +8,10 @@ import ../rules/system { Hue, Voice }
 import ../rules/units { ticks_per_day, to_days }
 import ../sound/speaker { Speaker, Tone }
 import ../sound/waves { Sound }
-import ./helpers { ember_pass, signed_hertz, text_of }
-
-data Sounded { tone: Tone, asked: Duration, start: Duration }
-
-type Wait = Int where 0 <= it <= 400
-
-// The page freezes for this long, just as it starts the note of this number.
-data Stall { note: u8, ms: Wait }
-
-// Like a browser's, this speaker has a clock of its own, which moves in steps.
-shared type Recorder {
-  began: MonotonicTime,
-  held_at: MonotonicTime? = none,
-  stalls: List<Stall> = [],
-  stalled: Duration = 0s,
-  sounded: List<Sounded> = [],
-}
-
-fn Recorder.now(self) -> Duration { (@held_at else Clock.monotonic()) - @began + @stalled }
-
-Recorder is Speaker {
-  fn wake(self) {}
-  fn clock(self) -> Int? { @now().micros() }
-  fn prepare(self, _sound: Sound) {}
-
-  fn play(edit self, tone: Tone, start: Int?) {
-    @stalled += 1ms * @stalls.filter(it => it.note == @sounded.size).sum(it => it.ms)
-    @sounded.push(Sounded { tone, asked: @now(), start: max(1us * (start else 0), @now()) })
-  }
-}
+import ./helpers { ember_pass }
+import ./recorder { Recorder, Stall, Wait, day_shown, listen, play_at, sounded, tune }
 
 with test_tabs, Speaker = Recorder { began: Clock.monotonic() }
-
-// A fake isn't sure to see the clock move during a `wait`, so this takes a step at a time.
-fn listen(time: Duration) {
-  var left = time
-  while left > 0s {
-    wait(min(left, 50ms))
-    left -= 50ms
-  }
-}
-
-fn sounded(hue: Hue) -> List<Sounded> {
-  Speaker.sounded.filter(it => it.tone.hue == hue).sorted_by(it => it.start)
-}
-
-fn tune(hue: Hue) -> List<Int> { sounded(hue).map(it => signed_hertz(it.tone)) }
-
-fn day_shown(tab: BrowserTab) -> Int {
-  text_of(tab, ".day")[4..].replace(",", "").to_int() else panic("no day is shown")
-}
-
-fn play_at(speed: Str, preset: Preset = :nocturne) -> BrowserTab {
-  tab = open_tab("/#{preset.piece().code()}")
-  tab.set_frame_rate(4)
-  tab.click(speed)
-  tab.click("Play")
-  tab
-}
 
 test "speeding up doesn't scramble a retraced phrase" {
   tab = play_at("8×")

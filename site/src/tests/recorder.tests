@@ -1,0 +1,65 @@
+// The recorder is a speaker for the tests that go by the moments at which the sounds start.
+import test_tabs { BrowserTab, open_tab, wait }
+import ../rules/presets { Preset }
+import ../rules/system { Hue }
+import ../sound/speaker { Speaker, Tone }
+import ../sound/waves { Sound }
+import ./helpers { signed_hertz, text_of }
+
+pub data Sounded { tone: Tone, asked: Duration, start: Duration }
+
+pub type Wait = Int where 0 <= it <= 400
+
+// The page freezes for this long, just as it starts the note of this number.
+pub data Stall { note: u8, ms: Wait }
+
+// Like a browser's, this speaker has a clock of its own, which moves in steps.
+pub shared type Recorder {
+  pub began: MonotonicTime,
+  pub held_at: MonotonicTime? = none,
+  pub stalls: List<Stall> = [],
+  pub stalled: Duration = 0s,
+  pub sounded: List<Sounded> = [],
+}
+
+pub fn Recorder.now(self) -> Duration { (@held_at else Clock.monotonic()) - @began + @stalled }
+
+pub Recorder is Speaker {
+  fn wake(self) {}
+  fn clock(self) -> Int? { @now().micros() }
+  fn prepare(self, _sound: Sound) {}
+
+  fn play(edit self, tone: Tone, start: Int?) {
+    @stalled += 1ms * @stalls.filter(it => it.note == @sounded.size).sum(it => it.ms)
+    @sounded.push(Sounded { tone, asked: @now(), start: max(1us * (start else 0), @now()) })
+  }
+}
+
+with test_tabs, Speaker = Recorder { began: Clock.monotonic() }
+
+// A fake isn't sure to see the clock move during a `wait`, so this takes a step at a time.
+pub fn listen(time: Duration) {
+  var left = time
+  while left > 0s {
+    wait(min(left, 50ms))
+    left -= 50ms
+  }
+}
+
+pub fn sounded(hue: Hue) -> List<Sounded> {
+  Speaker.sounded.filter(it => it.tone.hue == hue).sorted_by(it => it.start)
+}
+
+pub fn tune(hue: Hue) -> List<Int> { sounded(hue).map(it => signed_hertz(it.tone)) }
+
+pub fn day_shown(tab: BrowserTab) -> Int {
+  text_of(tab, ".day")[4..].replace(",", "").to_int() else panic("no day is shown")
+}
+
+pub fn play_at(speed: Str, preset: Preset = :nocturne) -> BrowserTab {
+  tab = open_tab("/#{preset.piece().code()}")
+  tab.set_frame_rate(4)
+  tab.click(speed)
+  tab.click("Play")
+  tab
+}
