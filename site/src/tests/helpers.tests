@@ -1,5 +1,7 @@
 // These read the page back, for the page tests.
+import json
 import test_tabs { BrowserTab, css }
+import ../rules/piece { Piece }
 import ../rules/system { Hue }
 import ../sound/speaker { Speaker, Tone }
 import ../sound/waves { Sound }
@@ -49,6 +51,10 @@ pub fn is_at(place: (F64, F64), x: F64, y: F64) -> Bool { (place.0 - x).hypot(pl
 pub fn choose(tab: BrowserTab, title: Str) {
   tab.click("Pieces")
   tab.click(css("[role=menuitem]", showing: title))
+}
+
+pub fn saved_piece(tab: BrowserTab) -> Piece {
+  json.try_decode<Piece>(tab.stored(:local, "piece") else "") else panic("no piece is saved")
 }
 
 pub fn sky() -> Text { css("#sky") }

@@ -6,7 +6,7 @@ import ../rules/piece { Piece }
 import ../rules/presets { Preset }
 import ../rules/shelf { Shelf }
 import ../sound/speaker { Speaker }
-import ./helpers { Listener, choose, text_of }
+import ./helpers { Listener, choose, saved_piece, text_of }
 
 with test_tabs, Speaker = Listener {}
 
@@ -25,10 +25,6 @@ test "one's own piece outlasts a look at another, and a reload" {
   expect tab.count(css("[role=menuitem]")) == Preset.all.size + 1
   tab.click(css("[role=menuitem]", showing: "Set aside 1"))
   expect text_of(tab, ".reversals .ember b") == "D4 F4 G4 A4 D5"
-}
-
-fn saved_piece(tab: BrowserTab) -> Piece {
-  json.try_decode<Piece>(tab.stored(:local, "piece") else "") else panic("no piece is saved")
 }
 
 fn count_set_aside(tab: BrowserTab) -> Int {

@@ -87,7 +87,7 @@ pub view Score() {
 
 view Ruler() {
   <svg class="ruler" viewBox="0 0 {width} 22" width={width} height="22" aria-hidden="true">
-    <g transform={@slide}>
+    <g transform={@slide} data-tick={transport.now}>
       for page in -pages_behind..pages_ahead {
         time = @page_start + page * page_time
         <path d="M{x_of(time)},8 v14"/>
