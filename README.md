@@ -16,9 +16,6 @@ It's written in Stet, whose pages are experimental, and has only been tried in C
 
 The spec doesn't settle these. Each says what the page does today, and what it could do instead.
 
-1. **Should an edit be heard at once?** The old piece plays on for the 0.2 seconds that are booked,
-   while the score shows the new one. At 32× that's 77 days, so moving home can pass a whole marked
-   reversal unheard, and Pause steps the sky as far. Booked notes could be taken back instead.
 2. **Must the busiest sky keep its rhythm at 32×?** With six inner planets and a full ring, drawing
    the score stalls the music, which ran at 230 to 300 days a second in place of 384 on four cores.
    Nocturne and Clockwork slow down too on a machine a quarter as fast. No note is lost. The score
@@ -93,14 +90,13 @@ made, and tested for every pair of radii.
 speed.** A *performance* takes the player's notes through one schedule, which gives each its start
 on the speaker's own clock. These are proved of its calls to the speaker, whatever that clock says:
 
-- Through any run of pauses and new speeds, the speaker gets each note since the last jump exactly
-  once, in order, with its own planet, instrument, pitch and heading. Only the notes that a mute or
-  a solo hushes are left out. After an edit, the new piece goes on from just where the old one
-  stopped.
-- No note is given a start before that of an earlier note, even across a jump, or one that the clock
-  had passed when it was last read.
+- Through any run of pauses and new speeds, the speaker is left with each note since the last jump
+  or edit exactly once, in order, with its own planet, instrument, pitch and heading. Only the notes
+  that a mute or a solo hushes are left out.
+- No note that it's left with has a start before that of an earlier note, even across a jump. None
+  is given a start that the clock had passed when it was last read.
 - Any two notes are as far apart as they are on the score, to within a microsecond, unless the music
-  has waited, jumped or changed speed between them. It only waits if the clock comes within 0.01
+  has waited, jumped or been changed between them. It only waits if the clock comes within 0.01
   seconds of the end of what was booked.
 - Each step books the music to at least 0.199 seconds past one of its readings of the clock, and
   none over 0.25 seconds past the latest. If the step itself is slow, less is left when it ends.
@@ -109,15 +105,28 @@ on the speaker's own clock. These are proved of its calls to the speaker, whatev
 
 The compiler checks that the speaker gets no other notes, except through `audition`. It's only
 tested that this sounds just the notes that are chosen by hand, and that the page takes a step on
-each frame, with the piece that it shows, and passes each press on. So is the rule that Play, Pause
-and a new speed are heard within a third of a second.
+each frame, with the piece that it shows, and passes each press on.
+
+**What's heard is what the score shows as the playhead passes it, also straight after a change.** An
+edit, Undo, Pause, a new speed, a jump and Hear alone each *cut* the music within 0.05 seconds. The
+notes after the cut are taken back, and one that has begun rings on. These are proved:
+
+- A performance asks for the cut 0.025 seconds past its reading of the clock, or at the start of
+  music that's waiting to begin. The speaker answers with a later moment if the page has stalled.
+- The playhead goes to the last tick that sounds by that moment, or to where a jump lands. The new
+  piece goes on from just there, so nothing is skipped, and nothing of the old one comes after it.
+
+It's only tested that the speaker silences just the notes after its answer, that the page cuts at
+every change and within the 0.05 seconds, and that the new score is first drawn with the playhead at
+the cut. If the page stalls in the instant between reading the clock and stopping a note that's due
+during the stall, that note is cut short and played again.
 
 **What the speaker is asked for is what comes out.** This is only tested, in Chromium.
 test/loudspeaker.py has Web Audio render the built page's sound, on a clock that the script moves,
 and measures the samples: a note's moment, pitch, instrument and place from left to right, that it's
 struck going forward and swells going back, that a muted planet is silent, and that a crowded sky
 doesn't clip. test/held_sound.py does the same for notes that are chosen while the browser holds the
-sound. test/web_audio.py plays the page in real time, and checks the order and the rhythm of the
+sound, and test/taken_back.py for a change while notes are booked. test/web_audio.py plays the page in real time, and checks the order and the rhythm of the
 starts that Web Audio is given.
 
 **A direction has the same constellation wherever the page names it.** The thirteen have their real
@@ -151,8 +160,8 @@ page tests listen at the speaker's port.
   and some notes would be crossed five times.
 - Inner planets reverse too, as they overtake home. Home and the Sun are silent.
 - A note exactly at a standstill sounds once there, as the planet arrives.
-- Notes are booked 0.2 seconds ahead. An edit, a jump or a new speed is heard after them, and Pause
-  or a new speed steps the sky past them. After Play or a stall, the music starts in 0.05 seconds.
+- Notes are booked 0.2 seconds ahead. After Play or a stall, the music starts in 0.05 seconds. It
+  waits as long at a cut, but only if the new notes weren't ready in time.
 - While the browser holds the sound, as for a phone call, the sky waits too.
 - An edit or a jump in time sounds none of the notes that a beam skips over. The count of three is
   for a pass that's played through unchanged.

@@ -25,13 +25,17 @@ window.AudioContext = class extends OfflineAudioContext {
 window.skip = seconds => { clock += seconds; };
 window.hold = () => { isHeld = true; isRunning = false; };
 window.release = () => { isHeld = false; };
-window.play = async speed => {
-  await press(`^${speed}`);
-  await press("^Play$");
-  for (; isRunning && clock < seconds; clock += 0.125) {
+window.listen = async end => {
+  for (; isRunning && clock < end; clock = Math.min(clock + 0.125, end)) {
     wasRead = false;
     await until(() => wasRead);
   }
+};
+window.play = async (speed, midway) => {
+  await press(`^${speed}`);
+  await press("^Play$");
+  await midway?.();
+  await listen(seconds);
   await press("^Pause");
 };
 window.choose = async instrument => {

@@ -5,10 +5,11 @@ The page tests can't, since their time is simulated and Web Audio's isn't.
 """
 from chromium import run_in_page
 
-# This runs before the page does. A sound that's asked for too late starts at once.
+# This runs before the page does. A sound that's asked for too late starts at once, and one that's
+# stopped too late counts as heard.
 SPY = """
 window.notes = [];
-const seats = [], source = AudioBufferSourceNode.prototype, { connect, start } = source;
+const seats = [], source = AudioBufferSourceNode.prototype, { connect, start, stop } = source;
 source.connect = function (seat) {
   if (!seats.includes(seat)) seats.push(seat);
   this.voice = seats.indexOf(seat);
@@ -18,8 +19,13 @@ source.start = function (when = 0) {
   window.beforeStart?.();
   window.audio = this.context;
   const asked = audio.currentTime, pitch = this.playbackRate.value;
-  notes.push({ voice: this.voice, pitch, asked, start: Math.max(when, asked) });
+  notes.push(this.note = { voice: this.voice, pitch, asked, start: Math.max(when, asked) });
   start.call(this, when);
+};
+source.stop = function () {
+  stop.call(this);
+  if (this.note.start > audio.currentTime) notes.splice(notes.lastIndexOf(this.note), 1);
+  window.afterStop?.();
 };
 window.freeze = ms => { for (const end = performance.now() + ms; performance.now() < end; ); };
 window.hear = more => { const all = notes.length + more; return until(() => notes.length >= all); };
@@ -46,6 +52,8 @@ def check_order():
         await hear(30); await press("^32×");
         await hear(100); await press("^Pause"); await sleep(80); await press("^Play$");
         await hear(100); freeze(400);
+        await hear(100); window.afterStop = () => { afterStop = null; freeze(100); };
+        await press("^Pause"); await press("^Play$");
         await hear(100); await audio.suspend(); await sleep(400); await audio.resume();
         window.beforeStart = () => { if (notes.length % 70 == 0) freeze(300); };
         await hear(300);""")

@@ -20,6 +20,11 @@ pub fn Speed.ticks_in(self, micros: Int) -> Int {
   Int((i128(micros) * @ticks_per_ms()).floor_div(1000))
 }
 
+// Returns the most ticks for which `micros_for` gives no more than `micros`.
+pub fn Speed.last_tick_in(self, micros: Int) -> Int {
+  Int(((i128(micros) + 1) * @ticks_per_ms() - 1).floor_div(1000))
+}
+
 pub fn Speed.micros_for(self, ticks: Int) -> Int {
   Int((i128(ticks) * 1000).floor_div(@ticks_per_ms()))
 }

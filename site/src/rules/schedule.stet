@@ -1,5 +1,5 @@
-// The schedule says when each note starts, by the speaker's clock. A note can't be taken back once
-// the speaker has it, so whatever happens next has to follow on from there.
+// The schedule says when each note starts, by the speaker's clock. It can be cut short, but
+// whatever happens next has to follow on from the notes that are left.
 import ./player { Speed }
 import ./units { ticks_per_day }
 
@@ -11,6 +11,9 @@ pub const notice = 10_000
 // note.
 pub const head_start = 50_000
 
+// After a change, the old notes go on for this long, which leaves time to book the new ones.
+pub const grace = 25_000
+
 // Notes are booked this far ahead, which covers a few slow frames.
 pub const lead = 200_000
 
@@ -19,9 +22,10 @@ pub const lead = 200_000
 pub type Schedule {
   pub readonly speed: Speed,
   pub readonly reached: Int,
-  origin_time: Int,
-  origin_start: Int,
+  pub readonly origin_time: Int,
+  pub readonly origin_start: Int,
 }
+  claim @origin_time <= @reached
 
 pub fn Schedule.new(speed: Speed) -> Schedule {
   Schedule { speed, reached: 0, origin_time: 0, origin_start: 0 }
@@ -46,6 +50,25 @@ pub spec fn Schedule.delay_since(self, earlier: Schedule) -> Int {
   @origin_start - earlier.exact_start_of(@origin_time)
 }
 
+// Says that a note with this start is one that has been scheduled. Those up to the origin went by
+// an earlier one.
+pub spec fn Schedule.has_note(self, time: Int, start: Int) -> Bool {
+  time <= @reached
+    and if time > @origin_time { start == @exact_start_of(time) } else { start <= @origin_start }
+}
+
+// Says that the origin is where it was, or else beyond all that the earlier schedule had.
+pub spec fn Schedule.follows(self, earlier: Schedule) -> Bool {
+  @reached >= earlier.reached
+    and (@is_in_step_with(earlier)
+      or (@origin_time >= earlier.reached and @origin_start >= earlier.end()))
+}
+
+// Says that this schedule begins as the earlier one's notes up to `moment` end.
+pub spec fn Schedule.starts_afresh(self, earlier: Schedule, moment: Int) -> Bool {
+  @origin_time == @reached and earlier.origin_start <= @origin_start == min(earlier.end(), moment)
+}
+
 // No note that has been scheduled starts after this.
 pub fn Schedule.end(self) -> Int { @start_of(@reached) }
 
@@ -58,7 +81,7 @@ pub fn Schedule.time_at(self, clock: Int) -> Int {
 // Schedules the score as far as `time`, and returns the moment at which that sounds.
 pub fn Schedule.reach(edit self, time: Int, clock: Int) -> Int {
   proved require time >= @reached
-  claim @reached == time and @end() == result and @speed == old @speed
+  claim @reached == time and @end() == result and @speed == old @speed and @follows(old self)
 
   // A note never starts before an earlier one, or too soon for the speaker.
   claim result >= old @end() and result >= clock + notice
@@ -79,9 +102,24 @@ pub fn Schedule.reach(edit self, time: Int, clock: Int) -> Int {
   @end()
 }
 
+// Drops the notes that start after `moment`. No later cut can drop those that are left.
+pub fn Schedule.cut_at(edit self, moment: Int) {
+  proved require moment >= @origin_start
+  claim @starts_afresh(old self, moment) and @speed == old @speed
+
+  // Many ticks share a microsecond, and the cut never falls between them.
+  claim every time: Int {
+    (time <= @reached) == (time <= old @reached and (old self).exact_start_of(time) <= moment)
+  }
+
+  @reached = min(@reached, @origin_time + @speed.last_tick_in(moment - @origin_start))
+  @go_on_from(@reached, @speed)
+}
+
 // Once what's scheduled has sounded, the music goes on from `time` at `speed`.
 pub fn Schedule.go_on_from(edit self, time: Int, speed: Speed) {
-  claim @end() == old @end() and @reached == time and @speed == speed
+  claim @end() == @origin_start == old @end()
+  claim @origin_time == @reached == time and @speed == speed
 
   self = Schedule { speed, reached: time, origin_time: time, origin_start: @end() }
 }

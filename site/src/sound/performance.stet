@@ -1,59 +1,93 @@
 // A performance takes the player's notes through the schedule to the speaker.
 import ../rules/band { Band, Cue }
 import ../rules/player { Player, Speed }
-import ../rules/schedule { Schedule, a_wait_delays_every_note, head_start, lead, notice }
+import ../rules/schedule { Schedule, a_wait_delays_every_note, grace, head_start, lead, notice }
 import ./speaker { Speaker, Tone }
 import ./waves { Sound }
 
 // The playhead trails the speaker's clock by no more than this many microseconds.
 const max_lag = 50_000
 
-pub type Performance { pub readonly player: Player, pub readonly schedule: Schedule }
+// It holds its own band, so that none can take over until the last one's notes are taken back.
+pub type Performance {
+  pub readonly band: Band,
+  pub readonly player: Player,
+  pub readonly schedule: Schedule,
+}
   // The schedule has got just as far as the player, so no note is left between them.
   claim @schedule.reached == @player.booked
 
 // These are notes that the speaker has been given, and the start of each.
 pub data Booking { cues: List<Cue>, starts: List<Int> }
 
-pub fn Performance.new() -> Performance {
+pub fn Performance.new(band: Band) -> Performance {
   claim result.player.booked == 0
 
-  Performance { player: Player(0), schedule: Schedule(:normal) }
+  Performance { band, player: Player(0), schedule: Schedule(:normal) }
 }
 
-// The notes that are booked will sound anyway, so the playhead steps past them.
-pub fn Performance.pause(edit self) {
-  claim @player.now == @player.booked == old @player.booked
-  claim identical(@schedule, old @schedule)
+// Takes back the notes that aren't about to begin, and puts the playhead just past those that are.
+// Like the three below, it returns the moment after which the speaker has nothing left to start.
+pub fn Performance.pause(edit self) -> Int {
+  claim was_cut(old @schedule, result, @player.now) and @player.booked == @player.now
+  claim @schedule.starts_afresh(old @schedule, result) and @schedule.speed == old @schedule.speed
+  claim identical(@band, old @band)
 
-  @player = Player(@player.booked)
+  // It asks for the cut at once, or at the start of music that's waiting to begin.
+  claim before Speaker.take_back(after) {
+    last read_clock returned clock and after == max(clock + 25_000, old @schedule.origin_start)
+  }
+
+  moment = Speaker.take_back(max(read_clock() + grace, @schedule.origin_start))
+  @schedule.cut_at(moment)
+  @player = Player(@schedule.reached)
+  moment
 }
 
-pub fn Performance.set_speed(edit self, speed: Speed) {
-  claim @player.now == @player.booked == old @player.booked
-  claim @schedule.end() == old @schedule.end() and @schedule.speed == speed
+pub fn Performance.set_band(edit self, band: Band) -> Int {
+  claim was_cut(old @schedule, result, @player.now) and @player.booked == @player.now
+  claim @schedule.starts_afresh(old @schedule, result) and @schedule.speed == old @schedule.speed
+  claim identical(@band, band)
 
-  @schedule.go_on_from(@player.booked, speed)
-  @player = Player(@player.booked)
+  moment = @pause()
+  @band = band
+  moment
+}
+
+pub fn Performance.set_speed(edit self, speed: Speed) -> Int {
+  claim was_cut(old @schedule, result, @player.now) and @player.booked == @player.now
+  claim @schedule.starts_afresh(old @schedule, result) and @schedule.speed == speed
+  claim identical(@band, old @band)
+
+  moment = @pause()
+  @schedule.go_on_from(@player.now, speed)
+  moment
 }
 
 // This jumps in silence, without sounding the notes on the way.
-pub fn Performance.jump(edit self, time: Int) {
-  claim @player.now == @player.booked == time
-  claim @schedule.end() == old @schedule.end() and @schedule.speed == old @schedule.speed
+pub fn Performance.jump(edit self, time: Int) -> Int {
+  claim was_taken_back(result) and @player.now == @player.booked == time
+  claim @schedule.starts_afresh(old @schedule, result) and @schedule.speed == old @schedule.speed
+  claim identical(@band, old @band)
 
+  moment = @pause()
   @schedule.go_on_from(time, @schedule.speed)
   @player = Player(time)
+  moment
 }
 
 // Books the notes that are coming up. `elapsed` is the page's microseconds since the last step.
-pub fn Performance.step(edit self, band: Band, elapsed: Int) -> Booking {
+pub fn Performance.step(edit self, elapsed: Int) -> Booking {
   // The speaker gets the band's next notes, from just where the last step stopped, and no others.
-  claim band.plays(result.cues, old @player.booked, @player.booked)
-  claim was_played(Speaker.play.calls, band, result.cues, result.starts)
+  claim @band.plays(result.cues, old @player.booked, @player.booked)
+  claim was_played(Speaker.play.calls, @band, result.cues, result.starts)
 
   // They start in that order, after all that was booked before.
   claim are_in_order(old @schedule.end(), result.starts, @schedule.end())
+
+  // The schedule goes on knowing which notes start after any moment, so they can be taken back.
+  claim @schedule.follows(old @schedule) and result.starts.size == result.cues.size
+  claim every i, cue in result.cues { @schedule.has_note(cue.crossing.time, result.starts[i]) }
 
   // No note is sent too late to start on time, however long the one before it took.
   claim before Speaker.play(_, start) {
@@ -80,7 +114,7 @@ pub fn Performance.step(edit self, band: Band, elapsed: Int) -> Booking {
   }
 
   claim old @player.now <= @player.now <= old @player.booked <= @player.booked
-  claim @schedule.speed == old @schedule.speed
+  claim @schedule.speed == old @schedule.speed and identical(@band, old @band)
 
   clock = read_clock()
   _ = @schedule.reach(@player.booked, clock)
@@ -90,13 +124,13 @@ pub fn Performance.step(edit self, band: Band, elapsed: Int) -> Booking {
     @schedule.time_at(clock - max_lag),
     @schedule.time_at(clock),
   )
-  cues = band.next_cues(edit @player, heard, @schedule.time_at(clock + lead))
+  cues = @band.next_cues(edit @player, heard, @schedule.time_at(clock + lead))
 
   // For the proof: the music ends where it was planned to, plus any wait while it was being booked.
   spec planned = @schedule
   spec planned_end = planned.exact_start_of(@player.booked)
   prove clock + lead - 1 <= planned_end <= max(planned.end(), clock + lead)
-  starts = book(edit @schedule, band, cues)
+  starts = book(edit @schedule, @band, cues)
   spec delay = @schedule.delay_since(planned)
   proof a_wait_delays_every_note(planned, @schedule, @player.booked)
   _ = @schedule.reach(@player.booked, clock)
@@ -115,7 +149,9 @@ fn book(edit schedule: Schedule, band: Band, cues: [Cue]) -> List<Int> {
   claim schedule.reached == (cues.last()?.crossing.time else old schedule.reached)
   claim was_played(Speaker.play.calls, band, cues, result)
   claim are_in_order(old schedule.end(), result, schedule.end())
-  claim has_only_waited(old schedule, schedule)
+  claim has_only_waited(old schedule, schedule) and schedule.follows(old schedule)
+  claim result.size == cues.size
+  claim every i, cue in cues { schedule.has_note(cue.crossing.time, result[i]) }
   claim if is_clock_within(old schedule.end() - notice) {
     keeps_time(old schedule, schedule, cues, result)
   }
@@ -125,7 +161,9 @@ fn book(edit schedule: Schedule, band: Band, cues: [Cue]) -> List<Int> {
   for at, cue in cues {
     invariant schedule.reached == (cues[..at].last()?.crossing.time else old schedule.reached)
     invariant are_in_order(old schedule.end(), starts, schedule.end())
-    invariant has_only_waited(old schedule, schedule)
+    invariant has_only_waited(old schedule, schedule) and schedule.follows(old schedule)
+    invariant starts.size == at
+    invariant every i, start in starts { schedule.has_note(cues[i].crossing.time, start) }
     invariant if is_clock_within(old schedule.end() - notice) {
       keeps_time(old schedule, schedule, cues[..at], starts)
     }
@@ -171,6 +209,23 @@ pub spec fn was_played(
   calls.size == cues.size == starts.size and every i, call in calls {
     is_tone_of(call.args.tone, band, cues[i]) and call.args.start == starts[i]
   }
+}
+
+spec fn was_taken_back(moment: Int) -> Bool {
+  Speaker.play.calls.size == 0
+    and Speaker.take_back.calls.size == 1
+    and last Speaker.take_back returned answer
+    and answer == moment
+}
+
+// Says that of the notes that were booked, the speaker has kept just those up to `time`.
+spec fn was_cut(before: Schedule, moment: Int, time: Int) -> Bool {
+  was_taken_back(moment)
+    and before.origin_time <= time <= before.reached
+    and moment >= before.origin_start
+    and every other: Int {
+      (other <= time) == (other <= before.reached and before.exact_start_of(other) <= moment)
+    }
 }
 
 spec fn is_clock_within(limit: Int) -> Bool {

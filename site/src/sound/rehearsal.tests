@@ -12,6 +12,9 @@ Unsteady is Speaker {
   fn prepare(self, _sound: Sound) {}
   fn play(self, _tone: Tone, _start: Int?) {}
 
+  // It may stall here too.
+  fn take_back(edit self, after: Int) -> Int { max(after, @clock() else 0) }
+
   fn clock(edit self) -> Int? {
     @micros += 1000 * Int(@gaps.get(@readings) else 0)
     @readings += 1
@@ -34,10 +37,13 @@ test "any presses can be played through, on any clock" (presses: Presses, gaps: 
     :jump(day) => Move.jump(Int(day) * ticks_per_day)
   })
 
-  done = rehearse(band, moves + [Move.step(0)])
-  expect done.booked >= done.landed_at
+  var performance = Performance(Band { ..band, ring: Preset.nocturne.piece().ring })
+  _ = performance.step(0)
+  done = rehearse(edit performance, band, moves + [Move.step(0)]).kept
+  booked = performance.player.booked
+  expect booked >= done.landed_at
   for i, voice in band.voices {
-    expect done.latest.filter(cue => cue.voice == i).map(cue => cue.crossing)
-      == crossings(voice.track, piece.ring, done.landed_at, done.booked)
+    expect done.latest.filter(note => note.cue.voice == i).map(note => note.cue.crossing)
+      == crossings(voice.track, piece.ring, done.landed_at, booked)
   }
 }

@@ -1,5 +1,6 @@
 // The speaker is a port, so that a test can listen to just what a person would hear.
 import browser
+import ../rules/schedule { notice }
 import ../rules/system { Hue }
 import ./waves { Sound, echo_size, middle_hertz, room_echo, sample_rate }
 
@@ -18,6 +19,11 @@ pub port Speaker {
 
   // The tone starts when the clock reads `start`, or at once if that's none.
   play(tone: Tone, start: Int?)
+
+  // Silences just the tones that start after the moment that it returns. That's `after`, unless the
+  // page stalls until a later tone has begun.
+  take_back(after: Int) -> Int
+    guarded claim result >= after
 }
 
 pub data WebAudio {}
@@ -27,15 +33,19 @@ pub WebAudio is Speaker {
   fn clock(self) -> Int? { read_clock() }
   fn prepare(self, sound: Sound) { prepare_buffer(sound) }
   fn play(self, tone: Tone, start: Int?) { start_tone(tone, start) }
+  fn take_back(self, after: Int) -> Int { stop_tones(after) }
 }
 
 // Each hue has its own seat, from left to right.
 data Room { context: AudioContext, seats: List<StereoPannerNode> }
 
+data Coming { source: AudioBufferSourceNode, start: Int }
+
 const pans = [0.55, -0.45, 0.3, -0.1, 0.1, -0.65]
 
 var room: Room? = none
 var waiting: AudioBufferSourceNode? = none
+var coming = Deque<Coming>()
 var buffers = Map<Sound, AudioBuffer>()
 
 fn open_room() {
@@ -102,4 +112,21 @@ fn start_tone(tone: Tone, start: Int?) {
   source.connect(seats[Int(tone.hue)])
   source.start(if start is some(micros) { F64(micros) / 1e6 } else { context.current_time })
   if is_held and replace(edit @waiting, source) is some(earlier) { earlier.stop() }
+  if start is some(micros) { remember(Coming { source, start: micros }) }
+}
+
+fn remember(tone: Coming) {
+  clock = read_clock() else return
+  while @coming.first() is some(oldest) and oldest.start < clock { _ = @coming.pop_front() }
+  @coming.push_back(tone)
+}
+
+// The latest goes first, so that a stall leaves no gap in what's kept, and cuts no tone short.
+fn stop_tones(after: Int) -> Int {
+  while @coming.last()?.start is some(start) and start > after {
+    if read_clock() is some(clock) and start < clock + notice { return start }
+    while @coming.last()?.start == start and @coming.pop_back() is some(tone) { tone.source.stop() }
+  }
+
+  after
 }

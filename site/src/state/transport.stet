@@ -11,9 +11,13 @@ import ../sound/speaker { Speaker, Tone }
 import ../sound/waves { Sound }
 import ./studio
 
-var performance = Performance()
 var solo: Solo? = none
+live band = Band { voices: studio.voices, ring: studio.ring, scale: studio.scale, solo: @solo }
+var performance = Performance(@band)
 var last_step = Clock.monotonic()
+
+// This is the tick at which the sound last turned, until a frame has shown the playhead there.
+var turned_at: Int? = none
 
 pub var is_playing = false
 
@@ -27,9 +31,8 @@ var played = List<Played>()
 pub live just_heard = @played.filter(note => @now - memory_time < note.crossing.time <= @now)
 
 pub live speed = @performance.schedule.speed
-pub live now = @performance.player.now
+pub live now = @turned_at else @performance.player.now
 pub live day = to_days(@now)
-live band = Band { voices: studio.voices, ring: studio.ring, scale: studio.scale, solo: @solo }
 pub live soloist = @band.soloist_at(@now)
 
 pub fn is_audible(planet: Planet, time: Int) -> Bool { @band.is_audible(planet, time) }
@@ -42,17 +45,19 @@ pub fn play() {
 
 pub fn pause() {
   @is_playing = false
-  @performance.pause()
+  turn(it => it.pause())
 }
 
 pub fn toggle() {
   if @is_playing { pause() } else { play() }
 }
 
-pub fn set_speed(chosen: Speed) { @performance.set_speed(chosen) }
+pub fn set_speed(chosen: Speed) {
+  if chosen != @speed { turn(it => it.set_speed(chosen)) }
+}
 
 pub fn seek(time: Int) {
-  @performance.jump(time)
+  turn(it => it.jump(time))
   @played.clear()
   @solo = none
 }
@@ -75,20 +80,63 @@ pub fn audition(pitch: Pitch, instrument: Instrument = :bell) {
   Speaker.play(Tone { hue: studio.home.hue, sound, hertz: studio.scale.hertz(pitch) }, none)
 }
 
+fn turn(make_change: fn(edit Performance) -> Int) {
+  // The speaker has vars of its own, so it can't be called in the middle of editing one here.
+  var turned = @performance
+  _ = make_change(edit turned)
+  @performance = turned
+  @played.retain(note => note.crossing.time <= turned.player.now)
+  follow_frames.restart()
+  show_turn()
+}
+
+// A new score can be slow to draw, and the music doesn't wait for it.
+action show_turn() {
+  restart if running
+
+  @turned_at = @performance.player.now
+  if Window.is_visible() {
+    _ = await Window.next_frame()
+    await sleep(0s)
+  }
+
+  @turned_at = none
+}
+
 fn step() {
   moment = Clock.monotonic()
-
-  // The speaker has vars of its own, so it can't be called in the middle of editing one here.
   var stepped = @performance
-  booking = stepped.step(@band, (moment - @last_step).micros())
+  booking = stepped.step((moment - @last_step).micros())
   @performance = stepped
   @last_step = moment
 
-  forgotten = @now - memory_time
+  forgotten = stepped.player.now - memory_time
   @played.retain(note => note.crossing.time > forgotten)
   for cue in booking.cues {
-    @played.push(Played { hue: @band.voices[cue.voice].planet.hue, crossing: cue.crossing })
+    @played.push(Played { hue: stepped.band.voices[cue.voice].planet.hue, crossing: cue.crossing })
   }
+}
+
+// These tasks run in order and before the page is drawn, so the sound turns first, and just once.
+
+// A solo whose voice has changed stays over, even if that's put back as it was.
+task forget_solo {
+  run while @solo is some(solo) and not studio.voices.has(solo.voice)
+
+  @solo = none
+}
+
+// A link that's pasted into the open page doesn't reload it.
+task start_link {
+  restart on studio.linked
+
+  if studio.linked is not none { seek(0) }
+}
+
+task follow_band {
+  restart on @band
+
+  turn(it => it.set_band(@band))
 }
 
 task follow_frames {
@@ -108,18 +156,4 @@ task play_unseen {
     await sleep(40ms)
     if Clock.monotonic() - @last_step > 30ms { step() }
   }
-}
-
-// A solo that's over stays over, even if its voice is put back as it was.
-task forget_solo {
-  run while @solo is not none and @soloist is none
-
-  @solo = none
-}
-
-// A link that's pasted into the open page doesn't reload it.
-task start_link {
-  restart on studio.linked
-
-  if studio.linked is not none { seek(0) }
 }

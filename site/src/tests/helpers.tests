@@ -1,22 +1,33 @@
 // These read the page back, for the page tests.
 import json
-import test_tabs { BrowserTab, css }
+import test_tabs { BrowserTab, css, wait }
 import ../rules/piece { Piece }
 import ../rules/system { Hue }
 import ../sound/speaker { Speaker, Tone }
 import ../sound/waves { Sound }
 
-// This has no clock, so the page goes by its own. The speaker in timing.tests has one.
-pub data Listener {}
+// This has no clock, so the page goes by its own. The speaker in recorder.tests has one.
+pub shared type Listener { pub given: List<(Tone, Int?)> = [] }
 
 pub Listener is Speaker {
   fn wake(self) {}
   fn clock(self) -> Int? { none }
   fn prepare(self, _sound: Sound) {}
-  fn play(self, _tone: Tone, _start: Int?) {}
+  fn play(edit self, tone: Tone, start: Int?) { @given.push((tone, start)) }
+
+  fn take_back(edit self, after: Int) -> Int {
+    @given.retain(it => (it.1 else after) <= after)
+    after
+  }
 }
 
-pub fn tones() -> List<Tone> { Speaker.play.calls.map(call => call.args.tone) }
+with test_tabs, Speaker = Listener {}
+
+// Lists the tones that have begun.
+pub fn tones() -> List<Tone> {
+  now = Clock.monotonic_micros()
+  Speaker.given.filter(it => (it.1 else now) <= now).map(it => it.0)
+}
 
 // This has a minus if the planet was going backward.
 pub fn signed_hertz(tone: Tone) -> Int {
@@ -47,6 +58,14 @@ pub fn place_of(tab: BrowserTab, selector: Str) -> (F64, F64) {
 }
 
 pub fn is_at(place: (F64, F64), x: F64, y: F64) -> Bool { (place.0 - x).hypot(place.1 - y) < 1.5 }
+
+// The music starts 0.05 seconds after Play, and ends 0.025 seconds after Pause.
+pub fn play_for(tab: BrowserTab, time: Duration) {
+  tab.click("Play")
+  wait(time + 25ms)
+  tab.click("Pause")
+  wait(25ms)
+}
 
 pub fn choose(tab: BrowserTab, title: Str) {
   tab.click("Pieces")

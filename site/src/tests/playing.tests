@@ -2,7 +2,7 @@ import test_tabs { becomes_true, css, open_tab, wait }
 import ../rules/presets { Preset }
 import ../rules/system { Hue }
 import ../sound/speaker { Speaker }
-import ./helpers { Listener, ember_pass, heard, is_at, place_of, text_of }
+import ./helpers { Listener, ember_pass, heard, is_at, place_of, play_for, text_of }
 
 with test_tabs, Speaker = Listener {}
 
@@ -14,10 +14,10 @@ test "the sky moves at the chosen speed, and only while it's playing" {
   wait(1050ms)
   expect text_of(tab, ".day") == "Day 12"
 
-  // Pausing steps past the 1.8 days that were already booked.
+  // Pausing steps past just the 0.3 days that are about to sound.
   tab.click("Pause")
   wait(1s)
-  expect text_of(tab, ".day") == "Day 14"
+  expect text_of(tab, ".day") == "Day 12"
   tab.click("Back to the start")
   tab.click("2×")
   tab.click("Play")
@@ -78,7 +78,8 @@ test "a note that didn't sound doesn't ripple, whether it was muted or jumped ov
   tab = open_tab("/")
   tab.set_frame_rate(4)
   if each(true, false) {
-    for label in ["Planets", "Mute Ember", "8×", "Play", "Pause"] { tab.click(label) }
+    for label in ["Planets", "Mute Ember", "8×"] { tab.click(label) }
+    play_for(tab, 150ms)
   } else {
     tab.point_at(css(".lanes"), 400.0, 50.0)
     tab.pointer_down()
@@ -93,7 +94,9 @@ test "a note that didn't sound doesn't ripple, whether it was muted or jumped ov
 
 test "nor does it ripple once its planet is unmuted" {
   tab = open_tab("/")
-  for label in ["Planets", "Mute Ember", "8×", "Play", "Pause", "Mute Ember"] { tab.click(label) }
+  for label in ["Planets", "Mute Ember", "8×"] { tab.click(label) }
+  play_for(tab, 150ms)
+  tab.click("Mute Ember")
   expect heard(:ember).is_empty() and tab.count(css(".ripple.ember")) == 0
 }
 
@@ -101,7 +104,8 @@ test "each planet has a ripple for each note that it has just sounded, whatever 
   tab = open_tab("/#{Preset.clockwork.piece().code()}")
 
   // That plays 3.6 days, which is less than a ripple lasts.
-  for label in ["Planets", "Mute Iris", "2×", "Play", "Pause"] { tab.click(label) }
+  for label in ["Planets", "Mute Iris", "2×"] { tab.click(label) }
+  play_for(tab, 150ms)
   expect heard(:amber).size > 0
   tab.click(each("Listen from Amber", "Mute Iris", "Mute Amber", "Remove Amber", "Undo", "Notes"))
   if tab.is_visible("Clear the whole ring") { tab.click("Clear the whole ring") }

@@ -33,6 +33,12 @@ pub Recorder is Speaker {
     @stalled += 1ms * @stalls.filter(it => it.note == @sounded.size).sum(it => it.ms)
     @sounded.push(Sounded { tone, asked: @now(), start: max(1us * (start else 0), @now()) })
   }
+
+  fn take_back(edit self, after: Int) -> Int {
+    moment = max(after, @now().micros())
+    @sounded.retain(it => it.start.micros() <= moment)
+    moment
+  }
 }
 
 with test_tabs, Speaker = Recorder { began: Clock.monotonic() }
@@ -50,7 +56,11 @@ pub fn sounded(hue: Hue) -> List<Sounded> {
   Speaker.sounded.filter(it => it.tone.hue == hue).sorted_by(it => it.start)
 }
 
-pub fn tune(hue: Hue) -> List<Int> { sounded(hue).map(it => signed_hertz(it.tone)) }
+// Lists a voice's notes that have begun.
+pub fn tune(hue: Hue) -> List<Int> {
+  now = Speaker.now()
+  sounded(hue).filter(it => it.start <= now).map(it => signed_hertz(it.tone))
+}
 
 pub fn day_shown(tab: BrowserTab) -> Int {
   text_of(tab, ".day")[4..].replace(",", "").to_int() else panic("no day is shown")

@@ -1,6 +1,6 @@
 import test_tabs { css, open_tab, role, wait }
 import ../sound/speaker { Speaker }
-import ./helpers { Listener, choose, note_count, text_of }
+import ./helpers { Listener, choose, note_count, play_for, text_of }
 
 with test_tabs, Speaker = Listener {}
 
@@ -54,13 +54,13 @@ test "a link that was cut short says so" {
 
 test "a link starts at day 0, even in a tab that has the page open" {
   tab = open_tab("/")
-  for label in ["32×", "Play", "Pause"] { tab.click(label) }
+  tab.click("32×")
+  play_for(tab, 150ms)
   tab.visit(link_to_our_own_sky())
   expect text_of(tab, ".day") == "Day 0"
 
-  // Making it one's own doesn't go back there. The wait lets the old piece's booked notes sound.
-  wait(1s)
-  for label in ["Play", "Pause"] { tab.click(label) }
+  // Making it one's own doesn't go back there.
+  play_for(tab, 150ms)
   day = text_of(tab, ".day")
   tab.click("Listen from Mars")
   expect text_of(tab, ".day") == day and day != "Day 0"

@@ -23,7 +23,7 @@ test "speeding up doesn't scramble a retraced phrase" {
 
 test "nor does slowing down" {
   tab = play_at("32×")
-  listen(1s * each(30, 41, 50, 60) / 384)
+  listen(1s * each(97, 108, 117, 127) / 384)
   tab.click("8×")
   listen(1500ms)
   expect tune(:ember)[..15] == ember_pass
@@ -31,7 +31,7 @@ test "nor does slowing down" {
 
 test "nor does a short pause" {
   tab = play_at("32×")
-  listen(1s * each(31, 41, 50, 60) / 384)
+  listen(1s * each(98, 108, 117, 127) / 384)
   tab.click("Pause")
   listen(80ms)
   tab.click("Play")
@@ -39,13 +39,16 @@ test "nor does a short pause" {
   expect tune(:ember)[..15] == ember_pass
 }
 
-test "a jump is heard after the notes that were already booked" {
+test "a jump is heard after the notes that were about to begin, and no others" {
   tab = play_at("32×")
+
+  // The cut comes on day 28.8, between Ember's third note and its fourth.
+  listen(100ms)
   tab.click("2×")
   tab.click("Back to the start")
   tab.click("32×")
   listen(800ms)
-  expect tune(:ember)[..5] == ember_pass[..5] and tune(:ember)[5..20] == ember_pass
+  expect tune(:ember)[..3] == ember_pass[..3] and tune(:ember)[3..18] == ember_pass
 }
 
 test "a phrase keeps its rhythm to within a millisecond" {
@@ -58,26 +61,26 @@ test "a phrase keeps its rhythm to within a millisecond" {
 }
 
 test "notes that fall in one frame each keep their own moment" {
-  play_at("32×").click("Pause")
+  _ = play_at("32×")
 
   // These are the days on which the line from Tide to Ember first points to 84°, 87° and so on.
   days = sounded(:ember).map(it => ((it.start - 50ms).float_seconds() * 384.0).round_to(1))
   expect days[..5] == [10.5, 17.6, 25.4, 34.5, 46.7]
 }
 
-test "Play, a new speed and Pause are each heard within a third of a second" {
+test "Play, a new speed and Pause are each heard within 0.05 seconds" {
   tab = play_at("32×", preset: :clockwork)
-  expect Speaker.sounded[0].start < 333ms
+  expect Speaker.sounded[0].start < 55ms
 
   // Only the notes of the two fastest speeds are brief.
   listen(500ms)
   for speed in ["½×", "32×", "1×", "2×"] { tab.click(speed) }
   listen(500ms)
-  expect Speaker.sounded.any(it => not it.tone.sound.is_brief and it.start < 833ms)
-  expect Speaker.sounded.all(it => not it.tone.sound.is_brief or it.start < 833ms)
+  expect Speaker.sounded.any(it => not it.tone.sound.is_brief and it.start < 600ms)
+  expect Speaker.sounded.all(it => not it.tone.sound.is_brief or it.start <= 550ms)
   tab.click("Pause")
   listen(1s)
-  expect Speaker.sounded.all(it => it.start < 1333ms)
+  expect Speaker.sounded.all(it => it.start <= 1050ms)
 }
 
 test "notes are brief at the two fastest speeds, and no others" {
