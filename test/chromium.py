@@ -18,7 +18,7 @@ class Site(http.server.SimpleHTTPRequestHandler):
         pass
 
 
-def run_in_page(setup, script, link=""):
+def run_in_page(setup, script, link="", slowdown=1):
     """Runs `setup` before the page loads, and then `script`, whose result it returns."""
     with tempfile.TemporaryDirectory(ignore_cleanup_errors=True) as profile:
         site = functools.partial(Site, directory=os.environ["SITE"])
@@ -29,7 +29,7 @@ def run_in_page(setup, script, link=""):
             ["sh", "-c", 'exec "$@" 3<&0 4>&1 >/dev/null 2>&1', "sh",
              os.environ.get("CHROME_PATH") or shutil.which("chromium"), "--headless",
              "--no-sandbox", "--disable-background-networking", "--remote-debugging-pipe",
-             f"--user-data-dir={profile}"],
+             "--window-size=1440,1000", f"--user-data-dir={profile}"],
             stdin=subprocess.PIPE, stdout=subprocess.PIPE)
         deadline = threading.Timer(120, chromium.kill)
         deadline.start()
@@ -52,6 +52,7 @@ def run_in_page(setup, script, link=""):
             tab = call("Target.createTarget", url="about:blank")
             session = call("Target.attachToTarget", flatten=True, **tab)
             call("Page.enable")
+            call("Emulation.setCPUThrottlingRate", rate=slowdown)
             call("Page.addScriptToEvaluateOnNewDocument", source=HELPERS + setup)
             call("Page.navigate", url=f"http://127.0.0.1:{server.server_port}/#{link}")
             receive(lambda message: message.get("method") == "Page.loadEventFired")

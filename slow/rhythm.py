@@ -1,0 +1,100 @@
+#!/usr/bin/env python3
+"""Plays the built page in real time, and measures whether the music ever waits.
+
+It needs four idle cores, so the gate doesn't run it. Run it as
+
+    stet build && SITE=site/tmp/site slow/rhythm.py [WORD ...]
+
+and it plays the rows that have all of those words.
+"""
+import cmath, math, pathlib, sys
+
+sys.path.insert(0, str(pathlib.Path(__file__).parent.parent / "test"))
+from chromium import run_in_page
+from loudspeaker import FULL_RING, HUES, link_to, planet
+
+SPEEDS = {"½×": 6, "1×": 12, "2×": 24, "8×": 96, "32×": 384}
+READY_MADE = ["Nocturne", "One loop", "Our own sky", "Clockwork"]
+
+# No piece has more notes in a day than the first. In the second, reversals come most often.
+BUSY = [planet(hue, radius, 1) for hue, radius in zip(HUES, [30, 35, 41, 48, 56, 65])]
+WIDE = [planet(hue, radius, 1) for hue, radius in zip(HUES, [30, 300, 350, 410, 475, 550])]
+LINKS = {"Busiest": link_to(BUSY, FULL_RING), "Widest": link_to(WIDE, FULL_RING)}
+
+SPY = """
+window.starts = [];
+const source = AudioBufferSourceNode.prototype, { start } = source;
+source.start = function (when) {
+  window.audio = this.context;
+  starts.push(Math.max(when, audio.currentTime));
+  start.call(this, when);
+};
+"""
+
+PLAY = """
+await press(`^${speed}`);
+await sleep(500);
+await press("^Play$");
+await until(() => window.audio?.currentTime > 1.05);
+const began = { wall: performance.now(), clock: audio.currentTime };
+let frames = 0, longest = 0;
+for (let last = began.wall; last < began.wall + 8000; frames++) {
+  await new Promise(requestAnimationFrame);
+  longest = Math.max(longest, performance.now() - last);
+  last = performance.now();
+}
+const seconds = (performance.now() - began.wall) / 1000;
+const piece = location.hash ? atob(location.hash.slice(1)) : localStorage.piece;
+return {
+  starts, longest, piece: JSON.parse(piece), from: began.clock, to: audio.currentTime,
+  frames: frames / seconds, pace: (audio.currentTime - began.clock) / seconds,
+};
+"""
+
+
+def days_of_notes(piece, days):
+    """Watches the planets 40 times a day, and lists the days on which any passes a note."""
+    def place(body, day):
+        distance = body["orbit"]["radius"] / 100
+        turns = body["orbit"]["phase"] / 360e6 + day / (365.256 * distance ** 1.5)
+        return cmath.rect(distance, math.tau * turns)
+
+    planets = dict(piece["system"]["planets"])
+    home = planets.pop(piece["system"]["home_hue"])
+    found = []
+    for other in planets.values():
+        was = None
+        for step in range(round(days * 40)):
+            slot = cmath.phase(place(other, step / 40) - place(home, step / 40)) / math.tau * 120
+            if was is not None:
+                was = slot + (was - slot + 60) % 120 - 60
+                passed = math.floor(max(was, slot))
+                if passed > min(was, slot) and piece["ring"]["pitches"][passed % 120] is not None:
+                    found.append((step - (slot - passed) / (slot - was)) / 40)
+            was = slot
+    return sorted(found)
+
+
+def measure(title, speed, slowdown):
+    """Prints a row, and says whether the music kept its rhythm after its first second."""
+    # Nocturne is only saved, where this can read it, once another piece has been.
+    choose = "" if title in LINKS else "".join(
+        f'await press("^Pieces"); await press("^{it}");' for it in ["Empty sky", title])
+    run = run_in_page(SPY, f'const speed = "{speed}"; {choose} {PLAY}', LINKS.get(title, ""), slowdown)
+    rate = SPEEDS[speed]
+    starts = [start for start in run["starts"] if start <= run["to"]]
+    days = days_of_notes(run["piece"], rate * run["to"])
+    delays = [start - day / rate for start, day in zip(starts, days) if start >= run["from"]]
+    waited = max(delays) - min(delays)
+    is_steady = len(starts) <= len(days) and waited < 0.005 and run["pace"] > 0.99
+    covered = rate * run["pace"] * (1 - waited / (run["to"] - run["from"]))
+    print(f"{title:12} {speed:>3} slowed {slowdown}: {covered:5.1f} days a second, waited "
+          f"{waited:.3f} s, {run['frames']:2.0f} frames a second, the longest {run['longest']:4.0f} ms"
+          f"{'' if is_steady else '  FAILED'}", flush=True)
+    return is_steady
+
+
+if __name__ == "__main__":
+    rows = [(title, speed, 1) for title in LINKS for speed in SPEEDS]
+    rows += [(title, speed, 4) for title in READY_MADE for speed in SPEEDS]
+    sys.exit(not all([measure(*row) for row in rows if set(sys.argv[1:]) <= set(row)]))
