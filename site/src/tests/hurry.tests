@@ -1,0 +1,74 @@
+// The music comes before the picture. Drawing takes no time here, so these tests hold the page to
+// the two things that keep a rhythm. slow/rhythm.py measures the rhythm itself.
+import test_tabs { BrowserTab, css, open_tab }
+import ../rules/orbit { Orbit, Radius }
+import ../rules/piece { Piece }
+import ../rules/player { Speed }
+import ../rules/presets { Preset }
+import ../rules/system { Hue, Planet, system_of }
+import ../rules/units { ticks_per_day }
+import ../sound/speaker { Speaker }
+import ../views/words { days_of }
+import ./recorder { Recorder, day_shown, listen, play_at }
+
+with test_tabs, Speaker = Recorder { began: Clock.monotonic() }
+
+test "the rhythm outlasts a slow frame, at any speed" {
+  set_time_limit(3m)
+  speed = each(Speed.all)
+  tab = play_at(speed.label)
+  listen(200ms)
+  stall = if speed is :fast | :fastest { 600ms } else { 1900ms }
+  Speaker.stalled = stall
+  listen(100ms)
+  tab.click("Pause")
+
+  // The music starts 0.05 seconds after Play, and ends 0.025 seconds after Pause.
+  expect day_shown(tab) == (275ms + stall).ms() * speed.days_per_second / 1000
+}
+
+// The first planet is home, and every slot has a note.
+fn full_sky(radii: [Radius]) -> Piece {
+  var piece = Preset.blank.piece()
+  piece.ring.pin_tune(0, "0257".repeat(30))
+  planets =
+    List.filled_by(radii.size, i => Planet(Hue.all[i], Orbit { radius: radii[i], phase: i }))
+  piece.system = system_of(planets, Hue.all[0]) else panic("they're well apart")
+  piece
+}
+
+fn shape_count(tab: BrowserTab) -> Int { tab.count(css(".lanes svg *, .ripple")) }
+
+test "at 8× and 32× there's little to draw, but every reversal, and Pause brings the rest back" {
+  set_time_limit(5m)
+  (piece, speed) = match each(0..3) {
+    0 => (full_sky([30, 35, 41, 48, 56, 65]), "32×")
+    1 => (full_sky([30, 300, 350, 410, 475, 550]), "8×")
+    else => (Preset.clockwork.piece(), "32×")
+  }
+
+  tab = open_tab("/#{piece.code()}")
+  tab.set_frame_rate(4)
+  in_full = shape_count(tab)
+  tab.click(speed)
+  tab.click("Play")
+  for _ in 0..3 {
+    listen(150ms)
+    expect shape_count(tab) < 700
+
+    // The score reaches 115 days behind the playhead, and 731 ahead.
+    day = day_shown(tab)
+    for voice in piece.system.voices() {
+      for stretch in voice.track.reversals(
+        (day - 115) * ticks_per_day,
+        (day + 732) * ticks_per_day,
+      ) {
+        expect tab.count(css(".lane.{voice.planet.hue.name} [data-days='{days_of(stretch)}']")) == 1
+      }
+    }
+  }
+
+  tab.click("Back to the start")
+  tab.click("Pause")
+  expect shape_count(tab) == in_full
+}
