@@ -16,10 +16,6 @@ It's written in Stet, whose pages are experimental, and has only been tried in C
 
 The spec doesn't settle these. Each says what the page does today, and what it could do instead.
 
-2. **Must the busiest sky keep its rhythm at 32×?** With six inner planets and a full ring, drawing
-   the score stalls the music, which ran at 230 to 300 days a second in place of 384 on four cores.
-   Nocturne and Clockwork slow down too on a machine a quarter as fast. No note is lost. The score
-   could show less at 32×.
 3. **Should a piece that's set aside be removable?** The list only grows, by about 1 KB a piece.
 4. **Must the last minute's work outlast a crash of the browser?** It's in local storage, which may
    lose that much. Stet's `:unsent` area wouldn't, but saved pieces would have to move there.
@@ -64,6 +60,8 @@ compare Venus, Mars and Jupiter with the real ones.
 
 - A lane of the score has each of its voice's notes once, in order, and no others. It has every
   backward stretch that's in its range, or has a note there, and joins just the notes inside each.
+- While it's playing at 8× or 32×, a lane has every backward stretch that's in its range, and just
+  the notes that sound in those.
 - A note counts as backward if, and only if, it falls in one of those stretches. The speaker is
   asked for the backward sound for just those notes.
 - A lane counts down to the earliest stretch that isn't over.
@@ -98,8 +96,8 @@ on the speaker's own clock. These are proved of its calls to the speaker, whatev
 - Any two notes are as far apart as they are on the score, to within a microsecond, unless the music
   has waited, jumped or been changed between them. It only waits if the clock comes within 0.01
   seconds of the end of what was booked.
-- Each step books the music to at least 0.199 seconds past one of its readings of the clock, and
-  none over 0.25 seconds past the latest. If the step itself is slow, less is left when it ends.
+- Each step books the music to at least 0.299 seconds past one of its readings of the clock, and
+  none over 2.05 seconds past the latest. If the step itself is slow, less is left when it ends.
 - In steady play, a step never moves the playhead ahead of the clock, or leaves it over 0.05 seconds
   behind.
 
@@ -120,6 +118,15 @@ It's only tested that the speaker silences just the notes after its answer, that
 every change and within the 0.05 seconds, and that the new score is first drawn with the playhead at
 the cut. If the page stalls in the instant between reading the clock and stopping a note that's due
 during the stall, that note is cut short and played again.
+
+**The music comes before the picture.** Where a machine can't keep up, the music waits and loses
+nothing. That it does keep up is only measured, below. Three things see to it:
+
+- Notes are booked two seconds ahead, or about 500 notes if that's less, but at least 0.3 seconds.
+- While it's playing at 8× or 32×, the score shows just the reversals and their backward notes, and
+  the sky has no trails or ripples. Pause brings them back.
+- If more than about 160 notes would ring at once, each is halved in length until they don't, since
+  the browser's clock would drag. The ready-made pieces are unchanged, unless home is moved.
 
 **What the speaker is asked for is what comes out.** This is only tested, in Chromium.
 test/loudspeaker.py has Web Audio render the built page's sound, on a clock that the script moves,
@@ -152,6 +159,28 @@ and the others as they were.
 Gestures, drawing, saving, links, the scales' tuning and the instruments' waves are only tested. The
 page tests listen at the speaker's port.
 
+## Speed
+
+slow/rhythm.py plays in real time in headless Chromium, here on four cores, and compares eight
+seconds of notes with the planets' positions. The busiest piece has planets at 0.30, 0.35, 0.41,
+0.48, 0.56 and 0.65 AU, home innermost, and a note in every slot. The music never waited, in these or
+in the script's other pieces, at any of the five speeds.
+
+| Piece | Processor | Days a second at 2×, 8× and 32× | Frames a second |
+|-|-|-|-|
+| The busiest | full speed | 24, 96, 384 | 14, 49, 37 |
+| Nocturne | slowed four times | 24, 96, 384 | 13, 19, 16 |
+| Our own sky | slowed four times | 24, 96, 384 | 12, 17, 13 |
+| Clockwork | slowed four times | 24, 96, 384 | 8, 10, 5 |
+
+Chromium slows only the page's thread, and not the one that makes the sound. The busiest piece takes
+about two thirds of a core there, so a real phone may not keep up with it.
+
+In slow/changes.py, the last old note began at most 0.04 seconds after a change, or 0.045 with the
+processor slowed. Through a long stroke at 32×, the waits at each cut brought the music down to about
+310 days a second, or 280 when slowed. A press isn't seen until the frame that's being drawn is over.
+The longest took 0.3 seconds, or 0.6 when slowed.
+
 ## Where the brief was silent
 
 - Years follow Kepler's third law, so a backward stretch covers about 16° at most. The ring has a
@@ -160,8 +189,8 @@ page tests listen at the speaker's port.
   and some notes would be crossed five times.
 - Inner planets reverse too, as they overtake home. Home and the Sun are silent.
 - A note exactly at a standstill sounds once there, as the planet arrives.
-- Notes are booked 0.2 seconds ahead. After Play or a stall, the music starts in 0.05 seconds. It
-  waits as long at a cut, but only if the new notes weren't ready in time.
+- After Play or a stall, the music starts in 0.05 seconds. It waits as long at a cut, but only if
+  the new notes weren't ready in time.
 - While the browser holds the sound, as for a phone call, the sky waits too.
 - An edit or a jump in time sounds none of the notes that a beam skips over. The count of three is
   for a pass that's played through unchanged.

@@ -11,15 +11,20 @@ import cmath, math, pathlib, sys
 
 sys.path.insert(0, str(pathlib.Path(__file__).parent.parent / "test"))
 from chromium import run_in_page
-from loudspeaker import FULL_RING, HUES, link_to, planet
+from loudspeaker import HUES, link_to, planet
 
 SPEEDS = {"½×": 6, "1×": 12, "2×": 24, "8×": 96, "32×": 384}
-READY_MADE = ["Nocturne", "One loop", "Our own sky", "Clockwork"]
+READY_MADE = ["Nocturne", "One loop", "Our own sky", "Clockwork", "Clockwork from Iris"]
 
 # No piece has more notes in a day than the first. In the second, reversals come most often.
 BUSY = [planet(hue, radius, 1) for hue, radius in zip(HUES, [30, 35, 41, 48, 56, 65])]
 WIDE = [planet(hue, radius, 1) for hue, radius in zip(HUES, [30, 300, 350, 410, 475, 550])]
-LINKS = {"Busiest": link_to(BUSY, FULL_RING), "Widest": link_to(WIDE, FULL_RING)}
+
+# The lowest notes ring the longest.
+LOWEST, MIXED = {slot: 0 for slot in range(120)}, {slot: slot % 10 for slot in range(120)}
+LINKS = {
+    "Busiest": link_to(BUSY, MIXED), "Lowest": link_to(BUSY, LOWEST), "Widest": link_to(WIDE, MIXED),
+}
 
 SPY = """
 window.starts = [];
@@ -75,12 +80,18 @@ def days_of_notes(piece, days):
     return sorted(found)
 
 
+def choose(title):
+    """Returns a script that opens a ready-made piece. Going by another one gets it saved."""
+    if title in LINKS:
+        return ""
+    labels = ["Pieces", "Empty sky", "Pieces", *title.split(" from ")]
+    return "".join(f'await press("^{label}");' for label in labels)
+
+
 def measure(title, speed, slowdown):
     """Prints a row, and says whether the music kept its rhythm after its first second."""
-    # Nocturne is only saved, where this can read it, once another piece has been.
-    choose = "" if title in LINKS else "".join(
-        f'await press("^Pieces"); await press("^{it}");' for it in ["Empty sky", title])
-    run = run_in_page(SPY, f'const speed = "{speed}"; {choose} {PLAY}', LINKS.get(title, ""), slowdown)
+    script = f'const speed = "{speed}"; {choose(title)} {PLAY}'
+    run = run_in_page(SPY, script, LINKS.get(title, ""), slowdown)
     rate = SPEEDS[speed]
     starts = [start for start in run["starts"] if start <= run["to"]]
     days = days_of_notes(run["piece"], rate * run["to"])
@@ -88,7 +99,7 @@ def measure(title, speed, slowdown):
     waited = max(delays) - min(delays)
     is_steady = len(starts) <= len(days) and waited < 0.005 and run["pace"] > 0.99
     covered = rate * run["pace"] * (1 - waited / (run["to"] - run["from"]))
-    print(f"{title:12} {speed:>3} slowed {slowdown}: {covered:5.1f} days a second, waited "
+    print(f"{title:19} {speed:>3} slowed {slowdown}: {covered:5.1f} days a second, waited "
           f"{waited:.3f} s, {run['frames']:2.0f} frames a second, the longest {run['longest']:4.0f} ms"
           f"{'' if is_steady else '  FAILED'}", flush=True)
     return is_steady

@@ -45,17 +45,19 @@ def play_clockwork(steps):
 
 
 def check_order():
-    # This is about eight seconds of it.
-    untouched = play_clockwork("await hear(2900);")
+    # This is about twelve seconds of it. The long freezes outlast the notes that are booked.
+    untouched = play_clockwork("await hear(4800);")
     disturbed = play_clockwork("""
         await hear(100); await press("^8×");
         await hear(30); await press("^32×");
         await hear(100); await press("^Pause"); await sleep(80); await press("^Play$");
-        await hear(100); freeze(400);
+        await hear(100); freeze(2100);
         await hear(100); window.afterStop = () => { afterStop = null; freeze(100); };
         await press("^Pause"); await press("^Play$");
         await hear(100); await audio.suspend(); await sleep(400); await audio.resume();
         window.beforeStart = () => { if (notes.length % 70 == 0) freeze(300); };
+        await hear(300);
+        window.beforeStart = () => { beforeStart = null; freeze(2100); };
         await hear(300);""")
     for whole, part in zip(untouched, disturbed):
         assert part == whole[:len(part)], "a press or a stall lost a note, or repeated one"

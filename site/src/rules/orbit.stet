@@ -70,6 +70,9 @@ pub fn Sightline.direction(self, day: F64) -> F64 {
   longitude + parallax + (if @looks_outward { 0.0 } else { 180.0 })
 }
 
+// In the long run, the line goes round the sky with the outer planet.
+pub fn Sightline.trips_per_day(self) -> F64 { 1.0 / @outer.year() }
+
 fn Sightline.gain_per_day(self) -> F64 { @inner.degrees_per_day() - @outer.degrees_per_day() }
 
 // This is the time from one overtaking to the next, which astronomers call the synodic period.

@@ -13,6 +13,8 @@ pub table Speed | label: Str | days_per_second: Int {
   fastest       | "32×"      | 384
 }
 
+pub fn Speed.is_hurried(self) -> Bool { self is :fast | :fastest }
+
 pub fn Speed.ticks_per_ms(self) -> Int { @days_per_second * (ticks_per_day / 1000) }
 
 // These products would overflow an Int after three days at top speed.

@@ -14,9 +14,6 @@ pub const head_start = 50_000
 // After a change, the old notes go on for this long, which leaves time to book the new ones.
 pub const grace = 25_000
 
-// Notes are booked this far ahead, which covers a few slow frames.
-pub const lead = 200_000
-
 // The score is scheduled as far as the tick `reached`. Every start is measured from one origin, so
 // roundings don't add up.
 pub type Schedule {

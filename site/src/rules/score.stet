@@ -78,3 +78,27 @@ pub fn lane_of(track: Track, ring: Ring, from: Int, to: Int) -> Lane {
 
   Lane { notes, passes }
 }
+
+// An outline has just the reversals, and the notes that they retrace. It's far quicker to draw.
+pub fn outline_of(track: Track, ring: Ring, from: Int, to: Int) -> Lane {
+  claim every stretch: Leg {
+    result.marks(stretch)
+      == (track.is_stretch(stretch) and from <= stretch.end and stretch.start < to)
+  }
+
+  // Each has every note that sounds in it, once.
+  claim every pass in result.passes {
+    every note: Crossing {
+      pass.notes.count_of(note) == Int(
+        is_crossing(track, ring, note) and pass.stretch.start < note.time <= pass.stretch.end
+      )
+    }
+  }
+
+  claim result.notes == result.passes.flat_map(pass => pass.notes)
+
+  passes = track.reversals(from, to)
+    .map(stretch => Pass { stretch, notes: crossings(track, ring, stretch.start, stretch.end) })
+
+  Lane { notes: passes.flat_map(pass => pass.notes), passes }
+}

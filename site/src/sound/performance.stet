@@ -1,7 +1,8 @@
 // A performance takes the player's notes through the schedule to the speaker.
 import ../rules/band { Band, Cue }
 import ../rules/player { Player, Speed }
-import ../rules/schedule { Schedule, a_wait_delays_every_note, grace, head_start, lead, notice }
+import ../rules/schedule { Schedule, a_wait_delays_every_note, grace, head_start, notice }
+import ./pacing { Pacing, pacing_for }
 import ./speaker { Speaker, Tone }
 import ./waves { Sound }
 
@@ -99,10 +100,12 @@ pub fn Performance.step(edit self, elapsed: Int) -> Booking {
     keeps_time(old @schedule, @schedule, result.cues, result.starts)
   }
 
-  // The music does get booked, but never so far ahead that a press would be slow to be heard.
-  claim any read_clock returned clock { @schedule.end() >= clock + 199_000 }
+  // The music gets booked far enough ahead to outlast a slow frame, but not without end.
+  claim any read_clock returned clock { @schedule.end() >= clock + 299_000 }
   claim every clock: Int {
-    if is_clock_within(clock) { @schedule.end() <= max(old @schedule.end(), clock + 250_000) }
+    if is_clock_within(clock) {
+      @schedule.end() <= max(old @schedule.end(), clock + 2_050_000)
+    }
   }
 
   // In steady play, the playhead never moves ahead of what's sounding, or trails it by over 50 ms.
@@ -116,6 +119,7 @@ pub fn Performance.step(edit self, elapsed: Int) -> Booking {
   claim old @player.now <= @player.now <= old @player.booked <= @player.booked
   claim @schedule.speed == old @schedule.speed and identical(@band, old @band)
 
+  Pacing { lead, haste } = pacing_for(@band, @schedule.speed)
   clock = read_clock()
   _ = @schedule.reach(@player.booked, clock)
 
@@ -130,12 +134,12 @@ pub fn Performance.step(edit self, elapsed: Int) -> Booking {
   spec planned = @schedule
   spec planned_end = planned.exact_start_of(@player.booked)
   prove clock + lead - 1 <= planned_end <= max(planned.end(), clock + lead)
-  starts = book(edit @schedule, @band, cues)
+  starts = book(edit @schedule, @band, cues, haste)
   spec delay = @schedule.delay_since(planned)
   proof a_wait_delays_every_note(planned, @schedule, @player.booked)
   _ = @schedule.reach(@player.booked, clock)
   prove planned_end + delay - 1 <= @schedule.end() <= planned_end + delay
-  prove @schedule.end() >= clock + 199_000
+  prove @schedule.end() >= clock + 299_000
   Booking { cues, starts }
 }
 
@@ -143,7 +147,7 @@ fn read_clock() -> Int { Speaker.clock() else Clock.monotonic_micros() }
 
 // The page can stall between any two notes, so the clock is read afresh for each. They go in the
 // score's order, so that all the voices wait at the same place.
-fn book(edit schedule: Schedule, band: Band, cues: [Cue]) -> List<Int> {
+fn book(edit schedule: Schedule, band: Band, cues: [Cue], haste: Int) -> List<Int> {
   proved require every cue in cues { cue.crossing.time >= schedule.reached }
   proved require every i in 1..cues.size { cues[i - 1].crossing.time <= cues[i].crossing.time }
   claim schedule.reached == (cues.last()?.crossing.time else old schedule.reached)
@@ -156,7 +160,7 @@ fn book(edit schedule: Schedule, band: Band, cues: [Cue]) -> List<Int> {
     keeps_time(old schedule, schedule, cues, result)
   }
 
-  for cue in cues { Speaker.prepare(tone_for(band, cue, schedule.speed).sound) }
+  for cue in cues { Speaker.prepare(tone_for(band, cue, haste).sound) }
   var starts = List<Int>()
   for at, cue in cues {
     invariant schedule.reached == (cues[..at].last()?.crossing.time else old schedule.reached)
@@ -168,7 +172,7 @@ fn book(edit schedule: Schedule, band: Band, cues: [Cue]) -> List<Int> {
       keeps_time(old schedule, schedule, cues[..at], starts)
     }
 
-    tone = tone_for(band, cue, schedule.speed)
+    tone = tone_for(band, cue, haste)
     start = schedule.reach(cue.crossing.time, read_clock())
     Speaker.play(tone, start)
     starts.push(start)
@@ -177,17 +181,13 @@ fn book(edit schedule: Schedule, band: Band, cues: [Cue]) -> List<Int> {
   starts
 }
 
-fn tone_for(band: Band, cue: Cue, speed: Speed) -> Tone {
+fn tone_for(band: Band, cue: Cue, haste: Int) -> Tone {
   claim is_tone_of(result, band, cue)
 
   planet = band.voices[cue.voice].planet
   Tone {
     hue: planet.hue,
-    sound: Sound {
-      instrument: planet.instrument,
-      heading: cue.crossing.heading,
-      is_brief: speed is :fast | :fastest,
-    },
+    sound: Sound { instrument: planet.instrument, heading: cue.crossing.heading, haste },
     hertz: band.scale.hertz(cue.crossing.pitch),
   }
 }

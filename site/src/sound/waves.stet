@@ -11,8 +11,10 @@ pub const echo_size = 3 * sample_rate
 // others.
 pub const middle_hertz = 587.33
 
-// A brief sound is for high speeds, where long ones would run together.
-pub data Sound { instrument: Instrument, heading: Heading, is_brief: Bool = false }
+pub const wave_seconds = 2
+
+// A sound is over `haste` times sooner where long ones would run together.
+pub data Sound { instrument: Instrument, heading: Heading, haste: Int = 1 }
 
 // `fade` is the seconds that it takes to fall to about a third.
 data Partial { ratio: F64, level: F64, fade: F64 }
@@ -42,16 +44,17 @@ fn Sound.loudness_at(self, seconds: F64) -> F64 {
 }
 
 pub fn Sound.wave(self) -> List<F32> {
-  haste = if @is_brief { 8 } else { 1 }
-  size = 2 * sample_rate / haste
+  size = wave_seconds * sample_rate / @haste
   var mix = List.filled(size, 0.0)
   for partial in partials(@instrument) {
-    add_sine(edit mix, Partial { ..partial, fade: partial.fade / F64(haste) })
+    add_sine(edit mix, Partial { ..partial, fade: partial.fade / F64(@haste) })
   }
 
+  // Even the shortest sound fades out slowly enough not to click.
+  fading = max(size / 4, 500)
   List.filled_by(size, i => {
-    tail = min(4.0 * F64(size - i) / F64(size), 1.0)
-    F32(mix[i] * tail * @loudness_at(F64(i * haste) / F64(sample_rate)))
+    tail = min(F64(size - i) / F64(fading), 1.0)
+    F32(mix[i] * tail * @loudness_at(F64(i * @haste) / F64(sample_rate)))
   })
 }
 

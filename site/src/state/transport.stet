@@ -31,6 +31,10 @@ var played = List<Played>()
 pub live just_heard = @played.filter(note => @now - memory_time < note.crossing.time <= @now)
 
 pub live speed = @performance.schedule.speed
+
+// The music comes first, so the page draws less while this is true.
+pub live is_hurrying = @is_playing and @speed.is_hurried()
+
 pub live now = @turned_at else @performance.player.now
 pub live day = to_days(@now)
 pub live soloist = @band.soloist_at(@now)

@@ -68,7 +68,7 @@ test "at 8× and 32× there's little to draw, but every reversal, and Pause brin
     }
   }
 
-  tab.click("Back to the start")
   tab.click("Pause")
+  tab.click("Back to the start")
   expect shape_count(tab) == in_full
 }

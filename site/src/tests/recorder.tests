@@ -10,8 +10,11 @@ pub data Sounded { tone: Tone, asked: Duration, start: Duration }
 
 pub type Wait = Int where 0 <= it <= 400
 
+// The longest of these outlast the notes that are booked.
+pub type Freeze = Int where 0 <= it <= 2500
+
 // The page freezes for this long, just as it starts the note of this number.
-pub data Stall { note: u8, ms: Wait }
+pub data Stall { note: u8, ms: Freeze }
 
 // Like a browser's, this speaker has a clock of its own, which moves in steps.
 pub shared type Recorder {

@@ -76,19 +76,19 @@ test "Play, a new speed and Pause are each heard within 0.05 seconds" {
   listen(500ms)
   for speed in ["½×", "32×", "1×", "2×"] { tab.click(speed) }
   listen(500ms)
-  expect Speaker.sounded.any(it => not it.tone.sound.is_brief and it.start < 600ms)
-  expect Speaker.sounded.all(it => not it.tone.sound.is_brief or it.start <= 550ms)
+  expect Speaker.sounded.any(it => it.tone.sound.haste == 1 and it.start < 600ms)
+  expect Speaker.sounded.all(it => it.tone.sound.haste == 1 or it.start <= 550ms)
   tab.click("Pause")
   listen(1s)
   expect Speaker.sounded.all(it => it.start <= 1050ms)
 }
 
 test "notes are brief at the two fastest speeds, and no others" {
-  (speed, is_brief) = each(("½×", false), ("1×", false), ("2×", false), ("8×", true), ("32×", true))
+  (speed, haste) = each(("½×", 1), ("1×", 1), ("2×", 1), ("8×", 8), ("32×", 8))
   _ = play_at(speed, preset: :clockwork)
   listen(300ms)
   expect not Speaker.sounded.is_empty()
-  expect Speaker.sounded.all(it => it.tone.sound.is_brief == is_brief)
+  expect Speaker.sounded.all(it => it.tone.sound.haste == haste)
 }
 
 test "the sky keeps to the speaker's clock, and waits while that's held" {
@@ -153,5 +153,5 @@ test "in steady play, any two notes are as far apart as they are on the score" {
   }
 
   expect origins.size >= 5 and origins.all(origin => origin.is_near(origins[0], 0.0005))
-  expect Speaker.sounded.all(it => 0s < it.start - it.asked <= 200ms)
+  expect Speaker.sounded.all(it => 0s < it.start - it.asked <= 2s)
 }

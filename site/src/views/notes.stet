@@ -25,7 +25,7 @@ pub view Notes() {
       <title>{note_label(note, studio.scale)}</title>
     </circle>
   }
-  <Ripples/>
+  if not transport.is_hurrying { <Ripples/> }
 }
 
 // The shading stays until the planet has crossed it for the third time.

@@ -45,8 +45,10 @@ pub view Orrery(chart: Chart) {
   </g>
   <g class="system" transform={moved_to(@shift)}>
     <Sun chart={chart}/>
-    for voice in studio.voices key voice.planet.hue {
-      <g style.color={voice.planet.hue.color}><Trail chart={chart} voice={voice}/></g>
+    if not transport.is_hurrying {
+      for voice in studio.voices key voice.planet.hue {
+        <g style.color={voice.planet.hue.color}><Trail chart={chart} voice={voice}/></g>
+      }
     }
     for planet in studio.planets {
       <World chart={chart} planet={planet} label={@labels.first_where(it => it.hue == planet.hue)}/>

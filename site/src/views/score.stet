@@ -1,7 +1,7 @@
 // The scrolling score has a lane for each voice, with time running from left to right.
 import ../rules/crossing { Crossing }
 import ../rules/orbit { Point }
-import ../rules/score { Pass, lane_of }
+import ../rules/score { Pass, lane_of, outline_of }
 import ../rules/system { Voice }
 import ../rules/units { ticks_per_day, to_days, to_ticks }
 import ../state/studio
@@ -32,6 +32,8 @@ fn is_drag_from(start: Point, event: PointerEvent) -> Bool {
 }
 
 live page_start = transport.now.floor_div(page_time) * page_time
+live first_time = @page_start - pages_behind * page_time
+live last_time = @page_start + pages_ahead * page_time
 live slide = moved_to(Point { x: playhead - x_of(transport.now), y: 0.0 })
 
 fn x_of(time: Int) -> F64 { to_days(time - @page_start) * pixels_per_day }
@@ -98,12 +100,12 @@ view Ruler() {
 }
 
 view VoiceLane(voice: Voice) {
-  live lane = lane_of(
-    voice.track,
-    studio.ring,
-    @page_start - pages_behind * page_time,
-    @page_start + pages_ahead * page_time,
-  )
+  live lane = if transport.is_hurrying {
+    outline_of(voice.track, studio.ring, @first_time, @last_time)
+  } else {
+    lane_of(voice.track, studio.ring, @first_time, @last_time)
+  }
+
   live next = voice.track.next_reversal(transport.now)
 
   planet = voice.planet

@@ -1,0 +1,38 @@
+import ../rules/orbit { Orbit }
+import ../rules/piece { Piece }
+import ../rules/player { Player }
+import ../rules/presets { Preset }
+import ../rules/system { Hue, Planet, system_of }
+
+fn band_of(piece: Piece) -> Band {
+  Band { voices: piece.system.voices(), ring: piece.ring, scale: piece.scale }
+}
+
+test "a ready-made piece's notes ring for their full length" (preset: Preset, speed: Speed) {
+  expect pacing_for(band_of(preset.piece()), speed).haste == if speed.is_hurried() { 8 } else { 1 }
+}
+
+// The browser that this was measured in drags at about 550 ringing notes, or 2,300 waiting ones.
+test "the fullest skies never give the browser too many notes at once" {
+  (speed, tune, home) = (each(Speed.all), each("0", "9"), each(Hue.iris, Hue.ember))
+  radii = [30, 35, 41, 48, 56, 65]
+  planets = List.filled_by(6, i => Planet(Hue.all[i], Orbit { radius: radii[i], phase: i }))
+  var piece = Preset.blank.piece()
+  piece.system = system_of(planets, home) else panic("they're well apart")
+  piece.ring.pin_tune(0, tune.repeat(120))
+  band = band_of(piece)
+
+  Pacing { lead, haste } = pacing_for(band, speed)
+  ring_time = 2e6 * middle_hertz / band.scale.hertz(tune.to_int() else 0) / F64(haste)
+  expect most_notes_in(band, speed, lead) <= 850 and haste <= 64
+  expect most_notes_in(band, speed, ring_time.to_int_clamped()) <= 280
+}
+
+fn most_notes_in(band: Band, speed: Speed, micros: Int) -> Int {
+  var player = Player(0), most = 0
+  for span in 1..=6 {
+    most = max(most, band.next_cues(edit player, 0, speed.ticks_in(span * micros)).size)
+  }
+
+  most
+}

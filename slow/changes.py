@@ -1,0 +1,55 @@
+#!/usr/bin/env python3
+"""Changes the built page as it plays in real time, and measures how soon the old notes end.
+
+It's run in the same way as rhythm.py.
+"""
+import sys
+from rhythm import LINKS, choose, run_in_page
+
+SPY = """
+window.notes = [];
+const source = AudioBufferSourceNode.prototype, { start, stop } = source;
+source.start = function (when) {
+  window.audio = this.context;
+  notes.push(this.note = { start: when });
+  start.call(this, when);
+};
+source.stop = function () {
+  stop.call(this);
+  this.note.wasStopped = true;
+  this.note.wasCutShort = this.note.start < audio.currentTime;
+};
+"""
+
+CHANGE = """
+const control = label => document.querySelector(`[aria-label="${label}" i]`);
+const playhead = () => document.querySelector(".ruler g").dataset.tick;
+for (const label of ["^Planets", `^${speed}`, "^Play$"]) await press(label);
+let late = 0, hasStrayed = false;
+for (const label of ["Listen from Amber", "Undo", "Mute Moss", "Undo", "Back to the start"]) {
+  await sleep(1200);
+  const count = notes.length, clock = audio.currentTime;
+  control(label).click();
+  await null;
+  const cut = playhead();
+  await new Promise(requestAnimationFrame);
+  hasStrayed ||= playhead() != cut;
+  late = Math.max(late, notes.slice(0, count).findLast(note => !note.wasStopped).start - clock);
+}
+return { late, hasStrayed, wasCutShort: notes.some(note => note.wasCutShort) };
+"""
+
+
+def measure(title, speed, slowdown):
+    script = f'const speed = "{speed}"; {choose(title)} {CHANGE}'
+    run = run_in_page(SPY, script, LINKS.get(title, ""), slowdown)
+    is_right = run["late"] <= 0.05 and not run["wasCutShort"] and not run["hasStrayed"]
+    print(f"{title:12} {speed:>3} slowed {slowdown}: the last old note began {run['late']:.3f} s "
+          f"after a change{'' if is_right else f'  FAILED: {run}'}", flush=True)
+    return is_right
+
+
+if __name__ == "__main__":
+    rows = [(title, speed, slowdown) for speed in ["2×", "8×", "32×"]
+            for title, slowdown in [("Busiest", 1), ("Clockwork", 1), ("Clockwork", 4)]]
+    sys.exit(not all([measure(*row) for row in rows]))
