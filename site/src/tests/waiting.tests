@@ -1,5 +1,6 @@
 // The page says when the sky is waiting for the browser to allow sound, and at no other time.
-import test_tabs { BrowserTab, role }
+import random
+import test_tabs { BrowserTab, css, role }
 import ../sound/speaker { Speaker }
 import ./recorder { Recorder, day_shown, listen, play_at, tune }
 
@@ -28,4 +29,34 @@ test "the page says why the sky has stopped, until the sound returns" {
   release()
   listen(400ms)
   expect not says_it_waits(tab) and tune(:ember) == [440, 587, 698]
+}
+
+type Event = hold_or_release | play_or_pause | edit_piece | stall | nothing
+
+test "the message shows just while the playing sky has waited a second" {
+  set_time_limit(3m)
+  var chance = random.new(each(0..4))
+  tab = play_at("½×", preset: :duet)
+  var is_playing = true, waited = 0s, times_shown = 0
+  for _ in 0..24 {
+    match Event.all[chance.below(Event.all.size)] {
+      :hold_or_release => if Speaker.held_at is none { hold() } else { release() }
+      :play_or_pause => {
+        tab.click(css("button.play"))
+        is_playing = not is_playing
+      }
+      :edit_piece => tab.press("h")
+      :stall => if Speaker.held_at is none { Speaker.stalled += 3s }
+      :nothing => {}
+    }
+
+    // No sum of these is within a tenth of a second after the first whole one.
+    time = [300ms, 900ms, 1200ms][chance.below(3)]
+    listen(time)
+    waited = if is_playing and Speaker.held_at is not none { waited + time } else { 0s }
+    expect says_it_waits(tab) == (waited > 1s)
+    times_shown += Int(waited > 1s)
+  }
+
+  expect times_shown > 0
 }
