@@ -191,7 +191,8 @@ The longest took 0.3 seconds, or 0.6 when slowed.
 - A note exactly at a standstill sounds once there, as the planet arrives.
 - After Play or a stall, the music starts in 0.05 seconds. It waits as long at a cut, but only if
   the new notes weren't ready in time.
-- While the browser holds the sound, as for a phone call, the sky waits too.
+- While the browser holds the sound, as for a phone call, the sky waits too. After a second, the
+  page says so by the day, or above the controls on a phone, until the sound returns or you pause.
 - An edit or a jump in time sounds none of the notes that a beam skips over. The count of three is
   for a pass that's played through unchanged.
 - A solo ends for good at a jump, or at any change to its planet or to home's orbit.

@@ -20,6 +20,7 @@ var last_step = Clock.monotonic()
 var turned_at: Int? = none
 
 pub var is_playing = false
+pub var is_waiting_for_sound = false
 
 // A note is remembered for a while of the sky's time, so it stays when the sky stands still.
 pub const memory_time = 10 * ticks_per_day
@@ -159,5 +160,20 @@ task play_unseen {
   loop {
     await sleep(40ms)
     if Clock.monotonic() - @last_step > 30ms { step() }
+  }
+}
+
+// This counts its own sleeps, so that a stalled page isn't taken for a clock that's held.
+task watch_clock {
+  run while @is_playing
+
+  on_exit(() => @is_waiting_for_sound = false)
+  var reading = Speaker.clock(), waited = 0s
+  loop {
+    await sleep(50ms)
+    latest = Speaker.clock()
+    waited = if latest is not none and latest == reading { waited + 50ms } else { 0s }
+    reading = latest
+    @is_waiting_for_sound = waited >= 1s
   }
 }

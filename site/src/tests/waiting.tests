@@ -60,3 +60,15 @@ test "the message shows just while the playing sky has waited a second" {
 
   expect times_shown > 0
 }
+
+test "the message is in sight on any screen" {
+  set_time_limit(2m)
+  tab = play_at("1×", preset: :duet)
+  hold()
+  listen(1200ms)
+  for width in [1280, 700, 360] {
+    tab.resize(width, 740)
+    box = tab.bounding_box(css(".waiting span"))
+    expect box.x >= 0.0 and box.x + box.width <= F64(width) and 0.0 <= box.y <= 740.0 - box.height
+  }
+}

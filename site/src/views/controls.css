@@ -1,6 +1,23 @@
-.controls { display: flex; align-items: center; gap: 8px; }
+.controls { position: relative; display: flex; align-items: center; gap: 8px; }
 .play { min-width: 6.5em; }
 .day { min-width: 5.5em; font-variant-numeric: tabular-nums; white-space: nowrap; }
+
+/* The message floats by the day, so that nothing moves when it comes. */
+.waiting { position: absolute; z-index: 2; top: 100%; right: 0; pointer-events: none; }
+
+.waiting span {
+  display: block;
+  margin-block: 4px;
+  padding: 4px 10px;
+  border: 1px solid var(--primary);
+  border-radius: var(--radius);
+  background: var(--popover);
+  white-space: nowrap;
+}
+
+@media (width >= 1250px) {
+  .waiting { top: 0; right: auto; left: 100%; }
+}
 
 /* On a phone, the controls stay under the thumb while the page scrolls. */
 @media (width < 600px) {
@@ -17,4 +34,5 @@
 
   .segmented button { min-width: 0; padding-inline: 8px; }
   .day { display: none; }
+  .waiting { top: auto; right: 12px; bottom: 100%; }
 }

@@ -33,5 +33,8 @@ pub view Controls() {
       }
     </div>
     <span class="day muted">"Day {day_number(transport.now)}"</span>
+    <span class="waiting" role="status">
+      if transport.is_waiting_for_sound { <span>"Waiting for the browser to allow sound"</span> }
+    </span>
   </div>
 }
