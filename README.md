@@ -16,7 +16,6 @@ It's written in Stet, whose pages are experimental, and has only been tried in C
 
 The spec doesn't settle these. Each says what the page does today, and what it could do instead.
 
-3. **Should a piece that's set aside be removable?** The list only grows, by about 1 KB a piece.
 4. **Must the last minute's work outlast a crash of the browser?** It's in local storage, which may
    lose that much. Stet's `:unsent` area wouldn't, but saved pieces would have to move there.
 5. **Will it be left on for days?** Each lap rounds by up to a millionth of a degree, so after 24
@@ -39,7 +38,7 @@ The spec doesn't settle these. Each says what the page does today, and what it c
 
 The piece is saved in the browser. Each change to it can be undone until the page is closed, or
 another tab changes it. When you turn to another piece, or change one that came in a link, your own
-is set aside at the end of **Pieces**.
+is set aside at the end of **Pieces**. The bin beside it there removes it for good, after a question.
 
 ## The rules, and how they're kept
 
@@ -150,6 +149,12 @@ font.
 doesn't count as ready-made, and keeps all that it had. Which pieces count, and that the page sets
 one aside each time it turns to another, are only tested.
 
+**A set-aside piece goes only when you remove that very piece.** It's proved that the shelf drops a
+piece only when it's given both that piece and its number, that the others keep their numbers, and
+that no number is given twice. It's proved too that the page removes nothing without a yes to a
+question. That the question names the same piece, that a yes leaves the open piece and the music
+alone, and that old lists keep their numbers are only tested.
+
 It's also proved that changing, adding or removing a planet leaves the others and home as they were,
 and that the ring is given just the pinned notes to draw. So are these: home is always one of at
 least two planets, each orbit is at least 15% wider than the one inside it, a pinned note is in its
@@ -200,7 +205,8 @@ The longest took 0.3 seconds, or 0.6 when slowed.
 - A reversal is named for the constellation at the middle of its stretch.
 - A reload or a link starts at day 0. A linked piece becomes your own only if you change it.
 - A ready-made piece isn't set aside if only its home has moved. A piece that's set aside stays on
-  the list as it was, even after you go back to it.
+  the list as it was, even after you go back to it. If you remove it while it's open, and then turn to
+  another, it's set aside again under a new number.
 
 ## The code
 

@@ -1,8 +1,11 @@
+import widgets/dialog
 import widgets/toasts
 import widgets/tooltips
+import ./rules/shelf { Shelf }
 import ./sound/performance { Performance }
 import ./sound/speaker { Speaker, WebAudio }
 import ./state/keys
+import ./state/studio
 import ./state/transport
 import ./views/controls { Controls }
 import ./views/homes { HomeChooser }
@@ -16,6 +19,10 @@ with Speaker = WebAudio {}
 
 // Apart from a note that's just been chosen by hand, nothing sounds but by the performance.
 claim never uses Speaker.play except [Performance.step, transport.audition]
+
+// No set-aside piece is removed without a yes.
+claim before studio.remove_set_aside(_, _) { dialog.confirm returned true }
+claim never uses Shelf.remove except [studio.remove_set_aside]
 
 view Page() {
   <div class="page" on.keydown={keys.press(event)}>
@@ -39,6 +46,7 @@ view Page() {
         <Panels/>
       </div>
     </main>
+    <dialog.ConfirmDialog/>
     <tooltips.Tooltips/>
     <toasts.ToastList/>
   </div>

@@ -3,7 +3,8 @@ import json { Json }
 import ./piece { Piece }
 import ./presets { Preset }
 
-pub type Shelf { pub readonly pieces: List<Piece> }
+// A piece's number is its place, counting from 1. One that's removed leaves its place empty for good.
+pub type Shelf { pub readonly pieces: List<Piece?> }
 pub Shelf is Json
 
 pub fn Shelf.new() -> Shelf { Shelf { pieces: [] } }
@@ -11,11 +12,21 @@ pub fn Shelf.new() -> Shelf { Shelf { pieces: [] } }
 pub fn Shelf.set_aside(edit self, piece: Piece) {
   claim @pieces.has(piece) or is_ready_made(piece)
 
-  // Those that were there stay, in their places.
+  // Those that were there stay, in their places, and no empty place is filled.
   claim @pieces.size >= old @pieces.size
   claim every i, earlier in old @pieces { @pieces[i] == earlier }
 
   if not @pieces.has(piece) and not is_ready_made(piece) { @pieces.push(piece) }
+}
+
+// The number alone could mean another piece by now, if the browser's storage has been cleared.
+pub fn Shelf.remove(edit self, number: Int, piece: Piece) {
+  claim @pieces.size == old @pieces.size
+  claim every i, earlier in old @pieces {
+    if i + 1 == number and earlier == piece { @pieces[i] is none } else { @pieces[i] == earlier }
+  }
+
+  if @pieces.get(number - 1) is some(some(kept)) and kept == piece { @pieces[number - 1] = none }
 }
 
 // Listening to a ready-made piece from another planet doesn't make it one's own.

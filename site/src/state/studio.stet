@@ -59,6 +59,8 @@ fn set_own_aside() {
   @shelf.change(it => it.set_aside(own))
 }
 
+pub fn remove_set_aside(number: Int, piece: Piece) { @shelf.change(it => it.remove(number, piece)) }
+
 pub fn turn_to(other: Piece) {
   set_own_aside()
   change(it => it = other)

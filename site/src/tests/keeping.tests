@@ -1,12 +1,12 @@
 // Nothing that a person has composed is lost to a look at another piece.
 import json
 import random
-import test_tabs { BrowserTab, css, open_blank_tab, open_tab }
+import test_tabs { BrowserTab, css, open_blank_tab, open_tab, wait }
 import ../rules/piece { Piece }
 import ../rules/presets { Preset }
 import ../rules/shelf { Shelf }
 import ../sound/speaker { Speaker }
-import ./helpers { Listener, choose, saved_piece, text_of }
+import ./helpers { Listener, choose, ember_pass, heard, saved_piece, text_of }
 
 with test_tabs, Speaker = Listener {}
 
@@ -22,7 +22,7 @@ test "one's own piece outlasts a look at another, and a reload" {
 
   tab.reload()
   tab.click("Pieces")
-  expect tab.count(css("[role=menuitem]")) == Preset.all.size + 1
+  expect tab.count(css("[role=menuitem] .piece")) == Preset.all.size + 1
   tab.click(css("[role=menuitem]", showing: "Set aside 1"))
   expect text_of(tab, ".reversals .ember b") == "D4 F4 G4 A4 D5"
 }
@@ -34,10 +34,9 @@ fn count_set_aside(tab: BrowserTab) -> Int {
   count
 }
 
-// The oldest is the last in the menu.
 fn choose_set_aside(tab: BrowserTab, number: Int) {
   tab.click("Pieces")
-  tab.click(css("[role=menuitem]:nth-last-of-type({number})", showing: "Set aside {number}"))
+  tab.click(css("[role=menuitem]:has(+ [aria-label='Remove Set aside {number}'])"))
 }
 
 // Each ring that's made here is different, and none is a ready-made piece's.
@@ -100,7 +99,7 @@ test "on a phone, the oldest of many pieces is still in reach" {
   tab.click("Pieces")
   menu = tab.bounding_box(css("[role=menu]"))
   expect menu.y >= 0.0 and menu.y + menu.height <= 740.0
-  tab.press("end")
+  for key in ["end", "up"] { tab.press(key) }
   expect tab.texts(css("[role=menuitem]:focus small")) == ["1 note and 2 planets, from Tide"]
   tab.press("enter")
   expect saved_piece(tab) == tune_number(0)
@@ -131,4 +130,101 @@ test "two tabs share one list of the pieces that are set aside" {
     choose_set_aside(tab, 2 - i)
     expect saved_piece(tab) == left[1 - i]
   }
+}
+
+// This is how lists were saved before a piece could be removed.
+fn open_with_three_set_aside() -> BrowserTab {
+  pieces = [1, 2, 3].map(number => json.encode(tune_number(number))).join(",")
+  tab = open_blank_tab()
+  tab.store(:local, "shelf", "\{\"pieces\":[{pieces}]}")
+  tab.visit("/")
+  tab
+}
+
+fn listed(tab: BrowserTab) -> List<Text> {
+  tab.click("Pieces")
+  titles = tab.texts(css(".set-aside .piece")).map(row => Text(row.first_bytes(11)))
+  tab.press("escape")
+  titles
+}
+
+fn ask_to_remove(tab: BrowserTab, number: Int) {
+  tab.click("Pieces")
+  tab.click("Remove Set aside {number}")
+}
+
+test "a set-aside piece goes only after a yes, and its number isn't used again" {
+  set_time_limit(2m)
+  tab = open_with_three_set_aside()
+  ask_to_remove(tab, 2)
+  expect tab.has_text(css("dialog"), "Remove Set aside 2?")
+  expect tab.has_text(css("dialog"), "This can't be undone.")
+  if each(true, false) { tab.click("Cancel") } else { tab.press("escape") }
+  expect listed(tab) == ["Set aside 3", "Set aside 2", "Set aside 1"]
+
+  other = open_tab("/")
+  ask_to_remove(other, 2)
+  for number in [2, 3] {
+    ask_to_remove(tab, number)
+    tab.click("Remove")
+  }
+
+  tab.reload()
+  expect listed(tab) == ["Set aside 1"]
+  tab.click("New phrase for Ember")
+  own = saved_piece(tab)
+  choose(tab, "Empty sky")
+  other.click("Remove")
+  expect listed(tab) == ["Set aside 4", "Set aside 1"]
+  for (number, piece) in [(4, own), (1, tune_number(1))] {
+    choose_set_aside(tab, number)
+    expect saved_piece(tab) == piece
+  }
+}
+
+test "a yes removes nothing once its number means another piece" {
+  tab = open_with_three_set_aside()
+  ask_to_remove(tab, 1)
+  var afresh = Shelf()
+  afresh.set_aside(tune_number(9))
+  tab.store(:local, "shelf", json.encode(afresh))
+  tab.click("Remove")
+  expect listed(tab) == ["Set aside 1"]
+}
+
+test "removing the open piece's copy leaves the piece and its Undo alone" {
+  tab = open_with_three_set_aside()
+  choose_set_aside(tab, 2)
+  ask_to_remove(tab, 2)
+  tab.click("Remove")
+  expect saved_piece(tab) == tune_number(2)
+  tab.click("Undo")
+  expect saved_piece(tab) == Preset.nocturne.piece()
+    and listed(tab) == ["Set aside 3", "Set aside 1"]
+}
+
+test "a piece can be removed by the keyboard or a finger, and the music plays on" {
+  set_time_limit(2m)
+  tab = open_with_three_set_aside()
+  tab.set_frame_rate(4)
+  tab.click("8×")
+  tab.click("Play")
+  cuts = Speaker.take_back.calls.size
+  if each(true, false) {
+    tab.press_in("Pieces", "enter")
+    for key in ["end", "enter"] { tab.press(key) }
+    wait(1s)
+    tab.press_in("Remove", "enter")
+    expect tab.is_focused("Pieces")
+  } else {
+    tab.resize(360, 740)
+    tab.tap("Pieces")
+    tab.tap("Remove Set aside 1")
+    wait(1s)
+    tab.tap("Remove")
+  }
+
+  wait(1500ms)
+  expect listed(tab) == ["Set aside 3", "Set aside 2"]
+  expect heard(:ember)[..15] == ember_pass and Speaker.take_back.calls.size == cuts
 }

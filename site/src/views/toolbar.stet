@@ -1,5 +1,6 @@
 // These buttons act on the piece as a whole.
 import icons { Icon }
+import widgets/dialog
 import widgets/menus
 import ../rules/piece { Piece }
 import ../rules/presets { Preset }
@@ -24,6 +25,27 @@ view PieceItem(piece: Piece, title: Str, blurb: Str) {
   </menus.MenuItem>
 }
 
+fn title_of(number: Int) -> Text { "Set aside {number}" }
+
+action ask_to_remove(number: Int, piece: Piece) {
+  skip if running
+
+  question = "Remove {title_of(number)}?"
+  detail = "It has {summary(piece)}. This can't be undone."
+  if await dialog.confirm(question, detail: detail, accept: "Remove", is_destructive: true) {
+    studio.remove_set_aside(number, piece)
+  }
+}
+
+view SetAsideRow(number: Int, piece: Piece) {
+  <div class="set-aside" role="none">
+    <PieceItem piece={piece} title={title_of(number)} blurb={summary(piece)}/>
+    <menus.MenuItem aria-label="Remove {title_of(number)}" on.click={ask_to_remove(number, piece)}>
+      <Icon name={icons.trash_2}/>
+    </menus.MenuItem>
+  </div>
+}
+
 pub view Toolbar() {
   <div class="toolbar">
     <menus.Menu class="ghost">
@@ -31,8 +53,8 @@ pub view Toolbar() {
       for preset in Preset.all {
         <PieceItem piece={preset.piece()} title={preset.title} blurb={preset.blurb}/>
       }
-      for i, piece in reverse studio.pieces_set_aside key i {
-        <PieceItem piece={piece} title="Set aside {i + 1}" blurb={summary(piece)}/>
+      for i, place in reverse studio.pieces_set_aside key i {
+        if place is some(piece) { <SetAsideRow number={i + 1} piece={piece}/> }
       }
     </menus.Menu>
     <ShareButton/>
