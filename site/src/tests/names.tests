@@ -24,6 +24,29 @@ fn overlapping_names(tab: BrowserTab) -> List<(Text, Text)> {
   pairs
 }
 
+// A disc's halo counts as part of it.
+fn names_on_discs(tab: BrowserTab) -> List<Text> {
+  (names, boxes) = (tab.texts(css(".world text")), tab.bounding_boxes(css(".world text")))
+  discs = tab.bounding_boxes(css(".world circle"))
+  var found = List<Text>()
+  for i, name in names {
+    if not name.ends_with(" · home") and discs.any(disc => disc.overlaps(boxes[i])) {
+      found.push(name)
+    }
+  }
+
+  found
+}
+
+test "on day 0 of Clockwork, no disc touches any name but home's" {
+  tab = open_tab("/")
+  choose(tab, "Clockwork")
+  for width in [1280, 360] {
+    tab.resize(width, 800)
+    expect names_on_discs(tab) == [] and tab.is_visible("Tide · home")
+  }
+}
+
 test "in our own sky, no name covers another, and home's is shown" {
   home = each("Earth", "Jupiter")
   tab = open_tab("/")
