@@ -11,6 +11,14 @@ fn Label.is_clear_of(self, other: Label) -> Bool {
     or (@center.y - other.center.y).abs() >= (@height + other.height) / 2.0
 }
 
+// This takes in a planet's halo, and the line round home's.
+const disc_width = 28.0
+
+fn Label.is_clear_of_disc(self, at: Point) -> Bool {
+  (@center.x - at.x).abs() >= (@width + disc_width) / 2.0
+    or (@center.y - at.y).abs() >= (@height + disc_width) / 2.0
+}
+
 // A name goes on the side away from the Sun, where there's most room, or else this far round.
 const turns = [0.0, 90.0, -90.0]
 
@@ -20,6 +28,11 @@ pub fn place_labels(system: System, chart: Chart, day: F64, font_size: F64) -> L
   claim result.size >= 1 and result[0].hue == system.home_hue
   claim every later in 0..result.size {
     every earlier in 0..later { result[later].is_clear_of(result[earlier]) }
+  }
+
+  // Every name but home's is clear of every planet, even its own.
+  claim every label in result[1..] {
+    every planet in system.outward() { label.is_clear_of_disc(chart.planet(planet.orbit, day)) }
   }
 
   var placed: List<Label> = [label_beside(system.home(), true, chart, day, font_size, 0.0)]

@@ -3,7 +3,8 @@ import json { Json }
 import ./piece { Piece }
 import ./presets { Preset }
 
-// A piece's number is its place, counting from 1. One that's removed leaves its place empty for good.
+// A piece's number is its place, counting from 1. One that's removed leaves its place empty for
+// good.
 pub type Shelf { pub readonly pieces: List<Piece?> }
 pub Shelf is Json
 

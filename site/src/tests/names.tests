@@ -74,7 +74,7 @@ test "a crowded name moves round its planet, and is only left out until there's 
 // A link can bring any names.
 const odd_names: List<Name> = ["Mercury", "WWWWWWWWWWWW", "mmmmmm", "Il", "Юпитер", "水星金星"]
 
-test "no name covers another, wherever the planets are and whatever they're called" {
+test "no name meets another or a disc, wherever the planets are and whatever they're called" {
   set_time_limit(3m)
   (home, spread) = (each(Hue.all), each(1, full_turn / 8, full_turn / 2, full_turn))
   var chance = random.new(Int(home) + spread)
@@ -89,6 +89,10 @@ test "no name covers another, wherever the planets are and whatever they're call
   for width in [599, 600] {
     tab.resize(width, 800)
     expect overlapping_names(tab) == [] and tab.is_visible("{piece.system.home().name} · home")
+    expect names_on_discs(tab) == []
+
+    // What's drawn last is on top.
+    expect tab.count(css(".world:last-child .home ~ text")) == 1
   }
 }
 
