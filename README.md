@@ -140,10 +140,11 @@ bounds, from one table. It's proved that every direction is in exactly one, and 
 a constellation lists are just those whose direction is in it. The bounds themselves are only
 tested, as is what the ring, the list of reversals and the close-up show.
 
-**No planet's name covers another's, and home's is always shown.** A crowded name moves a quarter of
-the way round its planet, or is left out until there's room. It's proved that home's name is given a
-box, and that no two boxes overlap. That the drawn names fit their boxes is only tested, in one
-font.
+**No planet's name covers another's or a disc, and home's is always shown.** A crowded name moves a
+quarter of the way round its planet, or is left out until there's room. Only home's may lie over a
+disc. It's proved that home's name is given a box, that no two boxes overlap, and that every other
+box is clear of every planet's disc and halo. It's only tested, in one font, that the drawn names fit
+their boxes, that a name is shown when there's room, and that home's is drawn on top.
 
 **A piece isn't lost to a look at another.** It's proved that the shelf takes any piece that it
 doesn't count as ready-made, and keeps all that it had. Which pieces count, and that the page sets

@@ -35,12 +35,16 @@ pub fn place_labels(system: System, chart: Chart, day: F64, font_size: F64) -> L
     every planet in system.outward() { label.is_clear_of_disc(chart.planet(planet.orbit, day)) }
   }
 
+  discs = system.outward().map(planet => chart.planet(planet.orbit, day))
   var placed: List<Label> = [label_beside(system.home(), true, chart, day, font_size, 0.0)]
   for planet in reverse system.outward() {
     if planet.hue == system.home_hue { continue }
     choices = turns.map(turn => label_beside(planet, false, chart, day, font_size, turn))
-    free =
-      choices.first_where(choice => placed.all(other => choice.is_clear_of(other))) else continue
+    free = choices.first_where(choice => {
+      placed.all(other => choice.is_clear_of(other))
+        and discs.all(at => choice.is_clear_of_disc(at))
+    }) else continue
+
     placed.push(free)
   }
 
@@ -57,17 +61,13 @@ fn label_beside(
 ) -> Label {
   text = if is_home { "{planet.name} · home" } else { planet.name }
   at = chart.planet(planet.orbit, day)
-  way = point_at(em, planet.orbit.longitude(day) + turn)
-  Label {
-    hue: planet.hue,
-    text,
-    center: Point {
-      x: at.x + way.x * (0.26 * F64(text.char_count()) + 1.2),
-      y: at.y + way.y * 1.8,
-    },
-    width: em * F64(text.bytes.sum(widest)) / 100.0,
-    height: em * 1.35,
-  }
+  (width, height) = (em * F64(text.bytes.sum(widest)) / 100.0, em * 1.35)
+
+  // It goes just far enough that way to clear its own disc, either beside it or over or under it.
+  way = point_at(1.0, planet.orbit.longitude(day) + turn)
+  reach = 0.5 + min((width + disc_width) / way.x.abs(), (height + disc_width) / way.y.abs()) / 2.0
+  center = Point { x: at.x + way.x * reach, y: at.y + way.y * reach }
+  Label { hue: planet.hue, text, center, width, height }
 }
 
 // This is the most that a byte of text adds to its width, in hundredths of an em.

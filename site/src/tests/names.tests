@@ -62,7 +62,7 @@ test "a crowded name moves round its planet, and is only left out until there's 
   tab = open_tab("/")
   tab.set_frame_rate(4)
   choose(tab, "Our own sky")
-  expect text_of(tab, ".world text") == "Mercury | Venus | Earth · home | Mars | Jupiter"
+  expect text_of(tab, ".world text") == "Mercury | Venus | Mars | Jupiter | Earth · home"
   tab.click("Listen from Jupiter")
   tab.resize(360, 800)
   tab.click("8×")

@@ -50,7 +50,9 @@ pub view Orrery(chart: Chart) {
         <g style.color={voice.planet.hue.color}><Trail chart={chart} voice={voice}/></g>
       }
     }
-    for planet in studio.planets {
+
+    // Home is drawn last, so that its name is over any disc.
+    for planet in studio.planets.sorted_by(it => it.hue == studio.home.hue) {
       <World chart={chart} planet={planet} label={@labels.first_where(it => it.hue == planet.hue)}/>
     }
   </g>
