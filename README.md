@@ -10,19 +10,8 @@ It's written in Stet, whose pages are experimental, and has only been tried in C
     stet run --watch    # serves it on port 8080, and needs Node 22.15 or later
     stet test           # runs the tests, some of them in Chromium; --scripts adds test/
     stet prove          # proves the claims
+    slow/rhythm.py      # measures the rhythm in real time; its first lines say how
     stet release        # writes the site to site/dist
-
-## Questions for the owner
-
-The spec doesn't settle these. Each says what the page does today, and what it could do instead.
-
-4. **Must the last minute's work outlast a crash of the browser?** It's in local storage, which may
-   lose that much. Stet's `:unsent` area wouldn't, but saved pieces would have to move there.
-5. **Will it be left on for days?** Each lap rounds by up to a millionth of a degree, so after 24
-   hours at 32× the marked turns can be half a degree from the beam's. The score and the sound still
-   agree.
-6. **May a planet's disc cover another's name?** It does on day 0 of Clockwork. Names only avoid
-   names.
 
 ## Using it
 
@@ -186,6 +175,14 @@ In slow/changes.py, the last old note began at most 0.04 seconds after a change,
 processor slowed. Through a long stroke at 32×, the waits at each cut brought the music down to about
 310 days a second, or 280 when slowed. A press isn't seen until the frame that's being drawn is over.
 The longest took 0.3 seconds, or 0.6 when slowed.
+
+## Limits
+
+- A crash of the browser can lose the last minute's saves, since they're in its local storage.
+- Each lap rounds by up to a millionth of a degree, so after a day at 32× the marked turns can be
+  half a degree from the beam's. The score and the sound still agree.
+- If two tabs change the list of set-aside pieces within a few milliseconds, one change may be lost.
+- A build from before pieces could be removed can't read a list from which one has been.
 
 ## Where the brief was silent
 
