@@ -141,9 +141,9 @@ one aside each time it turns to another, are only tested.
 
 **A set-aside piece goes only when you remove that very piece.** It's proved that the shelf drops a
 piece only when it's given both that piece and its number, that the others keep their numbers, and
-that no number is given twice. It's proved too that the page removes nothing without a yes to a
-question. That the question names the same piece, that a yes leaves the open piece and the music
-alone, and that old lists keep their numbers are only tested.
+that no number is given twice. The compiler checks that the page removes a piece only in the action
+that asks first. It's only tested that this names the piece and waits for a yes, that it leaves the
+open piece and the music alone, and that old lists keep their numbers.
 
 It's also proved that changing, adding or removing a planet leaves the others and home as they were,
 and that the ring is given just the pinned notes to draw. So are these: home is always one of at

@@ -20,8 +20,8 @@ with Speaker = WebAudio {}
 // Apart from a note that's just been chosen by hand, nothing sounds but by the performance.
 claim never uses Speaker.play except [Performance.step, transport.audition]
 
-// No set-aside piece is removed without a yes.
-claim before studio.remove_set_aside(_, _) { dialog.confirm returned true }
+// No set-aside piece is removed but by the action that asks first.
+claim never uses studio.remove_set_aside except [toolbar.ask_to_remove]
 claim never uses Shelf.remove except [studio.remove_set_aside]
 
 view Page() {

@@ -38,6 +38,8 @@ pub fn place_labels(system: System, chart: Chart, day: F64, font_size: F64) -> L
   discs = system.outward().map(planet => chart.planet(planet.orbit, day))
   var placed: List<Label> = [label_beside(system.home(), true, chart, day, font_size, 0.0)]
   for planet in reverse system.outward() {
+    invariant every label in placed[1..] { discs.all(at => label.is_clear_of_disc(at)) }
+
     if planet.hue == system.home_hue { continue }
     choices = turns.map(turn => label_beside(planet, false, chart, day, font_size, turn))
     free = choices.first_where(choice => {

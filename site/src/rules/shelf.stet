@@ -17,7 +17,7 @@ pub fn Shelf.set_aside(edit self, piece: Piece) {
   claim @pieces.size >= old @pieces.size
   claim every i, earlier in old @pieces { @pieces[i] == earlier }
 
-  if not @pieces.has(piece) and not is_ready_made(piece) { @pieces.push(piece) }
+  if not @pieces.has(copy piece) and not is_ready_made(piece) { @pieces.push(piece) }
 }
 
 // The number alone could mean another piece by now, if the browser's storage has been cleared.

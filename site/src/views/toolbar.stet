@@ -27,7 +27,7 @@ view PieceItem(piece: Piece, title: Str, blurb: Str) {
 
 fn title_of(number: Int) -> Text { "Set aside {number}" }
 
-action ask_to_remove(number: Int, piece: Piece) {
+pub action ask_to_remove(number: Int, piece: Piece) {
   skip if running
 
   question = "Remove {title_of(number)}?"
