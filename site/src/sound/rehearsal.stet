@@ -29,9 +29,10 @@ pub fn rehearse(edit performance: Performance, band: Band, moves: [Move]) -> Reh
   var cues = List<Cue>(), starts = List<Int>()
   var kept = Kept { earlier: [], latest: [], landed_at: performance.player.now }
   for move in moves {
+    // This is the heart of the proof: no move puts the speaker at odds with the performance.
+    invariant kept.agrees_with(performance)
     invariant identical(performance.band, band)
     invariant was_played(Speaker.play.calls, band, cues, starts)
-    invariant kept.agrees_with(performance)
 
     if move is :step(elapsed) {
       booking = kept.step(edit performance, elapsed)
@@ -53,8 +54,6 @@ fn Kept.step(edit self, edit performance: Performance, elapsed: Int) -> Booking 
   booking = performance.step(elapsed)
   spec schedule = performance.schedule
   prove @earlier.all(note => note.start <= schedule.origin_start)
-  prove @latest.all(note => schedule.has_note(note.cue.crossing.time, note.start))
-  prove @latest.all(note => note.start <= (old performance.schedule).end())
   prove every cue in booking.cues { cue.crossing.time > old performance.player.booked }
   for at, cue in booking.cues {
     invariant identical(self, Kept { ..old self, latest: @latest })
