@@ -27,7 +27,8 @@ It's written in Stet, whose pages are experimental, and has only been tried in C
 
 The piece is saved in the browser. Each change to it can be undone until the page is closed, or
 another tab changes it. When you turn to another piece, or change one that came in a link, your own
-is set aside at the end of **Pieces**. The bin beside it there removes it for good, after a question.
+is set aside at the end of **Pieces**. The bin beside it there removes it for good, after a
+question.
 
 ## The rules, and how they're kept
 
@@ -48,8 +49,8 @@ compare Venus, Mars and Jupiter with the real ones.
 
 - A lane of the score has each of its voice's notes once, in order, and no others. It has every
   backward stretch that's in its range, or has a note there, and joins just the notes inside each.
-- While it's playing at 8× or 32×, a lane has every backward stretch that's in its range, and just
-  the notes that sound in those.
+- The outline that takes its place during play at 8× or 32× has every backward stretch that's in its
+  range, and just the notes that sound in those.
 - A note counts as backward if, and only if, it falls in one of those stretches. The speaker is
   asked for the backward sound for just those notes.
 - A lane counts down to the earliest stretch that isn't over.
@@ -98,7 +99,8 @@ edit, Undo, Pause, a new speed, a jump and Hear alone each *cut* the music withi
 notes after the cut are taken back, and one that has begun rings on. These are proved:
 
 - A performance asks for the cut 0.025 seconds past its reading of the clock, or at the start of
-  music that's waiting to begin. The speaker answers with a later moment if the page has stalled.
+  music that's waiting to begin. It goes by the speaker's answer, which is later if the page has
+  stalled.
 - The playhead goes to the last tick that sounds by that moment, or to where a jump lands. The new
   piece goes on from just there, so nothing is skipped, and nothing of the old one comes after it.
 
@@ -121,19 +123,20 @@ test/loudspeaker.py has Web Audio render the built page's sound, on a clock that
 and measures the samples: a note's moment, pitch, instrument and place from left to right, that it's
 struck going forward and swells going back, that a muted planet is silent, and that a crowded sky
 doesn't clip. test/held_sound.py does the same for notes that are chosen while the browser holds the
-sound, and test/taken_back.py for a change while notes are booked. test/web_audio.py plays the page in real time, and checks the order and the rhythm of the
-starts that Web Audio is given.
+sound, and test/taken_back.py for a change while notes are booked. test/web_audio.py plays the page
+in real time, and checks the order and the rhythm of the starts that Web Audio is given.
 
 **A direction has the same constellation wherever the page names it.** The thirteen have their real
 bounds, from one table. It's proved that every direction is in exactly one, and that the slots which
 a constellation lists are just those whose direction is in it. The bounds themselves are only
 tested, as is what the ring, the list of reversals and the close-up show.
 
-**No planet's name covers another's or a disc, and home's is always shown.** A crowded name moves a
-quarter of the way round its planet, or is left out until there's room. Only home's may lie over a
-disc. It's proved that home's name is given a box, that no two boxes overlap, and that every other
-box is clear of every planet's disc and halo. It's only tested, in one font, that the drawn names fit
-their boxes, that a name is shown when there's room, and that home's is drawn on top.
+**Names keep clear of each other and of the planets' discs, and home's is always shown.** A crowded
+name moves a quarter of the way round its planet, or is left out until there's room. Only home's
+name may lie over a disc. It's proved that home's name is given a box, that no two boxes overlap,
+and that every other box is clear of every planet's disc and halo. It's only tested, in one font,
+that the drawn names fit their boxes, that a name is shown when there's room, and that home's is
+drawn on top.
 
 **A piece isn't lost to a look at another.** It's proved that the shelf takes any piece that it
 doesn't count as ready-made, and keeps all that it had. Which pieces count, and that the page sets
@@ -158,8 +161,8 @@ page tests listen at the speaker's port.
 
 slow/rhythm.py plays in real time in headless Chromium, here on four cores, and compares eight
 seconds of notes with the planets' positions. The busiest piece has planets at 0.30, 0.35, 0.41,
-0.48, 0.56 and 0.65 AU, home innermost, and a note in every slot. The music never waited, in these or
-in the script's other pieces, at any of the five speeds.
+0.48, 0.56 and 0.65 AU, home innermost, and a note in every slot. The music never waited, in these
+or in the script's other pieces, at any of the five speeds.
 
 | Piece | Processor | Days a second at 2×, 8× and 32× | Frames a second |
 |-|-|-|-|
@@ -171,10 +174,10 @@ in the script's other pieces, at any of the five speeds.
 Chromium slows only the page's thread, and not the one that makes the sound. The busiest piece takes
 about two thirds of a core there, so a real phone may not keep up with it.
 
-In slow/changes.py, the last old note began at most 0.04 seconds after a change, or 0.045 with the
-processor slowed. Through a long stroke at 32×, the waits at each cut brought the music down to about
-310 days a second, or 280 when slowed. A press isn't seen until the frame that's being drawn is over.
-The longest took 0.3 seconds, or 0.6 when slowed.
+In slow/changes.py, the last old note began at most 0.045 seconds after a change, even with the
+processor slowed. Through a long stroke at 32×, which was measured by hand, the waits at each cut
+brought the music down to about 310 days a second, or 280 when slowed. A press isn't seen until the
+frame that's being drawn is over. The longest took 0.3 seconds, or 0.6 when slowed.
 
 ## Limits
 
@@ -203,15 +206,16 @@ The longest took 0.3 seconds, or 0.6 when slowed.
 - A reversal is named for the constellation at the middle of its stretch.
 - A reload or a link starts at day 0. A linked piece becomes your own only if you change it.
 - A ready-made piece isn't set aside if only its home has moved. A piece that's set aside stays on
-  the list as it was, even after you go back to it. If you remove it while it's open, and then turn to
-  another, it's set aside again under a new number.
+  the list as it was, even after you go back to it. If you remove it while it's open, and then turn
+  to another, it's set aside again under a new number.
 
 ## The code
 
 In site/src, rules/ has the geometry and most of the claims, with no vars or views. Read orbit,
-track, crossing, player, band and schedule, in that order. sound/ has the synthesizer, and the
-performance that joins those to it. The claims about a whole run of presses are in
-sound/rehearsal.stet. state/ has the vars, views/ what's drawn, and tests/ the page tests.
+track, crossing, player, band and schedule, in that order. sound/ has the synthesizer, the
+performance that joins those to it, and the pacing that keeps it from being overloaded. The claims
+about a whole run of presses are in sound/rehearsal.stet. state/ has the vars, views/ what's drawn,
+and tests/ the page tests.
 
 The page uses Stet's look, icons, tabs, menus, dialog, toasts, tooltips, shortcuts and extra/undo.
 It leaves out extra/data_table, since the planets and reversals are short lists of controls with

@@ -23,7 +23,9 @@ WIDE = [planet(hue, radius, 1) for hue, radius in zip(HUES, [30, 300, 350, 410, 
 # The lowest notes ring the longest.
 LOWEST, MIXED = {slot: 0 for slot in range(120)}, {slot: slot % 10 for slot in range(120)}
 LINKS = {
-    "Busiest": link_to(BUSY, MIXED), "Lowest": link_to(BUSY, LOWEST), "Widest": link_to(WIDE, MIXED),
+    "Busiest": link_to(BUSY, MIXED),
+    "Lowest": link_to(BUSY, LOWEST),
+    "Widest": link_to(WIDE, MIXED),
 }
 
 SPY = """
@@ -100,8 +102,8 @@ def measure(title, speed, slowdown):
     is_steady = len(starts) <= len(days) and waited < 0.005 and run["pace"] > 0.99
     covered = rate * run["pace"] * (1 - waited / (run["to"] - run["from"]))
     print(f"{title:19} {speed:>3} slowed {slowdown}: {covered:5.1f} days a second, waited "
-          f"{waited:.3f} s, {run['frames']:2.0f} frames a second, the longest {run['longest']:4.0f} ms"
-          f"{'' if is_steady else '  FAILED'}", flush=True)
+          f"{waited:.3f} s, {run['frames']:2.0f} frames a second, the longest "
+          f"{run['longest']:4.0f} ms{'' if is_steady else '  FAILED'}", flush=True)
     return is_steady
 
 

@@ -20,6 +20,9 @@ with Speaker = WebAudio {}
 // Apart from a note that's just been chosen by hand, nothing sounds but by the performance.
 claim never uses Speaker.play except [Performance.step, transport.audition]
 
+// Every change takes notes back by the one cut.
+claim never uses Speaker.take_back except [Performance.pause]
+
 // No set-aside piece is removed but by the action that asks first.
 claim never uses studio.remove_set_aside except [toolbar.ask_to_remove]
 claim never uses Shelf.remove except [studio.remove_set_aside]

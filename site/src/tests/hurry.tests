@@ -1,6 +1,7 @@
 // The music comes before the picture. Drawing takes no time here, so these tests hold the page to
 // the two things that keep a rhythm. slow/rhythm.py measures the rhythm itself.
 import test_tabs { BrowserTab, css, open_tab }
+import ../rules/crossing { crossings }
 import ../rules/orbit { Orbit, Radius }
 import ../rules/piece { Piece }
 import ../rules/player { Speed }
@@ -63,7 +64,10 @@ test "at 8× and 32× there's little to draw, but every reversal, and Pause brin
         (day - 115) * ticks_per_day,
         (day + 732) * ticks_per_day,
       ) {
-        expect tab.count(css(".lane.{voice.planet.hue.name} [data-days='{days_of(stretch)}']")) == 1
+        line = css(".lane.{voice.planet.hue.name} [data-days='{days_of(stretch)}'] polyline")
+        points = tab.attribute(line, "points") else panic("a reversal isn't marked")
+        retraced = crossings(voice.track, piece.ring, stretch.start, stretch.end)
+        expect points.bytes.count(byte => byte == ',') == retraced.size
       }
     }
   }
