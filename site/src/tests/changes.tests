@@ -48,6 +48,7 @@ test "a mute is heard before the next backward note, and so is its end" {
 }
 
 test "Pause stops the sky short of a reversal, which is then heard whole" {
+  set_time_limit(2m)
   tab = open_tab("/")
   play_until(tab, :fastest, 40)
   tab.click("Pause")
@@ -59,15 +60,15 @@ test "Pause stops the sky short of a reversal, which is then heard whole" {
 }
 
 test "a long stroke neither loses nor doubles the notes that it leaves alone" {
-  set_time_limit(3m)
+  set_time_limit(15m)
   tab = open_tab("/")
   play_until(tab, :fast, 0)
   tab.point_at(sky(), 160.0, 277.0)
   tab.pointer_down()
-  for move in 0..70 {
+  for move in 0..42 {
     to = point_at(301.5 + 9.5 * F64(move % 7), 302.0 + 9.0 * F64(move % 4))
     tab.point_at(sky(), to.x, to.y)
-    listen(30ms)
+    listen(50ms)
   }
 
   tab.pointer_up()

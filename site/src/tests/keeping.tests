@@ -118,6 +118,7 @@ test "Undo goes all the way back, after a key has been held down for ten seconds
 }
 
 test "two tabs share one list of the pieces that are set aside" {
+  set_time_limit(2m)
   tabs = [open_tab("/"), open_tab("/")]
   var left = List<Piece>()
   for tab in tabs {
@@ -193,6 +194,7 @@ test "a yes removes nothing once its number means another piece" {
 }
 
 test "removing the open piece's copy leaves the piece and its Undo alone" {
+  set_time_limit(2m)
   tab = open_with_three_set_aside()
   choose_set_aside(tab, 2)
   ask_to_remove(tab, 2)

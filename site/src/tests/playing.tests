@@ -40,6 +40,7 @@ test "Ember plays its phrase forward, backward and forward, at any speed" {
 }
 
 test "pausing, changing speed and hiding the tab neither lose a note nor repeat one" {
+  set_time_limit(2m)
   tab = open_tab("/")
   for speed in ["2×", "8×", "½×", "32×", "1×"] {
     tab.click("Play")

@@ -14,6 +14,7 @@ import ./recorder { Recorder, Stall, Wait, day_shown, listen, play_at, sounded, 
 with test_tabs, Speaker = Recorder { began: Clock.monotonic() }
 
 test "speeding up doesn't scramble a retraced phrase" {
+  set_time_limit(2m)
   tab = play_at("8×")
   listen(1s * each(80, 86, 95, 102, 110) / 96)
   tab.click("32×")
@@ -22,6 +23,7 @@ test "speeding up doesn't scramble a retraced phrase" {
 }
 
 test "nor does slowing down" {
+  set_time_limit(2m)
   tab = play_at("32×")
   listen(1s * each(97, 108, 117, 127) / 384)
   tab.click("8×")
@@ -30,6 +32,7 @@ test "nor does slowing down" {
 }
 
 test "nor does a short pause" {
+  set_time_limit(2m)
   tab = play_at("32×")
   listen(1s * each(98, 108, 117, 127) / 384)
   tab.click("Pause")
@@ -135,6 +138,7 @@ test "each voice keeps to its score, through any presses and stalls" (
 }
 
 test "in steady play, any two notes are as far apart as they are on the score" {
+  set_time_limit(2m)
   speed = each(Speed.all)
   piece = Preset.clockwork.piece()
   tab = play_at(speed.label, preset: :clockwork)
