@@ -23,12 +23,26 @@ It's written in Stet, whose pages are experimental, and has only been tried in C
   slider, the arrows change its orbit, and with Shift they move it along that orbit.
 - Click a planet, or its name beside **Listen from**, to move home there.
 - Drag the score to travel in time. J and L go ten days back and on, or one with Shift.
+- **Repeat**, beside a coming reversal, plays its pass over and over with all the voices. The
+  **Passage** tab sets any other days to repeat, and saves one round as sound (WAV) or as MIDI.
 - **Pieces** has five to start from, including our own sky in 2027. **Share** copies a link.
 
 The piece is saved in the browser. Each change to it can be undone until the page is closed, or
 another tab changes it. When you turn to another piece, or change one that came in a link, your own
 is set aside at the end of **Pieces**. The bin beside it there removes it for good, after a
 question.
+
+### The passage
+
+A piece may have one passage, of 10 to 3,650 whole days, between days −1,000,000 and 1,000,000. It
+has the notes after the first instant of day From, up to and including that of day To.
+
+- On reaching To, the sky goes back to From in silence, and the rhythm goes on. From before the
+  passage, the music plays into it. From beyond To, it just plays on.
+- Back to the start goes to From. So does a new passage, unless the playhead is already inside it.
+- Hear alone plays its whole pass once, even beyond To.
+- A saved file has one round at the chosen speed, of the piece as it was at the press, without the
+  muted planets. Hear alone makes no difference to it.
 
 ## The rules, and how they're kept
 
@@ -204,7 +218,8 @@ frame that's being drawn is over. The longest took 0.3 seconds, or 0.6 when slow
 - A solo ends for good at a jump, or at any change to its planet or to home's orbit.
 - A stroke pins nothing while it's off the ring. Undo during a drag takes back just that drag.
 - A reversal is named for the constellation at the middle of its stretch.
-- A reload or a link starts at day 0. A linked piece becomes your own only if you change it.
+- A reload or a link starts at the passage's From, or else at day 0. A linked piece becomes your own
+  only if you change it.
 - A ready-made piece isn't set aside if only its home has moved. A piece that's set aside stays on
   the list as it was, even after you go back to it. If you remove it while it's open, and then turn
   to another, it's set aside again under a new number.
