@@ -19,6 +19,18 @@ test "a code that breaks a rule is refused" {
   expect piece_from_code(codec.base64_url(text.replace(good, bad))) is none
 }
 
+test "a code keeps its passage, and is refused if that's a bad one" {
+  piece = Piece { ..Preset.duet.piece(), passage: Passage { from: -2, to: 185 } }
+  expect piece_from_code(piece.code()) == piece
+  for bad in [
+    `"from":60,"to":69`, `"from":144,"to":60`, `"from":0,"to":3651`, `"from":60.5,"to":144`,
+    `"from":999995,"to":1000005`, `"from":60`, `"from":-9223372036854775808,"to":1`,
+  ] {
+    text = json.encode(piece).replace(`"from":-2,"to":185`, bad)
+    expect piece_from_code(codec.base64_url(text)) is none
+  }
+}
+
 // This is written out, so that a link which someone has kept goes on opening.
 test "a link that was made by hand opens as its piece" {
   text = `{"system":{"planets":[`
@@ -30,6 +42,6 @@ test "a link that was made by hand opens as its piece" {
     + `9]},"scale":"frost"}`
   piece = piece_from_code(codec.base64_url(text)) else panic("it wasn't read")
   expect piece.system.voices().map(voice => voice.planet.name) == ["Terre"]
-  expect piece.system.home().is_muted and piece.scale == :frost
+  expect piece.system.home().is_muted and piece.scale == :frost and piece.passage is none
   expect piece.ring.notes().map(note => (note.slot, note.pitch)) == [(0, 0), (119, 9)]
 }
