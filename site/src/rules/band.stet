@@ -1,12 +1,22 @@
-// The band is all that decides which notes are heard: the voices, the ring, and who is hushed.
-import ./crossing { Crossing, is_crossing }
+// The band is all that decides which notes are heard: the voices, the ring, who is hushed, and
+// the passage.
+import ./course { Course, Cue }
+import ./passage { Passage }
 import ./player { Player }
 import ./ring { Ring }
 import ./scale { Scale }
 import ./system { Hue, Planet, Voice }
 
+// `until` is a tick of the music's, so a solo doesn't come round again with the sky.
 pub data Solo { voice: Voice, until: Int }
-pub data Band { voices: List<Voice>, ring: Ring, scale: Scale, solo: Solo? = none }
+
+pub data Band {
+  voices: List<Voice>,
+  ring: Ring,
+  scale: Scale,
+  solo: Solo? = none,
+  passage: Passage? = none,
+}
 
 // A solo lasts for one pass, and is over if its voice is changed in any way.
 pub fn Band.soloist_at(self, time: Int) -> Hue? {
@@ -24,64 +34,71 @@ pub fn Band.is_audible(self, planet: Planet, time: Int) -> Bool {
   if @soloist_at(time) is some(hue) { planet.hue == hue } else { not planet.is_muted }
 }
 
-// A cue is a crossing that's to be heard. `voice` is an index into the band's voices.
-pub data Cue { voice: Int, crossing: Crossing }
+// Returns the course for music that goes on from `time`, with the sky at `sky_time`.
+pub fn Band.course_from(self, time: Int, sky_time: Int) -> Course {
+  claim result.sky_time(time) == sky_time
 
-pub spec fn Band.has_cue(self, cue: Cue) -> Bool {
+  // The passage repeats unless the sky is beyond it, or will be by the end of a solo.
+  claim result.repeated is none or result.repeated == @passage
+  claim if @passage is some(passage) {
+    is_solo_beyond = @solo is some(solo)
+      and @voices.has(solo.voice)
+      and solo.until - time + sky_time > passage.end()
+    (result.repeated is none) == (sky_time > passage.end() or is_solo_beyond)
+  }
+
+  // A solo is never cut short by a repeat.
+  claim every later: Int {
+    if later >= time and @soloist_at(later) is not none {
+      result.exact_behind_at(later) == time - sky_time
+    }
+  }
+
+  solo_left = if @solo is some(solo) and @soloist_at(time) is not none {
+    solo.until - time
+  } else {
+    0
+  }
+
+  repeats = @passage is some(passage) and sky_time + solo_left <= passage.end()
+  Course { behind: time - sky_time, repeated: if repeats { @passage } else { none } }
+}
+
+pub spec fn Band.has_cue(self, course: Course, cue: Cue) -> Bool {
   @voices.get(cue.voice) is some(voice)
-    and is_crossing(voice.track, @ring, cue.crossing)
-    and @is_audible(voice.planet, cue.crossing.time)
+    and course.meets(voice.track, @ring, cue)
+    and @is_audible(voice.planet, cue.time)
 }
 
 // Says that these are the band's cues after `from` and up to `to`: each once, and in order of time.
-pub spec fn Band.plays(self, cues: [Cue], from: Int, to: Int) -> Bool {
+pub spec fn Band.plays(self, course: Course, cues: [Cue], from: Int, to: Int) -> Bool {
   is_complete = every cue: Cue {
-    cues.count_of(cue) == Int(@has_cue(cue) and from < cue.crossing.time <= to)
+    cues.count_of(cue) == Int(@has_cue(course, cue) and from < cue.time <= to)
   }
 
-  is_complete and every i in 1..cues.size { cues[i - 1].crossing.time <= cues[i].crossing.time }
+  is_complete and every i in 1..cues.size { cues[i - 1].time <= cues[i].time }
 }
 
 // Advances the player, and merges its voices into the score's order.
 pub fn Band.next_cues(self, edit player: Player, heard: Int, until: Int) -> List<Cue> {
-  claim @plays(result, old player.booked, player.booked)
+  claim @plays(player.course, result, old player.booked, player.booked)
   claim player.booked == max(until, old player.booked)
   claim player.now == min(max(heard, old player.now), old player.booked)
+  claim player.course == old player.course
 
   parts = player.advance(@voices, @ring, heard, until)
   var cues = List<Cue>()
   for voice, part in parts {
     invariant every cue: Cue {
       cues.count_of(cue) == Int(
-        @has_cue(cue)
-          and old player.booked < cue.crossing.time <= player.booked
+        @has_cue(player.course, cue)
+          and old player.booked < cue.time <= player.booked
           and cue.voice < voice
       )
     }
 
-    cues.append(@audible_cues(voice, part))
+    cues.append(part.filter(cue => @is_audible(@voices[voice].planet, cue.time)))
   }
 
-  cues.sorted_by(cue => cue.crossing.time)
-}
-
-fn Band.audible_cues(self, voice: Int, part: [Crossing]) -> List<Cue> {
-  require 0 <= voice < @voices.size
-  claim every cue: Cue { result.count_of(cue) == @count_heard(cue, voice, part) }
-
-  var cues = List<Cue>()
-  for crossing in part {
-    if @is_audible(@voices[voice].planet, crossing.time) { cues.push(Cue { voice, crossing }) }
-  }
-
-  cues
-}
-
-spec fn Band.count_heard(self, cue: Cue, voice: Int, part: [Crossing]) -> Int {
-  planet = @voices.get(voice)?.planet else return 0
-  if cue.voice == voice and @is_audible(planet, cue.crossing.time) {
-    part.count_of(cue.crossing)
-  } else {
-    0
-  }
+  cues.sorted_by(cue => cue.time)
 }

@@ -1,6 +1,6 @@
-// The player moves through the sky's time, and hands out the notes to sound. It works a little
+// The player moves through the music's time, and hands out the notes to sound. It works a little
 // ahead of the playhead, so that each note can be booked for its exact moment.
-import ./crossing { Crossing, crossings, is_crossing }
+import ./course { Course, Cue }
 import ./ring { Ring }
 import ./system { Voice }
 import ./units { ticks_per_day }
@@ -32,11 +32,13 @@ pub fn Speed.micros_for(self, ticks: Int) -> Int {
 }
 
 // The playhead is at `now`, and every note up to `booked` has been handed out.
-pub type Player { pub readonly now: Int, pub readonly booked: Int }
+pub type Player { pub readonly now: Int, pub readonly booked: Int, pub readonly course: Course }
   // The playhead never passes a note that hasn't been handed out.
   claim @now <= @booked
 
-pub fn Player.new(time: Int) -> Player { Player { now: time, booked: time } }
+pub fn Player.new(time: Int, course: Course = Course {}) -> Player {
+  Player { now: time, booked: time, course }
+}
 
 // Moves the playhead on to `heard`, and returns each voice's new notes up to `until`. After a stall
 // the playhead goes no further than what was booked, so the music waits and skips nothing.
@@ -46,21 +48,25 @@ pub fn Player.advance(
   ring: Ring,
   heard: Int,
   until: Int,
-) -> List<List<Crossing>> {
+) -> List<List<Cue>> {
   claim @booked == max(until, old @booked)
   claim @now == min(max(heard, old @now), old @booked)
+  claim @course == old @course
 
   // Each call takes up just where the last one stopped, so no note is lost or doubled at any speed.
   claim result.size == voices.size
   claim every i, voice in voices {
-    every crossing: Crossing {
-      result[i].count_of(crossing)
-        == Int(is_crossing(voice.track, ring, crossing) and old @booked < crossing.time <= @booked)
+    every cue: Cue {
+      result[i].count_of(cue) == Int(
+        cue.voice == i
+          and @course.meets(voice.track, ring, cue)
+          and old @booked < cue.time <= @booked
+      )
     }
   }
 
   from = @booked
   @now = heard.clamp(@now, from)
   @booked = max(until, from)
-  voices.map(voice => crossings(voice.track, ring, from, @booked))
+  List.filled_by(voices.size, i => @course.cues(i, voices[i].track, ring, from, @booked))
 }

@@ -1,3 +1,4 @@
+import ./crossing { Crossing, crossings }
 import ./presets { Preset }
 import ./ring { angle_of, slot_angle }
 import ./system { Hue }
@@ -8,7 +9,8 @@ fn perform(voice: Voice, ring: Ring, speed: Speed, frames: [Duration], end: Int)
   while player.now < end {
     for frame in frames {
       now = min(player.now + speed.ticks_in(frame.micros()), player.booked)
-      heard.extend(player.advance([voice], ring, now, now + speed.ticks_in(150_000))[0])
+      cues = player.advance([voice], ring, now, now + speed.ticks_in(150_000))[0]
+      heard.extend(cues.map(cue => cue.crossing))
     }
   }
 

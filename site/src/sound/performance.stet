@@ -1,5 +1,6 @@
 // A performance takes the player's notes through the schedule to the speaker.
-import ../rules/band { Band, Cue }
+import ../rules/band { Band }
+import ../rules/course { Cue }
 import ../rules/player { Player, Speed }
 import ../rules/schedule { Schedule, a_wait_delays_every_note, grace, head_start, notice }
 import ./pacing { Pacing, pacing_for }
@@ -21,10 +22,12 @@ pub type Performance {
 // These are notes that the speaker has been given, and the start of each.
 pub data Booking { cues: List<Cue>, starts: List<Int> }
 
-pub fn Performance.new(band: Band) -> Performance {
-  claim result.player.booked == 0
+pub fn Performance.new(band: Band, time: Int = 0) -> Performance {
+  claim result.player.booked == time and result.player.course == band.course_from(time, time)
 
-  Performance { band, player: Player(0), schedule: Schedule(:normal) }
+  var schedule = Schedule(:normal)
+  schedule.go_on_from(time, :normal)
+  Performance { band, player: Player(time, course: band.course_from(time, time)), schedule }
 }
 
 // Takes back the notes that aren't about to begin, and puts the playhead just past those that are.
@@ -32,7 +35,7 @@ pub fn Performance.new(band: Band) -> Performance {
 pub fn Performance.pause(edit self) -> Int {
   claim was_cut(old @schedule, result, @player.now) and @player.booked == @player.now
   claim @schedule.starts_afresh(old @schedule, result) and @schedule.speed == old @schedule.speed
-  claim identical(@band, old @band)
+  claim identical(@band, old @band) and @player.course == old @player.course
 
   // It asks for the cut at once, or at the start of music that's waiting to begin.
   claim before Speaker.take_back(after) {
@@ -41,7 +44,7 @@ pub fn Performance.pause(edit self) -> Int {
 
   moment = Speaker.take_back(max(read_clock() + grace, @schedule.origin_start))
   @schedule.cut_at(moment)
-  @player = Player(@schedule.reached)
+  @player = Player(@schedule.reached, course: @player.course)
   moment
 }
 
@@ -50,37 +53,43 @@ pub fn Performance.set_band(edit self, band: Band) -> Int {
   claim @schedule.starts_afresh(old @schedule, result) and @schedule.speed == old @schedule.speed
   claim identical(@band, band)
 
+  // The sky stays where the cut found it, in whichever round that was.
+  claim @player.course == band.course_from(@player.now, (old @player.course).sky_time(@player.now))
+
   moment = @pause()
   @band = band
+  now = @player.now
+  @player = Player(now, course: band.course_from(now, @player.course.sky_time(now)))
   moment
 }
 
 pub fn Performance.set_speed(edit self, speed: Speed) -> Int {
   claim was_cut(old @schedule, result, @player.now) and @player.booked == @player.now
   claim @schedule.starts_afresh(old @schedule, result) and @schedule.speed == speed
-  claim identical(@band, old @band)
+  claim identical(@band, old @band) and @player.course == old @player.course
 
   moment = @pause()
   @schedule.go_on_from(@player.now, speed)
   moment
 }
 
-// This jumps in silence, without sounding the notes on the way.
+// This jumps in silence, without sounding the notes on the way. It brings the music's time back
+// to the sky's.
 pub fn Performance.jump(edit self, time: Int) -> Int {
   claim was_taken_back(result) and @player.now == @player.booked == time
   claim @schedule.starts_afresh(old @schedule, result) and @schedule.speed == old @schedule.speed
-  claim identical(@band, old @band)
+  claim identical(@band, old @band) and @player.course == @band.course_from(time, time)
 
   moment = @pause()
   @schedule.go_on_from(time, @schedule.speed)
-  @player = Player(time)
+  @player = Player(time, course: @band.course_from(time, time))
   moment
 }
 
 // Books the notes that are coming up. `elapsed` is the page's microseconds since the last step.
 pub fn Performance.step(edit self, elapsed: Int) -> Booking {
   // The speaker gets the band's next notes, from just where the last step stopped, and no others.
-  claim @band.plays(result.cues, old @player.booked, @player.booked)
+  claim @band.plays(@player.course, result.cues, old @player.booked, @player.booked)
   claim was_played(Speaker.play.calls, @band, result.cues, result.starts)
 
   // They start in that order, after all that was booked before.
@@ -88,7 +97,7 @@ pub fn Performance.step(edit self, elapsed: Int) -> Booking {
 
   // The schedule goes on knowing which notes start after any moment, so they can be taken back.
   claim @schedule.follows(old @schedule) and result.starts.size == result.cues.size
-  claim every i, cue in result.cues { @schedule.has_note(cue.crossing.time, result.starts[i]) }
+  claim every i, cue in result.cues { @schedule.has_note(cue.time, result.starts[i]) }
 
   // No note is sent too late to start on time, however long the one before it took.
   claim before Speaker.play(_, start) {
@@ -118,6 +127,7 @@ pub fn Performance.step(edit self, elapsed: Int) -> Booking {
 
   claim old @player.now <= @player.now <= old @player.booked <= @player.booked
   claim @schedule.speed == old @schedule.speed and identical(@band, old @band)
+  claim @player.course == old @player.course
 
   Pacing { lead, haste } = pacing_for(@band, @schedule.speed)
   clock = read_clock()
@@ -148,14 +158,14 @@ fn read_clock() -> Int { Speaker.clock() else Clock.monotonic_micros() }
 // The page can stall between any two notes, so the clock is read afresh for each. They go in the
 // score's order, so that all the voices wait at the same place.
 fn book(edit schedule: Schedule, band: Band, cues: [Cue], haste: Int) -> List<Int> {
-  proved require every cue in cues { cue.crossing.time >= schedule.reached }
-  proved require every i in 1..cues.size { cues[i - 1].crossing.time <= cues[i].crossing.time }
-  claim schedule.reached == (cues.last()?.crossing.time else old schedule.reached)
+  proved require every cue in cues { cue.time >= schedule.reached }
+  proved require every i in 1..cues.size { cues[i - 1].time <= cues[i].time }
+  claim schedule.reached == (cues.last()?.time else old schedule.reached)
   claim was_played(Speaker.play.calls, band, cues, result)
   claim are_in_order(old schedule.end(), result, schedule.end())
   claim has_only_waited(old schedule, schedule) and schedule.follows(old schedule)
   claim result.size == cues.size
-  claim every i, cue in cues { schedule.has_note(cue.crossing.time, result[i]) }
+  claim every i, cue in cues { schedule.has_note(cue.time, result[i]) }
   claim if is_clock_within(old schedule.end() - notice) {
     keeps_time(old schedule, schedule, cues, result)
   }
@@ -163,17 +173,17 @@ fn book(edit schedule: Schedule, band: Band, cues: [Cue], haste: Int) -> List<In
   for cue in cues { Speaker.prepare(tone_for(band, cue, haste).sound) }
   var starts = List<Int>()
   for at, cue in cues {
-    invariant schedule.reached == (cues[..at].last()?.crossing.time else old schedule.reached)
+    invariant schedule.reached == (cues[..at].last()?.time else old schedule.reached)
     invariant are_in_order(old schedule.end(), starts, schedule.end())
     invariant has_only_waited(old schedule, schedule) and schedule.follows(old schedule)
     invariant starts.size == at
-    invariant every i, start in starts { schedule.has_note(cues[i].crossing.time, start) }
+    invariant every i, start in starts { schedule.has_note(cues[i].time, start) }
     invariant if is_clock_within(old schedule.end() - notice) {
       keeps_time(old schedule, schedule, cues[..at], starts)
     }
 
     tone = tone_for(band, cue, haste)
-    start = schedule.reach(cue.crossing.time, read_clock())
+    start = schedule.reach(cue.time, read_clock())
     Speaker.play(tone, start)
     starts.push(start)
   }
@@ -246,7 +256,7 @@ spec fn has_only_waited(before: Schedule, after: Schedule) -> Bool {
 spec fn keeps_time(before: Schedule, after: Schedule, cues: [Cue], starts: [Int]) -> Bool {
   after.is_in_step_with(before)
     and cues.size == starts.size
-    and every i, cue in cues { starts[i] == before.start_of(cue.crossing.time) }
+    and every i, cue in cues { starts[i] == before.start_of(cue.time) }
 }
 
 pub spec fn are_in_order(first: Int, starts: [Int], last: Int) -> Bool {

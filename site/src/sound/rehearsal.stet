@@ -1,6 +1,7 @@
 // The page doesn't use this. It joins a performance's claims into ones about all that follows a
 // change of band, with any presses in any order, and whatever the clock says.
-import ../rules/band { Band, Cue }
+import ../rules/band { Band }
+import ../rules/course { Course, Cue }
 import ../rules/player { Speed }
 import ./performance { Booking, Performance, was_played }
 import ./speaker { Speaker }
@@ -23,7 +24,7 @@ pub fn rehearse(edit performance: Performance, band: Band, moves: [Move]) -> Reh
   claim result.kept.is_in_order()
 
   // Since the playhead landed, the speaker has kept each note once, in the score's order.
-  claim result.kept.is_score_of(band, performance.player.booked)
+  claim result.kept.is_score_of(band, performance.player.course, performance.player.booked)
 
   _ = performance.set_band(band)
   var cues = List<Cue>(), starts = List<Int>()
@@ -54,13 +55,13 @@ fn Kept.step(edit self, edit performance: Performance, elapsed: Int) -> Booking 
   booking = performance.step(elapsed)
   spec schedule = performance.schedule
   prove @earlier.all(note => note.start <= schedule.origin_start)
-  prove every cue in booking.cues { cue.crossing.time > old performance.player.booked }
+  prove every cue in booking.cues { cue.time > old performance.player.booked }
   for at, cue in booking.cues {
     invariant identical(self, Kept { ..old self, latest: @latest })
     invariant @is_in_order() and are_in_score_order(@latest)
-    invariant @latest.all(note => schedule.has_note(note.cue.crossing.time, note.start))
+    invariant @latest.all(note => schedule.has_note(note.cue.time, note.start))
     invariant at == booking.cues.size or every note in @latest {
-      note.start <= booking.starts[at] and note.cue.crossing.time <= booking.cues[at].crossing.time
+      note.start <= booking.starts[at] and note.cue.time <= booking.cues[at].time
     }
 
     invariant every other: Cue {
@@ -108,9 +109,9 @@ spec fn are_sorted(notes: [Given]) -> Bool {
   }
 }
 
-spec fn Kept.is_score_of(self, band: Band, to: Int) -> Bool {
+spec fn Kept.is_score_of(self, band: Band, course: Course, to: Int) -> Bool {
   is_complete = every cue: Cue {
-    times_given(@latest, cue) == Int(band.has_cue(cue) and @landed_at < cue.crossing.time <= to)
+    times_given(@latest, cue) == Int(band.has_cue(course, cue) and @landed_at < cue.time <= to)
   }
 
   is_complete and are_in_score_order(@latest)
@@ -118,17 +119,15 @@ spec fn Kept.is_score_of(self, band: Band, to: Int) -> Bool {
 
 spec fn are_in_score_order(notes: [Given]) -> Bool {
   every later in 0..notes.size {
-    every first in 0..later {
-      notes[first].cue.crossing.time <= notes[later].cue.crossing.time
-    }
+    every first in 0..later { notes[first].cue.time <= notes[later].cue.time }
   }
 }
 
 spec fn Kept.agrees_with(self, performance: Performance) -> Bool {
   schedule = performance.schedule
   @is_in_order()
-    and @is_score_of(performance.band, performance.player.booked)
+    and @is_score_of(performance.band, performance.player.course, performance.player.booked)
     and @landed_at <= schedule.origin_time
     and @earlier.all(note => note.start <= schedule.origin_start)
-    and @latest.all(note => schedule.has_note(note.cue.crossing.time, note.start))
+    and @latest.all(note => schedule.has_note(note.cue.time, note.start))
 }

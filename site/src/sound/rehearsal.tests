@@ -1,4 +1,5 @@
 import ../rules/crossing { crossings }
+import ../rules/passage { Passage }
 import ../rules/presets { Preset }
 import ../rules/units { ticks_per_day }
 import ./speaker { Tone }
@@ -45,5 +46,31 @@ test "any presses can be played through, on any clock" (presses: Presses, gaps: 
   for i, voice in band.voices {
     expect done.latest.filter(note => note.cue.voice == i).map(note => note.cue.crossing)
       == crossings(voice.track, piece.ring, done.landed_at, booked)
+  }
+}
+
+test "whole rounds follow each other, through any pauses and new speeds, on any clock" (
+  presses: Presses,
+  gaps: List<u8>,
+) with Speaker = Unsteady { gaps } {
+  piece = Preset.nocturne.piece()
+  passage = Passage { from: 90, to: 102 }
+  band = Band { voices: piece.system.voices(), ring: piece.ring, scale: piece.scale, passage }
+  moves = presses.map(press => match press {
+    :pause => Move.pause
+    :speed(speed) => Move.set_speed(speed)
+    else => Move.step(0)
+  })
+
+  var performance = Performance(band, time: passage.start())
+  kept = rehearse(edit performance, band, moves + [Move.step(0)]).kept.latest
+  round = band.voices
+    .flat_map(voice => crossings(voice.track, piece.ring, passage.start(), passage.end()))
+    .sorted_by(note => note.time)
+  rounds = (performance.player.booked - passage.start()) / passage.length()
+  expect 5 * rounds <= kept.size <= 5 * (rounds + 1)
+  for i, note in kept {
+    expect note.cue.crossing == round[i % 5]
+    expect note.cue.time == round[i % 5].time + i / 5 * passage.length()
   }
 }

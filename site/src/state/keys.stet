@@ -33,7 +33,7 @@ pub fn press(event: KeyEvent) {
 fn run(chosen: Action) {
   match chosen {
     :toggle => transport.toggle()
-    :rewind => transport.seek(0)
+    :rewind => transport.rewind()
     :travel(days) => transport.seek(transport.now + days * ticks_per_day)
     :next_home => move_home_outward()
     :undo => studio.step_back()

@@ -28,6 +28,7 @@ pub live piece = @draft else @settled
 pub live system = @piece.system
 pub live ring = @piece.ring
 pub live scale = @piece.scale
+pub live passage = @piece.passage
 pub live home = @system.home()
 pub live planets = @system.outward()
 pub live voices = @system.voices()

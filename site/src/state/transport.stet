@@ -12,8 +12,9 @@ import ../sound/waves { Sound }
 import ./studio
 
 var solo: Solo? = none
-live band = Band { voices: studio.voices, ring: studio.ring, scale: studio.scale, solo: @solo }
-var performance = Performance(@band)
+live band = Band { voices: studio.voices, ring: studio.ring, scale: studio.scale, solo: @solo, passage: studio.passage }
+
+var performance = Performance(@band, time: studio.piece.start())
 var last_step = Clock.monotonic()
 
 // This is the tick at which the sound last turned, until a frame has shown the playhead there.
@@ -22,25 +23,27 @@ var turned_at: Int? = none
 pub var is_playing = false
 pub var is_waiting_for_sound = false
 
-// A note is remembered for a while of the sky's time, so it stays when the sky stands still.
+// A note is remembered for a while of the music's time, so it stays when the sky stands still.
 pub const memory_time = 10 * ticks_per_day
 
-pub data Played { hue: Hue, crossing: Crossing }
+pub data Played { hue: Hue, time: Int, crossing: Crossing }
 
 // These are the latest notes that the speaker was given, some of which are still to sound.
 var played = List<Played>()
-pub live just_heard = @played.filter(note => @now - memory_time < note.crossing.time <= @now)
+pub live just_heard = @played.filter(note => @music_time - memory_time < note.time <= @music_time)
 
 pub live speed = @performance.schedule.speed
 
 // The music comes first, so the page draws less while this is true.
 pub live is_hurrying = @is_playing and @speed.is_hurried()
 
-pub live now = @turned_at else @performance.player.now
+// The music's time counts on through each repeat, while `now` goes back with the sky.
+pub live music_time = @turned_at else @performance.player.now
+pub live now = @performance.player.course.sky_time(@music_time)
 pub live day = to_days(@now)
-pub live soloist = @band.soloist_at(@now)
+pub live soloist = @band.soloist_at(@music_time)
 
-pub fn is_audible(planet: Planet, time: Int) -> Bool { @band.is_audible(planet, time) }
+pub fn is_audible(planet: Planet) -> Bool { @band.is_audible(planet, @music_time) }
 
 pub fn play() {
   Speaker.wake()
@@ -67,6 +70,8 @@ pub fn seek(time: Int) {
   @solo = none
 }
 
+pub fn rewind() { seek(studio.piece.start()) }
+
 pub fn toggle_solo(voice: Voice, reversal: Reversal) {
   if @soloist == voice.planet.hue {
     @solo = none
@@ -90,7 +95,7 @@ fn turn(make_change: fn(edit Performance) -> Int) {
   var turned = @performance
   _ = make_change(edit turned)
   @performance = turned
-  @played.retain(note => note.crossing.time <= turned.player.now)
+  @played.retain(note => note.time <= turned.player.now)
   follow_frames.restart()
   show_turn()
 }
@@ -116,9 +121,10 @@ fn step() {
   @last_step = moment
 
   forgotten = stepped.player.now - memory_time
-  @played.retain(note => note.crossing.time > forgotten)
+  @played.retain(note => note.time > forgotten)
   for cue in booking.cues {
-    @played.push(Played { hue: stepped.band.voices[cue.voice].planet.hue, crossing: cue.crossing })
+    hue = stepped.band.voices[cue.voice].planet.hue
+    @played.push(Played { hue, time: cue.time, crossing: cue.crossing })
   }
 }
 
@@ -135,13 +141,17 @@ task forget_solo {
 task start_link {
   restart on studio.linked
 
-  if studio.linked is not none { seek(0) }
+  if studio.linked is not none { rewind() }
 }
 
 task follow_band {
   restart on @band
 
+  was = @performance.band.passage
   turn(it => it.set_band(@band))
+  if studio.passage is some(passage) and was != passage and not passage.holds_playhead(@now) {
+    rewind()
+  }
 }
 
 task follow_frames {

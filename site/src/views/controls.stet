@@ -17,7 +17,7 @@ pub view Controls() {
       class="ghost icon"
       aria-label="Back to the start"
       data-tip="Back to the start"
-      on.click={transport.seek(0)}
+      on.click={transport.rewind()}
     >
       <Icon name={icons.skip_back}/>
     </button>

@@ -42,9 +42,9 @@ view Stretch(voice: Voice) {
 }
 
 view Ripples() {
-  for note in transport.just_heard key (note.hue, note.crossing.time, note.crossing.mark) {
+  for note in transport.just_heard key (note.hue, note.time, note.crossing.mark) {
     crossing = note.crossing
-    age = F64(transport.now - crossing.time) / F64(transport.memory_time)
+    age = F64(transport.music_time - note.time) / F64(transport.memory_time)
     <g
       class="ripple {note.hue.name}"
       style.color={note.hue.color}

@@ -112,7 +112,7 @@ view VoiceLane(voice: Voice) {
 
   <div
     class="lane {planet.hue.name}"
-    class.silent={not transport.is_audible(planet, transport.now)}
+    class.silent={not transport.is_audible(planet)}
     style.color={planet.hue.color}
   >
     <div class="label">

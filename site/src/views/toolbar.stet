@@ -11,7 +11,7 @@ import ./link { ShareButton }
 
 fn start_from(piece: Piece) {
   studio.turn_to(piece)
-  transport.seek(0)
+  transport.seek(piece.start())
 }
 
 fn summary(piece: Piece) -> Text {
