@@ -40,7 +40,7 @@ fn direction_of(corner: Str) -> F64 {
 test "every panel fits a phone, and so do the controls" {
   tab = open_tab("/")
   tab.resize(360, 740)
-  for topic in ["Coming reversals", "Planets", "Notes"] {
+  for topic in ["Coming reversals", "Planets", "Notes", "Passage"] {
     tab.click(topic)
     expect not tab.overflows_horizontally(css("html"))
   }

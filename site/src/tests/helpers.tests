@@ -72,6 +72,13 @@ pub fn choose(tab: BrowserTab, title: Str) {
   tab.click(css("[role=menuitem]", showing: title))
 }
 
+pub fn set_passage(tab: BrowserTab, from: Str, to: Str) {
+  tab.click("Passage")
+  tab.type("From", from)
+  tab.type("To", to)
+  tab.click("Set")
+}
+
 pub fn saved_piece(tab: BrowserTab) -> Piece {
   json.try_decode<Piece>(tab.stored(:local, "piece") else "") else panic("no piece is saved")
 }

@@ -1,5 +1,6 @@
 import widgets/tabs
 import ./closeup { Closeup }
+import ./passage { PassagePanel }
 import ./planets { Planets }
 import ./reversals { Reversals }
 
@@ -7,6 +8,7 @@ table Topic | label: Str {
   reversals | "Coming reversals"
   planets   | "Planets"
   notes     | "Notes"
+  passage   | "Passage"
 }
 
 pub view Panels() {
@@ -27,6 +29,7 @@ pub view Panels() {
         :reversals => <Reversals/>
         :planets => <Planets/>
         :notes => <Closeup/>
+        :passage => <PassagePanel/>
       }
     </tabs.Panel>
   </div>

@@ -8,6 +8,7 @@ import ../state/studio
 import ../state/transport
 import ./help { Help }
 import ./link { ShareButton }
+import ./words { days_of_passage }
 
 fn start_from(piece: Piece) {
   studio.turn_to(piece)
@@ -16,7 +17,8 @@ fn start_from(piece: Piece) {
 
 fn summary(piece: Piece) -> Text {
   notes = piece.ring.notes().size.with_noun("note", "notes")
-  "{notes} and {piece.system.outward().size} planets, from {piece.system.home().name}"
+  repeats = piece.passage.map(passage => ", repeating {days_of_passage(passage)}") else ""
+  "{notes} and {piece.system.outward().size} planets, from {piece.system.home().name}{repeats}"
 }
 
 view PieceItem(piece: Piece, title: Str, blurb: Str) {
