@@ -40,6 +40,7 @@ pub live is_hurrying = @is_playing and @speed.is_hurried()
 // The music's time counts on through each repeat, while `now` goes back with the sky.
 pub live music_time = @turned_at else @performance.player.now
 pub live now = @performance.player.course.sky_time(@music_time)
+pub live coming_repeat = @performance.player.course.repeated?.end()
 pub live day = to_days(@now)
 pub live soloist = @band.soloist_at(@music_time)
 

@@ -1,12 +1,12 @@
 // Every round sounds just the passage's notes, each once, in the score's order and rhythm.
 import json
-import test_tabs { BrowserTab, css, open_blank_tab }
+import test_tabs { BrowserTab, css, open_blank_tab, open_tab }
 import ../rules/passage { Passage }
 import ../rules/piece { Piece }
 import ../rules/presets { Preset }
 import ../rules/system { Hue }
 import ../sound/speaker { Speaker }
-import ./helpers { ember_pass, signed_hertz, text_of }
+import ./helpers { ember_pass, number_in, place_of, saved_piece, signed_hertz, text_of }
 import ./recorder { Recorder, day_shown, listen, tune }
 
 with test_tabs, Speaker = Recorder { began: Clock.monotonic() }
@@ -130,4 +130,79 @@ test "a note's ripple lasts through the repeat" {
   tab.click("Pause")
   expect day_shown(tab) == 90
   expect tab.count(css(".ripple.moss")) == 1 and tab.count(css(".ripple.amber")) == 2
+}
+
+test "Repeat plays a pass from its start with all the voices, round after round" {
+  set_time_limit(5m)
+  tab = open_tab("/")
+  tab.set_frame_rate(2)
+  tab.click("32×")
+  tab.click("Repeat Ember's pass")
+  expect saved_piece(tab).passage == Passage { from: 5, to: 197 } and day_shown(tab) == 5
+  listen(25ms + 20 * 500ms)
+  tab.click("Pause")
+  listen(25ms)
+  notes = Speaker.sounded
+  expect notes.size == 1720 and tune(:ember)[..15] == ember_pass
+  expect [Hue.amber, Hue.moss, Hue.ember, Hue.iris].map(hue => tune(hue).size / 20)
+    == [41, 16, 15, 14]
+  for i in 86..notes.size {
+    expect notes[i].tone == notes[i - 86].tone and notes[i].start - notes[i - 86].start == 500ms
+  }
+}
+
+test "Repeat ends a solo, and goes to the start even if the playhead is inside" {
+  tab = open_nocturne(5, 197, "1×")
+  tab.click("Hear Ember alone")
+  listen(500ms)
+  tab.click("Repeat Ember's pass")
+  expect day_shown(tab) == 5 and text_of(tab, ".lane.silent strong") == ""
+  expect tab.is_visible("Pause") and tab.is_disabled("Undo")
+}
+
+test "a pass beyond the last day that's allowed isn't repeated, and the page says why" {
+  tab = open_nocturne(999_990, 1_000_000, "1×")
+  tab.click("Repeat Moss's pass")
+  expect tab.has_text(css(".toast"), "must be between −1,000,000 and 1,000,000.")
+  expect saved_piece(tab).passage?.from == 999_990 and tab.is_visible("Play")
+}
+
+test "a lane counts down only to a reversal that begins before the coming repeat" {
+  tab = open_nocturne(5, 197, "1×")
+  expect text_of(tab, ".lane.ember small") == "turns in 59 days"
+  expect text_of(tab, ".lane.moss small") == "turns after the repeat"
+
+  // No repeat is coming beyond To, or in a solo that will end there.
+  if each(true, false) {
+    for _ in 0..20 { tab.press("l") }
+    expect text_of(tab, ".lane.moss small") == "turns in 49 days"
+  } else {
+    tab.click("Hear Moss alone")
+    expect text_of(tab, ".lane.moss small").starts_with("turns in")
+  }
+}
+
+// Returns the day of the score that's at this x of the passage's marks.
+fn day_at(tab: BrowserTab, x: F64) -> F64 {
+  now = number_in(tab, ".ruler g", "data-tick") / 86_400_000.0
+  (now + (place_of(tab, ".passage g").0 + x - 150.0) / 1.3).round_to(1)
+}
+
+test "the score marks both ends and dims all that's outside, even while it hurries" {
+  tab = open_nocturne(60, 344, each("1×", "32×"))
+  tab.click("Play")
+  listen(500ms)
+  (from, to) = (number_in(tab, ".passage .from", "x1"), number_in(tab, ".passage .to", "x1"))
+  expect day_at(tab, to) == 344.0 and day_at(tab, from) == 60.0
+  (left, right) = (number_in(tab, ".before", "x"), number_in(tab, ".beyond", "x"))
+  expect (left + number_in(tab, ".before", "width")).is_near(from, 0.01) and right == to
+  slide = place_of(tab, ".passage g").0
+  expect slide + left <= 0.0 and slide + right + number_in(tab, ".beyond", "width") >= 1100.0
+
+  // The ruler still counts in hundreds.
+  expect day_at(tab, number_in(tab, ".ruler text:nth-of-type(3)", "x") - 5.0).floor_mod(100.0)
+    == 0.0
+  tab.click("Passage")
+  tab.click("Clear")
+  expect tab.count(css(".passage")) == 0
 }

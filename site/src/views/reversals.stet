@@ -1,16 +1,29 @@
 // This panel lists each voice's next reversal, and the phrase that it will retrace.
 import icons { Icon }
+import widgets/toasts
 import ../rules/constellation { constellation_at }
-import ../rules/reversal { reversal_at }
+import ../rules/passage { passage_around }
+import ../rules/reversal { Reversal, reversal_at }
 import ../rules/system { Voice }
 import ../state/studio
 import ../state/transport
-import ./words { days_of }
+import ./words { days_of, reason_for }
 
 pub view Reversals() {
   <ul class="reversals">
     for voice in studio.voices key voice.planet.hue { <ReversalRow voice={voice}/> }
   </ul>
+}
+
+fn repeat(reversal: Reversal) {
+  passage = passage_around(reversal.enters, reversal.leaves) catch refusal {
+    toasts.show("This pass can't be repeated. {reason_for(refusal)}", kind: :error)
+    return
+  }
+
+  studio.change(it => it.passage = passage)
+  transport.seek(passage.start())
+  transport.play()
 }
 
 view ReversalRow(voice: Voice) {
@@ -49,6 +62,14 @@ view ReversalRow(voice: Voice) {
       on.click={transport.toggle_solo(voice, @reversal)}
     >
       <Icon name={icons.headphones}/>"Hear alone"
+    </button>
+    <button
+      class="small"
+      aria-label="Repeat {planet.name}'s pass"
+      data-tip="Play this pass over and over, with the other voices"
+      on.click={repeat(@reversal)}
+    >
+      <Icon name={icons.repeat}/>"Repeat"
     </button>
   </li>
 }

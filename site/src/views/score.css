@@ -20,6 +20,11 @@ text { font-size: 11px; }
 .pass rect { fill-opacity: 0.15; stroke: currentColor; stroke-opacity: 0.7; stroke-dasharray: 3 3; }
 .pass polyline { fill: none; stroke: currentColor; stroke-opacity: 0.55; }
 
+/* This lies over the ruler and all the lanes. */
+.passage { position: absolute; inset: 0; width: 1100px; height: 100%; color: var(--starlight); }
+.passage rect { fill: var(--background); fill-opacity: 0.62; }
+.passage line { stroke: currentColor; stroke-opacity: 0.8; }
+
 /* What has been played fades out toward the names, and its right edge is the playhead. */
 .past {
   position: absolute;

@@ -1,13 +1,14 @@
 // The scrolling score has a lane for each voice, with time running from left to right.
 import ../rules/crossing { Crossing }
 import ../rules/orbit { Point }
+import ../rules/passage { Passage }
 import ../rules/score { Pass, lane_of, outline_of }
 import ../rules/system { Voice }
 import ../rules/units { ticks_per_day, to_days, to_ticks }
 import ../state/studio
 import ../state/transport
 import ./shapes { moved_to, pair }
-import ./words { countdown, day_number, days_of }
+import ./words { countdown, day_number, days_of, days_of_passage }
 
 // These are in pixels. A narrow window shows less of the width, at the same size.
 const width = 1100.0
@@ -31,7 +32,8 @@ fn is_drag_from(start: Point, event: PointerEvent) -> Bool {
   across > (if event.touch { max(finger_slack, down) } else { mouse_slack })
 }
 
-live page_start = transport.now.floor_div(page_time) * page_time
+// The pages are counted from the passage's start, so a short one isn't laid out in every round.
+live page_start = transport.now - (transport.now - studio.piece.start()).floor_mod(page_time)
 live first_time = @page_start - pages_behind * page_time
 live last_time = @page_start + pages_ahead * page_time
 live slide = moved_to(Point { x: playhead - x_of(transport.now), y: 0.0 })
@@ -76,6 +78,7 @@ pub view Score() {
     >
       <Ruler/>
       for voice in studio.voices key voice.planet.hue { <VoiceLane voice={voice}/> }
+      if studio.passage is some(passage) { <PassageMarks passage={passage}/> }
       <div class="past" style.width="{playhead}px"></div>
     </div>
     <p class="legend muted">
@@ -90,11 +93,26 @@ pub view Score() {
 view Ruler() {
   <svg class="ruler" viewBox="0 0 {width} 22" width={width} height="22" aria-hidden="true">
     <g transform={@slide} data-tick={transport.now}>
-      for page in -pages_behind..pages_ahead {
-        time = @page_start + page * page_time
+      for page in 0..pages_behind + pages_ahead {
+        time = (@first_time.ceil_div(page_time) + page) * page_time
         <path d="M{x_of(time)},8 v14"/>
         <text x={x_of(time) + 5.0} y="16">"day {day_number(time)}"</text>
       }
+    </g>
+  </svg>
+}
+
+view PassageMarks(passage: Passage) {
+  (first, last) = (x_of(@first_time), x_of(@last_time))
+  (from, to) = (x_of(passage.start()).clamp(first, last), x_of(passage.end()).clamp(first, last))
+
+  <svg class="passage" role="img" aria-label="The passage is {days_of_passage(passage)}">
+    <g transform={@slide}>
+      <rect class="before" x={first} width={from - first} height="100%"/>
+      <rect class="beyond" x={to} width={last - to} height="100%"/>
+      <line class="from" x1={from} x2={from} y2="100%"/>
+      <line class="to" x1={to} x2={to} y2="100%"/>
+      <path d="M{from},0 h7 l-7,8Z M{to},0 h-7 l7,8Z"/>
     </g>
   </svg>
 }
@@ -117,7 +135,7 @@ view VoiceLane(voice: Voice) {
   >
     <div class="label">
       <strong>{planet.name}</strong>
-      <small class.turned={@next.has_time(transport.now)}>{countdown(@next, transport.now)}</small>
+      <small class.turned={@next.has_time(transport.now)}>{countdown(@next, transport.now, transport.coming_repeat)}</small>
     </div>
     <svg
       viewBox="0 0 {width} {lane_height}"

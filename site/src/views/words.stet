@@ -32,8 +32,9 @@ pub fn reason_for(refusal: Refusal) -> Text {
 }
 
 // `stretch` is the one that's under way at `now`, or else the next.
-pub fn countdown(stretch: Leg, now: Int) -> Text {
+pub fn countdown(stretch: Leg, now: Int, coming_repeat: Int?) -> Text {
   if stretch.has_time(now) { return "going backward" }
+  if coming_repeat is some(time) and stretch.start >= time { return "turns after the repeat" }
   "turns in {(stretch.start - now).ceil_div(ticks_per_day).with_noun("day", "days")}"
 }
 
