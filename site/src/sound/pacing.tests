@@ -1,8 +1,10 @@
 import ../rules/orbit { Orbit }
+import ../rules/passage { Passage }
 import ../rules/piece { Piece }
 import ../rules/player { Player }
 import ../rules/presets { Preset }
 import ../rules/system { Hue, Planet, system_of }
+import ../rules/units { degree }
 
 fn band_of(piece: Piece) -> Band {
   Band { voices: piece.system.voices(), ring: piece.ring, scale: piece.scale }
@@ -29,10 +31,31 @@ test "the fullest skies never give the browser too many notes at once" {
 }
 
 fn most_notes_in(band: Band, speed: Speed, micros: Int) -> Int {
-  var player = Player(0), most = 0
+  var player = Player(0, course: band.course_from(0, 0)), most = 0
   for span in 1..=6 {
     most = max(most, band.next_cues(edit player, 0, speed.ticks_in(span * micros)).size)
   }
 
   most
+}
+
+test "nor does a short passage in which every planet crosses the ring's only notes" {
+  (speed, tune) = (each(Speed.all), each("0", "9"))
+
+  // On day 0, all five are behind the Sun, where they move fastest.
+  radii = [30, 35, 41, 48, 56, 65]
+  planets = List.filled_by(6, i => Planet(Hue.all[i], Orbit {
+    radius: radii[i],
+    phase: if i == 0 { 180 * degree } else { 0 },
+  }))
+
+  var piece = Preset.blank.piece()
+  piece.system = system_of(planets, :iris) else panic("they're well apart")
+  piece.ring.pin_tune(0, tune.repeat(18))
+  band = Band { ..band_of(piece), passage: Passage { from: 0, to: 10 } }
+
+  Pacing { lead, haste } = pacing_for(band, speed)
+  ring_time = 2e6 * middle_hertz / band.scale.hertz(tune.to_int() else 0) / F64(haste)
+  expect most_notes_in(band, speed, lead) <= 850 and haste <= 128
+  expect most_notes_in(band, speed, ring_time.to_int_clamped()) <= 280
 }

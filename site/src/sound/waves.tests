@@ -3,7 +3,7 @@ fn peak(wave: [F32]) -> F64 { wave.map(sample => F64(sample).abs()).max() else 0
 test "every sound can be heard, and neither clips nor clicks" {
   for instrument in Instrument.all {
     for heading in Heading.all {
-      for haste in [1, 2, 4, 8, 16, 32, 64] {
+      for haste in [1, 2, 4, 8, 16, 32, 64, 128] {
         wave = Sound { instrument, heading, haste }.wave()
         expect 0.2 < peak(wave) <= 1.0
         expect wave[0] == 0.0 and peak(wave[wave.size - 10..]) < 0.001
