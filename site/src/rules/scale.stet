@@ -17,6 +17,9 @@ pub fn Scale.hertz(self, pitch: Pitch) -> F64 {
   440.0 * (F64(@semitones_above_d4(pitch) - 7) / 12.0).exp2()
 }
 
+// MIDI numbers its keys in semitones, and D4 is 62.
+pub fn Scale.midi_key(self, pitch: Pitch) -> Int { 62 + @semitones_above_d4(pitch) }
+
 // An octave's number changes at C, which is two semitones below D.
 pub fn Scale.note_name(self, pitch: Pitch) -> Text {
   above = @semitones_above_d4(pitch)
