@@ -12,6 +12,7 @@ import ./views/homes { HomeChooser }
 import ./views/toolbar { Toolbar }
 import ./views/link { LinkNotice }
 import ./views/panels { Panels }
+import ./views/saving { SavingProgress }
 import ./views/score { Score }
 import ./views/sky { Sky }
 
@@ -49,6 +50,7 @@ view Page() {
         <Panels/>
       </div>
     </main>
+    <SavingProgress/>
     <dialog.ConfirmDialog/>
     <tooltips.Tooltips/>
     <toasts.ToastList/>

@@ -1,7 +1,8 @@
-// This panel sets the days that repeat.
+// This panel sets the days that repeat, and saves them.
 import ../rules/passage { End, Refusal, read_passage }
 import ../state/studio
 import ../state/transport
+import ./saving { SaveButtons }
 import ./words { days_of_passage, reason_for, seconds_of }
 
 pub view PassagePanel() {
@@ -55,4 +56,5 @@ pub view PassagePanel() {
       "There's no passage. Type its first and last days, or press Repeat beside a coming reversal."
     }
   </p>
+  <SaveButtons/>
 }
