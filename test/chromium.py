@@ -1,5 +1,5 @@
 """Opens the built page in Chromium, for the scripts beside this file."""
-import functools, http.server, json, os, shutil, subprocess, tempfile, threading
+import functools, http.server, json, os, pathlib, shutil, subprocess, tempfile, threading, time
 
 HELPERS = """
 window.sleep = ms => new Promise(wake => setTimeout(wake, ms));
@@ -10,6 +10,15 @@ window.press = async label => {
   await until(find);
   find().click();
 };
+window.setPassage = async (...days) => {
+  await press("^Passage");
+  await until(() => document.querySelector("form input"));
+  for (const [i, field] of document.querySelectorAll("form input").entries()) {
+    field.value = days[i];
+    field.dispatchEvent(new Event("input", { bubbles: true }));
+  }
+  await press("^Set$");
+};
 """
 
 
@@ -18,8 +27,21 @@ class Site(http.server.SimpleHTTPRequestHandler):
         pass
 
 
-def run_in_page(setup, script, link="", slowdown=1):
-    """Runs `setup` before the page loads, and then `script`, whose result it returns."""
+def read_downloads(folder, count):
+    """Waits for at least this many files, and returns each one's bytes by its name."""
+    for _ in range(600):
+        names = [file.name for file in folder.iterdir()]
+        if len(names) >= count and all(name.endswith((".wav", ".mid")) for name in names):
+            return {name: (folder / name).read_bytes() for name in names}
+        time.sleep(0.1)
+    raise AssertionError(f"only {names} were downloaded")
+
+
+def run_in_page(setup, script, link="", slowdown=1, downloads=None, seconds=120):
+    """Runs `setup` before the page loads, and then `script`, whose result it returns.
+
+    If it's told how many `downloads` to wait for, it returns those too.
+    """
     with tempfile.TemporaryDirectory(ignore_cleanup_errors=True) as profile:
         site = functools.partial(Site, directory=os.environ["SITE"])
         server = http.server.ThreadingHTTPServer(("127.0.0.1", 0), site)
@@ -31,7 +53,7 @@ def run_in_page(setup, script, link="", slowdown=1):
              "--no-sandbox", "--disable-background-networking", "--remote-debugging-pipe",
              "--window-size=1440,1000", f"--user-data-dir={profile}"],
             stdin=subprocess.PIPE, stdout=subprocess.PIPE)
-        deadline = threading.Timer(120, chromium.kill)
+        deadline = threading.Timer(seconds, chromium.kill)
         deadline.start()
         session = {}
 
@@ -49,6 +71,9 @@ def run_in_page(setup, script, link="", slowdown=1):
             return receive(lambda message: "id" in message)["result"]
 
         try:
+            folder = pathlib.Path(profile, "downloads")
+            folder.mkdir()
+            call("Browser.setDownloadBehavior", behavior="allow", downloadPath=str(folder))
             tab = call("Target.createTarget", url="about:blank")
             session = call("Target.attachToTarget", flatten=True, **tab)
             call("Page.enable")
@@ -59,7 +84,8 @@ def run_in_page(setup, script, link="", slowdown=1):
             reply = call("Runtime.evaluate", expression=f"(async () => {{ {script} }})()",
                          awaitPromise=True, returnByValue=True, userGesture=True)
             assert "exceptionDetails" not in reply, reply
-            return reply["result"]["value"]
+            result = reply["result"]["value"]
+            return result if downloads is None else (result, read_downloads(folder, downloads))
         finally:
             deadline.cancel()
             chromium.terminate()

@@ -72,19 +72,21 @@ def planet(hue, radius, degrees, instrument="bell", is_muted=False):
     return {"hue": hue, "name": hue, "orbit": orbit, "instrument": instrument, "is_muted": is_muted}
 
 
-def link_to(planets, notes):
+def link_to(planets, notes, passage=None):
     """The first planet is home, and `notes` is by slot."""
     piece = {
         "system": {"planets": [[it["hue"], it] for it in planets], "home_hue": planets[0]["hue"]},
         "ring": {"pitches": [notes.get(slot) for slot in range(120)]},
         "scale": "dusk",
     }
+    if passage:
+        piece["passage"] = {"from": passage[0], "to": passage[1]}
     return base64.urlsafe_b64encode(json.dumps(piece).encode()).decode().rstrip("=")
 
 
-def record(planets, notes, seconds, steps):
+def record(planets, notes, seconds, steps, passage=None):
     """Returns the left and right samples."""
-    link = link_to(planets, notes)
+    link = link_to(planets, notes, passage)
     sound = run_in_page(RECORDER, f"window.seconds = {seconds}; {steps}; return render();", link)
     assert sound["isRunning"] and sound["rate"] == RATE, "the sound wasn't started"
     return [array.array("f", base64.b64decode(ear)) for ear in sound["ears"]]

@@ -4,6 +4,7 @@ import widgets/tooltips
 import ./rules/shelf { Shelf }
 import ./sound/performance { Performance }
 import ./sound/speaker { Speaker, WebAudio }
+import ./sound/tape { OfflineAudio, Tape }
 import ./state/keys
 import ./state/studio
 import ./state/transport
@@ -16,7 +17,7 @@ import ./views/saving { SavingProgress }
 import ./views/score { Score }
 import ./views/sky { Sky }
 
-with Speaker = WebAudio {}
+with Speaker = WebAudio {}, Tape = OfflineAudio {}
 
 // Apart from a note that's just been chosen by hand, nothing sounds but by the performance.
 claim never uses Speaker.play except [Performance.step, transport.audition]

@@ -14,7 +14,9 @@ pub type Round {
   pub readonly cues: List<Cue>,
 }
   // It has each of the passage's notes once, in order, and no others.
-  claim every cue: Cue { @cues.count_of(cue) == Int(is_in_round(@band, @passage, cue)) }
+  claim every cue: Cue {
+    @cues.count_of(cue) == Int(is_in_round(@band, @passage, cue))
+  }
   claim every i in 1..@cues.size { @cues[i - 1].time <= @cues[i].time }
 
 pub spec fn is_in_round(band: Band, passage: Passage, cue: Cue) -> Bool {

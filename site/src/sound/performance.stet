@@ -191,7 +191,7 @@ fn book(edit schedule: Schedule, band: Band, cues: [Cue], haste: Int) -> List<In
   starts
 }
 
-fn tone_for(band: Band, cue: Cue, haste: Int) -> Tone {
+pub fn tone_for(band: Band, cue: Cue, haste: Int) -> Tone {
   claim is_tone_of(result, band, cue)
 
   planet = band.voices[cue.voice].planet
@@ -202,7 +202,7 @@ fn tone_for(band: Band, cue: Cue, haste: Int) -> Tone {
   }
 }
 
-spec fn is_tone_of(tone: Tone, band: Band, cue: Cue) -> Bool {
+pub spec fn is_tone_of(tone: Tone, band: Band, cue: Cue) -> Bool {
   band.voices.get(cue.voice) is some(voice)
     and tone.hue == voice.planet.hue
     and tone.sound.instrument == voice.planet.instrument

@@ -62,6 +62,11 @@ action resume() {
 
 fn build_room() -> Room {
   context = AudioContext(sample_rate: sample_rate)
+  Room { context, seats: seats_in(context) }
+}
+
+// The tape uses this too, and `source_for`, so that a saved file sounds as the page does.
+pub fn seats_in(context: BaseAudioContext) -> List<StereoPannerNode> {
   echo = AudioBuffer(length: echo_size, number_of_channels: 2, sample_rate: sample_rate)
   for ear in 0..2 { echo.copy_to_channel(room_echo(ear), ear) }
 
@@ -76,7 +81,7 @@ fn build_room() -> Room {
 
   seats = pans.map(pan => StereoPannerNode(context, pan: pan))
   for seat in seats { seat.connect(mix) }
-  Room { context, seats }
+  seats
 }
 
 fn read_clock() -> Int? {
@@ -97,6 +102,20 @@ fn buffer_for(sound: Sound) -> AudioBuffer {
   buffer
 }
 
+pub fn source_for(
+  context: BaseAudioContext,
+  seats: [StereoPannerNode],
+  tone: Tone,
+) -> AudioBufferSourceNode {
+  source = AudioBufferSourceNode(
+    context,
+    buffer: buffer_for(tone.sound),
+    playback_rate: tone.hertz / middle_hertz,
+  )
+  source.connect(seats[Int(tone.hue)])
+  source
+}
+
 fn start_tone(tone: Tone, start: Int?) {
   Room { context, seats } = @room else return
 
@@ -104,12 +123,7 @@ fn start_tone(tone: Tone, start: Int?) {
   // they're dropped, except that the latest one waits for the sound to start for the first time.
   is_held = start is none and context.state != :running
   if is_held and context.current_time > 0.0 { return }
-  source = AudioBufferSourceNode(
-    context,
-    buffer: buffer_for(tone.sound),
-    playback_rate: tone.hertz / middle_hertz,
-  )
-  source.connect(seats[Int(tone.hue)])
+  source = source_for(context, seats, tone)
   source.start(if start is some(micros) { F64(micros) / 1e6 } else { context.current_time })
   if is_held and replace(edit @waiting, source) is some(earlier) { earlier.stop() }
   if start is some(micros) { remember(Coming { source, start: micros }) }

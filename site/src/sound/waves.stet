@@ -5,7 +5,8 @@ import ../rules/system { Instrument }
 import ../rules/track { Heading }
 
 pub const sample_rate = 32_000
-pub const echo_size = 3 * sample_rate
+pub const echo_seconds = 3
+pub const echo_size = echo_seconds * sample_rate
 
 // A wave is made once, for the note in the middle of the ring, and played faster or slower for the
 // others.

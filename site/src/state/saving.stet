@@ -5,8 +5,10 @@ import ../files/midi { midi_file }
 import ../files/round { Round, round_of }
 import ../rules/piece { Piece }
 import ../rules/player { Speed }
+import ../sound/tape { Tape, take_of }
 
 pub table Format | label: Str | extension: Str {
+  sound          | "sound"    | "wav"
   midi           | "MIDI"     | "mid"
 }
 
@@ -31,16 +33,25 @@ pub action save(format: Format, piece: Piece, speed: Speed) {
     return
   }
 
-  file = await make_file(format, round, name) else return report_failure(format)
-  Files.download(file)
+  is_saved = match format {
+    :sound => await save_sound(round, name)
+    :midi => await save_midi(round, name)
+  }
+
+  if not is_saved { report_failure(format) }
 }
 
 pub fn cancel() { save.stop() }
 
-fn make_file(format: Format, round: Round, name: Str) -> File? {
-  match format {
-    :midi => Files.from_bytes(name, "audio/midi", try await worker.run(() => midi_file(round)))
-  }
+fn save_sound(round: Round, name: Str) -> Bool {
+  recorded = await worker.run(() => take_of(round)) else return false
+  await Tape.save(recorded, name) is :saved
+}
+
+fn save_midi(round: Round, name: Str) -> Bool {
+  bytes = await worker.run(() => midi_file(round)) else return false
+  Files.download(Files.from_bytes(name, "audio/midi", bytes))
+  true
 }
 
 // The person may have looked away by now, so this stays until it's dismissed.

@@ -12,7 +12,14 @@ import ../sound/waves { Sound }
 import ./studio
 
 var solo: Solo? = none
-live band = Band { voices: studio.voices, ring: studio.ring, scale: studio.scale, solo: @solo, passage: studio.passage }
+
+live band = Band {
+  voices: studio.voices,
+  ring: studio.ring,
+  scale: studio.scale,
+  solo: @solo,
+  passage: studio.passage,
+}
 
 var performance = Performance(@band, time: studio.piece.start())
 var last_step = Clock.monotonic()

@@ -2,9 +2,24 @@
 import test_tabs { BrowserTab, css, open_tab, wait }
 import ../files/midi { read_midi }
 import ../sound/speaker { Speaker }
-import ./helpers { Listener, choose, set_passage, text_of }
+import ../sound/tape { Take, Tape }
+import ./helpers { Listener, choose, heard, set_passage, signed_hertz, text_of }
 
-with test_tabs, Speaker = Listener {}
+// This keeps what it's given. test/saved_sound.py listens to the real one.
+shared type FakeTape { takes: List<Take> = [], names: List<Text> = [], is_broken: Bool = false }
+
+FakeTape is Tape {
+  fn save(edit self, recorded: Take, name: Str) -> Tape.save {
+    if @is_broken { return :failed }
+    @takes.push(recorded)
+    @names.push(name)
+    :saved
+  }
+}
+
+with test_tabs, Speaker = Listener {}, Tape = FakeTape {}
+
+fn file_names(tab: BrowserTab) -> List<Text> { tab.downloads().map(file => file.name) + Tape.names }
 
 fn save(tab: BrowserTab, label: Str) {
   tab.click("Passage")
@@ -36,7 +51,7 @@ test "Hear alone makes no difference to the file, and nor does a change after th
   tab.click("Save MIDI")
   tab.click("Planets")
   tab.click("Mute Amber")
-  expect tab.is_visible("Saving MIDI…") and tab.downloads().is_empty()
+  expect tab.is_visible("Saving MIDI…") and file_names(tab).is_empty()
   wait(100ms)
   save(tab, "MIDI")
   expect tab.downloads().map(file => read_midi(file.body).sum(it => it.notes.size)) == [88, 45]
@@ -44,7 +59,7 @@ test "Hear alone makes no difference to the file, and nor does a change after th
 }
 
 test "with no passage, or no note to sound, the page says so and saves nothing" {
-  label = "MIDI"
+  label = each("sound", "MIDI")
   tab = open_tab("/")
   choose(tab, "One loop")
   save(tab, label)
@@ -58,22 +73,62 @@ test "with no passage, or no note to sound, the page says so and saves nothing" 
   }
 
   save(tab, label)
-  expect tab.has_text(css(".toasts"), "No note would sound") and tab.downloads().is_empty()
+  expect tab.has_text(css(".toasts"), "No note would sound") and file_names(tab).is_empty()
   expect not tab.is_visible("Cancel")
 }
 
 test "Cancel saves nothing and gives the focus back, and the next save works" {
-  label = "MIDI"
+  label = each("sound", "MIDI")
   tab = open_tab("/")
   set_passage(tab, "0", "96")
   tab.press_in("Save {label}", "enter")
   wait(each(0ms, 15ms))
   tab.press_in("Cancel", "enter")
   wait(10s)
-  expect tab.downloads().is_empty() and tab.is_focused("Save {label}")
+  expect file_names(tab).is_empty() and tab.is_focused("Save {label}")
   expect not tab.is_visible("Cancel") and text_of(tab, ".toast") == ""
   tab.press("enter")
   tab.press("enter")
   wait(10s)
-  expect tab.downloads().size == 1
+  expect file_names(tab).size == 1
+}
+
+test "Save sound gives the tape one round, with no Play" {
+  tab = open_tab("/")
+  choose(tab, "One loop")
+  set_passage(tab, "-2", "185")
+  save(tab, "sound")
+  expect file_names(tab) == ["Retrograde days -2 to 185.wav"]
+  [Take { tones, length }] = Tape.takes else panic("there should be one take")
+  expect tones.size == 15 and 15_580_000 <= length <= 23_590_000 and Speaker.given.is_empty()
+  expect [0, 5].map(i => (signed_hertz(tones[i].tone), (tones[i].start + 500) / 1000))
+    == [(294, 394), (-587, 6199)]
+}
+
+test "the music plays on without a planet that's muted meanwhile, and the sound file has it" {
+  tab = open_tab("/")
+  tab.set_frame_rate(4)
+  set_passage(tab, "0", "3650")
+  tab.click("Play")
+  tab.click("Save sound")
+  tab.click("Planets")
+  tab.click("Mute Amber")
+  wait(2s)
+  [Take { tones, length }] = Tape.takes else panic("there should be one take")
+  expect tones.size == 1605 and tones.count(it => it.tone.hue == :amber) == 753
+  expect length >= 304_160_000 and file_names(tab).size == 1
+  expect heard(:amber).is_empty() and heard(:ember) == [440, 587] and tab.is_visible("Pause")
+}
+
+test "a save that fails says so until that's dismissed, and the next one works" {
+  tab = open_tab("/")
+  set_passage(tab, "0", "96")
+  Tape.is_broken = true
+  save(tab, "sound")
+  wait(1m)
+  expect tab.has_text(css(".toasts"), "The sound file couldn't be made.")
+  expect file_names(tab).is_empty() and not tab.is_visible("Cancel")
+  Tape.is_broken = false
+  save(tab, "sound")
+  expect file_names(tab).size == 1
 }

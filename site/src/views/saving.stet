@@ -1,5 +1,6 @@
 // The buttons that save a round, and the progress that shows meanwhile.
 import icons { Icon }
+import ../sound/tape
 import ../state/saving { Format }
 import ../state/studio
 import ../state/transport
@@ -27,7 +28,7 @@ pub view SavingProgress() {
   <div class="saving" role="status">
     if saving.under_way is some(format) {
       <div>
-        <label>"Saving {format.label}…"<progress></progress></label>
+        <label>"Saving {format.label}…"<progress value={tape.progress}></progress></label>
         <button class="small" on.click={cancel(format)}>"Cancel"</button>
       </div>
     }

@@ -135,7 +135,9 @@ view VoiceLane(voice: Voice) {
   >
     <div class="label">
       <strong>{planet.name}</strong>
-      <small class.turned={@next.has_time(transport.now)}>{countdown(@next, transport.now, transport.coming_repeat)}</small>
+      <small class.turned={@next.has_time(transport.now)}>
+        {countdown(@next, transport.now, transport.coming_repeat)}
+      </small>
     </div>
     <svg
       viewBox="0 0 {width} {lane_height}"
