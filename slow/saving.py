@@ -1,0 +1,59 @@
+#!/usr/bin/env python3
+"""Saves the longest passages from the built page, and measures how long each takes.
+
+Some are saved while the music plays, which mustn't wait. It's run in the same way as rhythm.py.
+"""
+import array, sys
+from rhythm import BUSY, LOWEST, SPEEDS, choose, days_of_notes, link_to, run_in_page
+from saved_sound import RATE, SAVER
+
+SPY = """
+window.starts = [];
+window.recorded = 0;
+const source = AudioBufferSourceNode.prototype, { start } = source;
+source.start = function (when) {
+  if (this.context instanceof OfflineAudioContext) recorded++;
+  else starts.push(Math.max(when, this.context.currentTime));
+  start.call(this, when);
+};
+"""
+
+SAVE = """
+await setPassage(0, 3650);
+await press(`^${speed}`);
+if (isPlaying) { await press("^Play$"); await sleep(1500); }
+const began = performance.now(), first = starts.length;
+await save(`^Save ${format}`);
+const seconds = (performance.now() - began) / 1000;
+return { seconds, recorded, first, starts, piece: JSON.parse(localStorage.piece) };
+"""
+
+
+def measure(title, speed, format, state):
+    is_playing = state == "playing"
+    script = f"""const speed = "{speed}", format = "{format}", isPlaying = {int(is_playing)};
+                 {choose(title)} {SAVE}"""
+    link = link_to(BUSY, LOWEST) if title == "Lowest" else ""
+    run, files = run_in_page(SAVER + SPY, script, link, downloads=1, seconds=600)
+    [data] = files.values()
+    days, rate = days_of_notes(run["piece"], 3650.05), SPEEDS[speed]
+    days = [day for day in days if day <= 3650]
+    delays = [start - (days[i % len(days)] + 3650 * (i // len(days))) / rate
+              for i, start in enumerate(run["starts"])][run["first"]:]
+    waited = max(delays, default=0) - min(delays, default=0)
+    is_right = waited < 0.005
+    if format == "sound":
+        samples = array.array("h", data[44:])
+        is_right &= run["recorded"] == len(days) and max(max(samples), -min(samples)) < 32767
+        is_right &= 0 < len(samples) / 2 / RATE - 3650 / rate <= 8
+    print(f"{title:8} {speed:>3} {format:5} {state:7}: {len(days):5} notes and "
+          f"{len(data) / 1e6:5.2f} MB in {run['seconds']:5.1f} s, and the music waited "
+          f"{waited:.3f} s{'' if is_right else '  FAILED'}", flush=True)
+    return is_right
+
+
+if __name__ == "__main__":
+    rows = [(title, speed, "sound", state) for title in ["Nocturne", "Lowest"]
+            for state in ["paused", "playing"] for speed in ["½×", "1×", "2×", "32×"]]
+    rows += [("Lowest", "½×", "MIDI", "paused"), ("Lowest", "32×", "MIDI", "playing")]
+    sys.exit(not all([measure(*row) for row in rows if set(sys.argv[1:]) <= set(row)]))
