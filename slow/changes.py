@@ -4,7 +4,7 @@
 It's run in the same way as rhythm.py.
 """
 import sys
-from rhythm import LINKS, choose, run_in_page
+from rhythm import LINKS, choose, repeat, run_in_page
 
 SPY = """
 window.notes = [];
@@ -40,16 +40,17 @@ return { late, hasStrayed, wasCutShort: notes.some(note => note.wasCutShort) };
 """
 
 
-def measure(title, speed, slowdown):
-    script = f'const speed = "{speed}"; {choose(title)} {CHANGE}'
+def measure(title, speed, slowdown, repeated):
+    script = f'const speed = "{speed}"; {choose(title)} {repeat(repeated)} {CHANGE}'
     run = run_in_page(SPY, script, LINKS.get(title, ""), slowdown)
     is_right = run["late"] <= 0.05 and not run["wasCutShort"] and not run["hasStrayed"]
-    print(f"{title:12} {speed:>3} slowed {slowdown}: the last old note began {run['late']:.3f} s "
+    label = f"{title}, {repeated} days" if repeated else title
+    print(f"{label:18} {speed:>3} slowed {slowdown}: the last old note began {run['late']:.3f} s "
           f"after a change{'' if is_right else f'  FAILED: {run}'}", flush=True)
     return is_right
 
 
 if __name__ == "__main__":
-    rows = [(title, speed, slowdown) for speed in ["2×", "8×", "32×"]
+    rows = [(title, speed, slowdown, days) for days in [0, 10] for speed in ["2×", "8×", "32×"]
             for title, slowdown in [("Busiest", 1), ("Clockwork", 1), ("Clockwork", 4)]]
     sys.exit(not all([measure(*row) for row in rows]))

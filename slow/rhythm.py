@@ -20,12 +20,13 @@ READY_MADE = ["Nocturne", "One loop", "Our own sky", "Clockwork", "Clockwork fro
 BUSY = [planet(hue, radius, 1) for hue, radius in zip(HUES, [30, 35, 41, 48, 56, 65])]
 WIDE = [planet(hue, radius, 1) for hue, radius in zip(HUES, [30, 300, 350, 410, 475, 550])]
 
-# The lowest notes ring the longest.
+# The lowest notes ring the longest. In Crowded, every planet crosses the few notes in ten days.
 LOWEST, MIXED = {slot: 0 for slot in range(120)}, {slot: slot % 10 for slot in range(120)}
 LINKS = {
     "Busiest": link_to(BUSY, MIXED),
     "Lowest": link_to(BUSY, LOWEST),
     "Widest": link_to(WIDE, MIXED),
+    "Crowded": link_to([planet("iris", 30, 181), *BUSY[1:]], {slot: 0 for slot in range(18)}),
 }
 
 SPY = """
@@ -82,6 +83,15 @@ def days_of_notes(piece, days):
     return sorted(found)
 
 
+def days_in_rounds(piece, days):
+    """Lists the days of music on which a note sounds. Any passage has to be from day 0."""
+    if "passage" not in piece:
+        return days_of_notes(piece, days)
+    length = piece["passage"]["to"]
+    once = [day for day in days_of_notes(piece, length + 1) if day <= length]
+    return [day + count * length for count in range(math.ceil(days / length)) for day in once]
+
+
 def choose(title):
     """Returns a script that opens a ready-made piece. Going by another one gets it saved."""
     if title in LINKS:
@@ -90,18 +100,23 @@ def choose(title):
     return "".join(f'await press("^{label}");' for label in labels)
 
 
-def measure(title, speed, slowdown):
+def repeat(days):
+    return f"await setPassage(0, {days});" if days else ""
+
+
+def measure(title, speed, slowdown, repeated=0):
     """Prints a row, and says whether the music kept its rhythm after its first second."""
-    script = f'const speed = "{speed}"; {choose(title)} {PLAY}'
+    script = f'const speed = "{speed}"; {choose(title)} {repeat(repeated)} {PLAY}'
     run = run_in_page(SPY, script, LINKS.get(title, ""), slowdown)
     rate = SPEEDS[speed]
     starts = [start for start in run["starts"] if start <= run["to"]]
-    days = days_of_notes(run["piece"], rate * run["to"])
+    days = days_in_rounds(run["piece"], rate * run["to"])
     delays = [start - day / rate for start, day in zip(starts, days) if start >= run["from"]]
     waited = max(delays) - min(delays)
     is_steady = len(starts) <= len(days) and waited < 0.005 and run["pace"] > 0.99
     covered = rate * run["pace"] * (1 - waited / (run["to"] - run["from"]))
-    print(f"{title:19} {speed:>3} slowed {slowdown}: {covered:5.1f} days a second, waited "
+    label = f"{title}, {repeated} days" if repeated else title
+    print(f"{label:19} {speed:>3} slowed {slowdown}: {covered:5.1f} days a second, waited "
           f"{waited:.3f} s, {run['frames']:2.0f} frames a second, the longest "
           f"{run['longest']:4.0f} ms{'' if is_steady else '  FAILED'}", flush=True)
     return is_steady
@@ -110,4 +125,6 @@ def measure(title, speed, slowdown):
 if __name__ == "__main__":
     rows = [(title, speed, 1) for title in LINKS for speed in SPEEDS]
     rows += [(title, speed, 4) for title in READY_MADE for speed in SPEEDS]
-    sys.exit(not all([measure(*row) for row in rows if set(sys.argv[1:]) <= set(row)]))
+    rows += [(title, speed, slowdown, days) for speed in ["2×", "8×", "32×"] for days in [10, 110]
+             for title, slowdown in [("Busiest", 1), ("Crowded", 1), ("Clockwork", 4)]]
+    sys.exit(not all([measure(*row) for row in rows if set(sys.argv[1:]) <= set(map(str, row))]))

@@ -4,7 +4,7 @@
 Some are saved while the music plays, which mustn't wait. It's run in the same way as rhythm.py.
 """
 import array, sys
-from rhythm import BUSY, LOWEST, SPEEDS, choose, days_of_notes, link_to, run_in_page
+from rhythm import BUSY, LOWEST, SPEEDS, choose, days_in_rounds, link_to, run_in_page
 from saved_sound import RATE, SAVER
 
 SPY = """
@@ -36,8 +36,7 @@ def measure(title, speed, format, state):
     link = link_to(BUSY, LOWEST) if title == "Lowest" else ""
     run, files = run_in_page(SAVER + SPY, script, link, downloads=1, seconds=600)
     [data] = files.values()
-    days, rate = days_of_notes(run["piece"], 3650.05), SPEEDS[speed]
-    days = [day for day in days if day <= 3650]
+    days, rate = days_in_rounds(run["piece"], 3650), SPEEDS[speed]
     delays = [start - (days[i % len(days)] + 3650 * (i // len(days))) / rate
               for i, start in enumerate(run["starts"])][run["first"]:]
     waited = max(delays, default=0) - min(delays, default=0)
