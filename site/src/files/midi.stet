@@ -44,9 +44,14 @@ fn presses_of(round: Round, voice: Int) -> List<KeyPress> {
 
   cues = round.cues.filter(cue => cue.voice == voice)
   end = pulse_at(round, round.passage.end())
+  pulses = cues.map(cue => pulse_at(round, cue.time))
+  prove every cue in cues { cue.time > round.passage.start() }
+  prove every pulse in pulses { pulse >= 0 }
+  prove every i in 1..cues.size { cues[i - 1].time <= cues[i].time }
+  prove every i in 1..pulses.size { pulses[i - 1] <= pulses[i] }
   List.filled_by(cues.size, i => {
-    (crossing, down) = (cues[i].crossing, down_at(round, cues, i))
-    next = if i + 1 < cues.size { down_at(round, cues, i + 1) } else { max(end, down + 1) }
+    (crossing, down) = (cues[i].crossing, down_at(pulses, i))
+    next = if i + 1 < cues.size { down_at(pulses, i + 1) } else { max(end, down + 1) }
     KeyPress {
       key_number: round.band.scale.midi_key(crossing.pitch),
       velocity: if crossing.heading == :forward { 96 } else { 64 },
@@ -65,9 +70,8 @@ spec fn is_press_of(press: KeyPress, round: Round, cue: Cue) -> Bool {
 
 // A note beside a standstill can be crossed twice in one pulse. A sequencer may drop a note that
 // has no length, so the second waits for the next pulse.
-fn down_at(round: Round, cues: [Cue], i: Int) -> Int {
-  pulse = pulse_at(round, cues[i].time)
-  if i == 0 { pulse } else { max(pulse, pulse_at(round, cues[i - 1].time) + 1) }
+fn down_at(pulses: [Int], i: Int) -> Int {
+  if i == 0 { pulses[i] } else { max(pulses[i], pulses[i - 1] + 1) }
 }
 
 fn pulse_at(round: Round, time: Int) -> Int {

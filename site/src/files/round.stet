@@ -1,7 +1,6 @@
 // A round is what's saved: the passage played once, by every voice that isn't muted.
 import ../rules/band { Band }
 import ../rules/course { Cue }
-import ../rules/crossing { is_crossing }
 import ../rules/passage { Passage }
 import ../rules/piece { Piece }
 import ../rules/player { Player, Speed }
@@ -19,10 +18,8 @@ pub type Round {
   }
   claim every i in 1..@cues.size { @cues[i - 1].time <= @cues[i].time }
 
-pub spec fn is_in_round(band: Band, passage: Passage, cue: Cue) -> Bool {
-  band.voices.get(cue.voice) is some(voice)
-    and not voice.planet.is_muted
-    and is_crossing(voice.track, band.ring, cue.crossing)
+spec fn is_in_round(band: Band, passage: Passage, cue: Cue) -> Bool {
+  band.has_note(cue.voice, cue.crossing)
     and cue.time == cue.crossing.time
     and passage.from * ticks_per_day < cue.time <= passage.to * ticks_per_day
 }

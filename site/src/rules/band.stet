@@ -1,6 +1,7 @@
 // The band is all that decides which notes are heard: the voices, the ring, who is hushed, and
 // the passage.
-import ./course { Course, Cue }
+import ./course { Course, Cue, rounds_are_a_passage_apart }
+import ./crossing { Crossing, is_crossing }
 import ./passage { Passage }
 import ./player { Player }
 import ./ring { Ring }
@@ -64,6 +65,13 @@ pub fn Band.course_from(self, time: Int, sky_time: Int) -> Course {
   Course { behind: time - sky_time, repeated: if repeats { @passage } else { none } }
 }
 
+// Says that this is a note on the score of a voice that isn't muted.
+pub spec fn Band.has_note(self, voice: Int, crossing: Crossing) -> Bool {
+  @voices.get(voice) is some(part)
+    and not part.planet.is_muted
+    and is_crossing(part.track, @ring, crossing)
+}
+
 pub spec fn Band.has_cue(self, course: Course, cue: Cue) -> Bool {
   @voices.get(cue.voice) is some(voice)
     and course.meets(voice.track, @ring, cue)
@@ -101,4 +109,32 @@ pub fn Band.next_cues(self, edit player: Player, heard: Int, until: Int) -> List
   }
 
   cues.sorted_by(cue => cue.time)
+}
+
+// Every round has just the passage's notes, each a whole number of rounds after its time on the
+// score. Round 0 is the one before the first repeat.
+pub proof fn every_round_is_the_passage(
+  band: Band,
+  course: Course,
+  passage: Passage,
+  round: Int,
+  cue: Cue,
+) {
+  require course.repeated == passage, round >= 0, band.soloist_at(cue.time) is none
+
+  spec later = course.behind + round * passage.length()
+  claim if passage.start() < cue.time - later <= passage.end() {
+    band.has_cue(course, cue)
+      == (band.has_note(cue.voice, cue.crossing) and cue.crossing.time == cue.time - later)
+  }
+
+  rounds_are_a_passage_apart(course, passage, round, cue.time)
+}
+
+// Once the sky is in the passage, nothing from outside it is ever heard. Going back adds no note.
+pub proof fn nothing_outside_is_heard(band: Band, course: Course, passage: Passage, cue: Cue) {
+  require course.repeated == passage, band.has_cue(course, cue)
+
+  claim cue.crossing.time <= passage.end()
+  claim cue.crossing.time > passage.start() or cue.crossing.time == cue.time - course.behind
 }
