@@ -6,7 +6,9 @@ import ../rules/piece { Piece }
 import ../rules/presets { Preset }
 import ../rules/system { Hue }
 import ../sound/speaker { Speaker }
-import ./helpers { ember_pass, number_in, place_of, saved_piece, signed_hertz, text_of }
+import ./helpers {
+  ember_pass, number_in, place_of, saved_piece, set_passage, signed_hertz, text_of,
+}
 import ./recorder { Recorder, day_shown, listen, tune }
 
 with test_tabs, Speaker = Recorder { began: Clock.monotonic() }
@@ -205,4 +207,32 @@ test "the score marks both ends and dims all that's outside, even while it hurri
   tab.click("Passage")
   tab.click("Clear")
   expect tab.count(css(".passage")) == 0
+}
+
+test "a change of passage in a later round goes on from where the sky is, or from the new From" {
+  set_time_limit(2m)
+  tab = open_nocturne(60, 144, "8×")
+  tab.click("Passage")
+  tab.click("Play")
+
+  // The cut comes on day 96 of the second round, after two of Ember's backward notes.
+  listen(1275ms)
+  (day, rest) = match each(0..3) {
+    0 => {
+      tab.click("Clear")
+      (96, ember_pass[7..15] + [])
+    }
+    1 => {
+      set_passage(tab, "85", "115")
+      (96, ember_pass[7..9] + ember_pass[6..9] + ember_pass[6..9])
+    }
+    else => {
+      set_passage(tab, "5", "30")
+      (5, ember_pass[..3] + ember_pass[..3])
+    }
+  }
+
+  expect day_shown(tab) == day
+  listen(1100ms)
+  expect tune(:ember)[..7 + rest.size] == ember_pass[5..10] + ember_pass[5..7] + rest
 }

@@ -1,5 +1,5 @@
 // A saved file has just the notes of one round, of the piece as it was at the press.
-import test_tabs { BrowserTab, css, open_tab, wait }
+import test_tabs { BrowserTab, css, open_blank_tab, open_tab, wait }
 import ../files/midi { read_midi }
 import ../sound/speaker { Speaker }
 import ../sound/tape { Take, Tape }
@@ -131,4 +131,20 @@ test "a save that fails says so until that's dismissed, and the next one works" 
   Tape.is_broken = false
   save(tab, "sound")
   expect file_names(tab).size == 1
+}
+
+test "the progress and Cancel are in sight on a phone, and work by a finger from any tab" {
+  tab = open_blank_tab()
+  tab.add_touch_screen()
+  tab.visit("/")
+  tab.resize(360, 740)
+  set_passage(tab, "0", "96")
+  tab.tap("Save sound")
+  tab.tap("Planets")
+  (cancel, play) = (tab.bounding_box("Cancel"), tab.bounding_box("Play"))
+  expect tab.is_visible("Saving sound…") and cancel.x + cancel.width <= 360.0
+  expect 0.0 <= cancel.y and cancel.y + cancel.height <= play.y
+  tab.tap("Cancel")
+  wait(10s)
+  expect file_names(tab).is_empty() and not tab.is_visible("Cancel")
 }
