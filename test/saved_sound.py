@@ -103,6 +103,14 @@ def check_cancel_and_failure():
         await press("^Save sound");
         await until(() => toast().includes("The sound file couldn't be made.") && !isSaving());
         offline.startRendering = startRendering;
+        document.querySelector(".toasts button").click();
+        await until(() => !toast());
+
+        const { Blob } = window;
+        window.Blob = class { constructor() { throw new RangeError("out of memory"); } };
+        await press("^Save sound");
+        await until(() => toast().includes("The sound file couldn't be made.") && !isSaving());
+        window.Blob = Blob;
         await press("^2×");
         await save("^Save sound")""", link_to(planets, FULL_RING, (0, 240)))
     assert len(ears[0]) == (10 + 7) * RATE

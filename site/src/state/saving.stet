@@ -1,4 +1,5 @@
 // Saving makes a file of one round. It goes on beside the music, and touches nothing of that.
+import tasks
 import worker
 import widgets/toasts
 import ../files/midi { midi_file }
@@ -45,7 +46,9 @@ pub fn cancel() { save.stop() }
 
 fn save_sound(round: Round, name: Str) -> Bool {
   recorded = await worker.run(() => take_of(round)) else return false
-  await Tape.save(recorded, name) is :saved
+
+  // The browser can refuse any call if it's short of memory, and that's a panic.
+  await tasks.isolated(() => await Tape.save(recorded, name) is :saved) catch _ { false }
 }
 
 fn save_midi(round: Round, name: Str) -> Bool {
