@@ -157,6 +157,19 @@ def check_passes():
     check_pass(ember, tide, slot=89, pitch=6, speed=8)
 
 
+def check_repeat():
+    """A note just short of To rings on through the repeat, as if the music had gone straight on."""
+    planets = [planet("tide", 100, 0), planet("ember", 152, 42)]
+    day = watch(*planets, 30, 60)[0][0]
+    passage = (math.ceil(day) - 48, math.ceil(day))
+    once, _ = record(planets, {30: 3}, 6.5, 'await play("2×")', (passage[0], passage[1] + 24))
+    ear, _ = record(planets, {30: 3}, 6.5, 'await play("2×")', passage)
+    start = HEAD_START + (day - passage[0]) / 24 + LOOKAHEAD
+    assert peak(ear, 2.1, 2.2) > 0.05
+    parted = next(i for i, (a, b) in enumerate(zip(ear, once)) if abs(a - b) > 1e-3) / RATE
+    assert abs(parted - start - 2) < 0.001, f"the second round's note came at {parted} s"
+
+
 def check_seats():
     """A note that's chosen by hand sounds from home's seat, until the echo blurs it."""
     balance = {}
@@ -196,6 +209,7 @@ def check_crowded_sky():
 
 if __name__ == "__main__":
     check_passes()
+    check_repeat()
     check_seats()
     check_instruments()
     check_mute()
