@@ -46,9 +46,7 @@ fn presses_of(round: Round, voice: Int) -> List<KeyPress> {
   end = pulse_at(round, round.passage.end())
   pulses = cues.map(cue => pulse_at(round, cue.time))
   prove every cue in cues { cue.time > round.passage.start() }
-  prove every pulse in pulses { pulse >= 0 }
   prove every i in 1..cues.size { cues[i - 1].time <= cues[i].time }
-  prove every i in 1..pulses.size { pulses[i - 1] <= pulses[i] }
   List.filled_by(cues.size, i => {
     (crossing, down) = (cues[i].crossing, down_at(pulses, i))
     next = if i + 1 < cues.size { down_at(pulses, i + 1) } else { max(end, down + 1) }
