@@ -81,8 +81,8 @@ speed.** These are proved:
 - Such a note is crossed forward, then backward, then forward, and at no other time on that trip
   round the sky.
 - A planet never meets a leg's notes out of order, so the way back plays the phrase in reverse.
-- The player hands out every crossing exactly once, and nothing else, however long its steps are.
-  After a stall, the sky waits and skips nothing.
+- The player hands out every crossing exactly once each time that the sky passes it, and nothing
+  else, however long its steps are. After a stall, the sky waits and skips nothing.
 
 The first needs one backward stretch never to overlap the next. That's checked whenever a track is
 made, and tested for every pair of radii.
@@ -123,6 +123,36 @@ every change and within the 0.05 seconds, and that the new score is first drawn 
 the cut. If the page stalls in the instant between reading the clock and stopping a note that's due
 during the stall, that note is cut short and played again.
 
+**Every round sounds just the passage's notes, each once, in the score's order and rhythm.** The
+music's time counts on while the sky goes back, and a *course* joins the two. A repeat is no cut, so
+all that's proved above of order, rhythm and changes holds across it. These are proved too:
+
+- Each round has just the unmuted voices' notes after From and up to To, each a whole number of
+  rounds after its time on the score. Only a solo changes who is heard.
+- Once the music is repeating inside the passage, no note from outside it sounds.
+- The passage repeats unless the sky is beyond To, or will be by the end of a solo. No repeat falls
+  inside a solo.
+- A cut for an edit or a new speed leaves the sky where it was, in whichever round.
+- Two days make a passage if, and only if, they're within the limits. A span is rounded outward by
+  less than a day at each end.
+
+It's only tested that typed days are read rightly, that Repeat uses Hear alone's span, where the
+playhead goes on opening and at a new passage, and what the score and the lanes show.
+
+**A saved file has just the notes of one round, with the same pitches, headings and rhythm.** These
+are proved, of the notes that go into a file:
+
+- They're the unmuted voices' notes after From and up to To, each once and in order, timed from From
+  to within a microsecond.
+- For sound, each has its own planet, instrument, pitch and heading.
+- For MIDI, each of a voice's notes has one key press, within 0.1 milliseconds of its time and with
+  its heading's velocity. It's over by the time that the next begins.
+
+The files' bytes are only tested, by reading them back. So are the MIDI keys against the names that
+the page shows, Cancel, and that a file is of the piece at the press. The sound is made by the same
+Web Audio nodes as the speaker's, and is turned down as a whole if it would clip.
+test/saved_sound.py downloads it, and finds its samples within 1% of what the page plays.
+
 **The music comes before the picture.** Where a machine can't keep up, the music waits and loses
 nothing. That it does keep up is only measured, below. Three things see to it:
 
@@ -130,15 +160,17 @@ nothing. That it does keep up is only measured, below. Three things see to it:
 - While it's playing at 8× or 32×, the score shows just the reversals and their backward notes, and
   the sky has no trails or ripples. Pause brings them back.
 - If more than about 160 notes would ring at once, each is halved in length until they don't, since
-  the browser's clock would drag. The ready-made pieces are unchanged, unless home is moved.
+  the browser's clock would drag. The ready-made pieces are unchanged, unless home is moved or a
+  busy passage is set. A saved sound's notes are shortened in the same way.
 
 **What the speaker is asked for is what comes out.** This is only tested, in Chromium.
 test/loudspeaker.py has Web Audio render the built page's sound, on a clock that the script moves,
 and measures the samples: a note's moment, pitch, instrument and place from left to right, that it's
-struck going forward and swells going back, that a muted planet is silent, and that a crowded sky
-doesn't clip. test/held_sound.py does the same for notes that are chosen while the browser holds the
-sound, and test/taken_back.py for a change while notes are booked. test/web_audio.py plays the page
-in real time, and checks the order and the rhythm of the starts that Web Audio is given.
+struck going forward and swells going back, that a muted planet is silent, that a note rings on
+through a repeat, and that a crowded sky doesn't clip. test/held_sound.py does the same for notes
+that are chosen while the browser holds the sound, and test/taken_back.py for a change while notes
+are booked. test/web_audio.py plays the page in real time, and checks the order and the rhythm of
+the starts that Web Audio is given.
 
 **A direction has the same constellation wherever the page names it.** The thirteen have their real
 bounds, from one table. It's proved that every direction is in exactly one, and that the slots which
@@ -168,7 +200,7 @@ least two planets, each orbit is at least 15% wider than the one inside it, a pi
 direction on every trip round the sky, and moving a note leaves as many on the ring as there were,
 and the others as they were.
 
-Gestures, drawing, saving, links, the scales' tuning and the instruments' waves are only tested. The
+Gestures, drawing, storage, links, the scales' tuning and the instruments' waves are only tested. The
 page tests listen at the speaker's port.
 
 ## Speed
@@ -176,7 +208,8 @@ page tests listen at the speaker's port.
 slow/rhythm.py plays in real time in headless Chromium, here on four cores, and compares eight
 seconds of notes with the planets' positions. The busiest piece has planets at 0.30, 0.35, 0.41,
 0.48, 0.56 and 0.65 AU, home innermost, and a note in every slot. The music never waited, in these
-or in the script's other pieces, at any of the five speeds.
+or in the script's other pieces, at any of the five speeds. Nor did it with a passage of 10 or 110
+days repeating at 2×, 8× or 32×.
 
 | Piece | Processor | Days a second at 2×, 8× and 32× | Frames a second |
 |-|-|-|-|
@@ -193,6 +226,17 @@ processor slowed. Through a long stroke at 32×, which was measured by hand, the
 brought the music down to about 310 days a second, or 280 when slowed. A press isn't seen until the
 frame that's being drawn is over. The longest took 0.3 seconds, or 0.6 when slowed.
 
+slow/saving.py saves the longest passage, of 3,650 days. **The largest file takes up to about 100
+seconds:** it's the busiest piece at ½×, with 20,636 of the lowest notes. The music never waited
+during a save. That piece's MIDI file takes 0.6 seconds.
+
+| Sound of | Speed | Size | Seconds, paused | Seconds, while it plays |
+|-|-|-|-|-|
+| The busiest | ½× | 79 MB | 73 | 97 |
+| The busiest | 32× | 2 MB | 5 | 6 |
+| Nocturne | ½× | 79 MB | 27 | 28 |
+| Nocturne | 1× | 40 MB | 15 | 16 |
+
 ## Limits
 
 - A crash of the browser can lose the last minute's saves, since they're in its local storage.
@@ -200,6 +244,11 @@ frame that's being drawn is over. The longest took 0.3 seconds, or 0.6 when slow
   half a degree from the beam's. The score and the sound still agree.
 - If two tabs change the list of set-aside pieces within a few milliseconds, one change may be lost.
 - A build from before pieces could be removed can't read a list from which one has been.
+- A build from before passages drops a piece's passage when it saves.
+- The longest sound file holds 160 MB of samples while it's made, which a phone may refuse.
+- A browser that can't suspend an offline context, such as Firefox, is given all of a file's notes
+  at once, and the bar doesn't move until the end. That was only tried by taking the method out of
+  Chromium.
 
 ## Where the brief was silent
 
@@ -223,16 +272,26 @@ frame that's being drawn is over. The longest took 0.3 seconds, or 0.6 when slow
 - A ready-made piece isn't set aside if only its home has moved. A piece that's set aside stays on
   the list as it was, even after you go back to it. If you remove it while it's open, and then turn
   to another, it's set aside again under a new number.
+- A playhead exactly at To is inside the passage, so Play repeats from there.
+- A new passage from Redo, another tab or Back to mine moves the playhead as any other does.
+- A day may be typed with commas between its thousands, and with either − or -.
+- A ready-made piece that has been given a passage is your own, and is set aside.
+- One file is saved at a time. The WAV has 16 bits and 32,000 samples a second, as many as the page
+  plays. The MIDI file is at 120 beats a minute, with a first track for just that. Its tracks last
+  one round, and a key is held until the next, for a second at most.
 
 ## The code
 
 In site/src, rules/ has the geometry and most of the claims, with no vars or views. Read orbit,
-track, crossing, player, band and schedule, in that order. sound/ has the synthesizer, the
-performance that joins those to it, and the pacing that keeps it from being overloaded. The claims
-about a whole run of presses are in sound/rehearsal.stet. state/ has the vars, views/ what's drawn,
-and tests/ the page tests.
+track, crossing, passage, course, player, band and schedule, in that order. sound/ has the
+synthesizer, the performance that joins those to it, the pacing that keeps it from being overloaded,
+and the tape that records it. The claims about a whole run of presses are in sound/rehearsal.stet.
+files/ has the round that's saved and its two formats, state/ the vars, views/ what's drawn, and
+tests/ the page tests.
 
 The page uses Stet's look, icons, tabs, menus, dialog, toasts, tooltips, shortcuts and extra/undo.
 It leaves out extra/data_table, since the planets and reversals are short lists of controls with
 nothing to sort or filter. It leaves out extra/zoomable and extra/gestures, since a drag on the sky
 draws notes and doesn't pan, and extra/panes, since the round chart is sized by the window's height.
+It leaves out widgets/range_slider, since the passage's days are typed and have too wide a range to
+slide, and uploads, whose progress and Cancel are for files that are sent.

@@ -18,7 +18,12 @@ fn Course.behind_at(self, time: Int) -> Int {
   @behind + repeats * passage.length()
 }
 
-pub fn Course.sky_time(self, time: Int) -> Int { time - @behind_at(time) }
+pub fn Course.sky_time(self, time: Int) -> Int {
+  // The playhead is shown where the notes of that moment are.
+  claim result == time - @exact_behind_at(time)
+
+  time - @behind_at(time)
+}
 
 // Says that the sky is at the cue's crossing when the music is at its time.
 pub spec fn Course.meets(self, track: Track, ring: Ring, cue: Cue) -> Bool {
