@@ -13,6 +13,15 @@ It's written in Stet, whose pages are experimental, and has only been tried in C
     slow/rhythm.py      # measures the rhythm in real time; its first lines say how
     stet release        # writes the site to site/dist
 
+## A question for the owner
+
+**Should the Sun's glare silence a reversal too?** An inner planet turns back just as it passes in
+front of the Sun. If every note within 15° were left out, Nocturne's Amber would lose 31 of its 42
+backward notes in ten years, and some of its marked reversals would be silent. SPEC.md says that
+marked reversals match the audible ones, and that a note inside one is crossed three times. The
+ticket for the glare doesn't name those rules, so they're kept, and **a reversal's notes sound even
+in the glare.** None of that ticket's cases has such a note.
+
 ## Using it
 
 - Press **Play**. Ember turns back after five seconds. A note is struck on the way forward, and
@@ -21,6 +30,7 @@ It's written in Stet, whose pages are experimental, and has only been tried in C
   click it to take it off. The **Notes** tab is a close-up for a finger or the keyboard.
 - Drag a planet to a new orbit. The **Planets** tab adds, removes and mutes them. On a planet's
   slider, the arrows change its orbit, and with Shift they move it along that orbit.
+- **Sun's glare**, on the **Planets** tab, lets a planet rest while it's close to the Sun.
 - Click a planet, or its name beside **Listen from**, to move home there.
 - Drag the score to travel in time. J and L go ten days back and on, or one with Shift.
 - **Repeat**, beside a coming reversal, plays its pass over and over with all the voices. The
@@ -43,6 +53,18 @@ has the notes after the first instant of day From, up to and including that of d
 - Hear alone plays its whole pass once, even beyond To.
 - A saved file has one round at the chosen speed, of the piece as it was at the press, without the
   muted planets. Hear alone makes no difference to it.
+
+### The Sun's glare
+
+While the switch is on, a note is left out if its planet is less than 15° from the Sun at that
+note's moment, as seen from home. At exactly 15° it sounds. A reversal's notes are never left out:
+those are the backward ones, and all three crossings of a note strictly inside a backward stretch.
+
+- Every other note keeps its pitch, heading, time and length. One that has begun rings on.
+- The score, the speaker and the saved files leave out the same notes, at any speed and in any round.
+- The score draws such a note hollow, and it makes no ripple. The ring glows for 15° to each side of
+  the Sun.
+- The switch is part of the piece. It's off in the ready-made ones, and in old saves and links.
 
 ## The rules, and how they're kept
 
