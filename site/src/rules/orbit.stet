@@ -33,6 +33,9 @@ pub fn Orbit.degrees_per_day(self) -> F64 { 360.0 / @year() }
 // This is the planet's direction from the Sun. It goes on counting past 360.
 pub fn Orbit.longitude(self, day: F64) -> F64 { to_degrees(@phase) + @degrees_per_day() * day }
 
+// This is where the Sun appears among the stars, from this orbit's planet.
+pub fn Orbit.sun_direction(self, day: F64) -> F64 { @longitude(day) + 180.0 }
+
 pub fn Orbit.position(self, day: F64) -> Point { polar(@distance(), @longitude(day)) }
 
 pub fn Orbit.turned(self, angle: Int) -> Orbit {
@@ -68,6 +71,12 @@ pub fn Sightline.direction(self, day: F64) -> F64 {
   inner = polar(@inner.distance(), @inner.longitude(day) - longitude)
   parallax = Point { x: @outer.distance(), y: 0.0 }.minus(inner).direction()
   longitude + parallax + (if @looks_outward { 0.0 } else { 180.0 })
+}
+
+// This is how far the planet appears ahead of the Sun, give or take whole turns.
+pub fn Sightline.angle_from_sun(self, day: F64) -> F64 {
+  home = if @looks_outward { @inner } else { @outer }
+  @direction(day) - home.sun_direction(day)
 }
 
 // In the long run, the line goes round the sky with the outer planet.
