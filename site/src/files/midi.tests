@@ -100,6 +100,14 @@ test "two passages that meet have just the notes of the whole, and a muted plane
   expect left.map(it => it.name) == ["Ember", "Iris", "Moss"] and notes_of(left, 0.0).size == 45
 }
 
+test "a planet that's lost in the glare throughout has no track" {
+  piece = Piece { ..Preset.nocturne.piece(), has_glare: true }
+  [track] = tracks_of(piece, 60, 80) else panic("one voice sounds")
+  expect track.name == "Iris"
+  expect track.notes.map(it => (it.key_number, it.start.round_to(3)))
+    == [(69, 0.213), (74, 0.730), (79, 1.259)]
+}
+
 fn key_named(name: Str) -> Int {
   letters: List<Text> = ["C", "C♯", "D", "E♭", "E", "F", "F♯", "G", "G♯", "A", "B♭", "B"]
   octave = name[name.size - 1..].to_int() else panic("it has no octave")

@@ -32,10 +32,11 @@ pub fn round_of(piece: Piece, speed: Speed) -> Round? {
       and round.band.voices == piece.system.voices()
       and round.band.ring == piece.ring
       and round.band.scale == piece.scale
+      and round.band.has_glare == piece.has_glare
   }
 
   passage = try piece.passage
-  band = Band { voices: piece.system.voices(), ring: piece.ring, scale: piece.scale, passage }
+  band = Band { voices: piece.system.voices(), ring: piece.ring, scale: piece.scale, passage, has_glare: piece.has_glare }
   var player = Player(passage.start())
   cues = band.next_cues(edit player, passage.start(), passage.end())
   Round { band, passage, speed, cues }

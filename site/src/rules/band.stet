@@ -1,7 +1,8 @@
-// The band is all that decides which notes are heard: the voices, the ring, who is hushed, and
-// the passage.
+// The band is all that decides which notes are heard: the voices, the ring, who is hushed, the
+// passage and the glare.
 import ./course { Course, Cue, rounds_are_a_passage_apart }
 import ./crossing { Crossing, is_crossing }
+import ./glare { is_lost_in_glare }
 import ./passage { Passage }
 import ./player { Player }
 import ./ring { Ring }
@@ -17,6 +18,7 @@ pub data Band {
   scale: Scale,
   solo: Solo? = none,
   passage: Passage? = none,
+  has_glare: Bool = false,
 }
 
 // A solo lasts for one pass, and is over if its voice is changed in any way.
@@ -33,6 +35,10 @@ pub fn Band.is_audible(self, planet: Planet, time: Int) -> Bool {
   }
 
   if @soloist_at(time) is some(hue) { planet.hue == hue } else { not planet.is_muted }
+}
+
+fn Band.leaves_out(self, voice: Voice, note: Crossing) -> Bool {
+  @has_glare and is_lost_in_glare(voice.track, note)
 }
 
 // Returns the course for music that goes on from `time`, with the sky at `sky_time`.
@@ -65,17 +71,19 @@ pub fn Band.course_from(self, time: Int, sky_time: Int) -> Course {
   Course { behind: time - sky_time, repeated: if repeats { @passage } else { none } }
 }
 
-// Says that this is a note on the score of a voice that isn't muted.
+// Says that this is a note on the score of a voice that isn't muted, and that it isn't left out.
 pub spec fn Band.has_note(self, voice: Int, crossing: Crossing) -> Bool {
   @voices.get(voice) is some(part)
     and not part.planet.is_muted
     and is_crossing(part.track, @ring, crossing)
+    and not @leaves_out(part, crossing)
 }
 
 pub spec fn Band.has_cue(self, course: Course, cue: Cue) -> Bool {
   @voices.get(cue.voice) is some(voice)
     and course.meets(voice.track, @ring, cue)
     and @is_audible(voice.planet, cue.time)
+    and not @leaves_out(voice, cue.crossing)
 }
 
 // Says that these are the band's cues after `from` and up to `to`: each once, and in order of time.
@@ -105,7 +113,12 @@ pub fn Band.next_cues(self, edit player: Player, heard: Int, until: Int) -> List
       )
     }
 
-    cues.append(part.filter(cue => @is_audible(@voices[voice].planet, cue.time)))
+    cues.append(
+      part.filter(
+        cue => @is_audible(@voices[voice].planet, cue.time)
+          and not @leaves_out(@voices[voice], cue.crossing)
+      )
+    )
   }
 
   cues.sorted_by(cue => cue.time)

@@ -6,7 +6,14 @@ import ./ring { Ring }
 import ./scale { Scale }
 import ./system { System }
 
-pub data Piece { system: System, ring: Ring, scale: Scale, passage: Passage? = none }
+pub data Piece {
+  system: System,
+  ring: Ring,
+  scale: Scale,
+  passage: Passage? = none,
+  has_glare: Bool = false,
+}
+
 pub Piece is Json
 
 // This is the tick at which the piece opens.

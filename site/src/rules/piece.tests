@@ -31,6 +31,11 @@ test "a code keeps its passage, and is refused if that's a bad one" {
   }
 }
 
+test "a code keeps the Sun's glare, which no ready-made piece has" (preset: Preset) {
+  piece = Piece { ..preset.piece(), has_glare: true }
+  expect piece_from_code(piece.code()) == piece and not preset.piece().has_glare
+}
+
 // This is written out, so that a link which someone has kept goes on opening.
 test "a link that was made by hand opens as its piece" {
   text = `{"system":{"planets":[`
@@ -43,5 +48,6 @@ test "a link that was made by hand opens as its piece" {
   piece = piece_from_code(codec.base64_url(text)) else panic("it wasn't read")
   expect piece.system.voices().map(voice => voice.planet.name) == ["Terre"]
   expect piece.system.home().is_muted and piece.scale == :frost and piece.passage is none
+  expect not piece.has_glare
   expect piece.ring.notes().map(note => (note.slot, note.pitch)) == [(0, 0), (119, 9)]
 }

@@ -29,6 +29,7 @@ pub live system = @piece.system
 pub live ring = @piece.ring
 pub live scale = @piece.scale
 pub live passage = @piece.passage
+pub live has_glare = @piece.has_glare
 pub live home = @system.home()
 pub live planets = @system.outward()
 pub live voices = @system.voices()

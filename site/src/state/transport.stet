@@ -19,6 +19,7 @@ live band = Band {
   scale: studio.scale,
   solo: @solo,
   passage: studio.passage,
+  has_glare: studio.has_glare,
 }
 
 var performance = Performance(@band, time: studio.piece.start())
