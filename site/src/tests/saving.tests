@@ -77,6 +77,24 @@ test "with no passage, or no note to sound, the page says so and saves nothing" 
   expect not tab.is_visible("Cancel")
 }
 
+test "both files leave out the notes in the glare, and aren't made if that's all of them" {
+  tab = open_tab("/")
+  set_passage(tab, "60", "80")
+  tab.click("Planets")
+  tab.click("Sun's glare")
+  for label in ["MIDI", "sound"] { save(tab, label) }
+  [track] = read_midi(tab.downloads()[0].body) else panic("there should be one track")
+  expect track.name == "Iris" and track.notes.map(it => it.key_number) == [69, 74, 79]
+  expect Tape.takes[0].tones.map(
+    it => (it.tone.hue, signed_hertz(it.tone), (it.start + 500) / 1000)
+  ) == [(:iris, 440, 213), (:iris, 587, 730), (:iris, 784, 1259)]
+
+  tab.click("Planets")
+  tab.click("Mute Iris")
+  save(tab, each("sound", "MIDI"))
+  expect tab.has_text(css(".toasts"), "No note would sound") and file_names(tab).size == 2
+}
+
 test "Cancel saves nothing and gives the focus back, and the next save works" {
   label = each("sound", "MIDI")
   tab = open_tab("/")

@@ -1,5 +1,6 @@
 // This panel builds the solar system.
 import icons { Icon }
+import ../rules/glare { glare_reach }
 import ../rules/orbit { max_radius, min_radius }
 import ../rules/system { Instrument, Planet }
 import ../rules/units { degree }
@@ -24,6 +25,21 @@ pub view Planets() {
       "On a slider, Shift and an arrow move one along its orbit."
     </small>
   </footer>
+  <div class="glare-switch">
+    <label>
+      <input
+        type="checkbox"
+        role="switch"
+        aria-describedby="glare-hint"
+        checked={studio.has_glare}
+        on.change={studio.change(it => it.has_glare = checked)}
+      />
+      "Sun's glare"
+    </label>
+    <small id="glare-hint" class="muted">
+      "A planet rests within {glare_reach / degree}° of the Sun, except to play a reversal."
+    </small>
+  </div>
 }
 
 fn add_planet() { studio.change(it => it.system.add_planet(transport.day)) }

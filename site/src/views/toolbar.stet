@@ -18,7 +18,9 @@ fn start_from(piece: Piece) {
 fn summary(piece: Piece) -> Text {
   notes = piece.ring.notes().size.with_noun("note", "notes")
   repeats = piece.passage.map(passage => ", repeating {days_of_passage(passage)}") else ""
-  "{notes} and {piece.system.outward().size} planets, from {piece.system.home().name}{repeats}"
+  glare = if piece.has_glare { ", with the Sun's glare" } else { "" }
+  planets = piece.system.outward().size
+  "{notes} and {planets} planets, from {piece.system.home().name}{repeats}{glare}"
 }
 
 view PieceItem(piece: Piece, title: Str, blurb: Str) {
