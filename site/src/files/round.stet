@@ -36,7 +36,14 @@ pub fn round_of(piece: Piece, speed: Speed) -> Round? {
   }
 
   passage = try piece.passage
-  band = Band { voices: piece.system.voices(), ring: piece.ring, scale: piece.scale, passage, has_glare: piece.has_glare }
+  band = Band {
+    voices: piece.system.voices(),
+    ring: piece.ring,
+    scale: piece.scale,
+    passage,
+    has_glare: piece.has_glare,
+  }
+
   var player = Player(passage.start())
   cues = band.next_cues(edit player, passage.start(), passage.end())
   Round { band, passage, speed, cues }

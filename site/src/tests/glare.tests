@@ -6,8 +6,8 @@ import ../rules/passage { Passage }
 import ../rules/piece { Piece }
 import ../rules/presets { Preset }
 import ../rules/system { Hue }
-import ../sound/speaker { Speaker }
-import ./helpers { choose, saved_piece, signed_hertz, text_of }
+import ../sound/speaker { Speaker, Tone }
+import ./helpers { choose, number_in, place_of, saved_piece, signed_hertz, text_of }
 import ./recorder { Recorder, day_shown, listen, sounded, tune }
 
 with test_tabs, Speaker = Recorder { began: Clock.monotonic() }
@@ -38,6 +38,72 @@ fn is_on(tab: BrowserTab) -> Bool {
   tab.is_checked(switch)
 }
 
+// Says for each of a lane's notes between two days whether it's hollow.
+fn hollows(tab: BrowserTab, hue: Hue, from: Int, to: Int) -> List<Bool> {
+  sheet = ".lane.{hue.name} .sheet"
+  now = number_in(tab, ".ruler g", "data-tick") / 86_400_000.0
+  var found = List<Bool>()
+  for number in 1..=tab.count(css("{sheet} > path")) {
+    note = "{sheet} > path:nth-of-type({number})"
+    day = now + (place_of(tab, sheet).0 + place_of(tab, note).0 - 150.0) / 1.3
+    if day > F64(to) { break }
+    if day > F64(from) { found.push(tab.count(css("{note}.hollow")) == 1) }
+  }
+
+  found
+}
+
+test "the score's hollow notes are just those that aren't heard, and its key says so" {
+  set_time_limit(3m)
+  tab = open_passage(:nocturne, 0, 150)
+  key_words = "○ left out in the Sun's glare"
+  expect tab.count(css(".hollow")) == 0 and not tab.is_visible(key_words)
+  play_days(tab, 150)
+  in_full = replace(edit Speaker.sounded, [])
+  tab.click("Back to the start")
+  tab.click(switch)
+  play_days(tab, 150)
+  expect in_full.size == 72 and Speaker.sounded.size == 51 and tab.is_visible(key_words)
+  for (hue, count) in [(Hue.amber, 15), (Hue.ember, 0), (Hue.iris, 0), (Hue.moss, 6)] {
+    (written, are_hollow) = (in_full.filter(it => it.tone.hue == hue), hollows(tab, hue, 0, 150))
+    expect are_hollow.size == written.size and are_hollow.count(it => it) == count
+    var solid = List<Tone>()
+    for i, note in written {
+      if not are_hollow[i] { solid.push(note.tone) }
+    }
+
+    expect sounded(hue).map(it => it.tone) == solid
+  }
+
+  expect tab.count(css(".backward")) > 0 and tab.count(css(".backward.hollow")) == 0
+}
+
+test "a note that's left out makes no ripple" {
+  is_switched = each(false, true)
+  tab = open_passage(:nocturne, 60, 80)
+  if is_switched { tab.click(switch) }
+  play_days(tab, 19)
+  expect tab.count(css(".ripple.iris")) == 1
+  expect (tab.count(css(".ripple.amber, .ripple.moss")) == 0) == is_switched
+}
+
+test "the glow reaches 15° to each side of the Sun, and follows it" {
+  tab = open_passage(:nocturne, 0, 150)
+  expect tab.count(css(".glare")) == 0
+  tab.click(switch)
+
+  // The ring's outside is 396.5 from the center.
+  outline = tab.attribute(css(".glare"), "d") else panic("there's no glow")
+  expect outline.starts_with("M382.99,102.62 A396.5,396.5 0 0 0 382.99,-102.62 ")
+  for shortcut in ["0", "l", "h"] {
+    tab.press(shortcut)
+    (x, y) = place_of(tab, ".sun")
+    turn = y.atan2(x).to_degrees().floor_mod(360.0)
+    text = tab.attribute(css(".glare"), "transform") else panic("the glow isn't turned")
+    expect text[7..text.size - 1].to_float()?.is_near(turn, 0.02) == true
+  }
+}
+
 test "every round leaves out the same notes, from either home" {
   set_time_limit(5m)
   tab = open_passage(:nocturne, 0, 150)
@@ -65,6 +131,7 @@ test "One loop's phrase sounds on one trip, and is lost in the glare on the next
   play_days(tab, 100)
   phrase: List<Int> = if is_heard { [294, 330, 370, 440, 587] } else { [] }
   expect tune(:ember) == phrase + phrase and from <= day_shown(tab) <= from + 50
+  expect hollows(tab, :ember, from, from + 50) == List.filled(5, not is_heard)
 }
 
 test "the switch is heard at once, and so is its Undo, while Iris keeps every note" {

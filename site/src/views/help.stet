@@ -31,6 +31,11 @@ pub view Help() {
           "The shaded parts of the ring are where the beams will back up. A note in there sounds "
           "three times: struck on the way in, swelling on the way back, and struck on the way out."
         </p>
+        <p>
+          "Turn on Sun's glare, under Planets, and a planet rests while it's less than 15° from the "
+          "Sun: the ring glows there, and the score draws the notes that it leaves out as hollow. "
+          "The notes of a reversal still sound, all three times."
+        </p>
         <shortcuts.Sheet commands={keys.commands}/>
         <button on.click={@is_open = false}>"Back to the sky"</button>
       </div>

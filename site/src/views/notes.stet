@@ -1,5 +1,7 @@
-// What's on the ring: the pinned notes, each voice's next backward stretch, and the ripples.
+// What's on the ring: the pinned notes, each voice's next backward stretch, the Sun's glare, and
+// the ripples.
 import ../rules/chart { note_point, ring_inside, ring_outside }
+import ../rules/glare { glare_reach }
 import ../rules/reversal { reversal_at }
 import ../rules/ring { Note, slot_of }
 import ../rules/system { Voice }
@@ -10,6 +12,7 @@ import ./shapes { moved_to, pair, sector }
 import ./words { note_label }
 
 pub view Notes() {
+  if studio.has_glare { <Glare/> }
   for voice in studio.voices key voice.planet.hue { <Stretch voice={voice}/> }
   for note in studio.ring.notes() {
     at = note_point(note)
@@ -26,6 +29,24 @@ pub view Notes() {
     </circle>
   }
   if not transport.is_hurrying { <Ripples/> }
+}
+
+// It's drawn about 0°, and turned to face the Sun.
+view Glare() {
+  reach = to_degrees(glare_reach)
+  turn = (-studio.home.orbit.sun_direction(transport.day)).floor_mod(360.0)
+
+  <linearGradient id="glare" x2="0" y2="1">
+    <stop offset="0" stop-color="#ffe9b0" stop-opacity="0.08"/>
+    <stop offset="0.5" stop-color="#ffe9b0" stop-opacity="0.24"/>
+    <stop offset="1" stop-color="#ffe9b0" stop-opacity="0.08"/>
+  </linearGradient>
+  <path
+    class="glare"
+    fill="url(#glare)"
+    d={sector(ring_inside, ring_outside, -reach, reach)}
+    transform="rotate({turn.to_fixed(2)})"
+  />
 }
 
 // The shading stays until the planet has crossed it for the third time.

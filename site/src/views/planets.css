@@ -18,8 +18,8 @@ footer { display: flex; align-items: center; gap: 12px; margin-top: 6px; }
 footer button { flex: none; }
 footer small, .glare-switch small { white-space: normal; }
 
-.glare-switch { display: flex; align-items: center; gap: 12px; margin-top: 6px; }
-.glare-switch label { flex: none; align-items: center; min-height: 36px; }
+.glare-switch { display: flex; align-items: center; gap: 12px; }
+.glare-switch label { flex: none; padding-block: 10px; }
 
 @container (width < 500px) {
   li { grid-template-columns: 4em minmax(0, 1fr) 8.4em 30px 30px; padding: 8px 0; }

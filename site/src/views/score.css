@@ -16,6 +16,7 @@ text { font-size: 11px; }
 .ruler path { stroke: #49538c; }
 .lane { position: relative; border-top: 1px solid var(--border); }
 .silent svg { opacity: 0.3; }
+.hollow { fill: none; stroke: currentColor; }
 
 .pass rect { fill-opacity: 0.15; stroke: currentColor; stroke-opacity: 0.7; stroke-dasharray: 3 3; }
 .pass polyline { fill: none; stroke: currentColor; stroke-opacity: 0.55; }

@@ -1,5 +1,6 @@
 // The scrolling score has a lane for each voice, with time running from left to right.
 import ../rules/crossing { Crossing }
+import ../rules/glare { is_lost_in_glare }
 import ../rules/orbit { Point }
 import ../rules/passage { Passage }
 import ../rules/score { Pass, lane_of, outline_of }
@@ -84,6 +85,7 @@ pub view Score() {
     <p class="legend muted">
       <span>"● forward"</span>
       <span>"◀ backward"</span>
+      if studio.has_glare { <span>"○ left out in the Sun's glare"</span> }
       <span>"Joined notes sound three times."</span>
       <span>"Drag, or press J or L, to travel in time."</span>
     </p>
@@ -151,6 +153,7 @@ view VoiceLane(voice: Voice) {
         for note in @lane.notes key (note.leg_number, note.mark) {
           <path
             class={note.heading.name}
+            class.hollow={studio.has_glare and is_lost_in_glare(voice.track, note)}
             transform={moved_to(point_of(note))}
             d={
               if note.heading == :forward {
