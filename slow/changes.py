@@ -22,11 +22,13 @@ source.stop = function () {
 """
 
 CHANGE = """
-const control = label => document.querySelector(`[aria-label="${label}" i]`);
+const control = label =>
+  document.querySelector(label == "Glare" ? "[role=switch]" : `[aria-label="${label}" i]`);
 const playhead = () => document.querySelector(".ruler g").dataset.tick;
 for (const label of ["^Planets", `^${speed}`, "^Play$"]) await press(label);
 let late = 0, hasStrayed = false;
-for (const label of ["Listen from Amber", "Undo", "Mute Moss", "Undo", "Back to the start"]) {
+const edits = ["Listen from Amber", "Mute Moss", "Glare"].flatMap(label => [label, "Undo"]);
+for (const label of [...edits, "Back to the start"]) {
   await sleep(1200);
   const count = notes.length, clock = audio.currentTime;
   control(label).click();

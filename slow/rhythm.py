@@ -7,7 +7,7 @@ It needs four idle cores, so the gate doesn't run it. Run it as
 
 and it plays the rows that have all of those words.
 """
-import cmath, math, pathlib, sys
+import cmath, collections, math, pathlib, sys
 
 sys.path.insert(0, str(pathlib.Path(__file__).parent.parent / "test"))
 from chromium import run_in_page
@@ -24,6 +24,7 @@ WIDE = [planet(hue, radius, 1) for hue, radius in zip(HUES, [30, 300, 350, 410, 
 LOWEST, MIXED = {slot: 0 for slot in range(120)}, {slot: slot % 10 for slot in range(120)}
 LINKS = {
     "Busiest": link_to(BUSY, MIXED),
+    "Glaring": link_to(BUSY, MIXED, has_glare=True),
     "Lowest": link_to(BUSY, LOWEST),
     "Widest": link_to(WIDE, MIXED),
     "Crowded": link_to([planet("iris", 30, 181), *BUSY[1:]], {slot: 0 for slot in range(18)}),
@@ -61,25 +62,35 @@ return {
 
 
 def days_of_notes(piece, days):
-    """Watches the planets 40 times a day, and lists the days on which any passes a note."""
+    """Watches the planets 40 times a day, and lists the days on which any sounds a note."""
     def place(body, day):
         distance = body["orbit"]["radius"] / 100
         turns = body["orbit"]["phase"] / 360e6 + day / (365.256 * distance ** 1.5)
         return cmath.rect(distance, math.tau * turns)
 
+    def is_in_glare(body, day):
+        sun, seen = -place(home, day), place(body, day) - place(home, day)
+        return abs(cmath.phase(seen / sun)) < math.radians(15)
+
+    # The glare spares a note that's crossed three times, so this watches beyond both ends.
+    has_glare = piece.get("has_glare", False)
+    margin = 400 * 40 if has_glare else 0
     planets = dict(piece["system"]["planets"])
     home = planets.pop(piece["system"]["home_hue"])
     found = []
     for other in planets.values():
-        was = None
-        for step in range(round(days * 40)):
+        was, crossed = None, []
+        for step in range(-margin, round(days * 40) + margin):
             slot = cmath.phase(place(other, step / 40) - place(home, step / 40)) / math.tau * 120
             if was is not None:
-                was = slot + (was - slot + 60) % 120 - 60
+                slot = was + (slot - was + 60) % 120 - 60
                 passed = math.floor(max(was, slot))
                 if passed > min(was, slot) and piece["ring"]["pitches"][passed % 120] is not None:
-                    found.append((step - (slot - passed) / (slot - was)) / 40)
+                    crossed.append(((step - (slot - passed) / (slot - was)) / 40, passed))
             was = slot
+        times = collections.Counter(mark for _, mark in crossed)
+        found += [day for day, mark in crossed if 0 <= day <= days
+                  and not (has_glare and times[mark] == 1 and is_in_glare(other, day))]
     return sorted(found)
 
 
@@ -127,4 +138,5 @@ if __name__ == "__main__":
     rows += [(title, speed, 4) for title in READY_MADE for speed in SPEEDS]
     rows += [(title, speed, slowdown, days) for speed in ["2×", "8×", "32×"] for days in [10, 110]
              for title, slowdown in [("Busiest", 1), ("Crowded", 1), ("Clockwork", 4)]]
+    rows += [("Glaring", speed, 1, 110) for speed in ["2×", "32×"]]
     sys.exit(not all([measure(*row) for row in rows if set(sys.argv[1:]) <= set(map(str, row))]))

@@ -4,7 +4,7 @@
 Some are saved while the music plays, which mustn't wait. It's run in the same way as rhythm.py.
 """
 import array, sys
-from rhythm import BUSY, LOWEST, SPEEDS, choose, days_in_rounds, link_to, run_in_page
+from rhythm import LINKS, SPEEDS, choose, days_in_rounds, run_in_page
 from saved_sound import RATE, SAVER
 
 SPY = """
@@ -33,7 +33,7 @@ def measure(title, speed, format, state):
     is_playing = state == "playing"
     script = f"""const speed = "{speed}", format = "{format}", isPlaying = {int(is_playing)};
                  {choose(title)} {SAVE}"""
-    link = link_to(BUSY, LOWEST) if title == "Lowest" else ""
+    link = LINKS.get(title, "")
     run, files = run_in_page(SAVER + SPY, script, link, downloads=1, seconds=600)
     [data] = files.values()
     days, rate = days_in_rounds(run["piece"], 3650), SPEEDS[speed]
@@ -55,4 +55,5 @@ if __name__ == "__main__":
     rows = [(title, speed, "sound", state) for title in ["Nocturne", "Lowest"]
             for state in ["paused", "playing"] for speed in ["½×", "1×", "2×", "32×"]]
     rows += [("Lowest", "½×", "MIDI", "paused"), ("Lowest", "32×", "MIDI", "playing")]
+    rows += [("Glaring", "½×", "sound", "playing"), ("Glaring", "32×", "MIDI", "playing")]
     sys.exit(not all([measure(*row) for row in rows if set(sys.argv[1:]) <= set(row)]))

@@ -72,7 +72,7 @@ def planet(hue, radius, degrees, instrument="bell", is_muted=False):
     return {"hue": hue, "name": hue, "orbit": orbit, "instrument": instrument, "is_muted": is_muted}
 
 
-def link_to(planets, notes, passage=None):
+def link_to(planets, notes, passage=None, has_glare=False):
     """The first planet is home, and `notes` is by slot."""
     piece = {
         "system": {"planets": [[it["hue"], it] for it in planets], "home_hue": planets[0]["hue"]},
@@ -81,6 +81,8 @@ def link_to(planets, notes, passage=None):
     }
     if passage:
         piece["passage"] = {"from": passage[0], "to": passage[1]}
+    if has_glare:
+        piece["has_glare"] = True
     return base64.urlsafe_b64encode(json.dumps(piece).encode()).decode().rstrip("=")
 
 

@@ -3,12 +3,13 @@ import json
 import random
 import test_tabs { BrowserTab, css, open_blank_tab, open_tab }
 import ../rules/chart { point_at }
-import ../rules/crossing { crossings }
+import ../rules/crossing { Crossing, crossings }
+import ../rules/glare { degrees_from_sun }
 import ../rules/piece { Piece }
 import ../rules/player { Speed }
 import ../rules/presets { Preset }
 import ../rules/scale { Scale }
-import ../rules/system { Hue, Instrument, Planet }
+import ../rules/system { Hue, Instrument, Planet, Voice }
 import ../rules/track { Heading }
 import ../rules/units { to_days }
 import ../sound/speaker { Speaker, Tone }
@@ -90,13 +91,26 @@ fn heard_as(tone: Tone) -> Heard {
   (tone.hue, tone.sound.instrument, tone.hertz, tone.sound.heading)
 }
 
-// Lists the notes that a piece's unmuted planets have between two ticks, in order.
+// The glare spares a note that the planet ever crosses backward.
+fn is_resting(piece: Piece, voice: Voice, note: Crossing) -> Bool {
+  home = piece.system.home().orbit
+  if not piece.has_glare or degrees_from_sun(home, voice.planet.orbit, note.time) >= 15.0 {
+    return false
+  }
+
+  (from, to) = (voice.track.leg(note.leg_number - 1), voice.track.leg(note.leg_number + 1))
+  around = crossings(voice.track, piece.ring, from.start, to.end)
+  not around.any(it => it.mark == note.mark and it.heading == :backward)
+}
+
+// Lists the notes that a piece's unmuted planets sound between two ticks, in order.
 fn written(piece: Piece, from: Int, to: Int) -> List<Heard> {
   var notes = List<(Int, Heard)>()
   for voice in piece.system.voices() {
     planet = voice.planet
     if planet.is_muted { continue }
     for note in crossings(voice.track, piece.ring, from, to) {
+      if is_resting(piece, voice, note) { continue }
       hertz = piece.scale.hertz(note.pitch)
       notes.push((note.time, (planet.hue, planet.instrument, hertz, note.heading)))
     }
@@ -105,7 +119,7 @@ fn written(piece: Piece, from: Int, to: Int) -> List<Heard> {
   notes.sorted_by(note => note.0).map(note => note.1)
 }
 
-type Change = home | orbit | phrase | scale | mute | undo | other_tab | speed | pause
+type Change = home | orbit | phrase | scale | mute | glare | undo | other_tab | speed | pause
 
 fn make(tab: BrowserTab, change: Change, edit chance: random.Rng) {
   voices = saved_piece(tab).system.voices()
@@ -127,6 +141,10 @@ fn make(tab: BrowserTab, change: Change, edit chance: random.Rng) {
     :mute => {
       tab.click("Planets")
       tab.click("Mute {name}")
+    }
+    :glare => {
+      tab.click("Planets")
+      tab.click("Sun's glare")
     }
     :undo => tab.press("ctrl+z")
     :other_tab => {
