@@ -2,7 +2,7 @@
 // passage and the glare.
 import ./course { Course, Cue, rounds_are_a_passage_apart }
 import ./crossing { Crossing, is_crossing }
-import ./glare { is_lost_in_glare }
+import ./glare { is_in_glare, is_lost_in_glare, is_retraced, just_reversals_are_spared }
 import ./passage { Passage }
 import ./player { Player }
 import ./ring { Ring }
@@ -122,6 +122,20 @@ pub fn Band.next_cues(self, edit player: Player, heard: Int, until: Int) -> List
   }
 
   cues.sorted_by(cue => cue.time)
+}
+
+// The switch adds no note and changes none. It leaves out just those in the glare, at their own
+// moment of the sky's, and never one of a reversal's.
+pub proof fn the_glare_only_leaves_notes_out(band: Band, course: Course, cue: Cue) {
+  require 0 <= cue.voice < band.voices.size
+
+  spec track = band.voices[cue.voice].track
+  spec without = Band { ..band, has_glare: false }
+  spec is_lost = is_in_glare(track, cue.crossing.time) and not is_retraced(track, cue.crossing)
+  claim band.has_cue(course, cue)
+    == (without.has_cue(course, cue) and not (band.has_glare and is_lost))
+
+  if without.has_cue(course, cue) { just_reversals_are_spared(track, band.ring, cue.crossing) }
 }
 
 // Every round has just the passage's notes, each a whole number of rounds after its time on the
