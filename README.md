@@ -61,7 +61,7 @@ note's moment, as seen from home. At exactly 15° it sounds. A reversal's notes 
 those are the backward ones, and all three crossings of a note strictly inside a backward stretch.
 
 - Every other note keeps its pitch, heading, time and length. One that has begun rings on.
-- The score, the speaker and the saved files leave out the same notes, at any speed and in any round.
+- The score, the speaker and the saved files leave out the same notes, at any speed, in any round.
 - The score draws such a note hollow, and it makes no ripple. The ring glows for 15° to each side of
   the Sun.
 - The switch is part of the piece. It's off in the ready-made ones, and in old saves and links.
@@ -115,7 +115,7 @@ on the speaker's own clock. These are proved of its calls to the speaker, whatev
 
 - Through any run of pauses and new speeds, the speaker is left with each note since the last jump
   or edit exactly once, in order, with its own planet, instrument, pitch and heading. Only the notes
-  that a mute or a solo hushes are left out.
+  that a mute or a solo hushes, or that are lost in the glare, are left out.
 - No note that it's left with has a start before that of an earlier note, even across a jump. None
   is given a start that the clock had passed when it was last read.
 - Any two notes are as far apart as they are on the score, to within a microsecond, unless the music
@@ -150,7 +150,7 @@ music's time counts on while the sky goes back, and a *course* joins the two. A 
 all that's proved above of order, rhythm and changes holds across it. These are proved too:
 
 - Each round has just the unmuted voices' notes after From and up to To, each a whole number of
-  rounds after its time on the score. Only a solo changes who is heard.
+  rounds after its time on the score, less any lost in the glare. Only a solo changes who is heard.
 - Once the music is repeating inside the passage, no note from outside it sounds.
 - The passage repeats unless the sky is beyond To, or will be by the end of a solo. No repeat falls
   inside a solo.
@@ -165,7 +165,7 @@ playhead goes on opening and at a new passage, and what the score and the lanes 
 are proved, of the notes that go into a file:
 
 - They're the unmuted voices' notes after From and up to To, each once and in order, timed from From
-  to within a microsecond.
+  to within a microsecond. Only those lost in the glare are missing.
 - For sound, each has its own planet, instrument, pitch and heading.
 - For MIDI, each of a voice's notes has one key press, within 0.1 milliseconds of its time and with
   its heading's velocity. It's over by the time that the next begins.
@@ -175,12 +175,25 @@ the page shows, Cancel, and that a file is of the piece at the press. The sound 
 Web Audio nodes as the speaker's, and is turned down as a whole if it would clip.
 test/saved_sound.py downloads it, and finds its samples within 1% of what the page plays.
 
+**The Sun's glare only leaves out notes that are in it, and the score, the speaker and the files
+agree on which.** These are proved, of the notes that a performance plays or a round saves:
+
+- With the switch on, they're those that there would be with it off, each with the same voice,
+  pitch, heading and time, less just those that are in the glare and aren't a reversal's.
+- The glare takes no backward note, and no crossing of a note strictly inside a backward stretch.
+- A planet is in the glare if, and only if, its angle from the Sun is under 15°, to the nearest
+  millionth of a degree.
+
+The geometry that finds that angle is only tested, against the triangle of Sun, home and planet. The
+score asks the same function which notes are lost, but what it draws is only tested, as are the
+glow, the ripples, and that the page passes the switch on to the performance.
+
 **The music comes before the picture.** Where a machine can't keep up, the music waits and loses
 nothing. That it does keep up is only measured, below. Three things see to it:
 
 - Notes are booked two seconds ahead, or about 500 notes if that's less, but at least 0.3 seconds.
 - While it's playing at 8× or 32×, the score shows just the reversals and their backward notes, and
-  the sky has no trails or ripples. Pause brings them back.
+  the sky has no trails or ripples. Pause brings them back, and the hollow notes with them.
 - If more than about 160 notes would ring at once, each is halved in length until they don't, since
   the browser's clock would drag. The ready-made pieces are unchanged, unless home is moved or a
   busy passage is set. A saved sound's notes are shortened in the same way.
@@ -231,7 +244,7 @@ slow/rhythm.py plays in real time in headless Chromium, here on four cores, and 
 seconds of notes with the planets' positions. The busiest piece has planets at 0.30, 0.35, 0.41,
 0.48, 0.56 and 0.65 AU, home innermost, and a note in every slot. The music never waited, in these
 or in the script's other pieces, at any of the five speeds. Nor did it with a passage of 10 or 110
-days repeating at 2×, 8× or 32×.
+days repeating at 2×, 8× or 32×, or in the busiest piece with the Sun's glare on.
 
 | Piece | Processor | Days a second at 2×, 8× and 32× | Frames a second |
 |-|-|-|-|
@@ -266,7 +279,7 @@ during a save. That piece's MIDI file takes 0.6 seconds.
   half a degree from the beam's. The score and the sound still agree.
 - If two tabs change the list of set-aside pieces within a few milliseconds, one change may be lost.
 - A build from before pieces could be removed can't read a list from which one has been.
-- A build from before passages drops a piece's passage when it saves.
+- A build from before passages or the Sun's glare drops that part of a piece when it saves.
 - The longest sound file holds 160 MB of samples while it's made, which a phone may refuse.
 - A browser that can't suspend an offline context, such as Firefox, is given all of a file's notes
   at once, and the bar doesn't move until the end. That was only tried by taking the method out of
@@ -297,7 +310,7 @@ during a save. That piece's MIDI file takes 0.6 seconds.
 - A playhead exactly at To is inside the passage, so Play repeats from there.
 - A new passage from Redo, another tab or Back to mine moves the playhead as any other does.
 - A day may be typed with commas between its thousands, and with either − or -.
-- A ready-made piece that has been given a passage is your own, and is set aside.
+- A ready-made piece that has been given a passage or the Sun's glare is your own, and is set aside.
 - One file is saved at a time. The WAV has 16 bits and 32,000 samples a second, as many as the page
   plays. The MIDI file is at 120 beats a minute, with a first track for just that. Its tracks last
   one round, and a key is held until the next, for a second at most.
@@ -305,7 +318,7 @@ during a save. That piece's MIDI file takes 0.6 seconds.
 ## The code
 
 In site/src, rules/ has the geometry and most of the claims, with no vars or views. Read orbit,
-track, crossing, passage, course, player, band and schedule, in that order. sound/ has the
+track, crossing, glare, passage, course, player, band and schedule, in that order. sound/ has the
 synthesizer, the performance that joins those to it, the pacing that keeps it from being overloaded,
 and the tape that records it. The claims about a whole run of presses are in sound/rehearsal.stet.
 files/ has the round that's saved and its two formats, state/ the vars, views/ what's drawn, and
