@@ -261,13 +261,13 @@ processor slowed. Through a long stroke at 32×, which was measured by hand, the
 brought the music down to about 310 days a second, or 280 when slowed. A press isn't seen until the
 frame that's being drawn is over. The longest took 0.3 seconds, or 0.6 when slowed.
 
-slow/saving.py saves the longest passage, of 3,650 days. **The largest file takes up to about 100
+slow/saving.py saves the longest passage, of 3,650 days. **The largest file takes up to about 115
 seconds:** it's the busiest piece at ½×, with 20,636 of the lowest notes. The music never waited
 during a save. That piece's MIDI file takes 0.6 seconds.
 
 | Sound of | Speed | Size | Seconds, paused | Seconds, while it plays |
 |-|-|-|-|-|
-| The busiest | ½× | 79 MB | 73 | 97 |
+| The busiest | ½× | 79 MB | 55 to 73 | 97 to 113 |
 | The busiest | 32× | 2 MB | 5 | 6 |
 | Nocturne | ½× | 79 MB | 27 | 28 |
 | Nocturne | 1× | 40 MB | 15 | 16 |
