@@ -16,7 +16,7 @@ It's written in Stet, whose pages are experimental, and has only been tried in C
 ## A question for the owner
 
 **Should the Sun's glare silence a reversal too?** An inner planet turns back just as it passes in
-front of the Sun. If every note within 15° were left out, Nocturne's Amber would lose 31 of its 42
+front of the Sun. If every note within 15° were left out, Nocturne's Amber would lose 30 of its 42
 backward notes in ten years, and some of its marked reversals would be silent. SPEC.md says that
 marked reversals match the audible ones, and that a note inside one is crossed three times. The
 ticket for the glare doesn't name those rules, so they're kept, and **a reversal's notes sound even
@@ -69,33 +69,41 @@ those are the backward ones, and all three crossings of a note strictly inside a
 ## The rules, and how they're kept
 
 A planet's track among the stars is cut into *legs*, which run forward or backward from one
-standstill to the next. Floating-point geometry finds where they end. From there on, times and
-directions are whole numbers, and both the sound and the score come from the same legs. The proofs
-are about those numbers, for as long as they fit in 64 bits, and about calls that don't panic.
+standstill to the next. A backward leg is a *stretch*, and its *pass* is the way in, back and out
+again through that part of the sky. Both the sound and the score come from the same legs.
+
+All the proofs below share three gaps:
+
+- **The geometry is only tested.** It finds a planet's direction, its angle from the Sun and where
+  its legs end, and so which notes a leg reaches. The proofs take those answers as given. The tests
+  compare the notes with those found by watching the planets' positions fifty times a day, check on
+  generated orbits that each note is in line with home and its planet, and compare Venus, Mars and
+  Jupiter with the real ones.
+- **The page around the rules is only tested.** That's the gestures, drawing, storage and links, the
+  scales' tuning and the instruments' waves, and that the rules are given the piece and the days
+  that are shown. The page tests listen to what the speaker is asked to play.
+- **Nothing is proved of a call that panics,** or of a time or direction too large for 64 bits.
 
 **Notes sound by the direction seen from home.** It's proved that every planet but home has exactly
 one voice, whose line of sight runs from home's orbit to its own, and that moving home changes no
-planet. It's proved too that a note's time is a millisecond in which that line's direction gets to
-the note, unless it's the first or last of its leg. The geometry that works out the direction is
-only tested. The tests compare the notes with those found by watching the planets' positions fifty
-times a day, check on generated orbits that each note is in line with home and its planet, and
-compare Venus, Mars and Jupiter with the real ones.
+planet. It's proved too that a note is timed for the millisecond of the sky's time in which that
+line gets to it. The exception is a note that's timed right at a standstill, which the line may not
+quite reach (see Limits).
 
 **Marked reversals match the audible ones.** These are proved:
 
-- A lane of the score has each of its voice's notes once, in order, and no others. It has every
-  backward stretch that's in its range, or has a note there, and joins just the notes inside each.
-- The outline that takes its place during play at 8× or 32× has every backward stretch that's in its
-  range, and just the notes that sound in those.
+- A voice's lane on the score has each of its notes once, in order, and no others. It marks every
+  stretch that's in view or has a note in view, and joins just the notes inside each.
+- During play at 8× or 32×, it still marks every stretch in view, and has just their backward notes.
 - A note counts as backward if, and only if, it falls in one of those stretches. The speaker is
   asked for the backward sound for just those notes.
-- A lane counts down to the earliest stretch that isn't over.
-- The list and the ring are given the earliest pass that isn't over. Its span, which Hear alone
-  plays, has all three crossings of each note inside the stretch. It has no note from beyond the
-  stretch, unless that shares the span's first or last millisecond of the sky's time.
+- A lane's countdown is given the earliest stretch that isn't over. The list and the ring are given
+  the earliest pass that isn't over.
+- A pass has all three crossings of each note inside its stretch. It has no note from outside that,
+  except perhaps in its very first or last millisecond.
 
-It's only tested that the planet really turns round at a stretch's ends, that the views ask for the
-right days and draw what they're given, and that Hear alone starts and ends with that span.
+It's only tested that the countdown shows the right number of days, and that Hear alone starts and
+ends with the pass.
 
 **A note strictly inside a backward stretch is crossed exactly three times in that pass, at any
 speed.** These are proved:
@@ -103,63 +111,64 @@ speed.** These are proved:
 - Such a note is crossed forward, then backward, then forward, and at no other time on that trip
   round the sky.
 - A planet never meets a leg's notes out of order, so the way back plays the phrase in reverse.
-- The player hands out every crossing exactly once each time that the sky passes it, and nothing
-  else, however long its steps are. After a stall, the sky waits and skips nothing.
+- Every crossing is picked up for playing exactly once each time that the sky passes it, however
+  fast that is. After a stall, the sky waits and skips nothing.
 
 The first needs one backward stretch never to overlap the next. That's checked whenever a track is
 made, and tested for every pair of radii.
 
 **Each voice sounds its notes in the score's order, each once, through any pause, stall or change of
-speed.** A *performance* takes the player's notes through one schedule, which gives each its start
-on the speaker's own clock. These are proved of its calls to the speaker, whatever that clock says:
+speed.** The page plays in *steps*. Each one *books* the coming notes, by telling the speaker when
+to start them on its own clock. These are proved, whatever that clock says:
 
 - Through any run of pauses and new speeds, the speaker is left with each note since the last jump
-  or edit exactly once, in order, with its own planet, instrument, pitch and heading. Only the notes
-  that a mute or a solo hushes, or that are lost in the glare, are left out.
-- No note that it's left with has a start before that of an earlier note, even across a jump. None
-  is given a start that the clock had passed when it was last read.
+  or edit exactly once, in order, with its own planet, instrument, pitch and heading (forward or
+  backward). Only those hushed by a mute or a solo (Hear alone), or lost in the glare, are left out.
+- No note starts before an earlier one, even across a jump. None is booked for a moment that the
+  clock had passed when it was last read.
 - Any two notes are as far apart as they are on the score, to within a microsecond, unless the music
   has waited, jumped or been changed between them. It only waits if the clock comes within 0.01
   seconds of the end of what was booked.
-- Each step books the music to at least 0.299 seconds past one of its readings of the clock, and
-  none over 2.05 seconds past the latest. If the step itself is slow, less is left when it ends.
+- Each step books from 0.299 to 2.05 seconds ahead of the clock. If the step itself is slow, less
+  is left when it ends.
 - In steady play, a step never moves the playhead ahead of the clock, or leaves it over 0.05 seconds
   behind.
 
+**It isn't proved that the next step comes in time,** so these rules let the music wait for any
+length of time. It's tested that the page takes a step on each frame, and passes each press on. In a
+background tab, the music can all but stop (see Limits).
+
 The compiler checks that the speaker gets no other notes, except through `audition`. It's only
-tested that this sounds just the notes that are chosen by hand, and that the page takes a step on
-each frame, with the piece that it shows, and passes each press on.
+tested that this sounds just the notes that are chosen by hand.
 
 **What's heard is what the score shows as the playhead passes it, also straight after a change.** An
 edit, Undo, Pause, a new speed, a jump and Hear alone each *cut* the music within 0.05 seconds. The
 notes after the cut are taken back, and one that has begun rings on. These are proved:
 
-- A performance asks for the cut 0.025 seconds past its reading of the clock, or at the start of
-  music that's waiting to begin. It goes by the speaker's answer, which is later if the page has
-  stalled.
-- The playhead goes to the last tick that sounds by that moment, or to where a jump lands. The new
-  piece goes on from just there, so nothing is skipped, and nothing of the old one comes after it.
+- The speaker is asked to cut 0.025 seconds from now, or at the start of music that's waiting to
+  begin. If the page has stalled, the speaker may name a later moment, and that's then the cut.
+- The playhead goes to where the music is at the cut, or to where a jump lands. The new piece goes
+  on from just there, so nothing is skipped, and nothing of the old one comes after it.
 
-It's only tested that the speaker silences just the notes after its answer, that the page cuts at
+It's only tested that the speaker silences just the notes after the cut, that the page cuts at
 every change and within the 0.05 seconds, and that the new score is first drawn with the playhead at
 the cut. If the page stalls in the instant between reading the clock and stopping a note that's due
 during the stall, that note is cut short and played again.
 
-**Every round sounds just the passage's notes, each once, in the score's order and rhythm.** The
-music's time counts on while the sky goes back, and a *course* joins the two. A repeat is no cut, so
-all that's proved above of order, rhythm and changes holds across it. These are proved too:
+**Every round sounds just the passage's notes, each once, in the score's order and rhythm.** All
+that's proved above of order, rhythm and changes holds across a repeat. These are proved too:
 
-- Each round has just the unmuted voices' notes after From and up to To, each a whole number of
-  rounds after its time on the score, less any lost in the glare. Only a solo changes who is heard.
+- Each round has just the unmuted voices' notes after From and up to To, less any lost in the glare,
+  and each at its own moment in the round. Only a solo changes who is heard.
 - Once the music is repeating inside the passage, no note from outside it sounds.
 - The passage repeats unless the sky is beyond To, or will be by the end of a solo. No repeat falls
   inside a solo.
 - A cut for an edit or a new speed leaves the sky where it was, in whichever round.
-- Two days make a passage if, and only if, they're within the limits. A span is rounded outward by
-  less than a day at each end.
+- Two days make a passage if, and only if, they're within the limits. A passage that's made from a
+  pass takes in all of it, and less than a day more at each end.
 
-It's only tested that typed days are read rightly, that Repeat uses Hear alone's span, where the
-playhead goes on opening and at a new passage, and what the score and the lanes show.
+It's only tested that typed days are read rightly, that Repeat makes a passage of Hear alone's pass,
+and where the playhead goes on opening and at a new passage.
 
 **A saved file has just the notes of one round, with the same pitches, headings and rhythm.** These
 are proved, of the notes that go into a file:
@@ -170,23 +179,23 @@ are proved, of the notes that go into a file:
 - For MIDI, each of a voice's notes has one key press, within 0.1 milliseconds of its time and with
   its heading's velocity. It's over by the time that the next begins.
 
-The files' bytes are only tested, by reading them back. So are the MIDI keys against the names that
-the page shows, Cancel, and that a file is of the piece at the press. The sound is made by the same
-Web Audio nodes as the speaker's, and is turned down as a whole if it would clip.
-test/saved_sound.py downloads it, and finds its samples within 1% of what the page plays.
+That those notes get into the file is only tested, by reading it back. So are which planets get a
+MIDI track, the MIDI keys against the names that the page shows, Cancel, and that a file is of the
+piece at the press. The sound is made by the same Web Audio nodes as the speaker's, and is turned
+down as a whole if it would clip. test/saved_sound.py downloads it, and finds its samples within 1%
+of what the page plays.
 
 **The Sun's glare only leaves out notes that are in it, and the score, the speaker and the files
-agree on which.** These are proved, of the notes that a performance plays or a round saves:
+agree on which.** These are proved, of the notes that are played or saved:
 
-- With the switch on, they're those that there would be with it off, each with the same voice,
-  pitch, heading and time, less just those that are in the glare and aren't a reversal's.
+- The switch takes out just the notes that are in the glare and aren't a reversal's. Every other
+  note keeps its voice, pitch, heading and time.
 - The glare takes no backward note, and no crossing of a note strictly inside a backward stretch.
 - A planet is in the glare if, and only if, its angle from the Sun is under 15°, to the nearest
   millionth of a degree.
 
-The geometry that finds that angle is only tested, against the triangle of Sun, home and planet. The
-score asks the same function which notes are lost, but what it draws is only tested, as are the
-glow, the ripples, and that the page passes the switch on to the performance.
+It's only tested that the score draws those same notes as hollow. So are the angle itself, the glow,
+the ripples, and that the switch reaches what's played.
 
 **The music comes before the picture.** Where a machine can't keep up, the music waits and loses
 nothing. That it does keep up is only measured, below. Three things see to it:
@@ -195,8 +204,9 @@ nothing. That it does keep up is only measured, below. Three things see to it:
 - While it's playing at 8× or 32×, the score shows just the reversals and their backward notes, and
   the sky has no trails or ripples. Pause brings them back, and the hollow notes with them.
 - If more than about 160 notes would ring at once, each is halved in length until they don't, since
-  the browser's clock would drag. The ready-made pieces are unchanged, unless home is moved or a
-  busy passage is set. A saved sound's notes are shortened in the same way.
+  the browser's clock would drag. Notes that are muted or lost in the glare count too. The
+  ready-made pieces are unchanged, unless home is moved or a busy passage is set. A saved sound's
+  notes are shortened in the same way.
 
 **What the speaker is asked for is what comes out.** This is only tested, in Chromium.
 test/loudspeaker.py has Web Audio render the built page's sound, on a clock that the script moves,
@@ -215,15 +225,16 @@ tested, as is what the ring, the list of reversals and the close-up show.
 **Names keep clear of each other and of the planets' discs, and home's is always shown.** A crowded
 name moves a quarter of the way round its planet, or is left out until there's room. Only home's
 name may lie over a disc. It's proved that home's name is given a box, that no two boxes overlap,
-and that every other box is clear of every planet's disc and halo. It's only tested, in one font,
-that the drawn names fit their boxes, that a name is shown when there's room, and that home's is
-drawn on top.
+and that every other box is clear of a square round each planet. It's only tested, in one font, that
+the names and discs as drawn keep clear too, that a name is shown when there's room, and that home's
+is drawn on top.
 
-**A piece isn't lost to a look at another.** It's proved that the shelf takes any piece that it
-doesn't count as ready-made, and keeps all that it had. Which pieces count, and that the page sets
-one aside each time it turns to another, are only tested.
+**A piece isn't lost to a look at another.** It's proved that the list of set-aside pieces takes
+any piece that isn't ready-made, and keeps all that it had. It's only tested which pieces count as
+ready-made, that the page sets one aside each time it turns to another, and that the list is saved.
+If the browser's storage is full, the piece can be lost (see Limits).
 
-**A set-aside piece goes only when you remove that very piece.** It's proved that the shelf drops a
+**A set-aside piece goes only when you remove that very piece.** It's proved that the list drops a
 piece only when it's given both that piece and its number, that the others keep their numbers, and
 that no number is given twice. The compiler checks that the page removes a piece only in the action
 that asks first. It's only tested that this names the piece and waits for a yes, that it leaves the
@@ -234,9 +245,6 @@ and that the ring is given just the pinned notes to draw. So are these: home is 
 least two planets, each orbit is at least 15% wider than the one inside it, a pinned note is in its
 direction on every trip round the sky, and moving a note leaves as many on the ring as there were,
 and the others as they were.
-
-Gestures, drawing, storage, links, the scales' tuning and the instruments' waves are only tested. The
-page tests listen at the speaker's port.
 
 ## Speed
 
@@ -274,16 +282,21 @@ during a save. That piece's MIDI file takes 0.6 seconds.
 
 ## Limits
 
+- In a background tab, a rest of over half a minute can all but stop the music until you come back.
+  That's an open bug, which REVIEWS.md describes.
 - A crash of the browser can lose the last minute's saves, since they're in its local storage.
+- If that storage is full, turning to another piece loses your own at the next reload. The page says
+  only that it couldn't save.
 - Each lap rounds by up to a millionth of a degree, so after a day at 32× the marked turns can be
-  half a degree from the beam's. The score and the sound still agree.
+  half a degree from the beam's. In a passage far from day 0, a note right beside a standstill can
+  already be wrongly played or missed. The score and the sound still agree.
 - If two tabs change the list of set-aside pieces within a few milliseconds, one change may be lost.
 - A build from before pieces could be removed can't read a list from which one has been.
 - A build from before passages or the Sun's glare drops that part of a piece when it saves.
 - The longest sound file holds 160 MB of samples while it's made, which a phone may refuse.
 - A browser that can't suspend an offline context, such as Firefox, is given all of a file's notes
-  at once, and the bar doesn't move until the end. That was only tried by taking the method out of
-  Chromium.
+  at once, and the bar doesn't move until the end. A long, busy passage can then take over five
+  minutes. That was only tried by taking the method out of Chromium.
 
 ## Where the brief was silent
 
