@@ -1,5 +1,6 @@
 """Opens the built page in Chromium, for the scripts beside this file."""
-import functools, http.server, json, os, pathlib, shutil, subprocess, tempfile, threading, time
+import contextlib, functools, http.server, json, os, pathlib, shutil, subprocess, tempfile
+import threading, time, types
 
 HELPERS = """
 window.sleep = ms => new Promise(wake => setTimeout(wake, ms));
@@ -37,10 +38,12 @@ def read_downloads(folder, count):
     raise AssertionError(f"only {names} were downloaded")
 
 
-def run_in_page(setup, script, link="", slowdown=1, downloads=None, seconds=120):
-    """Runs `setup` before the page loads, and then `script`, whose result it returns.
+@contextlib.contextmanager
+def open_page(setup="", link="", slowdown=1, seconds=120, flags=()):
+    """Runs `setup` before the page loads, and gives the page once it has.
 
-    If it's told how many `downloads` to wait for, it returns those too.
+    Its `run` returns a script's result, its `call` sends a DevTools command, and its `folder` has
+    the downloads.
     """
     with tempfile.TemporaryDirectory(ignore_cleanup_errors=True) as profile:
         site = functools.partial(Site, directory=os.environ["SITE"])
@@ -51,7 +54,7 @@ def run_in_page(setup, script, link="", slowdown=1, downloads=None, seconds=120)
             ["sh", "-c", 'exec "$@" 3<&0 4>&1 >/dev/null 2>&1', "sh",
              os.environ.get("CHROME_PATH") or shutil.which("chromium"), "--headless",
              "--no-sandbox", "--disable-background-networking", "--remote-debugging-pipe",
-             "--window-size=1440,1000", f"--user-data-dir={profile}"],
+             "--window-size=1440,1000", f"--user-data-dir={profile}", *flags],
             stdin=subprocess.PIPE, stdout=subprocess.PIPE)
         deadline = threading.Timer(seconds, chromium.kill)
         deadline.start()
@@ -70,6 +73,12 @@ def run_in_page(setup, script, link="", slowdown=1, downloads=None, seconds=120)
             chromium.stdin.flush()
             return receive(lambda message: "id" in message)["result"]
 
+        def run(script):
+            reply = call("Runtime.evaluate", expression=f"(async () => {{ {script} }})()",
+                         awaitPromise=True, returnByValue=True, userGesture=True)
+            assert "exceptionDetails" not in reply, reply
+            return reply["result"].get("value")
+
         try:
             folder = pathlib.Path(profile, "downloads")
             folder.mkdir()
@@ -81,13 +90,19 @@ def run_in_page(setup, script, link="", slowdown=1, downloads=None, seconds=120)
             call("Page.addScriptToEvaluateOnNewDocument", source=HELPERS + setup)
             call("Page.navigate", url=f"http://127.0.0.1:{server.server_port}/#{link}")
             receive(lambda message: message.get("method") == "Page.loadEventFired")
-            reply = call("Runtime.evaluate", expression=f"(async () => {{ {script} }})()",
-                         awaitPromise=True, returnByValue=True, userGesture=True)
-            assert "exceptionDetails" not in reply, reply
-            result = reply["result"]["value"]
-            return result if downloads is None else (result, read_downloads(folder, downloads))
+            yield types.SimpleNamespace(run=run, call=call, folder=folder)
         finally:
             deadline.cancel()
             chromium.terminate()
             chromium.wait()
             server.shutdown()
+
+
+def run_in_page(setup, script, link="", slowdown=1, downloads=None, seconds=120):
+    """Runs `setup` before the page loads, and then `script`, whose result it returns.
+
+    If it's told how many `downloads` to wait for, it returns those too.
+    """
+    with open_page(setup, link, slowdown, seconds) as page:
+        result = page.run(script)
+        return result if downloads is None else (result, read_downloads(page.folder, downloads))
