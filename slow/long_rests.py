@@ -1,0 +1,32 @@
+#!/usr/bin/env python3
+"""Plays One loop behind another tab for five minutes, with the timers as Chromium really slows them.
+
+The gate doesn't run it. Run it as
+
+    stet build && SITE=site/tmp/site slow/long_rests.py
+"""
+import concurrent.futures, pathlib, sys
+
+sys.path.insert(0, str(pathlib.Path(__file__).parent.parent / "test"))
+from background import ONE_LOOP, play_behind
+
+# A speed, its days a second, the second of the fifteenth note, and those of each later phrase.
+CASES = [("1×", 12, 15.1, [58.0, 116.9, 176.0, 235.1, 294.3]), ("½×", 6, 30.1, [116.1, 233.8])]
+
+
+def measure(case):
+    """Prints a row, and says whether the music kept its time."""
+    speed, rate, fifteenth, phrases = case
+    run = play_behind(ONE_LOOP, speed, 300)
+    starts = run["starts"]
+    marks = [starts[14], *starts[15::5]] if len(starts) >= 15 else []
+    is_steady = (len(starts) == 15 + 5 * len(phrases) and abs(run["day"] / rate - 300) < 1
+                 and all(abs(a - b) < 0.3 for a, b in zip(marks, [fifteenth, *phrases])))
+    print(f"{speed}: {len(starts)} notes, to day {run['day']}, with the fifteenth and the later "
+          f"phrases at {[round(mark, 1) for mark in marks]}{'' if is_steady else '  FAILED'}")
+    return is_steady
+
+
+if __name__ == "__main__":
+    with concurrent.futures.ThreadPoolExecutor() as pool:
+        sys.exit(not all(list(pool.map(measure, CASES))))
