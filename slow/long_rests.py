@@ -1,14 +1,16 @@
 #!/usr/bin/env python3
-"""Plays One loop behind another tab for five minutes, with the timers as Chromium really slows them.
+"""Plays behind another tab for minutes on end, with the timers as Chromium really slows them.
 
-The gate doesn't run it. Run it as
+It takes seven minutes, so the gate doesn't run it. Run it as
 
     stet build && SITE=site/tmp/site slow/long_rests.py
 """
 import concurrent.futures, pathlib, sys
 
 sys.path.insert(0, str(pathlib.Path(__file__).parent.parent / "test"))
-from background import ONE_LOOP, play_behind
+from background import ONE_LOOP, SPEEDS, play_behind
+from loudspeaker import FULL_RING, link_to
+from rhythm import BUSY
 
 # A speed, its days a second, the second of the fifteenth note, and those of each later phrase.
 CASES = [("1×", 12, 15.1, [58.0, 116.9, 176.0, 235.1, 294.3]), ("½×", 6, 30.1, [116.1, 233.8])]
@@ -27,6 +29,17 @@ def measure(case):
     return is_steady
 
 
+def measure_rest(speed):
+    """The busiest piece is booked the least far ahead, and with its voices muted it's one rest."""
+    run = play_behind(link_to([{**it, "is_muted": True} for it in BUSY], FULL_RING), speed, 100)
+    seconds = run["day"] / SPEEDS[speed]
+    is_steady = abs(seconds - 100) < 1 and run["peak"] == 0
+    print(f"{speed}: a rest of 100 seconds moved the sky on by {seconds:.1f}, and peaked at "
+          f"{run['peak']}{'' if is_steady else '  FAILED'}")
+    return is_steady
+
+
 if __name__ == "__main__":
     with concurrent.futures.ThreadPoolExecutor() as pool:
-        sys.exit(not all(list(pool.map(measure, CASES))))
+        results = [*pool.map(measure, CASES), *pool.map(measure_rest, SPEEDS)]
+    sys.exit(not all(results))

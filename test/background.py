@@ -6,7 +6,7 @@ slowed at once, and slow/long_rests.py waits for the real thing.
 """
 import time
 from chromium import open_page
-from loudspeaker import link_to, planet
+from loudspeaker import link_to, planet, watch
 from web_audio import SPY
 
 SLOW_TIMERS = """
@@ -39,7 +39,9 @@ window.dayShown = () => +document.querySelector(".day").textContent.replace(/\\D
 """
 
 TIDE, EMBER = planet("tide", 100, 0), planet("ember", 152, 42)
-ONE_LOOP = link_to([TIDE, EMBER], {28: 0, 29: 1, 30: 2, 31: 3, 32: 5})
+PHRASE = {28: 0, 29: 1, 30: 2, 31: 3, 32: 5}
+ONE_LOOP = link_to([TIDE, EMBER], PHRASE)
+SPEEDS = {"½×": 6, "1×": 12, "2×": 24, "8×": 96, "32×": 384}
 
 
 def play_behind(link, speed, seconds, setup=""):
@@ -70,5 +72,28 @@ def check_one_loop():
     assert len(run["starts"]) >= 20, f"it played {len(run['starts'])} notes, to day {run['day']}"
 
 
+def check_every_speed():
+    """Each note comes when the planets' positions say, in a passage that goes round many times."""
+    once = sorted(day for slot in PHRASE for day, _ in watch(TIDE, EMBER, slot, 40))
+    link = link_to([TIDE, EMBER], PHRASE, passage=(0, 40))
+    for speed, rate in SPEEDS.items():
+        run = play_behind(link, speed, 6, SLOW_TIMERS)
+        due = [(day + 40 * count) / rate for count in range(1000) for day in once]
+
+        # On a busy machine, the music may wait at its start while the first sound is made.
+        delays = [start - second for start, second in zip(run["starts"], due) if start > 1.5]
+        assert max(delays) - min(delays) < 0.005, f"at {speed}, the music waited"
+        assert due[len(run["starts"])] + delays[0] > run["clock"] - 0.005, f"at {speed}, it stopped"
+
+
+def check_endless_rest():
+    """The sky keeps its time with nothing to play, and the page makes no sound to stay awake."""
+    run = play_behind(link_to([TIDE, EMBER], {}), "1×", 6, SLOW_TIMERS)
+    assert abs(run["day"] / 12 - run["clock"]) < 1, f"the sky only got to day {run['day']}"
+    assert run["peak"] == 0, "the rest wasn't silent"
+
+
 if __name__ == "__main__":
     check_one_loop()
+    check_every_speed()
+    check_endless_rest()
