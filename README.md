@@ -135,8 +135,12 @@ to start them on its own clock. These are proved, whatever that clock says:
   behind.
 
 **It isn't proved that the next step comes in time,** so these rules let the music wait for any
-length of time. It's tested that the page takes a step on each frame, and passes each press on. In a
-background tab, the music can all but stop (see Limits).
+length of time. It's tested that the page takes a step on each frame, and passes each press on.
+
+**The music keeps its rhythm whether or not its tab is in front, and a rest is silent.** A hidden
+tab has no frames, and its timers can be slowed to one a minute, so there the steps go by the
+sound's own clock. This is only tested, in Chromium. test/background.py slows the timers itself and
+tries every speed, and slow/long_rests.py stays behind another tab for five minutes.
 
 The compiler checks that the speaker gets no other notes, except through `audition`. It's only
 tested that this sounds just the notes that are chosen by hand.
@@ -282,8 +286,8 @@ during a save. That piece's MIDI file takes 0.6 seconds.
 
 ## Limits
 
-- In a background tab, a rest of over half a minute can all but stop the music until you come back.
-  That's an open bug, which REVIEWS.md describes.
+- A browser that freezes a quiet tab altogether, as a phone's may to save power, stops the music
+  until you come back.
 - A crash of the browser can lose the last minute's saves, since they're in its local storage.
 - If that storage is full, turning to another piece loses your own at the next reload. The page says
   only that it couldn't save.

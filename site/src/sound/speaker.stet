@@ -89,6 +89,18 @@ fn read_clock() -> Int? {
   (context.current_time * 1e6).round().to_int_clamped()
 }
 
+// A browser slows `sleep` in a quiet tab that's hidden, to as little as once a minute, but it still
+// says at once when a source has ended. So this waits by playing a source whose samples are zero.
+pub fn sleep_by_sound(time: Duration) {
+  context = @room?.context else return await sleep(time)
+  silence = ConstantSourceNode(context, offset: 0)
+  silence.connect(context.destination)
+  on_exit(() => silence.disconnect())
+  silence.start()
+  silence.stop(context.current_time + F64(time.micros()) / 1e6)
+  _ = await silence.next_ended()
+}
+
 fn prepare_buffer(sound: Sound) {
   if @room is not none { _ = buffer_for(sound) }
 }

@@ -7,7 +7,7 @@ import ../rules/ring { Pitch }
 import ../rules/system { Hue, Instrument, Planet, Voice }
 import ../rules/units { ticks_per_day, to_days }
 import ../sound/performance { Performance }
-import ../sound/speaker { Speaker, Tone }
+import ../sound/speaker { Speaker, Tone, sleep_by_sound }
 import ../sound/waves { Sound }
 import ./studio
 
@@ -172,12 +172,12 @@ task follow_frames {
   }
 }
 
-// A hidden tab gets no frames, so a timer steps in to keep the music going.
+// A hidden tab gets no frames, so the sound's own clock steps in to keep the music going.
 task play_unseen {
   run while @is_playing
 
   loop {
-    await sleep(40ms)
+    await sleep_by_sound(40ms)
     if Clock.monotonic() - @last_step > 30ms { step() }
   }
 }
