@@ -1,5 +1,6 @@
 // With the browser's storage full, another piece may not be kept, but one's own always is.
 import json
+import random
 import test_tabs { BrowserTab, css, open_tab }
 import ../rules/piece { Piece }
 import ../rules/presets { Preset }
@@ -65,4 +66,58 @@ test "once there's room, the other piece is saved and mine is set aside" {
   expect not warns(tab)
   tab.reload()
   expect note_count(tab) == 5 and saved_aside(tab).first() == mine
+}
+
+type Step =
+  | compose
+  | undo
+  | redo
+  | reload
+  | choose_ready_made
+  | change_link
+  | choose_set_aside
+  | fill
+  | make_room
+
+test "a saved piece that's left for another stays in the storage, however little room there is" {
+  set_time_limit(4m)
+  var chance = random.new(each(0..4))
+  (tab, _) = open_mine_and_fill()
+  tab.click("Coming reversals")
+  var left = List<Piece>()
+  for number in 0..25 {
+    step = Step.all[chance.below(Step.all.size)]
+    own = saved_piece(tab)
+    match step {
+      :compose => tab.click("New phrase for Ember")
+      :undo => tab.press("ctrl+z")
+      :redo => tab.press("ctrl+shift+z")
+      :reload => tab.reload()
+      :choose_ready_made => choose(tab, ["One loop", "Empty sky", "Nocturne"][chance.below(3)])
+      :change_link => {
+        var linked = Preset.blank.piece()
+        linked.ring.pin_tune(number, "9")
+        tab.visit("/#{linked.code()}")
+        tab.click("New phrase for Ember")
+      }
+      :choose_set_aside => {
+        tab.click("Pieces")
+        if tab.count(css(".set-aside")) == 0 {
+          tab.press("escape")
+          continue
+        }
+
+        tab.click(css(".set-aside:last-child .piece"))
+      }
+      :fill => fill(tab, leaving: 400 * chance.below(5))
+      :make_room => make_room(tab)
+    }
+
+    is_left = step is :choose_ready_made | :change_link | :choose_set_aside
+    if is_left and not Preset.all.any(preset => preset.piece() == own) { left.push(own) }
+    kept = saved_aside(tab) + [saved_piece(tab)]
+    expect left.all(piece => kept.has(piece))
+  }
+
+  expect not left.is_empty()
 }
