@@ -42,6 +42,10 @@ another tab changes it. When you turn to another piece, or change one that came 
 is set aside at the end of **Pieces**. The bin beside it there removes it for good, after a
 question.
 
+If the storage has no room to set your piece aside, the other one opens with a warning and isn't
+saved, so a reload brings yours back. Saving goes on at the first change once there's room. If your
+piece's latest changes couldn't be saved either, it's set aside both with and without them.
+
 ### The passage
 
 A piece may have one passage, of 10 to 3,650 whole days, between days −1,000,000 and 1,000,000. It
@@ -236,7 +240,8 @@ is drawn on top.
 **A piece isn't lost to a look at another.** It's proved that the list of set-aside pieces takes
 any piece that isn't ready-made, and keeps all that it had. It's only tested which pieces count as
 ready-made, that the page sets one aside each time it turns to another, and that the list is saved.
-If the browser's storage is full, the piece can be lost (see Limits).
+So is that nothing is saved over a piece that was left until the stored list has it. Those tests
+draw runs of presses, with Chromium's storage filled to different depths.
 
 **A set-aside piece goes only when you remove that very piece.** It's proved that the list drops a
 piece only when it's given both that piece and its number, that the others keep their numbers, and
@@ -289,8 +294,6 @@ during a save. That piece's MIDI file takes 0.6 seconds.
 - A browser that freezes a quiet tab altogether, as a phone's may to save power, stops the music
   until you come back.
 - A crash of the browser can lose the last minute's saves, since they're in its local storage.
-- If that storage is full, turning to another piece loses your own at the next reload. The page says
-  only that it couldn't save.
 - Each lap rounds by up to a millionth of a degree, so after a day at 32× the marked turns can be
   half a degree from the beam's. In a passage far from day 0, a note right beside a standstill can
   already be wrongly played or missed. The score and the sound still agree.

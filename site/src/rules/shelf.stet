@@ -17,7 +17,12 @@ pub fn Shelf.set_aside(edit self, piece: Piece) {
   claim @pieces.size >= old @pieces.size
   claim every i, earlier in old @pieces { @pieces[i] == earlier }
 
-  if not @pieces.has(copy piece) and not is_ready_made(piece) { @pieces.push(piece) }
+  if not @is_safe_to_leave(piece) { @pieces.push(piece) }
+}
+
+// Says whether the piece could be had again from Pieces.
+pub fn Shelf.is_safe_to_leave(self, piece: Piece) -> Bool {
+  @pieces.has(copy piece) or is_ready_made(piece)
 }
 
 // The number alone could mean another piece by now, if the browser's storage has been cleared.

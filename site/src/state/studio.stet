@@ -1,4 +1,5 @@
 // The studio holds the piece that's being composed, saves it, and remembers how to undo it.
+import json { Json }
 import router
 import storage
 import extra/undo
@@ -9,12 +10,19 @@ import ../rules/shelf { Shelf }
 // Each repeat of a held key is a step, so any limit would soon be reached. A piece is small.
 var history = undo.History<Piece>.new(max_steps: Size.largest())
 
-// Undo mustn't wipe out what another tab has done.
-live saved = storage.slot("piece", Preset.nocturne.piece(), on.outside_change: @history.clear())
+const piece_key = "piece"
+const shelf_key = "shelf"
+
+live saved = storage.slot(piece_key, Preset.nocturne.piece(), on.outside_change: follow_other_tab())
 
 // Undo ends with the page, so a piece that's left for another is kept here too.
-live shelf = storage.slot("shelf", Shelf())
+live shelf = storage.slot(shelf_key, Shelf())
 pub live pieces_set_aside = @shelf.value.pieces
+
+// After a turn to another piece, the open one waits here until the one that it would be saved over
+// is safe on the stored shelf. That's at once, unless the storage is full.
+var waiting: Piece? = none
+live own = @waiting else @saved.value
 
 // During a drag, the page shows and plays a draft, which is kept as one step or else dropped.
 var draft: Piece? = none
@@ -23,7 +31,7 @@ var draft: Piece? = none
 pub live has_link = not router.fragment().is_empty()
 pub live linked = piece_from_code(router.fragment())
 
-pub live settled = @linked else @saved.value
+pub live settled = @linked else @own
 pub live piece = @draft else @settled
 pub live system = @piece.system
 pub live ring = @piece.ring
@@ -48,24 +56,60 @@ pub fn keep_draft() {
   if finished == @settled { return }
   if @linked is not none {
     set_own_aside()
-    @history.record(@saved.value)
+    @history.record(@own)
   }
 
   @history.record(@settled)
-  @saved.set(finished)
+  save(finished)
   leave_link()
 }
 
-fn set_own_aside() {
-  own = @saved.value
-  @shelf.change(it => it.set_aside(own))
+fn save(piece: Piece) {
+  if @waiting is none { return @saved.set(piece) }
+  @waiting = piece
+  save_waiting()
 }
 
-pub fn remove_set_aside(number: Int, piece: Piece) { @shelf.change(it => it.remove(number, piece)) }
+fn save_waiting() {
+  open = @waiting else return
+  if stored<Piece>(piece_key) is some(left) {
+    @shelf.change(it => it.set_aside(left))
+    if not (stored<Shelf>(shelf_key) else Shelf()).is_safe_to_leave(left) { return }
+  }
+
+  @waiting = none
+  @saved.set(open)
+}
+
+// This is what a reload would find. A slot's value may be one that it failed to save.
+fn stored<T: Json + Owned>(key: Str) -> T? { json.try_decode<T>(try Storage.get(:local, key)) }
+
+// Neither Undo nor a piece that's waiting may wipe out what another tab has done.
+fn follow_other_tab() {
+  @history.clear()
+  @waiting = none
+}
+
+fn set_own_aside() {
+  left = @own
+  @shelf.change(it => it.set_aside(left))
+  @waiting = left
+}
+
+pub fn remove_set_aside(number: Int, piece: Piece) {
+  @shelf.change(it => it.remove(number, piece))
+
+  // The piece that's waiting needn't wait for one that has been given up.
+  if stored<Piece>(piece_key) == piece and @waiting.take() is some(open) { @saved.set(open) }
+  save_waiting()
+}
 
 pub fn turn_to(other: Piece) {
   set_own_aside()
   change(it => it = other)
+
+  // Choosing the piece that's open changes nothing, but it may not have been saved yet.
+  save_waiting()
 }
 
 pub fn leave_link() {
@@ -83,11 +127,11 @@ pub fn step_back() {
   // A drag that's under way is the latest change.
   if @draft.take() is not none { return }
   var restored = copy @settled
-  if @can_undo and @history.undo(edit restored) { @saved.set(restored) }
+  if @can_undo and @history.undo(edit restored) { save(restored) }
 }
 
 pub fn step_forward() {
   drop_draft()
   var restored = copy @settled
-  if @can_redo and @history.redo(edit restored) { @saved.set(restored) }
+  if @can_redo and @history.redo(edit restored) { save(restored) }
 }

@@ -68,6 +68,60 @@ test "once there's room, the other piece is saved and mine is set aside" {
   expect note_count(tab) == 5 and saved_aside(tab).first() == mine
 }
 
+fn remove_set_aside(tab: BrowserTab, number: Int) {
+  tab.click("Pieces")
+  tab.click("Remove Set aside {number}")
+  tab.click("Remove")
+}
+
+test "removing an older piece makes room, and removing mine gives it up for good" {
+  set_time_limit(2m)
+  tab = open_tab("/")
+  tab.click("New phrase for Ember")
+  older = saved_piece(tab)
+  choose(tab, "Nocturne")
+  tab.click("Planets")
+  tab.click("Remove Moss")
+  mine = saved_piece(tab)
+  fill(tab)
+  choose(tab, "One loop")
+  (number, kept) = each((1, mine), (2, older))
+  remove_set_aside(tab, number)
+  expect saved_piece(tab) == Preset.duet.piece() and saved_aside(tab) == [kept]
+}
+
+test "my piece is kept as it was last saved, though a later change to it wasn't" {
+  set_time_limit(2m)
+  (tab, mine) = open_mine_and_fill()
+  tab.click("Undo")
+  expect warns(tab) and tab.count(css(".world")) == 5
+  choose(tab, "One loop")
+  expect saved_piece(tab) == mine
+}
+
+test "a piece that's waiting for room gives way to another tab's work" {
+  set_time_limit(2m)
+  (tab, mine) = open_mine_and_fill()
+  choose(tab, "One loop")
+  make_room(tab)
+  other = open_tab("/")
+  choose(other, "Empty sky")
+  expect note_count(tab) == 0
+  choose(tab, "One loop")
+  expect saved_piece(tab) == Preset.duet.piece() and saved_aside(tab) == [mine]
+}
+
+test "where nothing can be stored, the page warns, and pieces are still set aside until it closes" {
+  tab = open_tab("/")
+  tab.set_storage_full(true)
+  tab.click("Planets")
+  tab.click("Remove Moss")
+  choose(tab, "One loop")
+  expect warns(tab) and note_count(tab) == 5
+  choose(tab, "Set aside 1")
+  expect note_count(tab) == 66 and tab.count(css(".world")) == 4
+}
+
 type Step =
   | compose
   | undo
@@ -92,7 +146,12 @@ test "a saved piece that's left for another stays in the storage, however little
       :compose => tab.click("New phrase for Ember")
       :undo => tab.press("ctrl+z")
       :redo => tab.press("ctrl+shift+z")
-      :reload => tab.reload()
+      :reload => {
+        tab.reload()
+
+        // A piece that comes back as the open one may be changed like any other.
+        if not saved_aside(tab).has(own) { left.retain(piece => piece != own) }
+      }
       :choose_ready_made => choose(tab, ["One loop", "Empty sky", "Nocturne"][chance.below(3)])
       :change_link => {
         var linked = Preset.blank.piece()
