@@ -1,4 +1,5 @@
 // A swipe on the sky draws and never scrolls, so the sky mustn't fill a touch screen.
+import random
 import test_tabs { BrowserTab, css, open_blank_tab, open_tab }
 import ../sound/speaker { Speaker }
 import ./helpers { Listener, note_count, sky }
@@ -44,5 +45,22 @@ test "on an upright phone and in a desktop's window, the sky is as wide as its c
   for (width, height, across) in [(667, 375, 643.0), (800, 600, 696.0), (1280, 800, 668.0)] {
     tab.resize(width, height)
     expect tab.bounding_box(sky()).width == across
+  }
+}
+
+test "on any touch screen that's wide and low, all of the sky can be seen, and swiped past" {
+  set_time_limit(3m)
+  var chance = random.new(1)
+  tab = open_on_touch_screen(667, 375)
+
+  // These have each of the layouts: controls at the foot, one column, and two.
+  widths =
+    [480, 568, 599, 600, 899, 900, 932].list() + List.filled_by(8, _ => 480 + chance.below(700))
+  for width in widths {
+    height = 260 + chance.below(min(width * 2 / 3, 500) - 260)
+    tab.resize(width, height)
+    (box, controls) = (tab.bounding_box(sky()), tab.bounding_box(css(".controls")))
+    clear = if width < 600 { controls.y } else { F64(height) }
+    expect 0.75 * clear <= box.height <= clear and F64(width) - (box.x + box.width) >= 80.0
   }
 }
