@@ -28,6 +28,8 @@ in the glare.** None of that ticket's cases has such a note.
   swells on the way back. **Hear alone** plays one voice's pass by itself.
 - Click or draw on the ring to pin notes, with higher ones farther out. Drag a note to move it, or
   click it to take it off. The **Notes** tab is a close-up for a finger or the keyboard.
+- A swipe on the sky never scrolls. On a touch screen that's held sideways, the sky fits the
+  window's height, and a swipe beside it does.
 - Drag a planet to a new orbit. The **Planets** tab adds, removes and mutes them. On a planet's
   slider, the arrows change its orbit, and with Shift they move it along that orbit.
 - **Sun's glare**, on the **Planets** tab, lets a planet rest while it's close to the Sun.

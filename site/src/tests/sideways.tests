@@ -31,6 +31,9 @@ test "on a phone that's held sideways, the sky fits, and a swipe beside it only 
   expect box.width >= 300.0 and box.height <= F64(height) and box.y < 300.0
   expect swipe_up(tab, width - 60, 300) > 150.0 and note_count(tab) == 66
 
+  // The names are about as large as on an upright phone.
+  expect tab.bounding_box(css(".world text", text: "Ember")).height >= 10.0
+
   // A stroke that starts on the ring still draws.
   tab.finger_down(sky(), 0.0, 390.0)
   tab.finger_move(sky(), 120.0, 371.0)

@@ -15,8 +15,10 @@ const points_per_piece = 12
 const glide_ms = 700.0
 const center = Point { x: 0.0, y: 0.0 }
 
-// The chart shrinks to fit a phone, so its names have to be larger there.
-live font_size = if viewport.width < 600 { 23.0 } else { 14.0 }
+// The chart shrinks to fit a phone, whichever way it's held, so its names have to be larger there.
+var is_touch_screen = Window.matches_media("(pointer: coarse)")
+live is_small = viewport.width < 600 or (@is_touch_screen and viewport.height < 600)
+live font_size = if @is_small { 23.0 } else { 14.0 }
 
 pub view Orrery(chart: Chart) {
   var last_home = studio.home.hue
