@@ -9,7 +9,8 @@ from chromium import open_page
 LOOKING = """
 window.boxes = selector => [...document.querySelectorAll(selector)].map(control => {
   const { x, y, width, height } = control.getBoundingClientRect();
-  return { name: control.ariaLabel ?? control.textContent, x, y, width, height };
+  const name = control.ariaLabel ?? (control.labels[0] ?? control).textContent;
+  return { name, x, y, width, height };
 });
 window.paint = async (png, boxes) => {
   const bytes = Uint8Array.from(atob(png), letter => letter.charCodeAt(0));
@@ -64,6 +65,26 @@ def check_grid(page):
     assert focused > look(page, ".cells input", margin=3)["C6 at 3°"] + 50, "the focus isn't shown"
 
 
+def check_every_control(page):
+    """On any tab, each control can be seen, and one that's switched on looks different."""
+    off = ":is([aria-pressed=false], :is([type=checkbox], [type=radio]):not(:checked))"
+    for topic in ["Planets", "Notes", "Passage", "Coming"]:
+        page.run(f'await press("^{topic}");')
+        controls = look(page, ":is(button, input, select):enabled")
+        unseen = [name for name, paint in controls.items() if paint < 10]
+        assert not unseen, f"{len(unseen)} controls can't be seen, such as {unseen[0]}"
+
+        # The last one in each part of the page stands for its kind.
+        for part in [".controls", "[aria-label=Home]", "[role=tabpanel]"]:
+            if page.run(f"""
+                    document.querySelector("#chosen")?.removeAttribute("id");
+                    const control = [...document.querySelectorAll("{part} {off}")].pop();
+                    return control && (control.id = "chosen");"""):
+                [(name, before)] = look(page, "#chosen").items()
+                page.run('document.querySelector("#chosen").click();')
+                assert abs(look(page, "#chosen")[name] - before) > 8, f"{name} looks the same on"
+
+
 if __name__ == "__main__":
     for scheme in ["light", "dark"]:
         with open_page(LOOKING) as page:
@@ -71,3 +92,4 @@ if __name__ == "__main__":
             page.call("Emulation.setEmulatedMedia",
                       features=[{"name": name, "value": value} for name, value in features.items()])
             check_grid(page)
+            check_every_control(page)
