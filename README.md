@@ -239,6 +239,10 @@ and that every other box is clear of a square round each planet. It's only teste
 the names and discs as drawn keep clear too, that a name is shown when there's room, and that home's
 is drawn on top.
 
+**With a high-contrast theme, every control can be seen,** and the Notes tab shows its cells, notes,
+rests and focus in the theme's colors. This is only tested: test/forced_colors.py measures pictures
+of Chromium's emulation, light and dark.
+
 **A piece isn't lost to a look at another.** It's proved that the list of set-aside pieces takes
 any piece that isn't ready-made, and keeps all that it had. It's only tested which pieces count as
 ready-made, that the page sets one aside each time it turns to another, and that the list is saved.

@@ -33,3 +33,13 @@ input.rest:checked { background-image: radial-gradient(circle, var(--input) 2px,
 @media (pointer: coarse) {
   .column { grid-auto-rows: 28px; }
 }
+
+/* A high-contrast theme would drop the backgrounds, so these are drawn in its own colors. */
+@media (forced-colors: active) {
+  input { forced-color-adjust: none; border: 1px solid CanvasText; }
+  input, input:hover, input.rest:not(:hover) { background-color: Canvas; }
+  input:hover { border-color: Highlight; }
+  input:focus-visible { outline: 3px solid Highlight; }
+  input:checked { background-image: radial-gradient(circle, CanvasText 5px, transparent 6px); }
+  input.rest:checked { background-image: radial-gradient(circle, CanvasText 2.5px, transparent 3.5px); }
+}
