@@ -1,4 +1,7 @@
+import ./crossing { crossings }
 import ./orbit { Point, Radius, max_radius, min_radius, polar }
+import ./passage { farthest_day }
+import ./ring { Ring }
 import ./units { degree, ticks_per_day, to_degrees }
 
 const earth = Orbit { radius: 100, phase: 0 }
@@ -68,4 +71,50 @@ test "the track still matches the sky after a thousand years" (home: Orbit, plan
   track = track_from(home, planet) else return
   stretch = track.next_reversal(365_256 * ticks_per_day)
   expect track.sightline.direction(to_days(stretch.start)).is_near(to_degrees(stretch.from), 0.01)
+}
+
+// Returns the planet's direction at the standstill within a day of `near`, without using any legs.
+fn standstill(home: Orbit, planet: Orbit, near: F64) -> F64 {
+  var early = near - 1.0, late = near + 1.0
+  was_forward = turning(home, planet, early) > 0.0
+  expect (turning(home, planet, late) > 0.0) != was_forward
+  for _ in 0..40 {
+    middle = (early + late) / 2.0
+    if (turning(home, planet, middle) > 0.0) == was_forward {
+      early = middle
+    } else {
+      late = middle
+    }
+  }
+
+  planet.position(early).minus(home.position(early)).direction()
+}
+
+test "on any day, a note 0.0001° inside a stretch is crossed three times, and one outside once" (
+  home: Orbit,
+  planet: Orbit,
+  days_nearer: u16,
+) {
+  time = each(-1, 0, 1) * (farthest_day - Int(days_nearer)) * ticks_per_day
+  stretch = (track_from(home, planet) else return).next_reversal(time)
+  var ring = Ring()
+  ring.pin_tune(0, "0")
+  for (end, inward) in [(stretch.start, -0.0001), (stretch.end, 0.0001)] {
+    direction = standstill(home, planet, to_days(end))
+    for is_inside in [true, false] {
+      // Turning the whole system brings the standstill beside the note, on the same day.
+      turn = to_angle(-direction - (if is_inside { inward } else { -inward }))
+      (watcher, watched) = (home.turned(turn), planet.turned(turn))
+      track = track_from(watcher, watched) else panic("the orbits differ")
+      back = track.leg_number_at((stretch.start + stretch.end) / 2)
+      notes = crossings(track, ring, track.leg(back - 1).start, track.leg(back + 1).end)
+        .filter(note => (3 * note.mark * degree - track.leg(back).from).abs() < 90 * degree)
+      expect notes.map(note => note.heading.name).join(" ")
+        == (if is_inside { "forward backward forward" } else { "forward" })
+      for note in notes {
+        day = to_days(note.time)
+        expect watched.position(day).minus(watcher.position(day)).direction().is_near(0.0, 0.00001)
+      }
+    }
+  }
 }
