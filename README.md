@@ -123,6 +123,10 @@ speed.** These are proved:
 The first needs one backward stretch never to overlap the next. That's checked whenever a track is
 made, and tested for every pair of radii.
 
+On any day that a passage can reach, a note that's 0.0001° or more from a standstill is crossed just
+as the planets' positions say. That's only tested, on generated orbits, with a note that far to each
+side of each end of a stretch.
+
 **Each voice sounds its notes in the score's order, each once, through any pause, stall or change of
 speed.** The page plays in *steps*. Each one *books* the coming notes, by telling the speaker when
 to start them on its own clock. These are proved, whatever that clock says:
@@ -300,9 +304,8 @@ during a save. That piece's MIDI file takes 0.6 seconds.
 - A browser that freezes a quiet tab altogether, as a phone's may to save power, stops the music
   until you come back.
 - A crash of the browser can lose the last minute's saves, since they're in its local storage.
-- Each lap rounds by up to a millionth of a degree, so after a day at 32× the marked turns can be
-  half a degree from the beam's. In a passage far from day 0, a note right beside a standstill can
-  already be wrongly played or missed. The score and the sound still agree.
+- A note that's less than 0.0001° from a standstill may be counted as on either side of it. The
+  score, the speaker and the saved files still agree.
 - If two tabs change the list of set-aside pieces within a few milliseconds, one change may be lost.
 - A build from before pieces could be removed can't read a list from which one has been.
 - A build from before passages or the Sun's glare drops that part of a piece when it saves.

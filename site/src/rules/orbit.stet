@@ -87,6 +87,9 @@ fn Sightline.gain_per_day(self) -> F64 { @inner.degrees_per_day() - @outer.degre
 // This is the time from one overtaking to the next, which astronomers call the synodic period.
 pub fn Sightline.days_per_lap(self) -> F64 { 360.0 / @gain_per_day() }
 
+// After a lap, the line is as much further round the sky as the outer planet is.
+pub fn Sightline.degrees_per_lap(self) -> F64 { @outer.degrees_per_day() * @days_per_lap() }
+
 // Returns a day on which the inner planet overtakes the outer, at the middle of a backward stretch.
 pub fn Sightline.overtaking_day(self) -> F64 {
   to_degrees(@outer.phase - @inner.phase) / @gain_per_day()

@@ -17,8 +17,20 @@ pub fn Leg.heading(self) -> Heading {
 pub fn Leg.has_time(self, time: Int) -> Bool { @start < time <= @end }
 pub fn Leg.has_angle(self, angle: Int) -> Bool { @from < angle <= @to or @to <= angle < @from }
 
-// Each backward stretch is like `first`, but `period` later and `advance` further on than the last.
-pub type Track { pub readonly sightline: Sightline, first: Leg, period: Int, advance: Int }
+// A passage can be over 16,000 laps from day 0, so a lap's advance is kept to this many parts of an
+// angle's unit. Its period needn't be, since a planet barely moves near a standstill.
+const parts_per_unit = 1_000_000
+type Parts = Int where 0 <= it < parts_per_unit
+
+// Each backward stretch is like `first`, but `period` later than the last, and further on by
+// `advance` and its `parts`.
+pub type Track {
+  pub readonly sightline: Sightline,
+  first: Leg,
+  period: Int,
+  advance: Int,
+  parts: Parts,
+}
   claim 0 < @first.end - @first.start < @period
   // Two backward stretches never share a piece of the track.
   claim 0 < @first.from - @first.to < @advance
@@ -40,12 +52,17 @@ pub fn track_from(home: Orbit, planet: Orbit) -> Track? {
   }
 
   period = to_ticks(sightline.days_per_lap())
-  advance = to_angle(sightline.direction(first_day + sightline.days_per_lap())) - first.from
+  in_parts = to_angle(sightline.degrees_per_lap() * F64(parts_per_unit))
+  (advance, parts) = (in_parts.floor_div(parts_per_unit), in_parts.floor_mod(parts_per_unit))
   if not (0 < first.end - first.start < period and 0 < first.from - first.to < advance) {
     panic("the range of radii keeps backward stretches apart")
   }
 
-  Track { sightline, first, period, advance }
+  Track { sightline, first, period, advance, parts }
+}
+
+fn Track.advance_in(self, laps: Int) -> Int {
+  laps * @advance + (laps * @parts).floor_div(parts_per_unit)
 }
 
 // The legs are numbered in order of time, without end either way. The even ones go backward.
@@ -54,7 +71,7 @@ pub fn Track.leg(self, number: Int) -> Leg {
   claim if number.floor_mod(2) == 0 { result.to < result.from } else { result.from < result.to }
 
   laps = number.floor_div(2)
-  (later, further) = (laps * @period, laps * @advance)
+  (later, further) = (laps * @period, @advance_in(laps))
   back = Leg {
     start: @first.start + later,
     end: @first.end + later,
@@ -63,7 +80,8 @@ pub fn Track.leg(self, number: Int) -> Leg {
   }
 
   if number.floor_mod(2) == 0 { return back }
-  Leg { start: back.end, end: back.start + @period, from: back.to, to: back.from + @advance }
+  next_from = @first.from + @advance_in(laps + 1)
+  Leg { start: back.end, end: back.start + @period, from: back.to, to: next_from }
 }
 
 // Returns the number of the leg that the planet is on.
