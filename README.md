@@ -11,16 +11,8 @@ It's written in Stet, whose pages are experimental, and has only been tried in C
     stet test           # runs the tests, some of them in Chromium; --scripts adds test/
     stet prove          # proves the claims
     slow/rhythm.py      # measures the rhythm in real time; its first lines say how
+    slow/long_rests.py  # does the same behind another tab
     stet release        # writes the site to site/dist
-
-## A question for the owner
-
-**Should the Sun's glare silence a reversal too?** An inner planet turns back just as it passes in
-front of the Sun. If every note within 15° were left out, Nocturne's Amber would lose 30 of its 42
-backward notes in ten years, and some of its marked reversals would be silent. SPEC.md says that
-marked reversals match the audible ones, and that a note inside one is crossed three times. The
-ticket for the glare doesn't name those rules, so they're kept, and **a reversal's notes sound even
-in the glare.** None of that ticket's cases has such a note.
 
 ## Using it
 
@@ -217,10 +209,11 @@ nothing. That it does keep up is only measured, below. Three things see to it:
 - Notes are booked two seconds ahead, or about 500 notes if that's less, but at least 0.3 seconds.
 - While it's playing at 8× or 32×, the score shows just the reversals and their backward notes, and
   the sky has no trails or ripples. Pause brings them back, and the hollow notes with them.
-- If more than about 160 notes would ring at once, each is halved in length until they don't, since
-  the browser's clock would drag. Notes that are muted or lost in the glare count too. The
-  ready-made pieces are unchanged, unless home is moved or a busy passage is set. A saved sound's
-  notes are shortened in the same way.
+- At 8× and 32×, notes are always shortened to an eighth of their length or less, in the ready-made
+  pieces too. At any speed, if more than about 160 would ring at once, each is halved in length
+  until they don't, since the browser's clock would drag. Notes that are muted or lost in the glare
+  count too. Up to 2×, the ready-made pieces are unchanged, unless home is moved or a busy passage
+  is set. A saved sound's notes are shortened in the same way.
 
 **What the speaker is asked for is what comes out.** This is only tested, in Chromium.
 test/loudspeaker.py has Web Audio render the built page's sound, on a clock that the script moves,
