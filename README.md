@@ -20,8 +20,8 @@ It's written in Stet, whose pages are experimental, and has only been tried in C
   swells on the way back. **Hear alone** plays one voice's pass by itself.
 - Click or draw on the ring to pin notes, with higher ones farther out. Drag a note to move it, or
   click it to take it off. The **Notes** tab is a close-up for a finger or the keyboard.
-- A swipe on the sky never scrolls. On a touch screen that's held sideways, the sky fits the
-  window's height, and a swipe beside it does.
+- A swipe on the sky never scrolls the page. So on a touch screen that's held sideways, the sky fits
+  the window's height, and leaves room to swipe beside it.
 - Drag a planet to a new orbit. The **Planets** tab adds, removes and mutes them. On a planet's
   slider, the arrows change its orbit, and with Shift they move it along that orbit.
 - **Sun's glare**, on the **Planets** tab, lets a planet rest while it's close to the Sun.
@@ -294,8 +294,8 @@ during a save. That piece's MIDI file takes 0.6 seconds.
 
 ## Limits
 
-- A browser that freezes a quiet tab altogether, as a phone's may to save power, stops the music
-  until you come back.
+- A browser that freezes a quiet tab altogether, as a phone's may to save power, would stop the
+  music until you come back. Headless Chromium didn't, in a rest of over nine minutes.
 - A crash of the browser can lose the last minute's saves, since they're in its local storage.
 - A note that's less than 0.0001° from a standstill may be counted as on either side of it. The
   score, the speaker and the saved files still agree.
