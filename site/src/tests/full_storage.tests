@@ -6,7 +6,7 @@ import ../rules/piece { Piece }
 import ../rules/presets { Preset }
 import ../rules/shelf { Shelf }
 import ../sound/speaker { Speaker }
-import ./helpers { Listener, choose, note_count, saved_piece }
+import ./helpers { Listener, choose, note_count, saved_piece, set_aside_rows, text_of }
 
 with test_tabs, Speaker = Listener {}
 
@@ -97,6 +97,33 @@ test "my piece is kept as it was last saved, though a later change to it wasn't"
   expect warns(tab) and tab.count(css(".world")) == 5
   choose(tab, "One loop")
   expect saved_piece(tab) == mine
+}
+
+test "my piece is set aside both with and without a change that couldn't be saved" {
+  set_time_limit(2m)
+  (tab, _) = open_mine_and_fill()
+  tab.click("Add a planet")
+  expect warns(tab)
+  choose(tab, "One loop")
+  make_room(tab)
+  choose(tab, "Empty sky")
+  tab.reload()
+  expect saved_piece(tab) == Preset.blank.piece() and note_count(tab) == 0
+  expect set_aside_rows(tab) == [
+    ("Set aside 2", "66 notes and 4 planets, from Tide"),
+    ("Set aside 1", "66 notes and 5 planets, from Tide"),
+  ]
+}
+
+test "while there's no room to set my piece aside, no edit is saved, even after an Undo back to it" {
+  set_time_limit(2m)
+  (tab, _) = open_mine_and_fill()
+  choose(tab, "One loop")
+  tab.click("Undo")
+  tab.click("Remove Iris")
+  expect tab.count(css(".world")) == 3 and warns(tab)
+  tab.reload()
+  expect text_of(tab, "[aria-label=Home] button") == "Amber | Tide | Ember | Iris"
 }
 
 test "a piece that's waiting for room gives way to another tab's work" {

@@ -72,6 +72,14 @@ pub fn choose(tab: BrowserTab, title: Str) {
   tab.click(css("[role=menuitem]", showing: title))
 }
 
+// Lists the title and the summary of each set-aside piece, as Pieces shows them.
+pub fn set_aside_rows(tab: BrowserTab) -> List<(Text, Text)> {
+  tab.click("Pieces")
+  (rows, summaries) = (tab.texts(css(".set-aside .piece")), tab.texts(css(".set-aside small")))
+  tab.press("escape")
+  List.filled_by(rows.size, i => (Text(rows[i].replace(summaries[i], "").trim()), summaries[i]))
+}
+
 pub fn set_passage(tab: BrowserTab, from: Str, to: Str) {
   tab.click("Passage")
   tab.type("From", from)

@@ -6,7 +6,7 @@ import ../rules/piece { Piece }
 import ../rules/presets { Preset }
 import ../rules/shelf { Shelf }
 import ../sound/speaker { Speaker }
-import ./helpers { Listener, choose, ember_pass, heard, saved_piece, text_of }
+import ./helpers { Listener, choose, ember_pass, heard, saved_piece, set_aside_rows, text_of }
 
 with test_tabs, Speaker = Listener {}
 
@@ -142,12 +142,7 @@ fn open_with_three_set_aside() -> BrowserTab {
   tab
 }
 
-fn listed(tab: BrowserTab) -> List<Text> {
-  tab.click("Pieces")
-  titles = tab.texts(css(".set-aside .piece")).map(row => Text(row.first_bytes(11)))
-  tab.press("escape")
-  titles
-}
+fn listed(tab: BrowserTab) -> List<Text> { set_aside_rows(tab).map(row => row.0) }
 
 fn ask_to_remove(tab: BrowserTab, number: Int) {
   tab.click("Pieces")
@@ -203,6 +198,33 @@ test "removing the open piece's copy leaves the piece and its Undo alone" {
   tab.click("Undo")
   expect saved_piece(tab) == Preset.nocturne.piece()
     and listed(tab) == ["Set aside 3", "Set aside 1"]
+}
+
+test "an open piece whose copy was removed is set aside again, under a new number" {
+  set_time_limit(2m)
+  tab = open_tab("/")
+  tab.click("Planets")
+  tab.click("Remove Moss")
+  choose(tab, "One loop")
+  choose_set_aside(tab, 1)
+  ask_to_remove(tab, 1)
+  tab.click("Remove")
+  expect listed(tab) == []
+  choose(tab, "Clockwork")
+  tab.reload()
+  expect set_aside_rows(tab) == [("Set aside 2", "66 notes and 4 planets, from Tide")]
+}
+
+test "choosing the very piece that a link shows sets mine aside, and leaves it mine" {
+  set_time_limit(2m)
+  tab = open_tab("/")
+  tab.click("New phrase for Ember")
+  mine = saved_piece(tab)
+  tab.visit("/#{Preset.duet.piece().code()}")
+  choose(tab, "One loop")
+  expect listed(tab) == ["Set aside 1"] and saved_piece(tab) == mine
+  tab.click("Back to mine")
+  expect text_of(tab, ".reversals .ember b") == "D4 F4 G4 A4 D5"
 }
 
 test "a piece can be removed by the keyboard or a finger, and the music plays on" {

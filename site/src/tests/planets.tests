@@ -75,6 +75,16 @@ test "there can be two to six planets, and home always stays" {
   expect text_of(tab, ".lane strong") == "Rose" and tab.is_disabled("Remove Rose")
 }
 
+test "a new planet takes the nearest orbit that has room, and soon turns back" {
+  tab = open_tab("/")
+  tab.click("Planets")
+  tab.click("Add a planet")
+  expect text_of(tab, ".planets .rose small") == "1.39 AU · 599 days"
+  tab.click("Coming reversals")
+  expect text_of(tab, ".reversals .rose p") == "Rose retraces A5 C6"
+  expect text_of(tab, ".reversals .rose small") == "in Virgo, days 160 to 229"
+}
+
 test "a muted planet is silent, and the others play their own instruments" {
   tab = open_tab("/")
   tab.click("Planets")

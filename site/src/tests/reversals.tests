@@ -48,6 +48,17 @@ test "a new phrase is heard alone, three times over, and then the others come ba
   expect not heard(:amber).is_empty() and text_of(tab, ".lane.silent strong") == ""
 }
 
+test "New phrase goes through six phrases, and then starts again" {
+  tab = open_tab("/")
+  for phrase in [
+    "D4 F4 G4 A4 D5", "C6 G5 F5 D5 A4", "G4 C5 D5 A5 G5", "G5 D5 A5 C5 A4", "D5 A4 F5 C5 G4",
+    "F4 A4 C5 F5 A5", "D4 F4 G4 A4 D5",
+  ] {
+    tab.click("New phrase for Ember")
+    expect text_of(tab, ".reversals .ember b") == phrase
+  }
+}
+
 test "Hear alone starts at the pass, and the others lose no note after it" {
   piece = Preset.clockwork.piece()
   tab = open_tab("/#{piece.code()}")

@@ -1,9 +1,10 @@
 // A saved file has just the notes of one round, of the piece as it was at the press.
 import test_tabs { BrowserTab, css, open_blank_tab, open_tab, wait }
-import ../files/midi { read_midi }
+import ../files/midi { ReadNote, read_midi }
+import ../rules/system { Hue }
 import ../sound/speaker { Speaker }
 import ../sound/tape { Take, Tape }
-import ./helpers { Listener, choose, heard, set_passage, signed_hertz, text_of }
+import ./helpers { Listener, choose, heard, play_for, set_passage, signed_hertz, text_of }
 
 // This keeps what it's given. test/saved_sound.py listens to the real one.
 shared type FakeTape { takes: List<Take> = [], names: List<Text> = [], is_broken: Bool = false }
@@ -93,6 +94,35 @@ test "both files leave out the notes in the glare, and aren't made if that's all
   tab.click("Mute Iris")
   save(tab, each("sound", "MIDI"))
   expect tab.has_text(css(".toasts"), "No note would sound") and file_names(tab).size == 2
+}
+
+test "the file and the speaker have the same round, with a scale, a mute, the glare and a passage" {
+  set_time_limit(2m)
+  tab = open_tab("/")
+  tab.set_frame_rate(4)
+  choose(tab, "Our own sky")
+  tab.click("Notes")
+  tab.type("Scale", "Aurora (Ryūkyū)")
+  for label in ["Planets", "Mute Venus", "Sun's glare"] { tab.click(label) }
+  set_passage(tab, "0", "365")
+  save(tab, "MIDI")
+  tracks = read_midi(tab.downloads()[0].body)
+  expect tracks.map(it => (it.name, it.notes.size, it.notes.count(note => note.velocity == 64)))
+    == [("Mercury", 41, 7), ("Mars", 33, 4), ("Jupiter", 7, 2)]
+  expect tracks[0].notes[..4].map(it => it.key_number) == [78, 74, 69, 67]
+
+  tab.click("8×")
+  play_for(tab, 1s * 365 / 96)
+  expect Speaker.given.size == 81
+  for i, hue in [Hue.iris, Hue.ember, Hue.moss] {
+    expect heard(hue) == tracks[i].notes.map(signed_hertz_of_key)
+  }
+}
+
+// Key 69 is the A at 440 hertz, and a backward note has the lower velocity.
+fn signed_hertz_of_key(note: ReadNote) -> Int {
+  hertz = (440.0 * (F64(note.key_number - 69) / 12.0).exp2()).round().to_int_clamped()
+  if note.velocity == 64 { -hertz } else { hertz }
 }
 
 test "Cancel saves nothing and gives the focus back, and the next save works" {

@@ -52,6 +52,16 @@ test "a link that was cut short says so" {
   expect tab.has_text(css(".notice"), "can't be read") and tab.is_visible("Tide · home")
 }
 
+test "Dismiss takes away the notice and the link that can't be read, and leaves one's own piece" {
+  link = link_to_our_own_sky()
+  tab = open_tab("/")
+  tab.click("Listen from Moss")
+  tab.visit(link.first_bytes(200))
+  expect tab.has_text(css(".notice"), "can't be read")
+  tab.click("Dismiss")
+  expect tab.count(css(".notice")) == 0 and tab.address() == "/" and tab.is_visible("Moss · home")
+}
+
 test "a link starts at day 0, even in a tab that has the page open" {
   tab = open_tab("/")
   tab.click("32×")
