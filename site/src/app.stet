@@ -5,8 +5,8 @@ import ./rules/shelf { Shelf }
 import ./sound/performance { Performance }
 import ./sound/speaker { Speaker, WebAudio }
 import ./sound/tape { OfflineAudio, Tape }
+import ./state/keeping
 import ./state/keys
-import ./state/studio
 import ./state/transport
 import ./views/controls { Controls }
 import ./views/homes { HomeChooser }
@@ -26,8 +26,8 @@ claim never uses Speaker.play except [Performance.step, transport.audition]
 claim never uses Speaker.take_back except [Performance.pause]
 
 // No set-aside piece is removed but by the action that asks first.
-claim never uses studio.remove_set_aside except [toolbar.ask_to_remove]
-claim never uses Shelf.remove except [studio.remove_set_aside]
+claim never uses keeping.remove_set_aside except [toolbar.ask_to_remove]
+claim never uses Shelf.remove except [keeping.remove_set_aside]
 
 view Page() {
   <div class="page" on.keydown={keys.press(event)}>

@@ -9,6 +9,7 @@ import ../rules/units { ticks_per_day, to_days }
 import ../sound/performance { Performance }
 import ../sound/speaker { Speaker, Tone, sleep_by_sound }
 import ../sound/waves { Sound }
+import ./links
 import ./studio
 
 var solo: Solo? = none
@@ -148,9 +149,9 @@ task forget_solo {
 
 // A link that's pasted into the open page doesn't reload it.
 task start_link {
-  restart on studio.linked
+  restart on links.linked
 
-  if studio.linked is not none { rewind() }
+  if links.linked is not none { rewind() }
 }
 
 task follow_band {

@@ -2,6 +2,7 @@
 import browser
 import icons { Icon }
 import widgets/toasts
+import ../state/links
 import ../state/studio
 
 action copy_link() {
@@ -22,15 +23,15 @@ pub view ShareButton() {
 }
 
 pub view LinkNotice() {
-  if studio.linked is not none {
+  if links.linked is not none {
     <p class="notice" role="status">
       "This piece came from a link. If you change it, your own is set aside under Pieces. "
-      <button class="link" on.click={studio.leave_link()}>"Back to mine"</button>
+      <button class="link" on.click={links.leave()}>"Back to mine"</button>
     </p>
-  } else if studio.has_link {
+  } else if links.has_link {
     <p class="notice" role="status">
       "The piece in this link can't be read. The link may have been cut short. "
-      <button class="link" on.click={studio.leave_link()}>"Dismiss"</button>
+      <button class="link" on.click={links.leave()}>"Dismiss"</button>
     </p>
   }
 }

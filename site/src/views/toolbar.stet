@@ -4,6 +4,7 @@ import widgets/dialog
 import widgets/menus
 import ../rules/piece { Piece }
 import ../rules/presets { Preset }
+import ../state/keeping
 import ../state/studio
 import ../state/transport
 import ./help { Help }
@@ -11,7 +12,7 @@ import ./link { ShareButton }
 import ./words { days_of_passage }
 
 fn start_from(piece: Piece) {
-  studio.turn_to(piece)
+  studio.open_piece(piece)
   transport.seek(piece.start())
 }
 
@@ -37,7 +38,7 @@ pub action ask_to_remove(number: Int, piece: Piece) {
   question = "Remove {title_of(number)}?"
   detail = "It has {summary(piece)}. This can't be undone."
   if await dialog.confirm(question, detail: detail, accept: "Remove", is_destructive: true) {
-    studio.remove_set_aside(number, piece)
+    keeping.remove_set_aside(number, piece)
   }
 }
 
@@ -57,7 +58,7 @@ pub view Toolbar() {
       for preset in Preset.all {
         <PieceItem piece={preset.piece()} title={preset.title} blurb={preset.blurb}/>
       }
-      for i, place in reverse studio.pieces_set_aside key i {
+      for i, place in reverse keeping.pieces_set_aside key i {
         if place is some(piece) { <SetAsideRow number={i + 1} piece={piece}/> }
       }
     </menus.Menu>
