@@ -36,14 +36,7 @@ pub fn round_of(piece: Piece, speed: Speed) -> Round? {
   }
 
   passage = try piece.passage
-  band = Band {
-    voices: piece.system.voices(),
-    ring: piece.ring,
-    scale: piece.scale,
-    passage,
-    has_glare: piece.has_glare,
-  }
-
+  band = Band(piece)
   var player = Player(passage.start())
   cues = band.next_cues(edit player, passage.start(), passage.end())
   Round { band, passage, speed, cues }

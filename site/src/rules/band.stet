@@ -2,8 +2,9 @@
 // passage and the glare.
 import ./course { Course, Cue, rounds_are_a_passage_apart }
 import ./crossing { Crossing, is_crossing }
-import ./glare { is_in_glare, is_lost_in_glare, is_retraced, just_reversals_are_spared }
+import ./glare { is_in_glare, is_left_out, is_retraced, just_reversals_are_spared }
 import ./passage { Passage }
+import ./piece { Piece }
 import ./player { Player }
 import ./ring { Ring }
 import ./scale { Scale }
@@ -16,9 +17,21 @@ pub data Band {
   voices: List<Voice>,
   ring: Ring,
   scale: Scale,
-  solo: Solo? = none,
-  passage: Passage? = none,
-  has_glare: Bool = false,
+  solo: Solo?,
+  passage: Passage?,
+  has_glare: Bool,
+}
+
+// The speaker and the saved files both get their band here, so that they agree.
+pub fn Band.new(piece: Piece, solo: Solo? = none) -> Band {
+  Band {
+    voices: piece.system.voices(),
+    ring: piece.ring,
+    scale: piece.scale,
+    solo,
+    passage: piece.passage,
+    has_glare: piece.has_glare,
+  }
 }
 
 // A solo lasts for one pass, and is over if its voice is changed in any way.
@@ -38,7 +51,7 @@ pub fn Band.is_audible(self, planet: Planet, time: Int) -> Bool {
 }
 
 fn Band.leaves_out(self, voice: Voice, note: Crossing) -> Bool {
-  @has_glare and is_lost_in_glare(voice.track, note)
+  is_left_out(voice.track, note, @has_glare)
 }
 
 // Returns the course for music that goes on from `time`, with the sky at `sky_time`.

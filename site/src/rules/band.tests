@@ -1,10 +1,9 @@
-import ./piece { Piece }
 import ./presets { Preset }
 import ./units { ticks_per_day }
 
 test "a soloist is heard alone, even if it's muted, up to the last tick of its solo" {
   piece = Preset.clockwork.piece()
-  var band = Band { voices: piece.system.voices(), ring: piece.ring, scale: piece.scale }
+  var band = Band(piece)
   var player = Player(0)
   everyone = band.next_cues(edit player, 0, 50 * ticks_per_day)
   last = everyone.filter(cue => cue.voice == 2)[3].crossing.time
@@ -17,7 +16,7 @@ test "a soloist is heard alone, even if it's muted, up to the last tick of its s
 }
 
 fn cues_of(piece: Piece, from: Int, to: Int, has_glare: Bool) -> List<Cue> {
-  band = Band { voices: piece.system.voices(), ring: piece.ring, scale: piece.scale, has_glare }
+  band = Band(Piece { ..piece, has_glare })
   var player = Player(from * ticks_per_day)
   band.next_cues(edit player, 0, to * ticks_per_day)
 }

@@ -7,9 +7,14 @@ import ./units { degree, full_turn, to_angle, to_days }
 
 pub const glare_reach = 15 * degree
 
-// Says whether the glare, while it's switched on, leaves this note out. An inner planet turns back
-// in front of the Sun, and a marked reversal has to be heard whole, so that's spared.
-pub fn is_lost_in_glare(track: Track, note: Crossing) -> Bool {
+// The band and the score both ask this, so the notes that are hollow are the ones that are silent.
+pub fn is_left_out(track: Track, note: Crossing, has_glare: Bool) -> Bool {
+  has_glare and is_lost_in_glare(track, note)
+}
+
+// An inner planet turns back in front of the Sun, and a marked reversal has to be heard whole, so
+// that's spared.
+fn is_lost_in_glare(track: Track, note: Crossing) -> Bool {
   is_in_glare(track, note.time) and not is_part_of_reversal(track, note)
 }
 

@@ -1,17 +1,12 @@
 import ../rules/orbit { Orbit }
 import ../rules/passage { Passage }
-import ../rules/piece { Piece }
 import ../rules/player { Player }
 import ../rules/presets { Preset }
 import ../rules/system { Hue, Planet, system_of }
 import ../rules/units { degree }
 
-fn band_of(piece: Piece) -> Band {
-  Band { voices: piece.system.voices(), ring: piece.ring, scale: piece.scale }
-}
-
 test "a ready-made piece's notes ring for their full length" (preset: Preset, speed: Speed) {
-  expect pacing_for(band_of(preset.piece()), speed).haste == if speed.is_hurried() { 8 } else { 1 }
+  expect pacing_for(Band(preset.piece()), speed).haste == if speed.is_hurried() { 8 } else { 1 }
 }
 
 // The browser that this was measured in drags at about 550 ringing notes, or 2,300 waiting ones.
@@ -22,7 +17,7 @@ test "the fullest skies never give the browser too many notes at once" {
   var piece = Preset.blank.piece()
   piece.system = system_of(planets, home) else panic("they're well apart")
   piece.ring.pin_tune(0, tune.repeat(120))
-  band = band_of(piece)
+  band = Band(piece)
 
   Pacing { lead, haste } = pacing_for(band, speed)
   ring_time = 2e6 * middle_hertz / band.scale.hertz(tune.to_int() else 0) / F64(haste)
@@ -52,7 +47,8 @@ test "nor does a short passage in which every planet crosses the ring's only not
   var piece = Preset.blank.piece()
   piece.system = system_of(planets, :iris) else panic("they're well apart")
   piece.ring.pin_tune(0, tune.repeat(18))
-  band = Band { ..band_of(piece), passage: Passage { from: 0, to: 10 } }
+  piece.passage = Passage { from: 0, to: 10 }
+  band = Band(piece)
 
   Pacing { lead, haste } = pacing_for(band, speed)
   ring_time = 2e6 * middle_hertz / band.scale.hertz(tune.to_int() else 0) / F64(haste)

@@ -1,5 +1,6 @@
 import ../rules/crossing { crossings }
 import ../rules/passage { Passage }
+import ../rules/piece { Piece }
 import ../rules/presets { Preset }
 import ../rules/units { ticks_per_day }
 import ./speaker { Tone }
@@ -30,7 +31,7 @@ type Presses = List<Press> where it.size <= 12
 test "any presses can be played through, on any clock" (presses: Presses, gaps: List<u8>)
     with Speaker = Unsteady { gaps } {
   piece = Preset.clockwork.piece()
-  band = Band { voices: piece.system.voices(), ring: piece.ring, scale: piece.scale }
+  band = Band(piece)
   moves = presses.map(press => match press {
     :wait(micros) => Move.step(micros)
     :pause => Move.pause
@@ -55,7 +56,7 @@ test "whole rounds follow each other, through any pauses and new speeds, on any 
 ) with Speaker = Unsteady { gaps } {
   piece = Preset.nocturne.piece()
   passage = Passage { from: 90, to: 102 }
-  band = Band { voices: piece.system.voices(), ring: piece.ring, scale: piece.scale, passage }
+  band = Band(Piece { ..piece, passage })
   moves = presses.map(press => match press {
     :pause => Move.pause
     :speed(speed) => Move.set_speed(speed)

@@ -14,14 +14,7 @@ import ./studio
 
 var solo: Solo? = none
 
-live band = Band {
-  voices: studio.voices,
-  ring: studio.ring,
-  scale: studio.scale,
-  solo: @solo,
-  passage: studio.passage,
-  has_glare: studio.has_glare,
-}
+live band = Band(studio.piece, solo: @solo)
 
 var performance = Performance(@band, time: studio.piece.start())
 var last_step = Clock.monotonic()

@@ -1,6 +1,6 @@
 // The scrolling score has a lane for each voice, with time running from left to right.
 import ../rules/crossing { Crossing }
-import ../rules/glare { is_lost_in_glare }
+import ../rules/glare { is_left_out }
 import ../rules/orbit { Point }
 import ../rules/passage { Passage }
 import ../rules/score { Pass, lane_of, outline_of }
@@ -153,7 +153,7 @@ view VoiceLane(voice: Voice) {
         for note in @lane.notes key (note.leg_number, note.mark) {
           <path
             class={note.heading.name}
-            class.hollow={studio.has_glare and is_lost_in_glare(voice.track, note)}
+            class.hollow={is_left_out(voice.track, note, studio.has_glare)}
             transform={moved_to(point_of(note))}
             d={
               if note.heading == :forward {
