@@ -144,7 +144,7 @@ test "a note that's crossed twice in one pulse is written twice, each with a len
   piece.ring.pin_tune(32, "5")
 
   // Turning the whole system puts Iris's standstill a hair beyond the note at 96°.
-  stretch = piece.system.voices()[0].track.next_reversal(0)
+  stretch = piece.system.voices()[0].track.next_stretch(0)
   for planet in piece.system.outward() {
     orbit = planet.orbit.turned(96_000_001 - stretch.from)
     piece.system.put(Planet { ..planet, name: "木星", orbit, is_muted: planet.hue != :iris })

@@ -85,7 +85,7 @@ pub proof fn marked_reversals_are_the_audible_ones(
 ) {
   require is_crossing(track, ring, crossing), from <= crossing.time <= to
 
-  claim if track.reversals(from, to) returns marked {
+  claim if track.stretches(from, to) returns marked {
     is_marked(marked, crossing.time) == (crossing.heading == :backward)
   }
 }

@@ -1,5 +1,5 @@
 import ./orbit { Orbit, max_radius, min_radius }
-import ./reversal { reversal_at }
+import ./pass { pass_at }
 import ./track { track_from }
 
 test "whole days are taken, up to each limit" {
@@ -32,7 +32,7 @@ test "the pass of any two planets is neither too short nor too long to repeat" {
     for outer in (inner * 115).ceil_div(100)..=max_radius {
       track = track_from(Orbit { radius: inner, phase: 0 }, Orbit { radius: outer, phase: 0 })
         else panic("they're well apart")
-      pass = reversal_at(track, 0)
+      pass = pass_at(track, 0)
       expect passage_around(pass.enters, pass.leaves).holds_playhead(pass.enters)
     }
   }

@@ -30,7 +30,7 @@ test "at top speed, each note in a stretch sounds three times, from any home" (h
   var piece = Preset.clockwork.piece()
   piece.system.move_home(home)
   for voice in piece.system.voices() {
-    stretch = voice.track.next_reversal(300 * ticks_per_day)
+    stretch = voice.track.next_stretch(300 * ticks_per_day)
     heard = perform(voice, piece.ring, :fastest, [140ms], stretch.end + 200 * ticks_per_day)
     for mark in stretch.to.floor_div(slot_angle) + 1..stretch.from.ceil_div(slot_angle) {
       if piece.ring.pitch_at(mark) is none { continue }

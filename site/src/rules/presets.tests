@@ -12,7 +12,7 @@ test "every preset has a voice, and a tune that fits the ring" {
 // Their orbits aren't quite circles, so the dates can't be exact.
 test "our own sky has 2027's reversals to within a week" {
   [_, _, mars, jupiter] = Preset.almanac.piece().system.voices() else panic("there are four")
-  expect to_days(mars.track.next_reversal(0).start).is_near(9.0, 7.0)
-  expect to_days(mars.track.next_reversal(0).end).is_near(90.0, 7.0)
-  expect to_days(jupiter.track.next_reversal(0).end).is_near(102.0, 7.0)
+  expect to_days(mars.track.next_stretch(0).start).is_near(9.0, 7.0)
+  expect to_days(mars.track.next_stretch(0).end).is_near(90.0, 7.0)
+  expect to_days(jupiter.track.next_stretch(0).end).is_near(102.0, 7.0)
 }

@@ -21,13 +21,13 @@ pub spec fn is_inside(stretch: Leg, note: Crossing) -> Bool {
   stretch.to < note.mark * slot_angle < stretch.from
 }
 
-// A pass is all that a voice plays inside one backward stretch: forward, back and forward again.
-pub data Pass { stretch: Leg, notes: List<Crossing> }
+// A marking shows one backward stretch, and joins notes of its pass.
+pub data Marking { stretch: Leg, notes: List<Crossing> }
 
 // A lane is one voice's line of the score.
-pub data Lane { notes: List<Crossing>, passes: List<Pass> }
+pub data Lane { notes: List<Crossing>, markings: List<Marking> }
 
-spec fn Lane.marks(self, stretch: Leg) -> Bool { @passes.any(pass => pass.stretch == stretch) }
+spec fn Lane.marks(self, stretch: Leg) -> Bool { @markings.any(it => it.stretch == stretch) }
 
 pub fn lane_of(track: Track, ring: Ring, from: Int, to: Int) -> Lane {
   // It has each of the voice's notes once, in order.
@@ -37,17 +37,17 @@ pub fn lane_of(track: Track, ring: Ring, from: Int, to: Int) -> Lane {
 
   claim every i in 1..result.notes.size { result.notes[i - 1].time <= result.notes[i].time }
 
-  // It marks only real reversals, each once, and joins just the notes that are inside them.
-  claim every pass in result.passes {
-    track.is_stretch(pass.stretch)
-      and pass.notes == result.notes.filter(note => is_inside(pass.stretch, note))
+  // It marks only real stretches, each once, and joins just the notes that are inside them.
+  claim every marking in result.markings {
+    track.is_stretch(marking.stretch)
+      and marking.notes == result.notes.filter(note => is_inside(marking.stretch, note))
   }
 
-  claim every i in 1..result.passes.size {
-    result.passes[i - 1].stretch.end < result.passes[i].stretch.start
+  claim every i in 1..result.markings.size {
+    result.markings[i - 1].stretch.end < result.markings[i].stretch.start
   }
 
-  // No reversal is left out if it's in sight, or if one of its notes is.
+  // No stretch is left out if it's in sight, or if one of its notes is.
   claim every stretch: Leg {
     if track.is_stretch(stretch) and from <= stretch.end and stretch.start < to {
       result.marks(stretch)
@@ -62,7 +62,7 @@ pub fn lane_of(track: Track, ring: Ring, from: Int, to: Int) -> Lane {
 
   // No backward note is drawn outside a marked stretch, and no forward one inside.
   claim every note in result.notes {
-    result.passes.any(pass => pass.stretch.start < note.time <= pass.stretch.end)
+    result.markings.any(marking => marking.stretch.start < note.time <= marking.stretch.end)
       == (note.heading == :backward)
   }
 
@@ -71,15 +71,15 @@ pub fn lane_of(track: Track, ring: Ring, from: Int, to: Int) -> Lane {
   // A pass reaches into the legs beside its stretch, so that may itself be out of sight.
   earliest = track.leg(track.leg_number_at(from)).start
   latest = track.leg(track.leg_number_at(to)).end + 1
-  passes = track.reversals(earliest, latest).map(stretch => Pass {
+  markings = track.stretches(earliest, latest).map(stretch => Marking {
     stretch,
     notes: notes.filter(note => stretch.to < angle_of(note.mark) < stretch.from),
   })
 
-  Lane { notes, passes }
+  Lane { notes, markings }
 }
 
-// An outline has just the reversals, and the notes that they retrace. It's far quicker to draw.
+// An outline has just the stretches, and the notes that they retrace. It's far quicker to draw.
 pub fn outline_of(track: Track, ring: Ring, from: Int, to: Int) -> Lane {
   claim every stretch: Leg {
     result.marks(stretch)
@@ -87,18 +87,18 @@ pub fn outline_of(track: Track, ring: Ring, from: Int, to: Int) -> Lane {
   }
 
   // Each has every note that sounds in it, once.
-  claim every pass in result.passes {
+  claim every marking in result.markings {
     every note: Crossing {
-      pass.notes.count_of(note) == Int(
-        is_crossing(track, ring, note) and pass.stretch.start < note.time <= pass.stretch.end
+      marking.notes.count_of(note) == Int(
+        is_crossing(track, ring, note) and marking.stretch.start < note.time <= marking.stretch.end
       )
     }
   }
 
-  claim result.notes == result.passes.flat_map(pass => pass.notes)
+  claim result.notes == result.markings.flat_map(marking => marking.notes)
 
-  passes = track.reversals(from, to)
-    .map(stretch => Pass { stretch, notes: crossings(track, ring, stretch.start, stretch.end) })
+  markings = track.stretches(from, to)
+    .map(stretch => Marking { stretch, notes: crossings(track, ring, stretch.start, stretch.end) })
 
-  Lane { notes: passes.flat_map(pass => pass.notes), passes }
+  Lane { notes: markings.flat_map(marking => marking.notes), markings }
 }

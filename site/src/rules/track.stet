@@ -99,7 +99,7 @@ pub spec fn Track.is_stretch(self, leg: Leg) -> Bool {
 }
 
 // Returns the backward stretch that's under way, or else the one that comes next.
-pub fn Track.next_reversal(self, time: Int) -> Leg {
+pub fn Track.next_stretch(self, time: Int) -> Leg {
   claim result.heading() == :backward and time <= result.end
   claim @is_stretch(result)
 
@@ -117,7 +117,7 @@ pub spec fn is_marked(stretches: [Leg], time: Int) -> Bool {
 }
 
 // Returns the backward stretches that are under way at any time from `from` to `to`.
-pub fn Track.reversals(self, from: Int, to: Int) -> List<Leg> {
+pub fn Track.stretches(self, from: Int, to: Int) -> List<Leg> {
   claim every stretch: Leg {
     result.has(stretch) == (@is_stretch(stretch) and from <= stretch.end and stretch.start < to)
   }

@@ -28,15 +28,15 @@ test "a note exactly at a standstill sounds once, as the planet arrives" {
 
 test "Mars backs up 16 degrees in 73 days, as Earth overtakes it" {
   track = track_from(earth, mars) else panic("the orbits differ")
-  stretch = track.next_reversal(0)
+  stretch = track.next_stretch(0)
   expect to_days(stretch.end - stretch.start).round() == 73.0
   expect to_degrees(stretch.from - stretch.to).round() == 16.0
   expect stretch.start == -stretch.end
-  expect track.reversals(0, 1600 * ticks_per_day).map(leg => leg.start / ticks_per_day)
+  expect track.stretches(0, 1600 * ticks_per_day).map(leg => leg.start / ticks_per_day)
     == [-36, 746, 1530]
-  expect track.next_reversal(stretch.start) == stretch
-  expect track.next_reversal(stretch.end) == stretch
-  expect track.next_reversal(stretch.end + 1).start / ticks_per_day == 746
+  expect track.next_stretch(stretch.start) == stretch
+  expect track.next_stretch(stretch.end) == stretch
+  expect track.next_stretch(stretch.end + 1).start / ticks_per_day == 746
 }
 
 test "every two radii have a track, so backward stretches never overlap" {
@@ -55,7 +55,7 @@ test "the planet really turns round at each end of a stretch" (
   day: i16,
 ) {
   track = track_from(home, planet) else return
-  stretch = track.next_reversal(Int(day) * ticks_per_day)
+  stretch = track.next_stretch(Int(day) * ticks_per_day)
   (first_day, last_day) = (to_days(stretch.start), to_days(stretch.end))
   expect turning(home, planet, first_day - 0.01) > 0.0 > turning(home, planet, first_day + 0.01)
   expect turning(home, planet, last_day - 0.01) < 0.0 < turning(home, planet, last_day + 0.01)
@@ -69,7 +69,7 @@ test "the heading is the way that the planet really moves" (home: Orbit, planet:
 
 test "the track still matches the sky after a thousand years" (home: Orbit, planet: Orbit) {
   track = track_from(home, planet) else return
-  stretch = track.next_reversal(365_256 * ticks_per_day)
+  stretch = track.next_stretch(365_256 * ticks_per_day)
   expect track.sightline.direction(to_days(stretch.start)).is_near(to_degrees(stretch.from), 0.01)
 }
 
@@ -96,7 +96,7 @@ test "on any day, a note 0.0001° inside a stretch is crossed three times, and o
   days_nearer: u16,
 ) {
   time = each(-1, 0, 1) * (farthest_day - Int(days_nearer)) * ticks_per_day
-  stretch = (track_from(home, planet) else return).next_reversal(time)
+  stretch = (track_from(home, planet) else return).next_stretch(time)
   var ring = Ring()
   ring.pin_tune(0, "0")
   for (end, inward) in [(stretch.start, -0.0001), (stretch.end, 0.0001)] {

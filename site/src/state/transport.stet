@@ -2,7 +2,7 @@
 import ../rules/band { Band, Solo }
 import ../rules/crossing { Crossing }
 import ../rules/player { Speed }
-import ../rules/reversal { Reversal }
+import ../rules/pass { Pass }
 import ../rules/ring { Pitch }
 import ../rules/system { Hue, Instrument, Planet, Voice }
 import ../rules/units { ticks_per_day, to_days }
@@ -75,14 +75,14 @@ pub fn seek(time: Int) {
 
 pub fn rewind() { seek(studio.piece.start()) }
 
-pub fn toggle_solo(voice: Voice, reversal: Reversal) {
+pub fn toggle_solo(voice: Voice, pass: Pass) {
   if @soloist == voice.planet.hue {
     @solo = none
     return
   }
 
-  seek(reversal.enters)
-  @solo = Solo { voice, until: reversal.leaves }
+  seek(pass.enters)
+  @solo = Solo { voice, until: pass.leaves }
   play()
 }
 

@@ -60,7 +60,7 @@ test "at 8× and 32× there's little to draw, but every reversal, and Pause brin
     // The score reaches 115 days behind the playhead, and 731 ahead.
     day = day_shown(tab)
     for voice in piece.system.voices() {
-      for stretch in voice.track.reversals(
+      for stretch in voice.track.stretches(
         (day - 115) * ticks_per_day,
         (day + 732) * ticks_per_day,
       ) {

@@ -1,7 +1,7 @@
 import test_tabs { becomes_true, css, open_tab, wait }
 import ../rules/crossing { crossings }
 import ../rules/presets { Preset }
-import ../rules/reversal { reversal_at }
+import ../rules/pass { pass_at }
 import ../rules/units { ticks_per_day }
 import ../sound/speaker { Speaker }
 import ./helpers { Listener, choose, heard, text_of, tones }
@@ -66,7 +66,7 @@ test "Hear alone starts at the pass, and the others lose no note after it" {
   tab.click("32×")
   soloist = piece.system.voices()[each(0, 4)]
   tab.click("Hear {soloist.planet.name} alone")
-  pass = reversal_at(soloist.track, 0)
+  pass = pass_at(soloist.track, 0)
   expect text_of(tab, ".day") == "Day {pass.enters.floor_div(ticks_per_day)}"
   wait(1s)
   for voice in piece.system.voices() {

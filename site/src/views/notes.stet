@@ -2,7 +2,7 @@
 // the ripples.
 import ../rules/chart { note_point, ring_inside, ring_outside }
 import ../rules/glare { glare_reach }
-import ../rules/reversal { reversal_at }
+import ../rules/pass { pass_at }
 import ../rules/ring { Note, slot_of }
 import ../rules/system { Voice }
 import ../rules/units { to_degrees }
@@ -51,7 +51,7 @@ view Glare() {
 
 // The shading stays until the planet has crossed it for the third time.
 view Stretch(voice: Voice) {
-  live stretch = reversal_at(voice.track, transport.now).stretch
+  live stretch = pass_at(voice.track, transport.now).stretch
   live is_under_way = @stretch.has_time(transport.now)
 
   <path

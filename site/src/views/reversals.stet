@@ -3,7 +3,7 @@ import icons { Icon }
 import widgets/toasts
 import ../rules/constellation { constellation_at }
 import ../rules/passage { passage_around }
-import ../rules/reversal { Reversal, reversal_at }
+import ../rules/pass { Pass, pass_at }
 import ../rules/system { Voice }
 import ../state/studio
 import ../state/transport
@@ -15,8 +15,8 @@ pub view Reversals() {
   </ul>
 }
 
-fn repeat(reversal: Reversal) {
-  passage = passage_around(reversal.enters, reversal.leaves) catch refusal {
+fn repeat(pass: Pass) {
+  passage = passage_around(pass.enters, pass.leaves) catch refusal {
     toasts.show("This pass can't be repeated. {reason_for(refusal)}", kind: :error)
     return
   }
@@ -27,10 +27,10 @@ fn repeat(reversal: Reversal) {
 }
 
 view ReversalRow(voice: Voice) {
-  live reversal = reversal_at(voice.track, transport.now)
+  live pass = pass_at(voice.track, transport.now)
 
-  (planet, stretch) = (voice.planet, @reversal.stretch)
-  phrase = @reversal.phrase(studio.ring).map(pitch => studio.scale.note_name(pitch))
+  (planet, stretch) = (voice.planet, @pass.stretch)
+  phrase = @pass.phrase(studio.ring).map(pitch => studio.scale.note_name(pitch))
 
   <li class={planet.hue.name} style.--hue={planet.hue.color}>
     <div>
@@ -50,7 +50,7 @@ view ReversalRow(voice: Voice) {
       class="ghost small"
       aria-label="New phrase for {planet.name}"
       data-tip="Pin a ready-made phrase in this stretch"
-      on.click={studio.change(it => @reversal.pin_next_phrase(edit it.ring))}
+      on.click={studio.change(it => @pass.pin_next_phrase(edit it.ring))}
     >
       <Icon name={icons.sparkles}/>"New phrase"
     </button>
@@ -59,7 +59,7 @@ view ReversalRow(voice: Voice) {
       aria-label="Hear {planet.name} alone"
       aria-pressed={transport.soloist == planet.hue}
       data-tip="Jump to this pass, and hush the others until it's over"
-      on.click={transport.toggle_solo(voice, @reversal)}
+      on.click={transport.toggle_solo(voice, @pass)}
     >
       <Icon name={icons.headphones}/>"Hear alone"
     </button>
@@ -67,7 +67,7 @@ view ReversalRow(voice: Voice) {
       class="small"
       aria-label="Repeat {planet.name}'s pass"
       data-tip="Play this pass over and over, with the other voices"
-      on.click={repeat(@reversal)}
+      on.click={repeat(@pass)}
     >
       <Icon name={icons.repeat}/>"Repeat"
     </button>

@@ -3,7 +3,7 @@ import ../rules/crossing { Crossing }
 import ../rules/glare { is_left_out }
 import ../rules/orbit { Point }
 import ../rules/passage { Passage }
-import ../rules/score { Pass, lane_of, outline_of }
+import ../rules/score { Marking, lane_of, outline_of }
 import ../rules/system { Voice }
 import ../rules/units { ticks_per_day, to_days, to_ticks }
 import ../state/studio
@@ -126,7 +126,7 @@ view VoiceLane(voice: Voice) {
     lane_of(voice.track, studio.ring, @first_time, @last_time)
   }
 
-  live next = voice.track.next_reversal(transport.now)
+  live next = voice.track.next_stretch(transport.now)
 
   planet = voice.planet
 
@@ -149,7 +149,9 @@ view VoiceLane(voice: Voice) {
       aria-label="{planet.name} goes backward on {days_of(@next)}"
     >
       <g class="sheet" transform={@slide}>
-        for pass in @lane.passes key pass.stretch.start { <MarkedPass pass={pass}/> }
+        for marking in @lane.markings key marking.stretch.start {
+          <MarkedStretch marking={marking}/>
+        }
         for note in @lane.notes key (note.leg_number, note.mark) {
           <path
             class={note.heading.name}
@@ -169,14 +171,14 @@ view VoiceLane(voice: Voice) {
   </div>
 }
 
-view MarkedPass(pass: Pass) {
-  (left, right) = (x_of(pass.stretch.start), x_of(pass.stretch.end))
+view MarkedStretch(marking: Marking) {
+  (left, right) = (x_of(marking.stretch.start), x_of(marking.stretch.end))
 
-  <g class="pass" data-days={days_of(pass.stretch)}>
+  <g class="pass" data-days={days_of(marking.stretch)}>
     <rect x={left} y="-1" width={right - left} height={lane_height + 2.0}/>
     <text x={left + 4.0} y="13">
       if right - left > 72.0 { "℞ backward" } else { "℞" }
     </text>
-    <polyline points={pass.notes.map(note => pair(point_of(note))).join(" ")}/>
+    <polyline points={marking.notes.map(note => pair(point_of(note))).join(" ")}/>
   </g>
 }

@@ -11,20 +11,20 @@ test "a pass plays its phrase on, back and on, and nothing else" (
   track = track_from(home, planet) else return
   var ring = Ring()
   ring.pin_tune(0, "0123456789".repeat(12))
-  reversal = reversal_at(track, Int(day) * ticks_per_day)
-  phrase = reversal.phrase(ring)
-  expect 1 <= phrase.size <= 6 and Int(day) * ticks_per_day <= reversal.leaves
-  expect crossings(track, ring, reversal.enters, reversal.leaves).map(c => c.pitch)
+  pass = pass_at(track, Int(day) * ticks_per_day)
+  phrase = pass.phrase(ring)
+  expect 1 <= phrase.size <= 6 and Int(day) * ticks_per_day <= pass.leaves
+  expect crossings(track, ring, pass.enters, pass.leaves).map(c => c.pitch)
     == phrase + phrase.reversed() + phrase
 }
 
 test "a new phrase fills just the stretch, and differs from the last" (home: Orbit, planet: Orbit) {
-  reversal = reversal_at(track_from(home, planet) else return, 0)
+  pass = pass_at(track_from(home, planet) else return, 0)
   var ring = Ring()
   for _ in 0..8 {
-    before = reversal.phrase(ring)
-    reversal.pin_next_phrase(edit ring)
-    expect reversal.phrase(ring) != before
-    expect ring.notes().size == marks_inside(reversal.stretch).size
+    before = pass.phrase(ring)
+    pass.pin_next_phrase(edit ring)
+    expect pass.phrase(ring) != before
+    expect ring.notes().size == marks_inside(pass.stretch).size
   }
 }
