@@ -153,6 +153,7 @@ pub fn Performance.step(edit self, elapsed: Int) -> Booking {
   Booking { cues, starts }
 }
 
+// The music goes by the speaker's clock, or by the page's in a browser that has no sound.
 fn read_clock() -> Int { Speaker.clock() else Clock.monotonic_micros() }
 
 // The page can stall between any two notes, so the clock is read afresh for each. They go in the

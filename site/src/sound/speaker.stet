@@ -30,7 +30,7 @@ pub data WebAudio {}
 
 pub WebAudio is Speaker {
   fn wake(self) { open_room() }
-  fn clock(self) -> Int? { read_clock() }
+  fn clock(self) -> Int? { context_micros() }
   fn prepare(self, sound: Sound) { prepare_buffer(sound) }
   fn play(self, tone: Tone, start: Int?) { start_tone(tone, start) }
   fn take_back(self, after: Int) -> Int { stop_tones(after) }
@@ -84,7 +84,8 @@ pub fn seats_in(context: BaseAudioContext) -> List<StereoPannerNode> {
   seats
 }
 
-fn read_clock() -> Int? {
+// This is Web Audio's own clock. There's none until the room has been built.
+fn context_micros() -> Int? {
   context = try @room?.context
   (context.current_time * 1e6).round().to_int_clamped()
 }
@@ -142,7 +143,7 @@ fn start_tone(tone: Tone, start: Int?) {
 }
 
 fn remember(tone: Coming) {
-  clock = read_clock() else return
+  clock = context_micros() else return
   while @coming.first() is some(oldest) and oldest.start < clock { _ = @coming.pop_front() }
   @coming.push_back(tone)
 }
@@ -150,7 +151,7 @@ fn remember(tone: Coming) {
 // The latest goes first, so that a stall leaves no gap in what's kept, and cuts no tone short.
 fn stop_tones(after: Int) -> Int {
   while @coming.last()?.start is some(start) and start > after {
-    if read_clock() is some(clock) and start < clock + notice { return start }
+    if context_micros() is some(clock) and start < clock + notice { return start }
     while @coming.last()?.start == start and @coming.pop_back() is some(tone) { tone.source.stop() }
   }
 

@@ -19,8 +19,8 @@ live band = Band(studio.piece, solo: @solo)
 var performance = Performance(@band, time: studio.piece.start())
 var last_step = Clock.monotonic()
 
-// This is the tick at which the sound last turned, until a frame has shown the playhead there.
-var turned_at: Int? = none
+// This is the tick at which the music was last cut, until a frame has shown the playhead there.
+var cut_at: Int? = none
 
 pub var is_playing = false
 pub var is_waiting_for_sound = false
@@ -40,7 +40,7 @@ pub live speed = @performance.schedule.speed
 pub live is_hurrying = @is_playing and @speed.is_hurried()
 
 // The music's time counts on through each repeat, while `now` goes back with the sky.
-pub live music_time = @turned_at else @performance.player.now
+pub live music_time = @cut_at else @performance.player.now
 pub live now = @performance.player.course.sky_time(@music_time)
 pub live coming_repeat = @performance.player.course.repeated?.end()
 pub live day = to_days(@now)
@@ -56,7 +56,7 @@ pub fn play() {
 
 pub fn pause() {
   @is_playing = false
-  turn(it => it.pause())
+  cut(it => it.pause())
 }
 
 pub fn toggle() {
@@ -64,11 +64,11 @@ pub fn toggle() {
 }
 
 pub fn set_speed(chosen: Speed) {
-  if chosen != @speed { turn(it => it.set_speed(chosen)) }
+  if chosen != @speed { cut(it => it.set_speed(chosen)) }
 }
 
 pub fn seek(time: Int) {
-  turn(it => it.jump(time))
+  cut(it => it.jump(time))
   @played.clear()
   @solo = none
 }
@@ -93,27 +93,28 @@ pub fn audition(pitch: Pitch, instrument: Instrument = :bell) {
   Speaker.play(Tone { hue: studio.home.hue, sound, hertz: studio.scale.hertz(pitch) }, none)
 }
 
-fn turn(make_change: fn(edit Performance) -> Int) {
+// Makes a change that cuts the music, which takes back the notes that are booked after that.
+fn cut(make_change: fn(edit Performance) -> Int) {
   // The speaker has vars of its own, so it can't be called in the middle of editing one here.
-  var turned = @performance
-  _ = make_change(edit turned)
-  @performance = turned
-  @played.retain(note => note.time <= turned.player.now)
+  var changed = @performance
+  _ = make_change(edit changed)
+  @performance = changed
+  @played.retain(note => note.time <= changed.player.now)
   follow_frames.restart()
-  show_turn()
+  show_cut()
 }
 
 // A new score can be slow to draw, and the music doesn't wait for it.
-action show_turn() {
+action show_cut() {
   restart if running
 
-  @turned_at = @performance.player.now
+  @cut_at = @performance.player.now
   if Window.is_visible() {
     _ = await Window.next_frame()
     await sleep(0s)
   }
 
-  @turned_at = none
+  @cut_at = none
 }
 
 fn step() {
@@ -131,7 +132,7 @@ fn step() {
   }
 }
 
-// These tasks run in order and before the page is drawn, so the sound turns first, and just once.
+// These tasks run in order and before the page is drawn, so the cut comes first, and just once.
 
 // A solo whose voice has changed stays over, even if that's put back as it was.
 task forget_solo {
@@ -151,7 +152,7 @@ task follow_band {
   restart on @band
 
   was = @performance.band.passage
-  turn(it => it.set_band(@band))
+  cut(it => it.set_band(@band))
   if studio.passage is some(passage) and was != passage and not passage.holds_playhead(@now) {
     rewind()
   }
