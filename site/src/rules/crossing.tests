@@ -34,7 +34,7 @@ test "Mars plays a phrase forward, backward and forward again" {
   // The stretch runs from 8 degrees back to -8, so the first and last notes are outside it.
   var ring = Ring()
   ring.pin_tune(-3, "0123456")
-  heard = crossings(track, ring, -200 * ticks_per_day, 200 * ticks_per_day).sorted_by(c => c.time)
+  heard = crossings(track, ring, -200 * ticks_per_day, 200 * ticks_per_day)
   expect heard.map(c => "{c.pitch}").join("") == "012345" + "54321" + "123456"
   expect heard.filter(c => c.heading == :backward).map(c => c.pitch) == [5, 4, 3, 2, 1]
 }
@@ -43,7 +43,7 @@ test "the crossings are those that a patient watcher would see" {
   home = Orbit { radius: each(30, 100, 550), phase: 12_345_678 }
   planet = Orbit { radius: each(35, 72, 115, 400), phase: each(1_000_000, 200_000_000) }
   track = track_from(home, planet) else panic("the orbits differ")
-  heard = crossings(track, full_ring(), 0, 900 * ticks_per_day).sorted_by(c => c.time)
+  heard = crossings(track, full_ring(), 0, 900 * ticks_per_day)
   expect heard.map(c => (Int(slot_of(c.mark)), c.heading)) == watch(home, planet, 900)
 }
 

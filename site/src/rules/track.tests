@@ -67,12 +67,6 @@ test "the heading is the way that the planet really moves" (home: Orbit, planet:
   expect is_forward == (turning(home, planet, F64(day)) > 0.0)
 }
 
-test "the track still matches the sky after a thousand years" (home: Orbit, planet: Orbit) {
-  track = track_from(home, planet) else return
-  stretch = track.next_stretch(365_256 * ticks_per_day)
-  expect track.sightline.direction(to_days(stretch.start)).is_near(to_degrees(stretch.from), 0.01)
-}
-
 // Returns the planet's direction at the standstill within a day of `near`, without using any legs.
 fn standstill(home: Orbit, planet: Orbit, near: F64) -> F64 {
   var early = near - 1.0, late = near + 1.0

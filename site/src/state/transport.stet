@@ -100,6 +100,9 @@ fn cut(make_change: fn(edit Performance) -> Int) {
   _ = make_change(edit changed)
   @performance = changed
   @played.retain(note => note.time <= changed.player.now)
+
+  // Nothing is booked beyond the cut, which may come before the next frame does. Starting the task
+  // afresh takes a step at once, before the page is drawn, and only if it's playing.
   follow_frames.restart()
   show_cut()
 }

@@ -1,5 +1,6 @@
-// The music comes before the picture. Drawing takes no time here, so these tests hold the page to
-// the two things that keep a rhythm. slow/rhythm.py measures the rhythm itself.
+// The music comes before the picture. Drawing takes no time here, so the page is held to the three
+// things that keep a rhythm: notes are booked ahead, less is drawn, and notes are shortened.
+// slow/rhythm.py measures the rhythm itself.
 import test_tabs { BrowserTab, css, open_tab }
 import ../rules/crossing { crossings }
 import ../rules/orbit { Orbit, Radius }
@@ -75,4 +76,13 @@ test "at 8× and 32× there's little to draw, but every reversal, and Pause brin
   tab.click("Pause")
   tab.click("Back to the start")
   expect shape_count(tab) == in_full
+}
+
+// sound/pacing.tests has the skies that are crowded enough to shorten them further.
+test "notes are brief at the two fastest speeds, and no others" {
+  (speed, haste) = each(("½×", 1), ("1×", 1), ("2×", 1), ("8×", 8), ("32×", 8))
+  _ = play_at(speed, preset: :clockwork)
+  listen(300ms)
+  expect not Speaker.sounded.is_empty()
+  expect Speaker.sounded.all(it => it.tone.sound.haste == haste)
 }

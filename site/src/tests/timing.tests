@@ -86,14 +86,6 @@ test "Play, a new speed and Pause are each heard within 0.05 seconds" {
   expect Speaker.sounded.all(it => it.start <= 1050ms)
 }
 
-test "notes are brief at the two fastest speeds, and no others" {
-  (speed, haste) = each(("½×", 1), ("1×", 1), ("2×", 1), ("8×", 8), ("32×", 8))
-  _ = play_at(speed, preset: :clockwork)
-  listen(300ms)
-  expect not Speaker.sounded.is_empty()
-  expect Speaker.sounded.all(it => it.tone.sound.haste == haste)
-}
-
 test "the sky keeps to the speaker's clock, and waits while that's held" {
   tab = play_at("8×")
   listen(1s)

@@ -16,6 +16,7 @@ const glide_ms = 700.0
 const center = Point { x: 0.0, y: 0.0 }
 
 // The chart shrinks to fit a phone, whichever way it's held, so its names have to be larger there.
+// `is_small` has to match the media query in stars.css, which enlarges the constellations' names.
 var is_touch_screen = Window.matches_media("(pointer: coarse)")
 live is_small = viewport.width < 600 or (@is_touch_screen and viewport.height < 600)
 live font_size = if @is_small { 23.0 } else { 14.0 }

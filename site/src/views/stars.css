@@ -15,6 +15,7 @@ text {
 
 text.tight { letter-spacing: 0; }
 
+/* This query has to match `is_small` in orrery.stet, which enlarges the planets' names. */
 @media (width < 600px), (pointer: coarse) and (height < 600px) {
   text { font-size: 18px; letter-spacing: 0.08em; }
   text.tight { font-size: 14px; }
