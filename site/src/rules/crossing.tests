@@ -1,13 +1,8 @@
 import ./orbit { Orbit }
 import ./ring { slot_count, slot_of }
+import ./samples { full_ring }
 import ./track { track_from }
 import ./units { ticks_per_day, to_days }
-
-fn full_ring() -> Ring {
-  var ring = Ring()
-  ring.pin_tune(0, "0123456789".repeat(12))
-  ring
-}
 
 fn direction_from(home: Orbit, planet: Orbit, day: F64) -> F64 {
   planet.position(day).minus(home.position(day)).direction().floor_mod(360.0)

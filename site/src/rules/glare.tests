@@ -2,6 +2,7 @@ import ./crossing { crossings }
 import ./orbit { Orbit }
 import ./presets { Preset }
 import ./ring { Ring }
+import ./samples { full_ring }
 import ./track { track_from }
 import ./units { ticks_per_day }
 
@@ -10,12 +11,6 @@ pub fn degrees_from_sun(home: Orbit, planet: Orbit, time: Int) -> F64 {
   gap = planet.position(to_days(time)).minus(home.position(to_days(time))).length()
   (near, far) = (home.distance(), planet.distance())
   ((near * near + gap * gap - far * far) / (2.0 * near * gap)).clamp(-1.0, 1.0).acos().to_degrees()
-}
-
-fn full_ring() -> Ring {
-  var ring = Ring()
-  ring.pin_tune(0, "0123456789".repeat(12))
-  ring
 }
 
 test "a note is lost if it's within 15° of the Sun, unless the planet crosses it three times" (

@@ -1,5 +1,6 @@
 import ./crossing { crossings }
 import ./orbit { Orbit }
+import ./samples { full_ring }
 import ./track { track_from }
 import ./units { ticks_per_day }
 
@@ -9,8 +10,7 @@ test "a pass plays its phrase on, back and on, and nothing else" (
   day: i16,
 ) {
   track = track_from(home, planet) else return
-  var ring = Ring()
-  ring.pin_tune(0, "0123456789".repeat(12))
+  ring = full_ring()
   pass = pass_at(track, Int(day) * ticks_per_day)
   phrase = pass.phrase(ring)
   expect 1 <= phrase.size <= 6 and Int(day) * ticks_per_day <= pass.leaves

@@ -1,8 +1,11 @@
 import ../rules/orbit { Orbit }
 import ../rules/passage { Passage }
+import ../rules/piece { Piece }
 import ../rules/player { Player }
 import ../rules/presets { Preset }
-import ../rules/system { Hue, Planet, system_of }
+import ../rules/ring { Ring }
+import ../rules/samples { busiest_radii, full_sky }
+import ../rules/system { Hue, Planet }
 import ../rules/units { degree }
 
 test "a ready-made piece's notes ring for their full length" (preset: Preset, speed: Speed) {
@@ -12,11 +15,8 @@ test "a ready-made piece's notes ring for their full length" (preset: Preset, sp
 // The browser that this was measured in drags at about 550 ringing notes, or 2,300 waiting ones.
 test "the fullest skies never give the browser too many notes at once" {
   (speed, tune, home) = (each(Speed.all), each("0", "9"), each(Hue.iris, Hue.ember))
-  radii = [30, 35, 41, 48, 56, 65]
-  planets = List.filled_by(6, i => Planet(Hue.all[i], Orbit { radius: radii[i], phase: i }))
-  var piece = Preset.blank.piece()
-  piece.system = system_of(planets, home) else panic("they're well apart")
-  piece.ring.pin_tune(0, tune.repeat(120))
+  var piece = full_sky(busiest_radii, tune)
+  piece.system.move_home(home)
   band = Band(piece)
 
   Pacing { lead, haste } = pacing_for(band, speed)
@@ -38,14 +38,12 @@ test "nor does a short passage in which every planet crosses the ring's only not
   (speed, tune) = (each(Speed.all), each("0", "9"))
 
   // On day 0, all five are behind the Sun, where they move fastest.
-  radii = [30, 35, 41, 48, 56, 65]
-  planets = List.filled_by(6, i => Planet(Hue.all[i], Orbit {
-    radius: radii[i],
-    phase: if i == 0 { 180 * degree } else { 0 },
-  }))
+  var piece = Piece { ..full_sky(busiest_radii, tune), ring: Ring() }
+  for i, planet in piece.system.outward() {
+    orbit = Orbit { ..planet.orbit, phase: if i == 0 { 180 * degree } else { 0 } }
+    piece.system.put(Planet { ..planet, orbit })
+  }
 
-  var piece = Preset.blank.piece()
-  piece.system = system_of(planets, :iris) else panic("they're well apart")
   piece.ring.pin_tune(0, tune.repeat(18))
   piece.passage = Passage { from: 0, to: 10 }
   band = Band(piece)

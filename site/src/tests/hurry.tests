@@ -3,11 +3,9 @@
 // slow/rhythm.py measures the rhythm itself.
 import test_tabs { BrowserTab, css, open_tab }
 import ../rules/crossing { crossings }
-import ../rules/orbit { Orbit, Radius }
-import ../rules/piece { Piece }
 import ../rules/player { Speed }
 import ../rules/presets { Preset }
-import ../rules/system { Hue, Planet, system_of }
+import ../rules/samples { busiest_radii, full_sky }
 import ../rules/units { ticks_per_day }
 import ../sound/speaker { Speaker }
 import ../views/words { days_of }
@@ -29,23 +27,13 @@ test "the rhythm outlasts a slow frame, at any speed" {
   expect day_shown(tab) == (275ms + stall).ms() * speed.days_per_second / 1000
 }
 
-// The first planet is home, and every slot has a note.
-fn full_sky(radii: [Radius]) -> Piece {
-  var piece = Preset.blank.piece()
-  piece.ring.pin_tune(0, "0257".repeat(30))
-  planets =
-    List.filled_by(radii.size, i => Planet(Hue.all[i], Orbit { radius: radii[i], phase: i }))
-  piece.system = system_of(planets, Hue.all[0]) else panic("they're well apart")
-  piece
-}
-
 fn shape_count(tab: BrowserTab) -> Int { tab.count(css(".lanes svg *, .ripple")) }
 
 test "at 8× and 32× there's little to draw, but every reversal, and Pause brings the rest back" {
   set_time_limit(5m)
   (piece, speed) = match each(0..3) {
-    0 => (full_sky([30, 35, 41, 48, 56, 65]), "32×")
-    1 => (full_sky([30, 300, 350, 410, 475, 550]), "8×")
+    0 => (full_sky(busiest_radii, "0257"), "32×")
+    1 => (full_sky([30, 300, 350, 410, 475, 550], "0257"), "8×")
     else => (Preset.clockwork.piece(), "32×")
   }
 
