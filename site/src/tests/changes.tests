@@ -1,7 +1,7 @@
 // What's heard is what the score shows as the playhead passes it, also straight after a change.
 import json
 import random
-import test_tabs { BrowserTab, css, open_blank_tab, open_tab }
+import test_tabs { BrowserTab, css, open_tab }
 import ../rules/chart { point_at }
 import ../rules/crossing { Crossing, crossings }
 import ../rules/glare { degrees_from_sun }
@@ -14,6 +14,7 @@ import ../rules/track { Heading }
 import ../rules/units { to_days }
 import ../sound/speaker { Speaker, Tone }
 import ./helpers { choose, ember_pass, place_of, saved_piece, sky }
+import ./opening { link_to, open_as_own }
 import ./recorder { Recorder, day_shown, listen, play_at, tune }
 
 with test_tabs, Speaker = Recorder { began: Clock.monotonic() }
@@ -160,9 +161,7 @@ fn make(tab: BrowserTab, change: Change, edit chance: random.Rng) {
 test "through any changes, just the notes that the playhead passes are heard, and promptly" {
   set_time_limit(5m)
   var chance = random.new(each(0..6))
-  tab = open_blank_tab()
-  tab.store(:local, "piece", json.encode(Preset.clockwork.piece()))
-  tab.visit("/")
+  tab = open_as_own(Preset.clockwork.piece())
   play_until(tab, each(Speed.fast, Speed.fastest), 0)
 
   // Each note is due by 0.05 seconds after the change that ends its stretch of the score.
@@ -201,7 +200,7 @@ test "within 0.05 seconds of any jump, all that's heard is the score from where 
     }
     3 => {
       piece = Preset.nocturne.piece()
-      tab.visit("/#{piece.code()}")
+      tab.visit(link_to(piece))
     }
     else => {
       tab.click("Hear Moss alone")

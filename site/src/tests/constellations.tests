@@ -1,9 +1,10 @@
 // Each place where the page names a direction is held to one list of bounds.
-import test_tabs { css, open_blank_tab, open_tab, role }
+import test_tabs { css, open_tab, role }
 import ../rules/constellation { constellation_at }
 import ../rules/units { degree, full_turn }
 import ../sound/speaker { Speaker }
 import ./helpers { Listener, has_note }
+import ./opening { open_on_touch_screen }
 
 const bounds: List<(Text, Int, Int)> = [
   ("Aries", 29, 53), ("Taurus", 53, 90), ("Gemini", 90, 118), ("Cancer", 118, 138),
@@ -59,10 +60,7 @@ test "the close-up shows just the slots of the constellation that's chosen"
 test "on a phone, every slot is in reach of a finger, and all of Virgo's can be set"
     with test_tabs, Speaker = Listener {} {
   set_time_limit(2m)
-  tab = open_blank_tab()
-  tab.add_touch_screen()
-  tab.resize(360, 740)
-  tab.visit("/")
+  tab = open_on_touch_screen(360, 740)
   tab.click("Notes")
   for (name, _, _) in bounds {
     tab.type("Part of the sky", name)

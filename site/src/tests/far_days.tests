@@ -1,18 +1,18 @@
 // Far from day 0, the score, the speaker and a saved file still go by the planets' positions.
-import test_tabs { BrowserTab, css, open_tab, wait }
+import test_tabs { css }
 import ../files/midi { read_midi }
 import ../rules/orbit { Orbit }
-import ../rules/passage { Passage }
 import ../rules/piece { Piece }
 import ../rules/ring { Ring }
 import ../rules/system { Planet, system_of }
 import ../sound/speaker { Speaker }
-import ./helpers { Listener, heard, play_for }
+import ./helpers { Listener, heard, play_for, save }
+import ./opening { open_passage }
 
 with test_tabs, Speaker = Listener {}
 
 // The only note is a D4 at 222°.
-fn open_passage(passage: Passage) -> BrowserTab {
+fn one_note() -> Piece {
   planets = [
     Planet(:tide, Orbit { radius: 30, phase: 0 }),
     Planet(:ember, Orbit { radius: 412, phase: 0 }),
@@ -20,21 +20,13 @@ fn open_passage(passage: Passage) -> BrowserTab {
   system = system_of(planets, :tide) else panic("they're well apart")
   var ring = Ring()
   ring.pin_tune(74, "0")
-  tab = open_tab("/#{Piece { system, ring, scale: :dusk, passage }.code()}")
-  tab.set_frame_rate(4)
-  tab
-}
-
-fn save_midi(tab: BrowserTab) {
-  tab.click("Passage")
-  tab.click("Save MIDI")
-  wait(100ms)
+  Piece { system, ring, scale: :dusk }
 }
 
 test "a note that's 0.0015° inside a stretch sounds three times, 963,000 days ago" {
-  tab = open_passage(Passage { from: -963_410, to: -963_310 })
+  tab = open_passage(one_note(), -963_410, -963_310)
   expect tab.count(css(".sheet .forward")) == 2 and tab.count(css(".sheet .backward")) == 1
-  save_midi(tab)
+  save(tab, "MIDI")
   [track] = read_midi(tab.downloads()[0].body) else panic("there should be one track")
   expect track.notes.map(note => (12.0 * note.start - 963_410.0).round_to(2))
     == [-963_379.53, -963_379.01, -963_338.63]
@@ -44,9 +36,9 @@ test "a note that's 0.0015° inside a stretch sounds three times, 963,000 days a
 }
 
 test "a note that the planet stops 0.005° short of is silent, a million days ago" {
-  tab = open_passage(Passage { from: -1_000_000, to: -999_900 })
+  tab = open_passage(one_note(), -1_000_000, -999_900)
   expect tab.count(css(".sheet .backward")) == 0
-  save_midi(tab)
+  save(tab, "MIDI")
   expect tab.is_visible("No note would sound in this passage, so nothing was saved.")
   tab.click("8×")
   play_for(tab, 1s)

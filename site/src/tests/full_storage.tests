@@ -6,7 +6,10 @@ import ../rules/piece { Piece }
 import ../rules/presets { Preset }
 import ../rules/shelf { Shelf }
 import ../sound/speaker { Speaker }
-import ./helpers { Listener, choose, note_count, saved_piece, set_aside_rows, text_of }
+import ./helpers {
+  Listener, ask_to_remove, choose, note_count, saved_piece, set_aside_rows, text_of,
+}
+import ./opening { link_to }
 
 with test_tabs, Speaker = Listener {}
 
@@ -41,7 +44,7 @@ fn open_mine_and_fill() -> (BrowserTab, Piece) {
 }
 
 fn change_a_link(tab: BrowserTab) {
-  tab.visit("/#{Preset.blank.piece().code()}")
+  tab.visit(link_to(Preset.blank.piece()))
   tab.click("Planets")
   tab.click("Mute Ember")
 }
@@ -68,12 +71,6 @@ test "once there's room, the other piece is saved and mine is set aside" {
   expect note_count(tab) == 5 and saved_aside(tab).first() == mine
 }
 
-fn remove_set_aside(tab: BrowserTab, number: Int) {
-  tab.click("Pieces")
-  tab.click("Remove Set aside {number}")
-  tab.click("Remove")
-}
-
 test "removing an older piece makes room, and removing mine gives it up for good" {
   set_time_limit(2m)
   tab = open_tab("/")
@@ -86,7 +83,8 @@ test "removing an older piece makes room, and removing mine gives it up for good
   fill(tab)
   choose(tab, "One loop")
   (number, kept) = each((1, mine), (2, older))
-  remove_set_aside(tab, number)
+  ask_to_remove(tab, number)
+  tab.click("Remove")
   expect saved_piece(tab) == Preset.duet.piece() and saved_aside(tab) == [kept]
 }
 
@@ -183,7 +181,7 @@ test "a saved piece that's left for another stays in the storage, however little
       :change_link => {
         var linked = Preset.blank.piece()
         linked.ring.pin_tune(number, "9")
-        tab.visit("/#{linked.code()}")
+        tab.visit(link_to(linked))
         tab.click("New phrase for Ember")
       }
       :choose_set_aside => {

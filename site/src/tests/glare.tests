@@ -1,28 +1,17 @@
 // While the switch is on, a planet rests in the Sun's glare.
 import codec
 import json
-import test_tabs { BrowserTab, css, open_blank_tab, open_tab }
-import ../rules/passage { Passage }
-import ../rules/piece { Piece }
+import test_tabs { BrowserTab, css, open_tab }
 import ../rules/presets { Preset }
 import ../rules/system { Hue }
 import ../sound/speaker { Speaker, Tone }
 import ./helpers { choose, number_in, place_of, saved_piece, signed_hertz, text_of }
+import ./opening { open_on_touch_screen, open_passage, open_with_stored }
 import ./recorder { Recorder, day_shown, listen, sounded, tune }
 
 with test_tabs, Speaker = Recorder { began: Clock.monotonic() }
 
 const switch = "Sun's glare"
-
-// This opens the piece at the Planets tab, with the switch still off.
-fn open_passage(preset: Preset, from: Int, to: Int) -> BrowserTab {
-  tab = open_blank_tab()
-  tab.store(:local, "piece", json.encode(Piece { ..preset.piece(), passage: Passage { from, to } }))
-  tab.visit("/")
-  tab.set_frame_rate(2)
-  tab.click("Planets")
-  tab
-}
 
 // The music starts 0.05 seconds after Play, and ends 0.025 seconds after Pause.
 fn play_days(tab: BrowserTab, days: Int) {
@@ -31,6 +20,11 @@ fn play_days(tab: BrowserTab, days: Int) {
   listen(25ms + 1s * days / 384)
   tab.click("Pause")
   listen(25ms)
+}
+
+fn flip_switch(tab: BrowserTab) {
+  tab.click("Planets")
+  tab.click(switch)
 }
 
 fn is_on(tab: BrowserTab) -> Bool {
@@ -55,13 +49,13 @@ fn hollows(tab: BrowserTab, hue: Hue, from: Int, to: Int) -> List<Bool> {
 
 test "the score's hollow notes are just those that aren't heard, and its key says so" {
   set_time_limit(3m)
-  tab = open_passage(:nocturne, 0, 150)
+  tab = open_passage(Preset.nocturne.piece(), 0, 150)
   key_words = "○ left out in the Sun's glare"
   expect tab.count(css(".hollow")) == 0 and not tab.is_visible(key_words)
   play_days(tab, 150)
   in_full = replace(edit Speaker.sounded, [])
   tab.click("Back to the start")
-  tab.click(switch)
+  flip_switch(tab)
   play_days(tab, 150)
   expect in_full.size == 72 and Speaker.sounded.size == 51 and tab.is_visible(key_words)
   for (hue, count) in [(Hue.amber, 15), (Hue.ember, 0), (Hue.iris, 0), (Hue.moss, 6)] {
@@ -80,17 +74,17 @@ test "the score's hollow notes are just those that aren't heard, and its key say
 
 test "a note that's left out makes no ripple" {
   is_switched = each(false, true)
-  tab = open_passage(:nocturne, 60, 80)
-  if is_switched { tab.click(switch) }
+  tab = open_passage(Preset.nocturne.piece(), 60, 80)
+  if is_switched { flip_switch(tab) }
   play_days(tab, 19)
   expect tab.count(css(".ripple.iris")) == 1
   expect (tab.count(css(".ripple.amber, .ripple.moss")) == 0) == is_switched
 }
 
 test "the glow reaches 15° to each side of the Sun, and follows it" {
-  tab = open_passage(:nocturne, 0, 150)
+  tab = open_passage(Preset.nocturne.piece(), 0, 150)
   expect tab.count(css(".glare")) == 0
-  tab.click(switch)
+  flip_switch(tab)
 
   // The ring's outside is 396.5 from the center.
   outline = tab.attribute(css(".glare"), "d") else panic("there's no glow")
@@ -106,8 +100,8 @@ test "the glow reaches 15° to each side of the Sun, and follows it" {
 
 test "every round leaves out the same notes, from either home" {
   set_time_limit(5m)
-  tab = open_passage(:nocturne, 0, 150)
-  tab.click(switch)
+  tab = open_passage(Preset.nocturne.piece(), 0, 150)
+  flip_switch(tab)
   (other, rounds, total, counts) =
     each((Hue.amber, 20, 1020, [22, 10, 12, 7]), (Hue.tide, 2, 136, [30, 14, 11, 13]))
   if other == :tide { tab.click("Listen from Amber") }
@@ -126,8 +120,8 @@ test "every round leaves out the same notes, from either home" {
 
 test "One loop's phrase sounds on one trip, and is lost in the glare on the next" {
   (from, is_switched, is_heard) = each((2100, true, true), (2800, true, false), (2800, false, true))
-  tab = open_passage(:duet, from, from + 50)
-  if is_switched { tab.click(switch) }
+  tab = open_passage(Preset.duet.piece(), from, from + 50)
+  if is_switched { flip_switch(tab) }
   play_days(tab, 100)
   phrase: List<Int> = if is_heard { [294, 330, 370, 440, 587] } else { [] }
   expect tune(:ember) == phrase + phrase and from <= day_shown(tab) <= from + 50
@@ -136,13 +130,13 @@ test "One loop's phrase sounds on one trip, and is lost in the glare on the next
 
 test "the switch is heard at once, and so is its Undo, while Iris keeps every note" {
   set_time_limit(3m)
-  tab = open_passage(:nocturne, 60, 80)
+  tab = open_passage(Preset.nocturne.piece(), 60, 80)
   tab.click("Play")
   round = 1s * 20 / 12
   listen(round + each(250ms, 740ms))
   expect Speaker.sounded.count(it => it.start <= 50ms + round) == 8
   switched_at = Speaker.now()
-  tab.click(switch)
+  flip_switch(tab)
   listen(round)
   undone_at = Speaker.now()
   tab.click("Undo")
@@ -167,8 +161,7 @@ test "Hear alone plays all of an inner planet's pass, though the switch is turne
   tab.set_frame_rate(2)
   tab.click("8×")
   tab.click("Hear Amber alone")
-  tab.click("Planets")
-  tab.click(switch)
+  flip_switch(tab)
   expect text_of(tab, ".lane.silent strong") == "Ember | Iris | Moss"
   listen(1s)
   expect tune(:amber)[..9] == [587, 523, 440, -440, -523, -587, 587, 523, 440]
@@ -197,22 +190,17 @@ test "the switch is redone, saved, shared and set aside with its piece" {
 test "an old save and an old link open with the switch off" {
   old_text = json.encode(Preset.duet.piece()).replace(`,"has_glare":false`, "")
   expect not old_text.contains("glare")
-  tab = open_blank_tab()
-  tab.store(:local, "piece", old_text)
-  tab.visit("/")
+  tab = open_with_stored("piece", old_text)
   expect not is_on(tab) and tab.count(css(".lane")) == 1
 
-  tab.click(switch)
+  flip_switch(tab)
   tab.visit("/#{codec.base64_url(old_text)}")
   expect not is_on(tab) and tab.has_text(css(".notice"), "This piece came from a link.")
 }
 
 test "the switch works by finger and keyboard on a phone, and its space bar doesn't play" {
   set_time_limit(2m)
-  tab = open_blank_tab()
-  tab.add_touch_screen()
-  tab.visit("/")
-  tab.resize(360, 740)
+  tab = open_on_touch_screen(360, 740)
   tab.tap("Planets")
   tab.tap(switch)
   expect saved_piece(tab).has_glare

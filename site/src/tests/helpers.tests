@@ -80,11 +80,22 @@ pub fn set_aside_rows(tab: BrowserTab) -> List<(Text, Text)> {
   List.filled_by(rows.size, i => (Text(rows[i].replace(summaries[i], "").trim()), summaries[i]))
 }
 
+pub fn ask_to_remove(tab: BrowserTab, number: Int) {
+  tab.click("Pieces")
+  tab.click("Remove Set aside {number}")
+}
+
 pub fn set_passage(tab: BrowserTab, from: Str, to: Str) {
   tab.click("Passage")
   tab.type("From", from)
   tab.type("To", to)
   tab.click("Set")
+}
+
+pub fn save(tab: BrowserTab, label: Str) {
+  tab.click("Passage")
+  tab.click("Save {label}")
+  wait(100ms)
 }
 
 pub fn saved_piece(tab: BrowserTab) -> Piece {

@@ -1,6 +1,7 @@
-import test_tabs { open_blank_tab, open_tab, wait }
+import test_tabs { open_tab, wait }
 import ../sound/speaker { Speaker }
 import ./helpers { Listener, heard, is_at, place_of, text_of }
+import ./opening { open_with_stored }
 
 with test_tabs, Speaker = Listener {}
 
@@ -41,9 +42,7 @@ test "Undo can't take back another tab's work" {
 }
 
 test "the page works when its storage is damaged, or full" {
-  tab = open_blank_tab()
-  tab.store(:local, "piece", "nonsense")
-  tab.visit("/")
+  tab = open_with_stored("piece", "nonsense")
   tab.set_storage_full(true)
   tab.click("Listen from Moss")
   expect tab.is_visible("Moss · home")

@@ -9,6 +9,7 @@ import ../rules/samples { busiest_radii, full_sky }
 import ../rules/units { ticks_per_day }
 import ../sound/speaker { Speaker }
 import ../views/words { days_of }
+import ./opening { link_to }
 import ./recorder { Recorder, day_shown, listen, play_at }
 
 with test_tabs, Speaker = Recorder { began: Clock.monotonic() }
@@ -37,7 +38,7 @@ test "at 8× and 32× there's little to draw, but every reversal, and Pause brin
     else => (Preset.clockwork.piece(), "32×")
   }
 
-  tab = open_tab("/#{piece.code()}")
+  tab = open_tab(link_to(piece))
   tab.set_frame_rate(4)
   in_full = shape_count(tab)
   tab.click(speed)

@@ -1,12 +1,15 @@
 // Nothing that a person has composed is lost to a look at another piece.
 import json
 import random
-import test_tabs { BrowserTab, css, open_blank_tab, open_tab, wait }
+import test_tabs { BrowserTab, css, open_tab, wait }
 import ../rules/piece { Piece }
 import ../rules/presets { Preset }
 import ../rules/shelf { Shelf }
 import ../sound/speaker { Speaker }
-import ./helpers { Listener, choose, ember_pass, heard, saved_piece, set_aside_rows, text_of }
+import ./helpers {
+  Listener, ask_to_remove, choose, ember_pass, heard, saved_piece, set_aside_rows, text_of,
+}
+import ./opening { link_to, open_as_own, open_with_stored }
 
 with test_tabs, Speaker = Listener {}
 
@@ -16,7 +19,7 @@ test "one's own piece outlasts a look at another, and a reload" {
   if each(true, false) {
     choose(tab, "One loop")
   } else {
-    tab.visit("/#{Preset.almanac.piece().code()}")
+    tab.visit(link_to(Preset.almanac.piece()))
     tab.click("Listen from Mars")
   }
 
@@ -27,12 +30,7 @@ test "one's own piece outlasts a look at another, and a reload" {
   expect text_of(tab, ".reversals .ember b") == "D4 F4 G4 A4 D5"
 }
 
-fn count_set_aside(tab: BrowserTab) -> Int {
-  tab.click("Pieces")
-  count = tab.count(css("[role=menuitem]", showing: "Set aside"))
-  tab.press("escape")
-  count
-}
+fn listed(tab: BrowserTab) -> List<Text> { set_aside_rows(tab).map(row => row.0) }
 
 fn choose_set_aside(tab: BrowserTab, number: Int) {
   tab.click("Pieces")
@@ -54,9 +52,7 @@ test "every piece that was left for another can be had back, whatever happens ne
   // Loading the page is slow, so this has a few long sittings in place of many short ones.
   var chance = random.new(each(0..3))
   steps = List.filled_by(30, _ => Step.all[chance.below(Step.all.size)])
-  tab = open_blank_tab()
-  tab.store(:local, "piece", json.encode(tune_number(0)))
-  tab.visit("/")
+  tab = open_as_own(tune_number(0))
   var left = List<Piece>()
   for i, step in steps {
     own = saved_piece(tab)
@@ -66,11 +62,11 @@ test "every piece that was left for another can be had back, whatever happens ne
       :reload => tab.reload()
       :choose_ready_made => choose(tab, "Empty sky")
       :change_link => {
-        tab.visit("/#{tune_number(i + 1).code()}")
+        tab.visit(link_to(tune_number(i + 1)))
         tab.click("New phrase for Ember")
       }
       :choose_set_aside => {
-        if count_set_aside(tab) == 0 { continue }
+        if listed(tab).is_empty() { continue }
         choose_set_aside(tab, 1)
       }
     }
@@ -81,7 +77,7 @@ test "every piece that was left for another can be had back, whatever happens ne
 
   tab.reload()
   var found: List<Piece> = [saved_piece(tab)]
-  for number in 1..=count_set_aside(tab) {
+  for number in 1..=listed(tab).size {
     choose_set_aside(tab, number)
     found.push(saved_piece(tab))
   }
@@ -92,10 +88,8 @@ test "every piece that was left for another can be had back, whatever happens ne
 test "on a phone, the oldest of many pieces is still in reach" {
   var shelf = Shelf()
   for number in 0..30 { shelf.set_aside(tune_number(number)) }
-  tab = open_blank_tab()
-  tab.store(:local, "shelf", json.encode(shelf))
+  tab = open_with_stored("shelf", json.encode(shelf))
   tab.resize(360, 740)
-  tab.visit("/")
   tab.click("Pieces")
   menu = tab.bounding_box(css("[role=menu]"))
   expect menu.y >= 0.0 and menu.y + menu.height <= 740.0
@@ -107,9 +101,7 @@ test "on a phone, the oldest of many pieces is still in reach" {
 
 test "Undo goes all the way back, after a key has been held down for ten seconds" {
   set_time_limit(3m)
-  tab = open_blank_tab()
-  tab.store(:local, "piece", json.encode(tune_number(0)))
-  tab.visit("/")
+  tab = open_as_own(tune_number(0))
   tab.click("Notes")
   tab.click("Clear the whole ring")
   for _ in 0..300 { tab.press("h") }
@@ -136,17 +128,7 @@ test "two tabs share one list of the pieces that are set aside" {
 // This is how lists were saved before a piece could be removed.
 fn open_with_three_set_aside() -> BrowserTab {
   pieces = [1, 2, 3].map(number => json.encode(tune_number(number))).join(",")
-  tab = open_blank_tab()
-  tab.store(:local, "shelf", "\{\"pieces\":[{pieces}]}")
-  tab.visit("/")
-  tab
-}
-
-fn listed(tab: BrowserTab) -> List<Text> { set_aside_rows(tab).map(row => row.0) }
-
-fn ask_to_remove(tab: BrowserTab, number: Int) {
-  tab.click("Pieces")
-  tab.click("Remove Set aside {number}")
+  open_with_stored("shelf", "\{\"pieces\":[{pieces}]}")
 }
 
 test "a set-aside piece goes only after a yes, and its number isn't used again" {
@@ -220,7 +202,7 @@ test "choosing the very piece that a link shows sets mine aside, and leaves it m
   tab = open_tab("/")
   tab.click("New phrase for Ember")
   mine = saved_piece(tab)
-  tab.visit("/#{Preset.duet.piece().code()}")
+  tab.visit(link_to(Preset.duet.piece()))
   choose(tab, "One loop")
   expect listed(tab) == ["Set aside 1"] and saved_piece(tab) == mine
   tab.click("Back to mine")

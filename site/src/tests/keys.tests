@@ -2,6 +2,7 @@ import test_tabs { open_tab, role }
 import ../rules/presets { Preset }
 import ../sound/speaker { Speaker }
 import ./helpers { Listener, has_note, sky, text_of, tones }
+import ./opening { link_to }
 
 with test_tabs, Speaker = Listener {}
 
@@ -106,7 +107,7 @@ test "the arrows visit each orbit that has room, in order, and stop at the ends"
   var piece = Preset.blank.piece()
   piece.system.add_planet(0.0)
   piece.system.place(:iris, 460, 0.0, 0.0)
-  tab = open_tab("/#{piece.code()}")
+  tab = open_tab(link_to(piece))
   tab.click("Planets")
   tab.type("Orbit of Ember", start)
 

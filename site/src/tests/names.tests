@@ -9,6 +9,7 @@ import ../rules/system { Hue, Name, Planet }
 import ../rules/units { full_turn }
 import ../sound/speaker { Speaker }
 import ./helpers { Listener, choose, text_of }
+import ./opening { link_to }
 
 with test_tabs, Speaker = Listener {}
 
@@ -85,7 +86,7 @@ test "no name meets another or a disc, wherever the planets are and whatever the
   }
 
   piece.system.move_home(home)
-  tab = open_tab("/#{piece.code()}")
+  tab = open_tab(link_to(piece))
   for width in [599, 600] {
     tab.resize(width, 800)
     expect overlapping_names(tab) == [] and tab.is_visible("{piece.system.home().name} · home")
@@ -104,7 +105,7 @@ test "a name fits in the room that's kept for it" {
   // These are the widest of their kinds.
   for letter in "rtfbgmwMW@%OQ#0Ж水".chars {
     piece.system.put(Planet { ..piece.system.outward()[1], name: "{letter}".repeat(4) })
-    tab.visit("/#{piece.code()}")
+    tab.visit(link_to(piece))
     chart = Chart { home: piece.system.home().orbit, zoom: 100.0 }
     label = place_labels(piece.system, chart, 0.0, 14.0)[1]
     units = 2.0 * half_width / tab.bounding_box(css("#sky")).width

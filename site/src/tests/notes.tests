@@ -5,6 +5,7 @@ import ../rules/orbit { Point }
 import ../rules/presets { Preset }
 import ../sound/speaker { Speaker }
 import ./helpers { Listener, click_sky, has_note, heard, note_count, sky, tones }
+import ./opening { link_to }
 
 with test_tabs, Speaker = Listener {}
 
@@ -96,7 +97,7 @@ fn directions_touched(from: Point, to: Point) -> List<F64> {
 test "a stroke pins notes where it meets the ring and nowhere else, however it wanders" {
   set_time_limit(3m)
   var chance = random.new(each(0..8))
-  tab = open_tab("/#{Preset.blank.piece().code()}")
+  tab = open_tab(link_to(Preset.blank.piece()))
 
   // This leaves room for the pointer on every side of the sky.
   tab.resize(880, 1200)

@@ -7,6 +7,7 @@ import ../rules/piece { Piece }
 import ../rules/presets { Preset }
 import ../sound/speaker { Speaker }
 import ./helpers { Listener, choose, saved_piece, set_passage, text_of }
+import ./opening { link_to }
 
 with test_tabs, Speaker = Listener {}
 
@@ -85,7 +86,7 @@ test "a reload, a link, another tab and the shelf all open it on its first day" 
   link = "/#{tab.copied()?.cut('#').1 else ""}"
   friend = open_tab(link, browser: "friend")
   expect days_shown(friend) == "60 to 144, Day 60"
-  friend.visit("/#{Preset.duet.piece().code()}")
+  friend.visit(link_to(Preset.duet.piece()))
   expect days_shown(friend) == " to , Day 0"
   for _ in 0..10 { friend.press("l") }
   friend.visit(link)

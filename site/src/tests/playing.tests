@@ -3,6 +3,7 @@ import ../rules/presets { Preset }
 import ../rules/system { Hue }
 import ../sound/speaker { Speaker }
 import ./helpers { Listener, ember_pass, heard, is_at, place_of, play_for, text_of }
+import ./opening { link_to }
 
 with test_tabs, Speaker = Listener {}
 
@@ -102,7 +103,7 @@ test "nor does it ripple once its planet is unmuted" {
 }
 
 test "each planet has a ripple for each note that it has just sounded, whatever changes next" {
-  tab = open_tab("/#{Preset.clockwork.piece().code()}")
+  tab = open_tab(link_to(Preset.clockwork.piece()))
 
   // That plays 3.6 days, which is less than a ripple lasts.
   for label in ["Planets", "Mute Iris", "2×"] { tab.click(label) }

@@ -5,6 +5,7 @@ import ../rules/system { Hue }
 import ../sound/speaker { Speaker, Tone }
 import ../sound/waves { Sound }
 import ./helpers { signed_hertz, text_of }
+import ./opening { link_to }
 
 pub data Sounded { tone: Tone, asked: Duration, start: Duration }
 
@@ -70,7 +71,7 @@ pub fn day_shown(tab: BrowserTab) -> Int {
 }
 
 pub fn play_at(speed: Str, preset: Preset = :nocturne) -> BrowserTab {
-  tab = open_tab("/#{preset.piece().code()}")
+  tab = open_tab(link_to(preset.piece()))
   tab.set_frame_rate(4)
   tab.click(speed)
   tab.click("Play")

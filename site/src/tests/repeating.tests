@@ -1,27 +1,16 @@
 // Every round sounds just the passage's notes, each once, in the score's order and rhythm.
-import json
-import test_tabs { BrowserTab, css, open_blank_tab, open_tab }
+import test_tabs { BrowserTab, css, open_tab }
 import ../rules/passage { Passage }
-import ../rules/piece { Piece }
 import ../rules/presets { Preset }
 import ../rules/system { Hue }
 import ../sound/speaker { Speaker }
 import ./helpers {
   ember_pass, number_in, place_of, saved_piece, set_passage, signed_hertz, text_of,
 }
+import ./opening { open_passage }
 import ./recorder { Recorder, day_shown, listen, tune }
 
 with test_tabs, Speaker = Recorder { began: Clock.monotonic() }
-
-fn open_nocturne(from: Int, to: Int, speed: Str) -> BrowserTab {
-  piece = Piece { ..Preset.nocturne.piece(), passage: Passage { from, to } }
-  tab = open_blank_tab()
-  tab.store(:local, "piece", json.encode(piece))
-  tab.visit("/")
-  tab.set_frame_rate(4)
-  tab.click(speed)
-  tab
-}
 
 // These are the notes of days 90 to 102, with their seconds at 1×.
 const short_round: List<(Hue, Int, F64)> = [
@@ -33,7 +22,8 @@ test "each round has the passage's notes at their moments, with no gap, at any s
   set_time_limit(2m)
   (speed, per_second, rounds) =
     each(("½×", 0.5, 2), ("1×", 1.0, 3), ("8×", 8.0, 8), ("32×", 32.0, 64))
-  tab = open_nocturne(90, 102, speed)
+  tab = open_passage(Preset.nocturne.piece(), 90, 102)
+  tab.click(speed)
   expect day_shown(tab) == 90
   tab.click("Play")
 
@@ -50,7 +40,8 @@ test "each round has the passage's notes at their moments, with no gap, at any s
 
 test "a mute is heard at once and in all later rounds, and the other notes go on" {
   set_time_limit(2m)
-  tab = open_nocturne(90, 102, "32×")
+  tab = open_passage(Preset.nocturne.piece(), 90, 102)
+  tab.click("32×")
   tab.click("Planets")
   tab.click("Play")
   listen(each(500ms, 510ms, 520ms))
@@ -69,7 +60,8 @@ test "a mute is heard at once and in all later rounds, and the other notes go on
 
 test "Hear alone plays its whole pass beyond To, and the music then plays on" {
   set_time_limit(2m)
-  tab = open_nocturne(60, 144, "8×")
+  tab = open_passage(Preset.nocturne.piece(), 60, 144)
+  tab.click("8×")
   tab.click("Play")
   listen(1800ms)
   expect tune(:ember) == ember_pass[5..10] + ember_pass[5..10]
@@ -90,7 +82,8 @@ test "Hear alone plays its whole pass beyond To, and the music then plays on" {
 
 test "a solo that ends inside the passage doesn't come round again, even after an edit" {
   set_time_limit(2m)
-  tab = open_nocturne(5, 197, "32×")
+  tab = open_passage(Preset.nocturne.piece(), 5, 197)
+  tab.click("32×")
   tab.click("Hear Ember alone")
   listen(700ms)
   tab.click("New phrase for Moss")
@@ -102,7 +95,8 @@ test "a solo that ends inside the passage doesn't come round again, even after a
 }
 
 test "a solo that's ended before To leaves the passage repeating" {
-  tab = open_nocturne(60, 144, "32×")
+  tab = open_passage(Preset.nocturne.piece(), 60, 144)
+  tab.click("32×")
   tab.click("Hear Ember alone")
   listen(200ms)
   tab.click("Hear Ember alone")
@@ -117,7 +111,8 @@ test "the music plays into the passage from before it, and just plays on from be
     ("llllllll", 140, ember_pass[5..10] + ember_pass[5..10]),
     ("lllllllll", 150, ember_pass[10..15] + []),
   )
-  tab = open_nocturne(60, 140, "32×")
+  tab = open_passage(Preset.nocturne.piece(), 60, 140)
+  tab.click("32×")
   for key in keys.chars { tab.press("{key}") }
   expect day_shown(tab) == day
   tab.click("Play")
@@ -126,7 +121,7 @@ test "the music plays into the passage from before it, and just plays on from be
 }
 
 test "a note's ripple lasts through the repeat" {
-  tab = open_nocturne(90, 102, "1×")
+  tab = open_passage(Preset.nocturne.piece(), 90, 102)
   tab.click("Play")
   listen(1100ms)
   tab.click("Pause")
@@ -154,7 +149,7 @@ test "Repeat plays a pass from its start with all the voices, round after round"
 }
 
 test "Repeat ends a solo, and goes to the start even if the playhead is inside" {
-  tab = open_nocturne(5, 197, "1×")
+  tab = open_passage(Preset.nocturne.piece(), 5, 197)
   tab.click("Hear Ember alone")
   listen(500ms)
   tab.click("Repeat Ember's pass")
@@ -163,14 +158,14 @@ test "Repeat ends a solo, and goes to the start even if the playhead is inside" 
 }
 
 test "a pass beyond the last day that's allowed isn't repeated, and the page says why" {
-  tab = open_nocturne(999_990, 1_000_000, "1×")
+  tab = open_passage(Preset.nocturne.piece(), 999_990, 1_000_000)
   tab.click("Repeat Moss's pass")
   expect tab.has_text(css(".toast"), "must be between −1,000,000 and 1,000,000.")
   expect saved_piece(tab).passage?.from == 999_990 and tab.is_visible("Play")
 }
 
 test "a lane counts down only to a reversal that begins before the coming repeat" {
-  tab = open_nocturne(5, 197, "1×")
+  tab = open_passage(Preset.nocturne.piece(), 5, 197)
   expect text_of(tab, ".lane.ember small") == "turns in 59 days"
   expect text_of(tab, ".lane.moss small") == "turns after the repeat"
 
@@ -191,7 +186,8 @@ fn day_at(tab: BrowserTab, x: F64) -> F64 {
 }
 
 test "the score marks both ends and dims all that's outside, even while it hurries" {
-  tab = open_nocturne(60, 344, each("1×", "32×"))
+  tab = open_passage(Preset.nocturne.piece(), 60, 344)
+  tab.click(each("1×", "32×"))
   tab.click("Play")
   listen(500ms)
   (from, to) = (number_in(tab, ".passage .from", "x1"), number_in(tab, ".passage .to", "x1"))
@@ -211,7 +207,8 @@ test "the score marks both ends and dims all that's outside, even while it hurri
 
 test "a change of passage in a later round goes on from where the sky is, or from the new From" {
   set_time_limit(2m)
-  tab = open_nocturne(60, 144, "8×")
+  tab = open_passage(Preset.nocturne.piece(), 60, 144)
+  tab.click("8×")
   tab.click("Passage")
   tab.click("Play")
 

@@ -5,6 +5,7 @@ import ../rules/pass { pass_at }
 import ../rules/units { ticks_per_day }
 import ../sound/speaker { Speaker }
 import ./helpers { Listener, choose, heard, text_of, tones }
+import ./opening { link_to }
 
 with test_tabs, Speaker = Listener {}
 
@@ -61,7 +62,7 @@ test "New phrase goes through six phrases, and then starts again" {
 
 test "Hear alone starts at the pass, and the others lose no note after it" {
   piece = Preset.clockwork.piece()
-  tab = open_tab("/#{piece.code()}")
+  tab = open_tab(link_to(piece))
   tab.set_frame_rate(4)
   tab.click("32×")
   soloist = piece.system.voices()[each(0, 4)]

@@ -1,10 +1,11 @@
 // A saved file has just the notes of one round, of the piece as it was at the press.
-import test_tabs { BrowserTab, css, open_blank_tab, open_tab, wait }
+import test_tabs { BrowserTab, css, open_tab, wait }
 import ../files/midi { ReadNote, read_midi }
 import ../rules/system { Hue }
 import ../sound/speaker { Speaker }
 import ../sound/tape { Take, Tape }
-import ./helpers { Listener, choose, heard, play_for, set_passage, signed_hertz, text_of }
+import ./helpers { Listener, choose, heard, play_for, save, set_passage, signed_hertz, text_of }
+import ./opening { open_on_touch_screen }
 
 // This keeps what it's given. test/saved_sound.py listens to the real one.
 shared type FakeTape { takes: List<Take> = [], names: List<Text> = [], is_broken: Bool = false }
@@ -21,12 +22,6 @@ FakeTape is Tape {
 with test_tabs, Speaker = Listener {}, Tape = FakeTape {}
 
 fn file_names(tab: BrowserTab) -> List<Text> { tab.downloads().map(file => file.name) + Tape.names }
-
-fn save(tab: BrowserTab, label: Str) {
-  tab.click("Passage")
-  tab.click("Save {label}")
-  wait(100ms)
-}
 
 test "Save MIDI downloads one round at the chosen speed, and leaves the playhead alone" {
   tab = open_tab("/")
@@ -182,10 +177,7 @@ test "a save that fails says so until that's dismissed, and the next one works" 
 }
 
 test "the progress and Cancel are in sight on a phone, and work by a finger from any tab" {
-  tab = open_blank_tab()
-  tab.add_touch_screen()
-  tab.visit("/")
-  tab.resize(360, 740)
+  tab = open_on_touch_screen(360, 740)
   set_passage(tab, "0", "96")
   tab.tap("Save sound")
   tab.tap("Planets")

@@ -1,4 +1,4 @@
-import test_tabs { css, open_tab, role, wait }
+import test_tabs { css, open_tab, wait }
 import ../sound/speaker { Speaker }
 import ./helpers { Listener, choose, note_count, play_for, text_of }
 

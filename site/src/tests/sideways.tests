@@ -1,18 +1,11 @@
 // A swipe on the sky draws and never scrolls, so the sky mustn't fill a touch screen.
 import random
-import test_tabs { BrowserTab, css, open_blank_tab, open_tab }
+import test_tabs { BrowserTab, css, open_tab }
 import ../sound/speaker { Speaker }
 import ./helpers { Listener, note_count, sky }
+import ./opening { open_on_touch_screen }
 
 with test_tabs, Speaker = Listener {}
-
-fn open_on_touch_screen(width: Int, height: Int) -> BrowserTab {
-  tab = open_blank_tab()
-  tab.add_touch_screen()
-  tab.resize(width, height)
-  tab.visit("/")
-  tab
-}
 
 // Swipes 200 pixels from a point of the window, and says how far the page scrolled.
 fn swipe_up(tab: BrowserTab, x: Int, y: Int) -> F64 {

@@ -1,13 +1,12 @@
 // These tests go by the moments at which the sounds start, and not by when they're asked for.
-import test_tabs { BrowserTab, css, open_tab, wait }
+import test_tabs { BrowserTab, css }
 import ../rules/crossing { Crossing, crossings }
 import ../rules/piece { Piece }
 import ../rules/player { Speed }
 import ../rules/presets { Preset }
-import ../rules/system { Hue, Voice }
+import ../rules/system { Voice }
 import ../rules/units { ticks_per_day, to_days }
-import ../sound/speaker { Speaker, Tone }
-import ../sound/waves { Sound }
+import ../sound/speaker { Speaker }
 import ./helpers { ember_pass }
 import ./recorder { Recorder, Stall, Wait, day_shown, listen, play_at, sounded, tune }
 
