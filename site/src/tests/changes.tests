@@ -6,7 +6,6 @@ import ../rules/chart { point_at }
 import ../rules/crossing { Crossing, crossings }
 import ../rules/glare { degrees_from_sun }
 import ../rules/piece { Piece }
-import ../rules/player { Speed }
 import ../rules/presets { Preset }
 import ../rules/scale { Scale }
 import ../rules/system { Hue, Instrument, Planet, Voice }
@@ -15,22 +14,17 @@ import ../rules/units { to_days }
 import ../sound/speaker { Speaker, Tone }
 import ./helpers { choose, ember_pass, place_of, saved_piece, sky }
 import ./opening { link_to, open_as_own }
-import ./recorder { Recorder, day_shown, listen, play_at, tune }
+import ./playback { listen, open_playing, play, start_delay, time_of }
+import ./recorder { Recorder, day_shown, tune }
 
 with test_tabs, Speaker = Recorder { began: Clock.monotonic() }
-
-// The music starts 0.05 seconds after Play.
-fn play_until(tab: BrowserTab, speed: Speed, day: Int) {
-  tab.set_frame_rate(4)
-  tab.click(speed.label)
-  tab.click("Play")
-  listen(50ms + 1s * day / speed.days_per_second)
-}
 
 test "the reversal that's marked after home moves is heard, and the old one isn't" {
   set_time_limit(2m)
   tab = open_tab("/")
-  play_until(tab, :fastest, each(30, 42, 51, 55))
+  tab.set_frame_rate(4)
+  play(tab, "32×")
+  listen(start_delay + time_of(each(30, 42, 51, 55), "32×"))
   tab.click("Listen from Ember")
   listen(500ms)
   expect tune(:tide)[..4] == [-523, -698, 698, 523]
@@ -43,7 +37,9 @@ test "a mute is heard before the next backward note, and so is its end" {
   tab = open_tab("/")
   tab.click("Planets")
   if was_muted { tab.click("Mute Ember") }
-  play_until(tab, :fast, each(65, 68))
+  tab.set_frame_rate(4)
+  play(tab, "8×")
+  listen(start_delay + time_of(each(65, 68), "8×"))
   tab.click("Mute Ember")
   listen(800ms)
   expect tune(:ember) == (if was_muted { ember_pass[5..10] } else { ember_pass[..5] })
@@ -52,7 +48,9 @@ test "a mute is heard before the next backward note, and so is its end" {
 test "Pause stops the sky short of a reversal, which is then heard whole" {
   set_time_limit(2m)
   tab = open_tab("/")
-  play_until(tab, :fastest, 40)
+  tab.set_frame_rate(4)
+  play(tab, "32×")
+  listen(start_delay + time_of(40, "32×"))
   tab.click("Pause")
   listen(1s)
   expect day_shown(tab) < 80 and tune(:ember) == ember_pass[..5]
@@ -64,7 +62,9 @@ test "Pause stops the sky short of a reversal, which is then heard whole" {
 test "a long stroke neither loses nor doubles the notes that it leaves alone" {
   set_time_limit(15m)
   tab = open_tab("/")
-  play_until(tab, :fast, 0)
+  tab.set_frame_rate(4)
+  play(tab, "8×")
+  listen(start_delay)
   tab.point_at(sky(), 160.0, 277.0)
   tab.pointer_down()
   for move in 0..42 {
@@ -162,7 +162,9 @@ test "through any changes, just the notes that the playhead passes are heard, an
   set_time_limit(5m)
   var chance = random.new(each(0..6))
   tab = open_as_own(Preset.clockwork.piece())
-  play_until(tab, each(Speed.fast, Speed.fastest), 0)
+  tab.set_frame_rate(4)
+  play(tab, each("8×", "32×"))
+  listen(start_delay)
 
   // Each note is due by 0.05 seconds after the change that ends its stretch of the score.
   var due = List<(Heard, Duration)>(), from = 0
@@ -187,7 +189,7 @@ test "through any changes, just the notes that the playhead passes are heard, an
 
 test "within 0.05 seconds of any jump, all that's heard is the score from where it landed" {
   set_time_limit(3m)
-  tab = play_at(each("8×", "32×"), preset: :clockwork)
+  tab = open_playing(each("8×", "32×"), preset: :clockwork)
   listen(300ms)
   moment = Speaker.now()
   var piece = Preset.clockwork.piece()

@@ -1,6 +1,7 @@
 import test_tabs { open_tab, role, wait }
 import ../sound/speaker { Speaker }
 import ./helpers { Listener, has_note, note_count, text_of, tones }
+import ./playback { play }
 
 with test_tabs, Speaker = Listener {}
 
@@ -27,8 +28,7 @@ test "an empty ring is silent, but its reversals are still marked" {
   tab.click("Clear the whole ring")
   expect note_count(tab) == 0 and tab.is_disabled("Clear the whole ring")
   tab.click("Coming reversals")
-  tab.click("8×")
-  tab.click("Play")
+  play(tab, "8×")
   wait(1s)
   expect tones().is_empty() and text_of(tab, ".lane.ember small") == "going backward"
   expect text_of(tab, ".reversals .ember p") == "Ember has no notes to retrace"

@@ -6,8 +6,9 @@ import ../rules/piece { Piece }
 import ../rules/ring { Ring }
 import ../rules/system { Planet, system_of }
 import ../sound/speaker { Speaker }
-import ./helpers { Listener, heard, play_for, save }
+import ./helpers { Listener, heard, save }
 import ./opening { open_passage }
+import ./playback { play_for }
 
 with test_tabs, Speaker = Listener {}
 
@@ -30,8 +31,7 @@ test "a note that's 0.0015° inside a stretch sounds three times, 963,000 days a
   [track] = read_midi(tab.downloads()[0].body) else panic("there should be one track")
   expect track.notes.map(note => (12.0 * note.start - 963_410.0).round_to(2))
     == [-963_379.53, -963_379.01, -963_338.63]
-  tab.click("8×")
-  play_for(tab, 1s)
+  play_for(tab, "8×", 1s)
   expect heard(:ember) == [294, -294, 294]
 }
 
@@ -40,7 +40,6 @@ test "a note that the planet stops 0.005° short of is silent, a million days ag
   expect tab.count(css(".sheet .backward")) == 0
   save(tab, "MIDI")
   expect tab.is_visible("No note would sound in this passage, so nothing was saved.")
-  tab.click("8×")
-  play_for(tab, 1s)
+  play_for(tab, "8×", 1s)
   expect heard(:ember).is_empty() and tab.downloads().is_empty()
 }

@@ -7,20 +7,12 @@ import ../rules/system { Hue }
 import ../sound/speaker { Speaker, Tone }
 import ./helpers { choose, number_in, place_of, saved_piece, signed_hertz, text_of }
 import ./opening { open_on_touch_screen, open_passage, open_with_stored }
-import ./recorder { Recorder, day_shown, listen, sounded, tune }
+import ./playback { listen, play_for, start_delay, time_of }
+import ./recorder { Recorder, day_shown, sounded, tune }
 
 with test_tabs, Speaker = Recorder { began: Clock.monotonic() }
 
 const switch = "Sun's glare"
-
-// The music starts 0.05 seconds after Play, and ends 0.025 seconds after Pause.
-fn play_days(tab: BrowserTab, days: Int) {
-  tab.click("32×")
-  tab.click("Play")
-  listen(25ms + 1s * days / 384)
-  tab.click("Pause")
-  listen(25ms)
-}
 
 fn flip_switch(tab: BrowserTab) {
   tab.click("Planets")
@@ -52,11 +44,11 @@ test "the score's hollow notes are just those that aren't heard, and its key say
   tab = open_passage(Preset.nocturne.piece(), 0, 150)
   key_words = "○ left out in the Sun's glare"
   expect tab.count(css(".hollow")) == 0 and not tab.is_visible(key_words)
-  play_days(tab, 150)
+  play_for(tab, "32×", time_of(150, "32×"))
   in_full = replace(edit Speaker.sounded, [])
   tab.click("Back to the start")
   flip_switch(tab)
-  play_days(tab, 150)
+  play_for(tab, "32×", time_of(150, "32×"))
   expect in_full.size == 72 and Speaker.sounded.size == 51 and tab.is_visible(key_words)
   for (hue, count) in [(Hue.amber, 15), (Hue.ember, 0), (Hue.iris, 0), (Hue.moss, 6)] {
     (written, are_hollow) = (in_full.filter(it => it.tone.hue == hue), hollows(tab, hue, 0, 150))
@@ -76,7 +68,7 @@ test "a note that's left out makes no ripple" {
   is_switched = each(false, true)
   tab = open_passage(Preset.nocturne.piece(), 60, 80)
   if is_switched { flip_switch(tab) }
-  play_days(tab, 19)
+  play_for(tab, "32×", time_of(19, "32×"))
   expect tab.count(css(".ripple.iris")) == 1
   expect (tab.count(css(".ripple.amber, .ripple.moss")) == 0) == is_switched
 }
@@ -105,7 +97,7 @@ test "every round leaves out the same notes, from either home" {
   (other, rounds, total, counts) =
     each((Hue.amber, 20, 1020, [22, 10, 12, 7]), (Hue.tide, 2, 136, [30, 14, 11, 13]))
   if other == :tide { tab.click("Listen from Amber") }
-  play_days(tab, rounds * 150)
+  play_for(tab, "32×", time_of(rounds * 150, "32×"))
   notes = Speaker.sounded
   expect notes.size == total
   for i, hue in [other, Hue.ember, Hue.iris, Hue.moss] {
@@ -114,7 +106,7 @@ test "every round leaves out the same notes, from either home" {
 
   for i in total / rounds..total {
     earlier = notes[i - total / rounds]
-    expect notes[i].tone == earlier.tone and notes[i].start - earlier.start == 1s * 150 / 384
+    expect notes[i].tone == earlier.tone and notes[i].start - earlier.start == time_of(150, "32×")
   }
 }
 
@@ -122,7 +114,7 @@ test "One loop's phrase sounds on one trip, and is lost in the glare on the next
   (from, is_switched, is_heard) = each((2100, true, true), (2800, true, false), (2800, false, true))
   tab = open_passage(Preset.duet.piece(), from, from + 50)
   if is_switched { flip_switch(tab) }
-  play_days(tab, 100)
+  play_for(tab, "32×", time_of(100, "32×"))
   phrase: List<Int> = if is_heard { [294, 330, 370, 440, 587] } else { [] }
   expect tune(:ember) == phrase + phrase and from <= day_shown(tab) <= from + 50
   expect hollows(tab, :ember, from, from + 50) == List.filled(5, not is_heard)
@@ -132,9 +124,9 @@ test "the switch is heard at once, and so is its Undo, while Iris keeps every no
   set_time_limit(3m)
   tab = open_passage(Preset.nocturne.piece(), 60, 80)
   tab.click("Play")
-  round = 1s * 20 / 12
+  round = time_of(20, "1×")
   listen(round + each(250ms, 740ms))
-  expect Speaker.sounded.count(it => it.start <= 50ms + round) == 8
+  expect Speaker.sounded.count(it => it.start <= start_delay + round) == 8
   switched_at = Speaker.now()
   flip_switch(tab)
   listen(round)
@@ -151,7 +143,7 @@ test "the switch is heard at once, and so is its Undo, while Iris keeps every no
   for i, note in sounded(:iris) {
     (hertz, seconds) = [(440, 0.213), (587, 0.730), (784, 1.259)][i % 3]
     expect signed_hertz(note.tone) == hertz
-    expect (note.start - 50ms - round * (i / 3)).float_seconds().is_near(seconds, 0.001)
+    expect (note.start - start_delay - round * (i / 3)).float_seconds().is_near(seconds, 0.001)
   }
 }
 

@@ -1,4 +1,5 @@
-// These read the page back, for the page tests.
+// These press the page's controls and read it back, for the page tests. opening.tests opens it, and
+// playback.tests plays it.
 import json
 import test_tabs { BrowserTab, css, wait }
 import ../rules/piece { Piece }
@@ -58,14 +59,6 @@ pub fn place_of(tab: BrowserTab, selector: Str) -> (F64, F64) {
 }
 
 pub fn is_at(place: (F64, F64), x: F64, y: F64) -> Bool { (place.0 - x).hypot(place.1 - y) < 1.5 }
-
-// The music starts 0.05 seconds after Play, and ends 0.025 seconds after Pause.
-pub fn play_for(tab: BrowserTab, time: Duration) {
-  tab.click("Play")
-  wait(time + 25ms)
-  tab.click("Pause")
-  wait(25ms)
-}
 
 pub fn choose(tab: BrowserTab, title: Str) {
   tab.click("Pieces")

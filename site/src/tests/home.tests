@@ -2,6 +2,7 @@ import test_tabs { open_tab, wait }
 import ../sound/speaker { Speaker }
 import ./helpers { Listener, heard, is_at, place_of, text_of }
 import ./opening { open_with_stored }
+import ./playback { play }
 
 with test_tabs, Speaker = Listener {}
 
@@ -14,8 +15,7 @@ test "from Ember, Tide turns back on the same days, on the far side of the ring"
     and is_at(place_of(tab, ".system"), 0.0, 0.0)
   expect text_of(tab, ".lane strong") == "Amber | Tide | Iris | Moss"
   expect text_of(tab, ".lane.tide small") == "turns in 64 days"
-  tab.click("8×")
-  tab.click("Play")
+  play(tab, "8×")
   wait(2s)
 
   // The stretch runs from 277° back to 262°, over F5 at 264° and C5 at 267°.

@@ -10,22 +10,23 @@ import ../rules/units { ticks_per_day }
 import ../sound/speaker { Speaker }
 import ../views/words { days_of }
 import ./opening { link_to }
-import ./recorder { Recorder, day_shown, listen, play_at }
+import ./playback { cut_delay, listen, open_playing, play, start_delay }
+import ./recorder { Recorder, day_shown }
 
 with test_tabs, Speaker = Recorder { began: Clock.monotonic() }
 
 test "the rhythm outlasts a slow frame, at any speed" {
   set_time_limit(3m)
   speed = each(Speed.all)
-  tab = play_at(speed.label)
+  tab = open_playing(speed.label)
   listen(200ms)
   stall = if speed is :fast | :fastest { 600ms } else { 1900ms }
   Speaker.stalled = stall
   listen(100ms)
   tab.click("Pause")
 
-  // The music starts 0.05 seconds after Play, and ends 0.025 seconds after Pause.
-  expect day_shown(tab) == (275ms + stall).ms() * speed.days_per_second / 1000
+  played = 200ms + stall + 100ms - start_delay + cut_delay
+  expect day_shown(tab) == played.ms() * speed.days_per_second / 1000
 }
 
 fn shape_count(tab: BrowserTab) -> Int { tab.count(css(".lanes svg *, .ripple")) }
@@ -41,8 +42,7 @@ test "at 8× and 32× there's little to draw, but every reversal, and Pause brin
   tab = open_tab(link_to(piece))
   tab.set_frame_rate(4)
   in_full = shape_count(tab)
-  tab.click(speed)
-  tab.click("Play")
+  play(tab, speed)
   for _ in 0..3 {
     listen(150ms)
     expect shape_count(tab) < 700
@@ -70,7 +70,7 @@ test "at 8× and 32× there's little to draw, but every reversal, and Pause brin
 // sound/pacing.tests has the skies that are crowded enough to shorten them further.
 test "notes are brief at the two fastest speeds, and no others" {
   (speed, haste) = each(("½×", 1), ("1×", 1), ("2×", 1), ("8×", 8), ("32×", 8))
-  _ = play_at(speed, preset: :clockwork)
+  _ = open_playing(speed, preset: :clockwork)
   listen(300ms)
   expect not Speaker.sounded.is_empty()
   expect Speaker.sounded.all(it => it.tone.sound.haste == haste)

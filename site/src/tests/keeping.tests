@@ -10,6 +10,7 @@ import ./helpers {
   Listener, ask_to_remove, choose, ember_pass, heard, saved_piece, set_aside_rows, text_of,
 }
 import ./opening { link_to, open_as_own, open_with_stored }
+import ./playback { play }
 
 with test_tabs, Speaker = Listener {}
 
@@ -213,8 +214,7 @@ test "a piece can be removed by the keyboard or a finger, and the music plays on
   set_time_limit(2m)
   tab = open_with_three_set_aside()
   tab.set_frame_rate(4)
-  tab.click("8×")
-  tab.click("Play")
+  play(tab, "8×")
   cuts = Speaker.take_back.calls.size
   if each(true, false) {
     tab.press_in("Pieces", "enter")

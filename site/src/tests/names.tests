@@ -10,6 +10,7 @@ import ../rules/units { full_turn }
 import ../sound/speaker { Speaker }
 import ./helpers { Listener, choose, text_of }
 import ./opening { link_to }
+import ./playback { play }
 
 with test_tabs, Speaker = Listener {}
 
@@ -66,8 +67,7 @@ test "a crowded name moves round its planet, and is only left out until there's 
   expect text_of(tab, ".world text") == "Mercury | Venus | Mars | Jupiter | Earth · home"
   tab.click("Listen from Jupiter")
   tab.resize(360, 800)
-  tab.click("8×")
-  tab.click("Play")
+  play(tab, "8×")
   expect becomes_true(10s, () => tab.count(css(".world text")) < 5)
   expect becomes_true(10s, () => tab.count(css(".world text")) == 5)
 }

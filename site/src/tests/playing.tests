@@ -2,8 +2,9 @@ import test_tabs { becomes_true, css, open_tab, wait }
 import ../rules/presets { Preset }
 import ../rules/system { Hue }
 import ../sound/speaker { Speaker }
-import ./helpers { Listener, ember_pass, heard, is_at, place_of, play_for, text_of }
+import ./helpers { Listener, ember_pass, heard, is_at, place_of, text_of }
 import ./opening { link_to }
+import ./playback { play, play_for, start_delay }
 
 with test_tabs, Speaker = Listener {}
 
@@ -12,7 +13,7 @@ test "the sky moves at the chosen speed, and only while it's playing" {
   wait(1s)
   expect text_of(tab, ".day") == "Day 0"
   tab.click("Play")
-  wait(1050ms)
+  wait(start_delay + 1s)
   expect text_of(tab, ".day") == "Day 12"
 
   // Pausing steps past just the 0.3 days that are about to sound.
@@ -20,11 +21,8 @@ test "the sky moves at the chosen speed, and only while it's playing" {
   wait(1s)
   expect text_of(tab, ".day") == "Day 12"
   tab.click("Back to the start")
-  tab.click("2×")
-  tab.click("Play")
-
-  // The music starts 0.05 seconds after Play.
-  wait(50ms + 1030ms)
+  play(tab, "2×")
+  wait(start_delay + 1030ms)
   expect text_of(tab, ".day") == "Day 24"
 }
 
@@ -33,8 +31,7 @@ test "Ember plays its phrase forward, backward and forward, at any speed" {
   (speed, time) = each(("1×", 17s), ("8×", 3s), ("32×", 1s))
   tab = open_tab("/")
   tab.set_frame_rate(4)
-  tab.click(speed)
-  tab.click("Play")
+  play(tab, speed)
   wait(time)
   expect heard(:ember)[..15] == ember_pass
   expect heard(:tide).is_empty()
@@ -51,15 +48,13 @@ test "pausing, changing speed and hiding the tab neither lose a note nor repeat 
     tab.click("Pause")
   }
 
-  tab.click("32×")
-  tab.click("Play")
+  play(tab, "32×")
   wait(500ms)
   tab.click("Pause")
   expect heard(:ember)[..15] == ember_pass
   before = heard(:ember).size
   tab.click("Back to the start")
-  tab.click("8×")
-  tab.click("Play")
+  play(tab, "8×")
   tab.hide()
   wait(3s)
   expect heard(:ember)[before..before + 15] == ember_pass
@@ -80,8 +75,8 @@ test "a note that didn't sound doesn't ripple, whether it was muted or jumped ov
   tab = open_tab("/")
   tab.set_frame_rate(4)
   if each(true, false) {
-    for label in ["Planets", "Mute Ember", "8×"] { tab.click(label) }
-    play_for(tab, 150ms)
+    for label in ["Planets", "Mute Ember"] { tab.click(label) }
+    play_for(tab, "8×", 150ms)
   } else {
     tab.point_at(css(".lanes"), 400.0, 50.0)
     tab.pointer_down()
@@ -96,8 +91,8 @@ test "a note that didn't sound doesn't ripple, whether it was muted or jumped ov
 
 test "nor does it ripple once its planet is unmuted" {
   tab = open_tab("/")
-  for label in ["Planets", "Mute Ember", "8×"] { tab.click(label) }
-  play_for(tab, 150ms)
+  for label in ["Planets", "Mute Ember"] { tab.click(label) }
+  play_for(tab, "8×", 150ms)
   tab.click("Mute Ember")
   expect heard(:ember).is_empty() and tab.count(css(".ripple.ember")) == 0
 }
@@ -106,8 +101,8 @@ test "each planet has a ripple for each note that it has just sounded, whatever 
   tab = open_tab(link_to(Preset.clockwork.piece()))
 
   // That plays 3.6 days, which is less than a ripple lasts.
-  for label in ["Planets", "Mute Iris", "2×"] { tab.click(label) }
-  play_for(tab, 150ms)
+  for label in ["Planets", "Mute Iris"] { tab.click(label) }
+  play_for(tab, "2×", 150ms)
   expect heard(:amber).size > 0
   tab.click(each("Listen from Amber", "Mute Iris", "Mute Amber", "Remove Amber", "Undo", "Notes"))
   if tab.is_visible("Clear the whole ring") { tab.click("Clear the whole ring") }

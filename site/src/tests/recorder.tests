@@ -1,11 +1,9 @@
 // The recorder is a speaker for the tests that go by the moments at which the sounds start.
-import test_tabs { BrowserTab, open_tab, wait }
-import ../rules/presets { Preset }
+import test_tabs { BrowserTab }
 import ../rules/system { Hue }
 import ../sound/speaker { Speaker, Tone }
 import ../sound/waves { Sound }
 import ./helpers { signed_hertz, text_of }
-import ./opening { link_to }
 
 pub data Sounded { tone: Tone, asked: Duration, start: Duration }
 
@@ -47,15 +45,6 @@ pub Recorder is Speaker {
 
 with test_tabs, Speaker = Recorder { began: Clock.monotonic() }
 
-// A fake isn't sure to see the clock move during a `wait`, so this takes a step at a time.
-pub fn listen(time: Duration) {
-  var left = time
-  while left > 0s {
-    wait(min(left, 50ms))
-    left -= 50ms
-  }
-}
-
 pub fn sounded(hue: Hue) -> List<Sounded> {
   Speaker.sounded.filter(it => it.tone.hue == hue).sorted_by(it => it.start)
 }
@@ -68,12 +57,4 @@ pub fn tune(hue: Hue) -> List<Int> {
 
 pub fn day_shown(tab: BrowserTab) -> Int {
   text_of(tab, ".day")[4..].replace(",", "").to_int() else panic("no day is shown")
-}
-
-pub fn play_at(speed: Str, preset: Preset = :nocturne) -> BrowserTab {
-  tab = open_tab(link_to(preset.piece()))
-  tab.set_frame_rate(4)
-  tab.click(speed)
-  tab.click("Play")
-  tab
 }

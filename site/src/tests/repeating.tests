@@ -8,7 +8,8 @@ import ./helpers {
   ember_pass, number_in, place_of, saved_piece, set_passage, signed_hertz, text_of,
 }
 import ./opening { open_passage }
-import ./recorder { Recorder, day_shown, listen, tune }
+import ./playback { cut_delay, listen, play, play_for, start_delay, time_of }
+import ./recorder { Recorder, day_shown, tune }
 
 with test_tabs, Speaker = Recorder { began: Clock.monotonic() }
 
@@ -23,18 +24,14 @@ test "each round has the passage's notes at their moments, with no gap, at any s
   (speed, per_second, rounds) =
     each(("½×", 0.5, 2), ("1×", 1.0, 3), ("8×", 8.0, 8), ("32×", 32.0, 64))
   tab = open_passage(Preset.nocturne.piece(), 90, 102)
-  tab.click(speed)
   expect day_shown(tab) == 90
-  tab.click("Play")
-
-  // The music starts 0.05 seconds after Play, and ends 0.025 seconds after Pause.
-  listen(25ms + 1ms * (1000.0 * F64(rounds) / per_second).to_int_clamped())
-  tab.click("Pause")
+  play_for(tab, speed, time_of(12 * rounds, speed))
   expect Speaker.sounded.size == 5 * rounds and 90 <= day_shown(tab) <= 102
   for i, note in Speaker.sounded {
     (hue, hertz, seconds) = short_round[i % 5]
     expect note.tone.hue == hue and signed_hertz(note.tone) == hertz
-    expect (((note.start - 50ms).float_seconds() * per_second) - F64(i / 5)).is_near(seconds, 0.001)
+    played = (note.start - start_delay).float_seconds() * per_second
+    expect (played - F64(i / 5)).is_near(seconds, 0.001)
   }
 }
 
@@ -54,20 +51,19 @@ test "a mute is heard at once and in all later rounds, and the other notes go on
   for i, note in others {
     (hue, hertz, seconds) = short_round[[0, 2, 3][i % 3]]
     expect note.tone.hue == hue and signed_hertz(note.tone) == hertz
-    expect ((note.start - 50ms).float_seconds() * 32.0 - F64(i / 3)).is_near(seconds, 0.001)
+    expect ((note.start - start_delay).float_seconds() * 32.0 - F64(i / 3)).is_near(seconds, 0.001)
   }
 }
 
 test "Hear alone plays its whole pass beyond To, and the music then plays on" {
   set_time_limit(2m)
   tab = open_passage(Preset.nocturne.piece(), 60, 144)
-  tab.click("8×")
-  tab.click("Play")
+  play(tab, "8×")
   listen(1800ms)
   expect tune(:ember) == ember_pass[5..10] + ember_pass[5..10]
 
   tab.click("Hear Ember alone")
-  first = Speaker.sounded.count(it => it.start <= Speaker.now() + 25ms)
+  first = Speaker.sounded.count(it => it.start <= Speaker.now() + cut_delay)
   listen(2500ms)
   expect Speaker.sounded[first..first + 15].map(it => signed_hertz(it.tone)) == ember_pass
   expect Speaker.sounded[first + 15..first + 20].any(it => it.tone.hue != :ember)
@@ -90,7 +86,7 @@ test "a solo that ends inside the passage doesn't come round again, even after a
   expect text_of(tab, ".lane.silent strong") == ""
   listen(825ms)
   tab.click("Pause")
-  listen(25ms)
+  listen(cut_delay)
   expect tune(:ember)[..45] == ember_pass[..] + ember_pass + ember_pass and tune(:iris).size >= 28
 }
 
@@ -136,9 +132,9 @@ test "Repeat plays a pass from its start with all the voices, round after round"
   tab.click("32×")
   tab.click("Repeat Ember's pass")
   expect saved_piece(tab).passage == Passage { from: 5, to: 197 } and day_shown(tab) == 5
-  listen(25ms + 20 * 500ms)
+  listen(start_delay + 20 * 500ms - cut_delay)
   tab.click("Pause")
-  listen(25ms)
+  listen(cut_delay)
   notes = Speaker.sounded
   expect notes.size == 1720 and tune(:ember)[..15] == ember_pass
   expect [Hue.amber, Hue.moss, Hue.ember, Hue.iris].map(hue => tune(hue).size / 20)
@@ -187,8 +183,7 @@ fn day_at(tab: BrowserTab, x: F64) -> F64 {
 
 test "the score marks both ends and dims all that's outside, even while it hurries" {
   tab = open_passage(Preset.nocturne.piece(), 60, 344)
-  tab.click(each("1×", "32×"))
-  tab.click("Play")
+  play(tab, each("1×", "32×"))
   listen(500ms)
   (from, to) = (number_in(tab, ".passage .from", "x1"), number_in(tab, ".passage .to", "x1"))
   expect day_at(tab, to) == 344.0 and day_at(tab, from) == 60.0

@@ -6,6 +6,7 @@ import ../rules/units { ticks_per_day }
 import ../sound/speaker { Speaker }
 import ./helpers { Listener, choose, heard, text_of, tones }
 import ./opening { link_to }
+import ./playback { play }
 
 with test_tabs, Speaker = Listener {}
 
@@ -27,8 +28,7 @@ test "our own sky's reversals are where a skywatcher finds them" {
 test "Amber turns back in Pisces, then Ophiuchus, then Leo" {
   tab = open_tab("/")
   tab.set_frame_rate(4)
-  tab.click("32×")
-  tab.click("Play")
+  play(tab, "32×")
   for place in ["Pisces, days 183 to 216", "Ophiuchus, days 435 to 467", "Leo, days 686 to 719"] {
     expect becomes_true(1s, () => text_of(tab, ".reversals .amber small") == "in {place}")
   }
@@ -104,8 +104,7 @@ test "the ring and the list keep a reversal until its third crossing is over" {
   tab = open_tab("/")
   tab.set_frame_rate(4)
   shading = tab.attribute(css(".stretch.ember"), "d")
-  tab.click("8×")
-  tab.click("Play")
+  play(tab, "8×")
   wait(1750ms)
   expect tab.attribute(css(".stretch.ember"), "d") == shading
   expect text_of(tab, ".reversals .ember small") == "in Taurus, days 63 to 138"

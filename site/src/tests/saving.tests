@@ -4,8 +4,9 @@ import ../files/midi { ReadNote, read_midi }
 import ../rules/system { Hue }
 import ../sound/speaker { Speaker }
 import ../sound/tape { Take, Tape }
-import ./helpers { Listener, choose, heard, play_for, save, set_passage, signed_hertz, text_of }
+import ./helpers { Listener, choose, heard, save, set_passage, signed_hertz, text_of }
 import ./opening { open_on_touch_screen }
+import ./playback { play_for, time_of }
 
 // This keeps what it's given. test/saved_sound.py listens to the real one.
 shared type FakeTape { takes: List<Take> = [], names: List<Text> = [], is_broken: Bool = false }
@@ -106,8 +107,7 @@ test "the file and the speaker have the same round, with a scale, a mute, the gl
     == [("Mercury", 41, 7), ("Mars", 33, 4), ("Jupiter", 7, 2)]
   expect tracks[0].notes[..4].map(it => it.key_number) == [78, 74, 69, 67]
 
-  tab.click("8×")
-  play_for(tab, 1s * 365 / 96)
+  play_for(tab, "8×", time_of(365, "8×"))
   expect Speaker.given.size == 81
   for i, hue in [Hue.iris, Hue.ember, Hue.moss] {
     expect heard(hue) == tracks[i].notes.map(signed_hertz_of_key)

@@ -3,9 +3,8 @@ import ../rules/crossing { crossings }
 import ../rules/presets { Preset }
 import ../rules/units { to_days, to_ticks }
 import ../sound/speaker { Speaker }
-import ./helpers {
-  Listener, has_note, heard, is_at, number_in, place_of, play_for, sky, text_of, tones,
-}
+import ./helpers { Listener, has_note, heard, is_at, number_in, place_of, sky, text_of, tones }
+import ./playback { play_for }
 
 with test_tabs, Speaker = Listener {}
 
@@ -74,8 +73,7 @@ test "dragging the score travels in silence, and the music goes on from there" {
 
 test "the score, its ruler and the chart all show the same day" {
   tab = open_tab("/")
-  tab.click("32×")
-  play_for(tab, 150ms)
+  play_for(tab, "32×", 150ms)
 
   // That has moved the playhead by 57.6 days.
   expect place_of(tab, ".lane.ember .sheet").0.is_near(150.0 - 57.6 * 1.3, 0.01)

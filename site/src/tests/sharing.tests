@@ -1,6 +1,7 @@
 import test_tabs { css, open_tab, wait }
 import ../sound/speaker { Speaker }
-import ./helpers { Listener, choose, note_count, play_for, text_of }
+import ./helpers { Listener, choose, note_count, text_of }
+import ./playback { play_for }
 
 with test_tabs, Speaker = Listener {}
 
@@ -64,13 +65,12 @@ test "Dismiss takes away the notice and the link that can't be read, and leaves 
 
 test "a link starts at day 0, even in a tab that has the page open" {
   tab = open_tab("/")
-  tab.click("32×")
-  play_for(tab, 150ms)
+  play_for(tab, "32×", 150ms)
   tab.visit(link_to_our_own_sky())
   expect text_of(tab, ".day") == "Day 0"
 
   // Making it one's own doesn't go back there.
-  play_for(tab, 150ms)
+  play_for(tab, "32×", 150ms)
   day = text_of(tab, ".day")
   tab.click("Listen from Mars")
   expect text_of(tab, ".day") == day and day != "Day 0"

@@ -8,14 +8,15 @@ import ../rules/system { Voice }
 import ../rules/units { ticks_per_day, to_days }
 import ../sound/speaker { Speaker }
 import ./helpers { ember_pass }
-import ./recorder { Recorder, Stall, Wait, day_shown, listen, play_at, sounded, tune }
+import ./playback { listen, open_playing, start_delay, time_of }
+import ./recorder { Recorder, Stall, Wait, day_shown, sounded, tune }
 
 with test_tabs, Speaker = Recorder { began: Clock.monotonic() }
 
 test "speeding up doesn't scramble a retraced phrase" {
   set_time_limit(2m)
-  tab = play_at("8×")
-  listen(1s * each(80, 86, 95, 102, 110) / 96)
+  tab = open_playing("8×")
+  listen(time_of(each(80, 86, 95, 102, 110), "8×"))
   tab.click("32×")
   listen(600ms)
   expect tune(:ember)[..15] == ember_pass
@@ -23,8 +24,8 @@ test "speeding up doesn't scramble a retraced phrase" {
 
 test "nor does slowing down" {
   set_time_limit(2m)
-  tab = play_at("32×")
-  listen(1s * each(97, 108, 117, 127) / 384)
+  tab = open_playing("32×")
+  listen(time_of(each(97, 108, 117, 127), "32×"))
   tab.click("8×")
   listen(1500ms)
   expect tune(:ember)[..15] == ember_pass
@@ -32,8 +33,8 @@ test "nor does slowing down" {
 
 test "nor does a short pause" {
   set_time_limit(2m)
-  tab = play_at("32×")
-  listen(1s * each(98, 108, 117, 127) / 384)
+  tab = open_playing("32×")
+  listen(time_of(each(98, 108, 117, 127), "32×"))
   tab.click("Pause")
   listen(80ms)
   tab.click("Play")
@@ -42,7 +43,7 @@ test "nor does a short pause" {
 }
 
 test "a jump is heard after the notes that were about to begin, and no others" {
-  tab = play_at("32×")
+  tab = open_playing("32×")
 
   // The cut comes on day 28.8, between Ember's third note and its fourth.
   listen(100ms)
@@ -56,22 +57,22 @@ test "a jump is heard after the notes that were about to begin, and no others" {
 test "a phrase keeps its rhythm to within a millisecond" {
   (speed, time, first, gaps) =
     each(("1×", 4s, 0, [592.1, 653.2, 759.2, 1013.8]), ("32×", 500ms, 5, [29.6, 23.5, 23.2, 28.3]))
-  _ = play_at(speed)
+  _ = open_playing(speed)
   listen(time)
   starts = sounded(:ember)[first..].map(it => 1000.0 * it.start.float_seconds())
   for i, gap in gaps { expect (starts[i + 1] - starts[i]).is_near(gap, 1.0) }
 }
 
 test "notes that fall in one frame each keep their own moment" {
-  _ = play_at("32×")
+  _ = open_playing("32×")
 
   // These are the days on which the line from Tide to Ember first points to 84°, 87° and so on.
-  days = sounded(:ember).map(it => ((it.start - 50ms).float_seconds() * 384.0).round_to(1))
+  days = sounded(:ember).map(it => ((it.start - start_delay).float_seconds() * 384.0).round_to(1))
   expect days[..5] == [10.5, 17.6, 25.4, 34.5, 46.7]
 }
 
 test "Play, a new speed and Pause are each heard within 0.05 seconds" {
-  tab = play_at("32×", preset: :clockwork)
+  tab = open_playing("32×", preset: :clockwork)
   expect Speaker.sounded[0].start < 55ms
 
   // Only the notes of the two fastest speeds are brief.
@@ -86,7 +87,7 @@ test "Play, a new speed and Pause are each heard within 0.05 seconds" {
 }
 
 test "the sky keeps to the speaker's clock, and waits while that's held" {
-  tab = play_at("8×")
+  tab = open_playing("8×")
   listen(1s)
   expect 86 <= day_shown(tab) <= 91
   Speaker.held_at = Clock.monotonic()
@@ -111,7 +112,7 @@ test "each voice keeps to its score, through any presses and stalls" (
 ) with Speaker = Recorder { began: Clock.monotonic(), stalls } {
   set_time_limit(15m)
   piece = Preset.clockwork.piece()
-  tab = play_at(first.label, preset: :clockwork)
+  tab = open_playing(first.label, preset: :clockwork)
   for (ms, press) in presses {
     listen(1ms * ms)
     tab.click(if press is :speed(speed) { speed.label } else { css("button.play") })
@@ -132,7 +133,7 @@ test "in steady play, any two notes are as far apart as they are on the score" {
   set_time_limit(2m)
   speed = each(Speed.all)
   piece = Preset.clockwork.piece()
-  tab = play_at(speed.label, preset: :clockwork)
+  tab = open_playing(speed.label, preset: :clockwork)
   listen(1s)
   tab.click("Pause")
 

@@ -2,7 +2,8 @@
 import random
 import test_tabs { BrowserTab, css, role }
 import ../sound/speaker { Speaker }
-import ./recorder { Recorder, day_shown, listen, play_at, tune }
+import ./playback { listen, open_playing }
+import ./recorder { Recorder, day_shown, tune }
 
 with test_tabs, Speaker = Recorder { began: Clock.monotonic() }
 
@@ -21,7 +22,7 @@ fn release() {
 
 test "the page says why the sky has stopped, until the sound returns" {
   set_time_limit(2m)
-  tab = play_at("1×")
+  tab = open_playing("1×")
   listen(1900ms)
   hold()
   listen(2s)
@@ -36,7 +37,7 @@ type Event = hold_or_release | play_or_pause | edit_piece | stall | nothing
 test "the message shows just while the playing sky has waited a second" {
   set_time_limit(3m)
   var chance = random.new(each(0..4))
-  tab = play_at("½×", preset: :duet)
+  tab = open_playing("½×", preset: :duet)
   var is_playing = true, waited = 0s, times_shown = 0
   for _ in 0..24 {
     match Event.all[chance.below(Event.all.size)] {
@@ -63,7 +64,7 @@ test "the message shows just while the playing sky has waited a second" {
 
 test "the message is in sight on any screen" {
   set_time_limit(2m)
-  tab = play_at("1×", preset: :duet)
+  tab = open_playing("1×", preset: :duet)
   hold()
   listen(1200ms)
   for width in [1280, 700, 360] {
