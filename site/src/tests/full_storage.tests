@@ -9,7 +9,7 @@ import ../sound/speaker { Speaker }
 import ./helpers {
   Listener, ask_to_remove, choose, note_count, saved_piece, set_aside_rows, text_of,
 }
-import ./opening { link_to }
+import ./opening { link_to, open_with_stored }
 
 with test_tabs, Speaker = Listener {}
 
@@ -145,6 +145,13 @@ test "where nothing can be stored, the page warns, and pieces are still set asid
   expect warns(tab) and note_count(tab) == 5
   choose(tab, "Set aside 1")
   expect note_count(tab) == 66 and tab.count(css(".world")) == 4
+}
+
+test "the page works when its storage is damaged, or full" {
+  tab = open_with_stored("piece", "nonsense")
+  tab.set_storage_full(true)
+  tab.click("Listen from Moss")
+  expect tab.is_visible("Moss · home")
 }
 
 type Step =
