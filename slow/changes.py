@@ -3,23 +3,12 @@
 
 It's run in the same way as rhythm.py.
 """
-import sys
-from rhythm import LINKS, choose, repeat, run_in_page
+import pathlib, sys
 
-SPY = """
-window.notes = [];
-const source = AudioBufferSourceNode.prototype, { start, stop } = source;
-source.start = function (when) {
-  window.audio = this.context;
-  notes.push(this.note = { start: when });
-  start.call(this, when);
-};
-source.stop = function () {
-  stop.call(this);
-  this.note.wasStopped = true;
-  this.note.wasCutShort = this.note.start < audio.currentTime;
-};
-"""
+sys.path.insert(0, str(pathlib.Path(__file__).parent.parent / "test"))
+from harness.chromium import run_in_page
+from harness.spy import SPY
+from harness.workloads import LINKS, choose, repeat
 
 CHANGE = """
 const control = label =>
@@ -30,15 +19,15 @@ let late = 0, hasStrayed = false;
 const edits = ["Listen from Amber", "Mute Moss", "Glare"].flatMap(label => [label, "Undo"]);
 for (const label of [...edits, "Back to the start"]) {
   await sleep(1200);
-  const count = notes.length, clock = audio.currentTime;
+  const booked = [...notes], clock = audio.currentTime;
   control(label).click();
   await null;
   const cut = playhead();
   await new Promise(requestAnimationFrame);
   hasStrayed ||= playhead() != cut;
-  late = Math.max(late, notes.slice(0, count).findLast(note => !note.wasStopped).start - clock);
+  late = Math.max(late, booked.findLast(note => !note.wasStopped).start - clock);
 }
-return { late, hasStrayed, wasCutShort: notes.some(note => note.wasCutShort) };
+return { late, hasStrayed, wasCutShort: notes.some(note => note.wasStopped) };
 """
 
 

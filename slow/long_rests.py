@@ -3,22 +3,23 @@
 
 It takes seven minutes, so the gate doesn't run it. Run it as
 
-    stet build && SITE=site/tmp/site slow/long_rests.py
+    stet build && slow/long_rests.py
 """
 import concurrent.futures, pathlib, sys
 
 sys.path.insert(0, str(pathlib.Path(__file__).parent.parent / "test"))
-from background import ONE_LOOP, SPEEDS, play_behind
-from loudspeaker import FULL_RING, link_to
-from rhythm import BUSY
+from harness.hidden_tab import play_behind
+from harness.pieces import FULL_RING, ONE_LOOP, SPEEDS, link_to
+from harness.workloads import BUSY
 
-# A speed, its days a second, the second of the fifteenth note, and those of each later phrase.
-CASES = [("1×", 12, 15.1, [58.0, 116.9, 176.0, 235.1, 294.3]), ("½×", 6, 30.1, [116.1, 233.8])]
+# A speed, the second of the fifteenth note, and those of each later phrase.
+CASES = [("1×", 15.1, [58.0, 116.9, 176.0, 235.1, 294.3]), ("½×", 30.1, [116.1, 233.8])]
 
 
 def measure(case):
     """Prints a row, and says whether the music kept its time."""
-    speed, rate, fifteenth, phrases = case
+    speed, fifteenth, phrases = case
+    rate = SPEEDS[speed]
     run = play_behind(ONE_LOOP, speed, 300)
     starts = run["starts"]
     marks = [starts[14], *starts[15::5]] if len(starts) >= 15 else []

@@ -3,29 +3,24 @@
 
 Some are saved while the music plays, which mustn't wait. It's run in the same way as rhythm.py.
 """
-import array, sys
-from rhythm import LINKS, SPEEDS, choose, days_in_rounds, run_in_page
-from saved_sound import RATE, SAVER
+import array, pathlib, sys
 
-SPY = """
-window.starts = [];
-window.recorded = 0;
-const source = AudioBufferSourceNode.prototype, { start } = source;
-source.start = function (when) {
-  if (this.context instanceof OfflineAudioContext) recorded++;
-  else starts.push(Math.max(when, this.context.currentTime));
-  start.call(this, when);
-};
-"""
+sys.path.insert(0, str(pathlib.Path(__file__).parent.parent / "test"))
+from harness.chromium import open_page
+from harness.pieces import SPEEDS
+from harness.samples import RATE
+from harness.spy import SPY
+from harness.watcher import days_in_rounds
+from harness.workloads import LINKS, choose
 
 SAVE = """
 await setPassage(0, 3650);
 await press(`^${speed}`);
 if (isPlaying) { await press("^Play$"); await sleep(1500); }
-const began = performance.now(), first = starts.length;
+const began = performance.now(), first = notes.length;
 await save(`^Save ${format}`);
 const seconds = (performance.now() - began) / 1000;
-return { seconds, recorded, first, starts, piece: JSON.parse(localStorage.piece) };
+return { seconds, recorded, first, starts: starts(), piece: JSON.parse(localStorage.piece) };
 """
 
 
@@ -33,9 +28,8 @@ def measure(title, speed, format, state):
     is_playing = state == "playing"
     script = f"""const speed = "{speed}", format = "{format}", isPlaying = {int(is_playing)};
                  {choose(title)} {SAVE}"""
-    link = LINKS.get(title, "")
-    run, files = run_in_page(SAVER + SPY, script, link, downloads=1, seconds=600)
-    [data] = files.values()
+    with open_page(SPY, LINKS.get(title, ""), seconds=600) as page:
+        run, data = page.run(script), page.download()
     days, rate = days_in_rounds(run["piece"], 3650), SPEEDS[speed]
     delays = [start - (days[i % len(days)] + 3650 * (i // len(days))) / rate
               for i, start in enumerate(run["starts"])][run["first"]:]

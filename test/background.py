@@ -4,10 +4,9 @@
 Chromium slows a hidden, quiet tab's timers to one a minute, but only after a minute. Here they're
 slowed at once, and slow/long_rests.py waits for the real thing.
 """
-import time
-from chromium import open_page
-from loudspeaker import link_to, planet, watch
-from web_audio import SPY
+from harness.hidden_tab import play_behind
+from harness.pieces import EMBER, ONE_LOOP, PHRASE, SPEEDS, TIDE, link_to
+from harness.watcher import watch
 
 SLOW_TIMERS = """
 for (const name of ["setTimeout", "setInterval"]) {
@@ -15,56 +14,6 @@ for (const name of ["setTimeout", "setInterval"]) {
   window[name] = (act, ms, ...rest) => set(act, document.hidden ? 60_000 : ms, ...rest);
 }
 """
-
-# This taps all that goes to the loudspeakers.
-EAR = """
-window.AudioContext = class extends AudioContext {
-  constructor(options) {
-    super(options);
-    window.audio = this;
-    window.ear = new AnalyserNode(this, { fftSize: 32768 });
-  }
-};
-const connectNode = AudioNode.prototype.connect;
-AudioNode.prototype.connect = function (to, ...rest) {
-  if (to === audio.destination) connectNode.call(this, ear);
-  return connectNode.call(this, to, ...rest);
-};
-window.lastSecondsPeak = () => {
-  const samples = new Float32Array(ear.fftSize);
-  ear.getFloatTimeDomainData(samples);
-  return Math.max(...samples.map(Math.abs));
-};
-window.dayShown = () => +document.querySelector(".day").textContent.replace(/\\D/g, "");
-"""
-
-TIDE, EMBER = planet("tide", 100, 0), planet("ember", 152, 42)
-PHRASE = {28: 0, 29: 1, 30: 2, 31: 3, 32: 5}
-ONE_LOOP = link_to([TIDE, EMBER], PHRASE)
-SPEEDS = {"½×": 6, "1×": 12, "2×": 24, "8×": 96, "32×": 384}
-
-
-def play_behind(link, speed, seconds, setup=""):
-    """Plays for a second in front, then behind another tab, and comes back after `seconds` in all.
-
-    It returns the starts of the notes that have begun, the sound's clock, the day that's shown, and
-    the peak of the last second.
-    """
-    with open_page(EAR + SPY + setup, link, seconds=seconds + 100) as page:
-        page.run(f"""
-            await press("^{speed}"); await press("^Play$");
-            await until(() => window.audio?.currentTime > 0);""")
-        began = time.monotonic() - page.run("return audio.currentTime;")
-        time.sleep(1)
-        page.call("Target.createTarget", url="about:blank")
-        time.sleep(max(began + seconds - time.monotonic(), 1))
-        assert page.run("return document.hidden;"), "the tab stayed in front"
-        page.call("Page.bringToFront")
-        return page.run("""
-            await new Promise(requestAnimationFrame);
-            const clock = audio.currentTime;
-            const starts = notes.map(note => note.start).filter(start => start <= clock);
-            return { starts, clock, day: dayShown(), peak: lastSecondsPeak() };""")
 
 
 def check_one_loop():

@@ -3,7 +3,7 @@
 
 The browser then drops backgrounds and shadows, which the page tests can't ask for.
 """
-from chromium import open_page
+from harness.chromium import open_page
 
 # `boxes` finds some controls, and `paint` counts the pixels of each that stand out from the page.
 LOOKING = """

@@ -1,6 +1,6 @@
 #!/usr/bin/env python3
 """Presses Share in a browser that refuses the clipboard, which a page test's browser never does."""
-from chromium import open_page
+from harness.chromium import open_page
 
 
 def check_refusal():

@@ -1,20 +1,10 @@
 #!/usr/bin/env python3
 """Has the built page download WAV files, and reads them back as another program would."""
 import array, io, math, wave
-from chromium import run_in_page
-from loudspeaker import (FULL_RING, HEAD_START, HUES, LOOKAHEAD, RATE, is_in_tune, link_to, peak,
-                         planet, record)
-
-SAVER = """
-window.isSaving = () => document.querySelector(".saving progress") != null;
-window.save = async label => {
-  await press("^Passage");
-  await press(label);
-  await until(isSaving);
-  await until(() => !isSaving());
-};
-window.toast = () => document.querySelector(".toasts")?.textContent ?? "";
-"""
+from harness.chromium import open_page
+from harness.pieces import EMBER, FULL_RING, MIXED_RING, TIDE, busiest, link_to, planet
+from harness.recorder import HEAD_START, LOOKAHEAD, record
+from harness.samples import RATE, is_in_tune, peak
 
 
 def read_wav(data):
@@ -29,9 +19,9 @@ def read_wav(data):
 
 def save(steps, link="", setup=""):
     """Runs the steps, which have to download just one file."""
-    _, files = run_in_page(SAVER + setup, f"{steps}; return 0;", link, downloads=1)
-    [data] = files.values()
-    return read_wav(data)
+    with open_page(setup, link) as page:
+        page.run(steps)
+        return read_wav(page.download())
 
 
 def check_one_loop():
@@ -58,10 +48,10 @@ def difference(samples, others):
 
 def check_like_the_page(speed, days, setup=""):
     """The file has the same samples as the loudspeakers, through the first round."""
-    planets = [planet("tide", 100, 0), planet("ember", 152, 42, "flute"),
+    planets = [TIDE, {**EMBER, "instrument": "flute"},
                planet("rose", 60, 50, "harp"), planet("iris", 200, 80, "bass"),
                planet("moss", 300, 90, is_muted=True)]
-    notes, seconds = {slot: slot % 10 for slot in range(120)}, days / 12 / speed
+    notes, seconds = MIXED_RING, days / 12 / speed
     passage, late = (40, 40 + days), 1 + HEAD_START + LOOKAHEAD
     saved = save(f'await press("^{speed}×"); await save("^Save sound")',
                  link_to(planets, notes, passage), setup)
@@ -73,20 +63,18 @@ def check_like_the_page(speed, days, setup=""):
 
 def check_nothing_clips():
     """The limiter alone may do, so the second time it's made to fail."""
-    planets = [planet(hue, radius, 0) for hue, radius in zip(HUES, [30, 35, 41, 48, 56, 65])]
     no_limiter = """window.DynamicsCompressorNode = class extends GainNode {
       constructor(context) { super(context, { gain: 9 }); }
     };"""
     for setup in ["", no_limiter]:
         ears = save('await press("^32×"); await save("^Save sound")',
-                    link_to(planets, FULL_RING, (0, 200)), setup)
+                    link_to(busiest(0), FULL_RING, (0, 200)), setup)
         assert 0.3 < max(map(peak, ears)) < 0.99
         assert sum(abs(sample) > 0.97 for sample in ears[0]) < 10
 
 
 def check_cancel_and_failure():
     """Neither downloads anything, or leaves a context behind, and the next save works."""
-    planets = [planet("tide", 100, 0), planet("ember", 152, 42)]
     ears = save("""
         const offline = OfflineAudioContext.prototype, { startRendering, resume } = offline;
         let context, turns = 0;
@@ -112,7 +100,7 @@ def check_cancel_and_failure():
         await until(() => toast().includes("The sound file couldn't be made.") && !isSaving());
         window.Blob = Blob;
         await press("^2×");
-        await save("^Save sound")""", link_to(planets, FULL_RING, (0, 240)))
+        await save("^Save sound")""", link_to([TIDE, EMBER], FULL_RING, (0, 240)))
     assert len(ears[0]) == (10 + 7) * RATE
 
 

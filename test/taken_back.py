@@ -1,9 +1,11 @@
 #!/usr/bin/env python3
 """Measures what the built page plays when it's changed with notes already booked."""
-from loudspeaker import FULL_RING, HEAD_START, peak, planet, record, watch
+from harness.pieces import EMBER, FULL_RING, TIDE, planet
+from harness.recorder import HEAD_START, record
+from harness.samples import peak
+from harness.watcher import watch
 
 # Ember meets a note every 0.08 seconds or so at 8×. The other planet is muted throughout.
-TIDE, EMBER = planet("tide", 100, 0), planet("ember", 152, 42)
 PLANETS = [TIDE, EMBER, planet("moss", 300, 0, is_muted=True)]
 SLOTS = range(28, 33)
 STARTS = [HEAD_START + watch(TIDE, EMBER, slot, 60)[0][0] / 96 for slot in SLOTS]

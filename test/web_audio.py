@@ -3,33 +3,8 @@
 
 The page tests can't, since their time is simulated and Web Audio's isn't.
 """
-from chromium import run_in_page
-
-# This runs before the page does. A sound that's asked for too late starts at once, and one that's
-# stopped too late counts as heard.
-SPY = """
-window.notes = [];
-const seats = [], source = AudioBufferSourceNode.prototype, { connect, start, stop } = source;
-source.connect = function (seat) {
-  if (!seats.includes(seat)) seats.push(seat);
-  this.voice = seats.indexOf(seat);
-  return connect.call(this, seat);
-};
-source.start = function (when = 0) {
-  window.beforeStart?.();
-  window.audio = this.context;
-  const asked = audio.currentTime, pitch = this.playbackRate.value;
-  notes.push(this.note = { voice: this.voice, pitch, asked, start: Math.max(when, asked) });
-  start.call(this, when);
-};
-source.stop = function () {
-  stop.call(this);
-  if (this.note.start > audio.currentTime) notes.splice(notes.lastIndexOf(this.note), 1);
-  window.afterStop?.();
-};
-window.freeze = ms => { for (const end = performance.now() + ms; performance.now() < end; ); };
-window.hear = more => { const all = notes.length + more; return until(() => notes.length >= all); };
-"""
+from harness.chromium import run_in_page
+from harness.spy import SPY
 
 
 def play_clockwork(steps):

@@ -1,6 +1,8 @@
-"""Opens the built page in Chromium, for the scripts beside this file."""
+"""Opens the built page in Chromium. That's the one in SITE, or else the last that was built."""
 import contextlib, functools, http.server, json, os, pathlib, shutil, subprocess, tempfile
 import threading, time, types
+
+BUILT = pathlib.Path(__file__).parents[2] / "site/tmp/site"
 
 HELPERS = """
 window.sleep = ms => new Promise(wake => setTimeout(wake, ms));
@@ -20,6 +22,14 @@ window.setPassage = async (...days) => {
   }
   await press("^Set$");
 };
+window.isSaving = () => document.querySelector(".saving progress") != null;
+window.save = async label => {
+  await press("^Passage");
+  await press(label);
+  await until(isSaving);
+  await until(() => !isSaving());
+};
+window.toast = () => document.querySelector(".toasts")?.textContent ?? "";
 """
 
 
@@ -28,25 +38,30 @@ class Site(http.server.SimpleHTTPRequestHandler):
         pass
 
 
-def read_downloads(folder, count):
-    """Waits for at least this many files, and returns each one's bytes by its name."""
+def read_download(folder):
+    """Waits for a file, which has to be the only one, and returns its bytes."""
     for _ in range(600):
         names = [file.name for file in folder.iterdir()]
-        if len(names) >= count and all(name.endswith((".wav", ".mid")) for name in names):
-            return {name: (folder / name).read_bytes() for name in names}
+        if names and all(name.endswith((".wav", ".mid")) for name in names):
+            [name] = names
+            return (folder / name).read_bytes()
         time.sleep(0.1)
     raise AssertionError(f"only {names} were downloaded")
 
 
 @contextlib.contextmanager
+
+
 def open_page(setup="", link="", slowdown=1, seconds=120, flags=()):
     """Runs `setup` before the page loads, and gives the page once it has.
 
-    Its `run` returns a script's result, its `call` sends a DevTools command, and its `folder` has
-    the downloads.
+    Its `run` returns a script's result, its `call` sends a DevTools command, and its `download`
+    returns the file that was saved.
     """
+    built = pathlib.Path(os.environ.get("SITE", BUILT))
+    assert (built / "index.html").exists(), "there's no built page, so run `stet build` first"
     with tempfile.TemporaryDirectory(ignore_cleanup_errors=True) as profile:
-        site = functools.partial(Site, directory=os.environ["SITE"])
+        site = functools.partial(Site, directory=built)
         server = http.server.ThreadingHTTPServer(("127.0.0.1", 0), site)
         threading.Thread(target=server.serve_forever, daemon=True).start()
         # Chromium takes commands on file 3, and answers on file 4.
@@ -90,7 +105,7 @@ def open_page(setup="", link="", slowdown=1, seconds=120, flags=()):
             call("Page.addScriptToEvaluateOnNewDocument", source=HELPERS + setup)
             call("Page.navigate", url=f"http://127.0.0.1:{server.server_port}/#{link}")
             receive(lambda message: message.get("method") == "Page.loadEventFired")
-            yield types.SimpleNamespace(run=run, call=call, folder=folder)
+            yield types.SimpleNamespace(run=run, call=call, download=lambda: read_download(folder))
         finally:
             deadline.cancel()
             chromium.terminate()
@@ -98,11 +113,7 @@ def open_page(setup="", link="", slowdown=1, seconds=120, flags=()):
             server.shutdown()
 
 
-def run_in_page(setup, script, link="", slowdown=1, downloads=None, seconds=120):
-    """Runs `setup` before the page loads, and then `script`, whose result it returns.
-
-    If it's told how many `downloads` to wait for, it returns those too.
-    """
-    with open_page(setup, link, slowdown, seconds) as page:
-        result = page.run(script)
-        return result if downloads is None else (result, read_downloads(page.folder, downloads))
+def run_in_page(setup, script, link="", slowdown=1):
+    """Runs `setup` before the page loads, and then `script`, whose result it returns."""
+    with open_page(setup, link, slowdown) as page:
+        return page.run(script)

@@ -1,0 +1,1 @@
+"""What the scripts in test/ and slow/ share. No script imports another."""
