@@ -306,6 +306,14 @@ during a save. That piece's MIDI file takes 0.6 seconds.
 - A browser that can't suspend an offline context, such as Firefox, is given all of a file's notes
   at once, and the bar doesn't move until the end. A long, busy passage can then take over five
   minutes. That was only tried by taking the method out of Chromium.
+- The first save of a file needs the network, and the page gives no reason when that fails.
+- A MIDI note just before To can last under a millisecond.
+- In a wide, low window, such as 1,920 by 700, the score stops short of its frame.
+- An open Planets tab keeps the last piece's order.
+- With forced light colors, the constellations' names and the score's day labels are pale.
+- During play at 8× or 32×, the score's key still lists hollow notes, though none is drawn.
+- If the stored piece is damaged, Nocturne opens without a word. The old text is kept under another
+  key.
 
 ## Where the brief was silent
 
