@@ -2,7 +2,7 @@ import test_tabs { becomes_true, css, open_tab, wait }
 import ../rules/presets { Preset }
 import ../rules/system { Hue }
 import ../sound/speaker { Speaker }
-import ./helpers { Listener, ember_pass, heard, is_at, place_of, text_of }
+import ./helpers { Listener, choose, ember_pass, heard, is_at, place_of, text_of }
 import ./opening { link_to }
 import ./playback { play, play_for, start_delay }
 
@@ -35,6 +35,28 @@ test "Ember plays its phrase forward, backward and forward, at any speed" {
   wait(time)
   expect heard(:ember)[..15] == ember_pass
   expect heard(:tide).is_empty()
+}
+
+test "the README's example runs as it's shown" {
+  set_time_limit(2m)
+  tab = open_tab("/")
+  tab.set_frame_rate(4)
+  choose(tab, "One loop")
+  tab.click("Play")
+  phrase: List<Int> = [294, 330, 370, 440, 587]
+  pass = phrase + phrase.reversed().map(hertz => -hertz) + phrase
+  for count in [5, 10, 15] {
+    wait(4s)
+    expect heard(:ember) == pass[..count]
+    wait(2s)
+    expect heard(:ember).size == count
+  }
+
+  tab.click("Back to the start")
+  tab.click("Repeat Ember's pass")
+  tab.click("32×")
+  wait(1200ms)
+  expect heard(:ember)[..45] == pass + pass + pass
 }
 
 test "pausing, changing speed and hiding the tab neither lose a note nor repeat one" {
