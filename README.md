@@ -348,9 +348,10 @@ In these runs the music never waited, at any speed, with a passage or the glare,
 Chromium doesn't slow the thread that makes the sound. The busiest piece takes about two thirds of a
 core there, so a real phone may not keep up with it.
 
-The last old note usually begins within 0.045 seconds of a change. A press isn't seen until the
-frame that's being drawn is over, which took up to 0.3 seconds, or 0.6 when slowed. A long stroke at
-32×, measured by hand, slowed the music from 384 days a second to about 310, or 280 when slowed.
+The last old note began within 0.045 seconds of a change, except in one run that twice reached 0.052
+at 32×. A press isn't seen until the frame that's being drawn is over, which took up to 0.3 seconds,
+or 0.6 when slowed. A long stroke at 32×, measured by hand, brought the music down from 384 days a
+second to about 310, or 280 when slowed.
 
 **The largest file takes up to about 115 seconds to save** while the music plays, or 55 to 73 while
 it's paused. That's 79 MB, for 3,650 days of the busiest piece at ½×. Its MIDI file takes 0.6
